@@ -1,0 +1,20 @@
+// Short ways to write punches in tests. Days are days of November 2026, whose 2nd is a Monday.
+import ./shifts/clock { Day, Minute }
+import ./shifts/punch { Direction, Punch }
+
+pub fn november(day: Int) -> Day { 20_757 + day }
+
+// `time` is written as 745 for 07:45.
+pub fn at(day: Int, time: Int) -> Minute { november(day) * 1440 + time / 100 * 60 + time % 100 }
+
+pub fn punched(badge: Str, direction: Direction, day: Int, time: Int) -> Punch {
+  Punch { badge, at: at(day, time), direction, line: 1 }
+}
+
+// A shift that ends earlier in the day than it began runs overnight.
+pub fn worked(badge: Str, day: Int, from: Int, to: Int) -> List<Punch> {
+  [
+    punched(badge, :arrival, day, from),
+    punched(badge, :departure, if to < from { day + 1 } else { day }, to),
+  ]
+}

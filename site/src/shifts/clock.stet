@@ -1,0 +1,58 @@
+// Times as the factory's wall clock showed them. They have no time zone and no seconds.
+import time
+import zone
+
+pub const minutes_a_day = 1440
+
+// A Minute and a Day are counted from the start of 1970, and reach to the end of the year 9999.
+pub type Minute = Int where 0 <= it <= 4_223_371_679
+pub type Day = Int
+
+pub table Weekday | label: Str {
+  monday          | "Monday"
+  tuesday         | "Tuesday"
+  wednesday       | "Wednesday"
+  thursday        | "Thursday"
+  friday          | "Friday"
+  saturday        | "Saturday"
+  sunday          | "Sunday"
+}
+
+pub fn day_of(at: Minute) -> Day { at / minutes_a_day }
+
+pub fn minute_of_day(at: Minute) -> Int { at % minutes_a_day }
+
+// Returns the first day of the week that `day` is in. Day 0 was a Thursday.
+pub fn week_of(day: Day, week_start: Weekday) -> Day {
+  claim result <= day < result + 7
+
+  day - (day + Int(Weekday.thursday) - Int(week_start)).floor_mod(7)
+}
+
+// `pattern` is a strftime pattern.
+pub fn format_day(day: Day, pattern: Str) -> Text {
+  zone.format(pattern, Moment.epoch() + 24h * day)
+}
+
+pub fn day_text(day: Day) -> Text { format_day(day, "%a %-d %b") }
+
+pub fn date_of(day: Day) -> time.Date { time.date(Moment.epoch() + 24h * day) }
+
+// Returns the time of day, such as 07:05, however many days the minutes add up to.
+pub fn time_text(minutes: Int) -> Text {
+  since_midnight = minutes.floor_mod(minutes_a_day)
+  "{(since_midnight / 60).zero_pad(2)}:{(since_midnight % 60).zero_pad(2)}"
+}
+
+// Returns a length of time, such as 9h 05m.
+pub fn length_text(minutes: Int) -> Text {
+  if minutes % 60 == 0 { return "{(minutes / 60).with_commas()}h" }
+  if minutes < 60 { return "{minutes}m" }
+  "{(minutes / 60).with_commas()}h {(minutes % 60).zero_pad(2)}m"
+}
+
+expect day_text(week_of(20_761, :monday)) == "Mon 2 Nov"
+expect day_text(week_of(20_761, :saturday)) == "Sat 31 Oct"
+expect week_of(20_761, :wednesday) == 20_761
+expect time_text(1440 + 425) == "07:05"
+expect [545, 600, 45].map(length_text) == ["9h 05m", "10h", "45m"]

@@ -1,0 +1,109 @@
+// Pairs arrivals with departures. Nothing here makes a punch, or changes one.
+import ./punch { Punch, in_order }
+
+pub type Shift { pub readonly arrival: Punch, pub readonly departure: Punch }
+  claim @arrival.direction == :arrival and @departure.direction == :departure
+  claim @arrival.badge == @departure.badge and @arrival.at < @departure.at
+
+pub fn Shift.minutes(self) -> Int { @departure.at - @arrival.at }
+
+pub table Reason | label: Str {
+  no_departure   | "No departure"
+  no_arrival     | "No arrival"
+  too_far_apart  | "Too far apart to pair"
+  double_tap     | "Double tap"
+  no_direction   | "In or out not stated"
+}
+
+pub data Unpaired { punch: Punch, reason: Reason }
+
+pub data Pairing { shifts: List<Shift>, unpaired: List<Unpaired> }
+
+// How many times a punch appears, at either end of a shift or in the unpaired list.
+pub spec fn uses(shifts: [Shift], unpaired: [Unpaired], punch: Punch) -> Int {
+  shifts.count(shift => shift.arrival == punch)
+    + shifts.count(shift => shift.departure == punch)
+    + unpaired.count(lone => lone.punch == punch)
+}
+
+// A shift is an arrival whose badge's very next punch is a departure, at most `longest` minutes on.
+pub fn pair(punches: [Punch], longest: Int) -> Pairing {
+  // Every punch is used exactly once, and one that wasn't given is never used.
+  claim every punch: Punch {
+    uses(result.shifts, result.unpaired, punch) == punches.count(given => given == punch)
+  }
+
+  claim 2 * result.shifts.size + result.unpaired.size == punches.size
+  claim every shift in result.shifts { punches.has(shift.arrival) and punches.has(shift.departure) }
+  claim every shift in result.shifts { shift.minutes() <= longest }
+
+  // A shift never reaches past another punch of its badge, such as the next morning's arrival, to
+  // borrow a later departure.
+  claim every shift in result.shifts {
+    every other in punches { not is_inside(other, shift) }
+  }
+
+  pair_neighbors(in_order(punches), longest)
+}
+
+spec fn is_inside(punch: Punch, shift: Shift) -> Bool {
+  punch.badge == shift.arrival.badge and shift.arrival.at < punch.at < shift.departure.at
+}
+
+fn pair_neighbors(ordered: [Punch], longest: Int) -> Pairing {
+  claim every punch: Punch {
+    uses(result.shifts, result.unpaired, punch) == ordered.count(given => given == punch)
+  }
+
+  // No shift is missed.
+  claim every i in 1..ordered.size {
+    if can_pair(ordered[i - 1], ordered[i], longest) {
+      result.shifts.any(shift => shift.arrival == ordered[i - 1] and shift.departure == ordered[i])
+    }
+  }
+
+  var shifts = List<Shift>(), unpaired = List<Unpaired>(), next = 0
+  while next < ordered.size {
+    invariant every punch: Punch {
+      uses(shifts, unpaired, punch) == ordered[..next].count(given => given == punch)
+    }
+
+    if next + 1 < ordered.size and can_pair(ordered[next], ordered[next + 1], longest) {
+      shifts.push(Shift { arrival: ordered[next], departure: ordered[next + 1] })
+      next += 2
+    } else {
+      unpaired.push(Unpaired { punch: ordered[next], reason: why_unpaired(ordered, next) })
+      next += 1
+    }
+  }
+
+  Pairing { shifts, unpaired }
+}
+
+fn can_pair(first: Punch, second: Punch, longest: Int) -> Bool {
+  is_in_then_out(first, second) and second.at - first.at <= longest
+}
+
+fn is_in_then_out(first: Punch, second: Punch) -> Bool {
+  first.badge == second.badge
+    and first.at < second.at
+    and first.direction == :arrival
+    and second.direction == :departure
+}
+
+fn why_unpaired(ordered: [Punch], position: Int) -> Reason {
+  punch = ordered[position]
+  match punch.direction {
+    :unknown => :no_direction
+    :arrival => match ordered.get(position + 1) {
+      some(next) if next.repeats(punch) => :double_tap
+      some(next) if is_in_then_out(punch, next) => :too_far_apart
+      else => :no_departure
+    }
+    :departure => match ordered.get(position - 1) {
+      some(previous) if punch.repeats(previous) => :double_tap
+      some(previous) if is_in_then_out(previous, punch) => :too_far_apart
+      else => :no_arrival
+    }
+  }
+}

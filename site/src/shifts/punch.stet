@@ -1,0 +1,26 @@
+import ./clock { Minute }
+
+// Punches in the same minute are taken in this order. So someone who clocks out and straight back
+// in ends one shift before beginning the next, however the file is sorted.
+pub table Direction | label: Str {
+  departure         | "Out"
+  arrival           | "In"
+  unknown           | "Not stated"
+}
+
+// `line` is the line of the file that the punch was read from, counted from 1.
+pub data Punch { badge: Text, at: Minute, direction: Direction, line: Size }
+
+// A second press of the same key within this many minutes is taken for a double tap.
+const double_tap_minutes = 2
+
+pub fn Punch.repeats(self, other: Punch) -> Bool {
+  @badge == other.badge
+    and @direction == other.direction
+    and (Int(@at) - other.at).abs() <= double_tap_minutes
+}
+
+// Returns the punches badge by badge, with each badge's in order of time.
+pub fn in_order(punches: [Punch]) -> List<Punch> {
+  punches.sorted_by(punch => (punch.badge[..], punch.at, Int(punch.direction)))
+}
