@@ -1,6 +1,8 @@
 // Short ways to write punches in tests. Days are days of November 2026, whose 2nd is a Monday.
 import ./shifts/clock { Day, Minute }
+import ./shifts/limits { Limits }
 import ./shifts/punch { Direction, Punch }
+import ./shifts/timesheet { Timesheet, rebuild }
 
 pub fn november(day: Int) -> Day { 20_757 + day }
 
@@ -18,3 +20,9 @@ pub fn worked(badge: Str, day: Int, from: Int, to: Int) -> List<Punch> {
     punched(badge, :departure, if to < from { day + 1 } else { day }, to),
   ]
 }
+
+pub fn worked_days(badge: Str, first: Int, last: Int, from: Int, to: Int) -> List<Punch> {
+  List.filled_by(last - first + 1, i => worked(badge, first + i, from, to)).flatten()
+}
+
+pub fn sheet(punches: [Punch]) -> Timesheet { rebuild(punches, Limits {}) }

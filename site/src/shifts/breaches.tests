@@ -1,0 +1,32 @@
+import ../helpers { sheet, worked, worked_days }
+
+fn amounts(found: [Breach]) -> List<Int> { found.map(breach => breach.amount) }
+
+test "a day or a week breaks its limit by a minute over, and not by reaching it" {
+  month = sheet(
+    worked_days("A", 2, 7, 800, 1800)
+      + worked_days("B", 2, 6, 800, 1800)
+      + worked("B", 7, 800, 1801)
+  )
+  expect amounts(long_days(month.days, Limits {})) == [601]
+  expect amounts(long_weeks(month.weeks, Limits {})) == [3601]
+}
+
+test "rest is measured between one badge's working days" {
+  month = sheet(
+    worked("A", 2, 800, 2100)
+      + worked("A", 3, 800, 2101)
+      + worked("A", 4, 800, 1700)
+      + worked("B", 4, 1800, 2300)
+  )
+  expect amounts(short_rests(month.days, Limits {})) == [659]
+}
+
+test "six nights are six days, though they touch seven dates" {
+  month = sheet(
+    worked_days("A", 2, 7, 2200, 600)
+      + worked_days("A", 9, 15, 2200, 600)
+      + worked("B", 16, 800, 1700)
+  )
+  expect amounts(long_streaks(month.days, Limits {})) == [7]
+}

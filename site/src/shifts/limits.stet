@@ -1,0 +1,21 @@
+import json { Json }
+import ./clock { Weekday }
+
+// The limits that the auditor supplies. Every length is in minutes.
+pub data Limits {
+  // Overtime begins after this much work in a day.
+  regular_day: u16 = 8 * 60,
+  daily_overtime: u16 = 2 * 60,
+  week: u16 = 60 * 60,
+  rest: u16 = 11 * 60,
+  days_in_a_row: u16 = 6,
+  // The unpaid break that a long day is taken to include, whether or not it was punched.
+  meal_break: u16 = 0,
+  // An arrival and a departure that are further apart than this aren't paired.
+  longest_shift: u16 = 20 * 60,
+  week_start: Weekday = :monday,
+}
+
+pub Limits is Json
+
+pub fn Limits.day(self) -> Int { Int(@regular_day) + @daily_overtime }

@@ -1,0 +1,14 @@
+import ./limits { Limits }
+import ./pairing { Pairing, pair }
+import ./punch { Punch }
+import ./workdays { Week, Workday }
+
+// All that's rebuilt from an export's punches. Each list goes badge by badge, in order of time.
+pub data Timesheet { pairing: Pairing, days: List<Workday>, weeks: List<Week> }
+
+pub fn rebuild(punches: [Punch], limits: Limits) -> Timesheet {
+  paired = pair(punches, limits.longest_shift)
+  days = workdays.workdays(paired.shifts, limits.meal_break)
+  weeks = workdays.weeks(days, limits.week_start)
+  Timesheet { pairing: paired, days, weeks }
+}
