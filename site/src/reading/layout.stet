@@ -1,0 +1,28 @@
+import ../shifts/punch { Direction }
+import ./stamps { DateOrder }
+
+// What a column holds. A cell that has a time may have its own date as well.
+pub table Role | label: Str       | has_time: Bool {
+  ignored      | "Ignore"         | false
+  badge        | "Badge"          | false
+  date         | "Date"           | false
+  time         | "Punch time"     | true
+  direction    | "In or out"      | false
+  arrival      | "Arrival time"   | true
+  departure    | "Departure time" | true
+}
+
+// How to read an export, which may have a row for each punch or a row for each day.
+pub data Layout {
+  // How many lines come before the first row of punches.
+  heading_lines: Size = 0,
+  roles: List<Role> = [],
+  date_order: DateOrder = :day_first,
+  // What each word in the direction column means.
+  words: Map<Text, Direction> = Map(),
+}
+
+// Returns the cell of the first column that has this role.
+pub fn Layout.cell(self, cells: [Text], role: Role) -> Str? {
+  (try cells.get(try @roles.find(role)))[..]
+}
