@@ -71,7 +71,7 @@ fn read_row(cells: [Text], line: Size, layout: Layout) -> Row {
   for column in 0..min(cells.size, layout.roles.size) {
     role = layout.roles[column]
     cell = cells[column]
-    if is_placeholder(cell) { continue }
+    if stamps.is_placeholder(cell) { continue }
     if role == :date { (date, earliest) = (cell[..], 0) }
     if not role.has_time { continue }
 
@@ -86,11 +86,6 @@ fn read_row(cells: [Text], line: Size, layout: Layout) -> Row {
 
   row
 }
-
-const placeholder_characters = ascii_set("-: ")
-
-// Exports mark a missing punch with nothing at all, or with something such as --:--.
-fn is_placeholder(cell: Str) -> Bool { cell.bytes.all(byte => placeholder_characters.has(byte)) }
 
 fn read_minute(cell: Str, row_date: Str, earliest: Int, order: stamps.DateOrder) -> Minute {
   stamp = stamps.split(cell)

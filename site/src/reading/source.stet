@@ -52,3 +52,8 @@ pub fn Source.cells(self, line: Str) -> List<Text>? {
   rows = csv.rows(line, @separator) catch _ { return none }
   (try rows.first()).map(cell => "{cell.trim()}")
 }
+
+// The columns' headings are on the last of the lines before the rows.
+pub fn Source.headings(self, heading_lines: Size) -> List<Text> {
+  if heading_lines == 0 { [] } else { @cells(@line(heading_lines)) else [] }
+}

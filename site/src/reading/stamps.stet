@@ -13,6 +13,12 @@ const digits = ascii_set("0123456789")
 const date_separators = ascii_set("-/., ")
 const seconds_characters = ascii_set("0123456789:.")
 const zone_marks = ascii_set("Z+-")
+const placeholder_characters = ascii_set("-: ")
+
+// Exports mark a missing punch with nothing at all, or with something such as --:--.
+pub fn is_placeholder(cell: Str) -> Bool {
+  cell.bytes.all(byte => placeholder_characters.has(byte))
+}
 
 // A cell's date and its time, either of which may be empty.
 pub data Stamp { date: Str, time: Str }

@@ -1,0 +1,193 @@
+// A first guess at an export's layout. The page shows it, and the auditor can correct it.
+import ../shifts/punch { Direction }
+import ./layout { Layout, Role }
+import ./source { Source }
+import ./stamps { DateOrder }
+
+const most_heading_lines = 30
+const sampled_rows = 500
+const most_direction_words = 12
+
+const badge_words: List<Text> = ["badge", "card"]
+
+const id_words: List<Text> = [
+  "id", "userid", "empid", "enno", "employee", "emp", "worker", "user", "pin", "ac",
+]
+
+const direction_headings: List<Text> = [
+  "direction", "state", "status", "type", "checktype", "event", "punch", "inout",
+]
+
+const arrival_words: List<Text> = [
+  "in", "i", "arrival", "arrive", "entry", "checkin", "clockin", "timein", "intime",
+]
+
+const departure_words: List<Text> = [
+  "out", "o", "departure", "depart", "exit", "checkout", "clockout", "timeout", "outtime",
+]
+
+// A column with one of these words has times that nobody punched, such as the timetable's.
+const computed_words: List<Text> = [
+  "scheduled", "schedule", "sched", "planned", "shift", "late", "early", "total", "hours",
+  "duration",
+]
+
+// The words of a column's heading, and a sample of its filled cells.
+data Column { words: List<Text>, cells: List<Text> }
+
+fn Column.says(self, any_of: [Text]) -> Bool { @words.any(word => any_of.has(word)) }
+
+fn Column.is_mostly(self, fits: fn(Text) -> Bool) -> Bool { 2 * @cells.count(fits) > @cells.size }
+
+pub fn guess_layout(source: Source) -> Layout {
+  heading_lines = count_heading_lines(source)
+  columns = sample_columns(source, heading_lines)
+  roles = guess_roles(columns)
+  dates = columns.flat_map(column => column.cells.filter(cell => has_date(cell)))
+  var guessed = Layout { heading_lines, roles, date_order: guess_date_order(dates) }
+  guessed.words = guess_words(source, guessed)
+  guessed
+}
+
+// Lists the words in the direction column, each with its likely meaning.
+pub fn guess_words(source: Source, layout: Layout) -> Map<Text, Direction> {
+  var meanings = Map<Text, Direction>()
+  for line in source.lines[layout.heading_lines..] {
+    cells = source.cells(line) else continue
+    word = layout.cell(cells, :direction) else continue
+    if word.is_empty() or meanings.has(word) { continue }
+
+    // A word that's left out has no direction, so only those that aren't known may be.
+    meaning = direction_named(words_in(word))
+    if meaning != :unknown or meanings.size < most_direction_words { meanings[word] = meaning }
+  }
+
+  // Most clocks that use codes have 0 for in and 1 for out.
+  if meanings.has("0") and meanings.has("1") {
+    meanings["0"] = :arrival
+    meanings["1"] = :departure
+  }
+
+  meanings
+}
+
+// A report's title may come before the headings, and some exports have neither.
+fn count_heading_lines(source: Source) -> Size {
+  top = source.lines.first_items(most_heading_lines).map(line => source.cells(line) else [])
+  if top.find_where(cells => is_headings(cells)) is some(position) { return position + 1 }
+  top.find_where(cells => cells.any(cell => has_date(cell))) else 0
+}
+
+fn is_headings(cells: [Text]) -> Bool {
+  known = badge_words
+    + id_words
+    + arrival_words
+    + departure_words
+    + ["date", "time", "timestamp", "datetime"]
+  cells.count(cell => words_in(cell).any(word => known.has(word))) >= 2
+    and not cells.any(cell => has_date(cell))
+}
+
+fn sample_columns(source: Source, heading_lines: Size) -> List<Column> {
+  var rows = List<List<Text>>()
+  step = 1 + source.lines.size / sampled_rows
+  for i in heading_lines..source.lines.size by step {
+    rows.push(source.cells(source.lines[i]) else [])
+  }
+
+  headings = source.headings(heading_lines)
+  width = max(headings.size, rows.map(row => row.size).max() else 0)
+  List.filled_by(width, i => Column {
+    words: words_in(headings.get(i) else ""),
+    cells: rows
+      .filter(row => i < row.size and not stamps.is_placeholder(row[i]))
+      .map(row => row[i]),
+  })
+}
+
+fn guess_roles(columns: [Column]) -> List<Role> {
+  var roles = columns.map(role_by_itself)
+
+  // With a row for each day, any other times are totals, and a status is "Present" or the like.
+  if roles.has(:arrival) or roles.has(:departure) {
+    for edit role in roles {
+      if role is :time | :direction { role = :ignored }
+    }
+  } else if not roles.has(:direction) {
+    assign(edit roles, :direction, i => columns[i].says(direction_headings + ["out"]))
+  }
+
+  assign(edit roles, :badge, i => columns[i].says(badge_words))
+  assign(edit roles, :badge, i => columns[i].says(id_words) and not columns[i].says(["name"]))
+
+  // A column in which nothing repeats is likely to be a row number.
+  assign(edit roles, :badge, i => Set.of(columns[i].cells).size < columns[i].cells.size)
+  assign(edit roles, :badge, _ => true)
+  roles
+}
+
+// Gives the role to the first spare column that fits, unless one has it already.
+fn assign(edit roles: List<Role>, role: Role, fits: fn(Int) -> Bool) {
+  for i in 0..roles.size {
+    if not roles.has(role) and roles[i] == :ignored and fits(i) { roles[i] = role }
+  }
+}
+
+fn role_by_itself(column: Column) -> Role {
+  // A spreadsheet may write a plain date with the time 00:00.
+  has_times = column.is_mostly(cell => time_in(cell) is not none)
+    and column.cells.any(cell => time_in(cell) != 0)
+  if has_times {
+    if column.says(computed_words) { return :ignored }
+    return match direction_named(column.words) {
+      :arrival => :arrival
+      :departure => :departure
+      :unknown => :time
+    }
+  }
+
+  if column.is_mostly(cell => has_date(cell)) { return :date }
+  if column.is_mostly(cell => direction_named(words_in(cell)) != :unknown)
+      and not column.says(badge_words + id_words) {
+    :direction
+  } else {
+    :ignored
+  }
+}
+
+// The best order reads the most dates. If several read them all, it's the one that puts them
+// closest together, since an export covers a month and not the first days of twelve.
+fn guess_date_order(dates: [Text]) -> DateOrder {
+  best = DateOrder.all.min_by(order => {
+    days = dates.filter_map(cell => stamps.read_day(stamps.split(cell).date, order))
+    (-days.size, (days.max() else 0) - (days.min() else 0))
+  })
+
+  best else :day_first
+}
+
+fn has_date(cell: Str) -> Bool {
+  DateOrder.all.any(order => stamps.read_day(stamps.split(cell).date, order) is not none)
+}
+
+fn time_in(cell: Str) -> Int? { stamps.read_time(stamps.split(cell).time) }
+
+fn direction_named(words: [Text]) -> Direction {
+  match (words.any(word => arrival_words.has(word)), words.any(word => departure_words.has(word))) {
+    (true, false) => :arrival
+    (false, true) => :departure
+    else => :unknown
+  }
+}
+
+// "ClockIn", "clock_in" and "CLOCK IN 2" all give "clock" and "in".
+fn words_in(text: Str) -> List<Text> {
+  var spaced = "", previous: Char = ' '
+  for letter in text.chars {
+    if letter is 'A'..='Z' and previous is 'a'..='z' { spaced.push(' ') }
+    spaced.push_char(if letter is 'a'..='z' | 'A'..='Z' { letter } else { ' ' })
+    previous = letter
+  }
+
+  spaced.words().list().map(word => word.lower_ascii())
+}

@@ -1,0 +1,45 @@
+import ./rows
+
+fn guessed(text: Str) -> Layout { guess_layout(source.from_text("a", text)) }
+
+test "a row for each punch" {
+  found = guessed(
+    "No.;Name;User ID;DateTime;Status\n1;A;7;2026-11-02 08:00;C/In\n2;A;7;2026-11-02 17:00;C/Out"
+  )
+  expect found.roles == [:ignored, :ignored, :badge, :time, :direction]
+  expect found.words.get("C/In") == :arrival and found.words.get("C/Out") == :departure
+}
+
+test "a row for each day, under a title, whose timetable isn't taken for punches" {
+  found = guessed("""
+    Printed,01/12/2026 09:00
+    Card,Date,Scheduled Out,TimeIn,TimeOut,OT,Status
+    7,11/13/2026 00:00,17:00,08:01,--:--,1:00,P
+    7,11/14/2026 00:00,17:00,07:58,18:02,1:00,P
+    """)
+  expect found.heading_lines == 2 and found.date_order == :month_first
+  expect found.roles == [:badge, :date, :ignored, :arrival, :departure, :ignored, :ignored]
+}
+
+test "an export with no headings" {
+  found = guessed("1\t7\t2026-11-02\t08:00\tIN\n2\t7\t2026-11-02\t17:00\tOUT")
+  expect found.heading_lines == 0
+  expect found.roles == [:ignored, :badge, :date, :time, :direction]
+}
+
+test "0 and 1 are in and out, and other codes are left for the auditor" {
+  found = guessed(
+    "USERID,CHECKTIME,CHECKTYPE\n7,2026-11-02 08:00,0\n7,2026-11-02 17:00,1\n7,2026-11-02 18:00,4"
+  )
+  expect found.words.values() == [:arrival, :departure, :unknown]
+}
+
+test "dates that read either way are taken to be close together" {
+  expect guessed("7,02/11/2026,08:00\n7,03/11/2026,08:00").date_order == :day_first
+  expect guessed("7,11/02/26,08:00\n7,11/03/26,08:00").date_order == :month_first
+}
+
+test "no text makes the reader panic" (text: Text) {
+  file = source.from_text("a", text)
+  _ = rows.read_rows(file, guess_layout(file))
+}
