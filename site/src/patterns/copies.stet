@@ -1,0 +1,106 @@
+// Searches for weeks that match too closely for chance. The search only proposes, and `line_up`
+// decides.
+import ../shifts/clock { minutes_a_day }
+import ../shifts/workdays { Week, Workday }
+import ./side_by_side { SideBySide, fewest_matching_days, line_up }
+
+// A match counts if chance would give fewer than this many like it, among all of the file's weeks.
+const most_coincidences = 0.01
+
+// A day's punches as minutes since its midnight, and its place in the week.
+data Pattern { weekday: Int, times: List<Int> }
+
+// The positions of the weeks that have a pattern, and how likely any day is to have it by chance.
+data Sightings { weeks: List<Int> = [], chance: F64 = 1.0 }
+
+// `by_week` has the positions in `sightings` of each week's days.
+data Index { sightings: List<Sightings>, by_week: List<List<Int>> }
+
+// Each group's weeks all match the one that's on their left, and no week is in two groups.
+pub fn copied_weeks(weeks: [Week]) -> List<List<SideBySide>> {
+  index = index_of(weeks)
+  pairs_of_weeks = F64(weeks.size) * F64(weeks.size - 1) / 2.0
+  highest_chance = most_coincidences / pairs_of_weeks
+
+  var groups = List<List<SideBySide>>(), is_grouped = List.filled(weeks.size, false)
+  for first, week in weeks {
+    if is_grouped[first] or index.chance_of_match(first, first) > highest_chance { continue }
+
+    var group = List<SideBySide>()
+    for other in index.candidates_after(first) {
+      if is_grouped[other] or index.chance_of_match(first, other) > highest_chance { continue }
+      group.push(line_up(week, weeks[other]) else continue)
+      is_grouped[other] = true
+    }
+
+    if not group.is_empty() { groups.push(group) }
+  }
+
+  groups
+}
+
+fn Index.chance_of_match(self, first: Int, second: Int) -> F64 {
+  var chance = 1.0
+  for pattern in @by_week[first] {
+    if @by_week[second].has(pattern) { chance *= @sightings[pattern].chance }
+  }
+
+  chance
+}
+
+// Any four of a week's days include one that isn't among its three commonest. Leaving those three
+// out keeps the search quick where thousands of badges share a timetable.
+fn Index.candidates_after(self, week: Int) -> List<Int> {
+  rarest_first = @by_week[week].sorted_by(pattern => @sightings[pattern].weeks.size)
+  var found = Set<Int>()
+  for pattern in rarest_first.first_items(max(0, rarest_first.size - fewest_matching_days + 1)) {
+    for other in @sightings[pattern].weeks {
+      if other > week { found.add(other) }
+    }
+  }
+
+  found.keys().sorted()
+}
+
+fn index_of(weeks: [Week]) -> Index {
+  var positions = Map<Pattern, Int>(), sightings = List<Sightings>(), by_week = List<List<Int>>()
+  for number, week in weeks {
+    by_week.push([])
+    for day in week.days {
+      position = positions.get_or_insert(pattern_of(day), sightings.size)
+      if position == sightings.size { sightings.push(Sightings {}) }
+      sightings[position].weeks.push(number)
+      by_week[number].push(position)
+    }
+  }
+
+  estimate_chances(positions, edit sightings)
+  Index { sightings, by_week }
+}
+
+// A day's chance is how often its times turn up on the other days of the week. Its own weekday is
+// left out, or a week that was copied to everyone would look ordinary.
+fn estimate_chances(positions: Map<Pattern, Int>, edit sightings: List<Sightings>) {
+  var with_times = Map<List<Int>, Int>(), on_weekday = [0; 7]
+  for pattern, position in positions {
+    with_times.get_or_insert(pattern.times, 0) += sightings[position].weeks.size
+    on_weekday[pattern.weekday] += sightings[position].weeks.size
+  }
+
+  for pattern, position in positions {
+    elsewhere = (with_times.get(pattern.times) else 0) - sightings[position].weeks.size
+    other_days = on_weekday.sum() - on_weekday[pattern.weekday]
+    sightings[position].chance = F64(elsewhere + 1) / F64(other_days + 1)
+  }
+}
+
+fn pattern_of(day: Workday) -> Pattern {
+  midnight = day.day() * minutes_a_day
+  Pattern {
+    weekday: day.day() % 7,
+    times: day.shifts.flat_map(shift => [
+      shift.arrival.at - midnight,
+      shift.departure.at - midnight,
+    ]),
+  }
+}
