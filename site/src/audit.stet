@@ -1,0 +1,55 @@
+// The page's state: the open file, and all that follows from it.
+import widgets/toasts
+import ./reading/guess
+import ./reading/layout { Layout }
+import ./reading/rows { Reading, read_rows }
+import ./reading/source { Source }
+import ./sample
+import ./shifts/limits { Limits }
+import ./shifts/timesheet { rebuild }
+
+pub var file: Source? = none
+pub var file_layout = Layout {}
+
+// The views start over whenever this changes.
+pub var files_opened = 0
+
+pub live chosen_limits = Limits {}
+
+pub live reading = if @file is some(open) { read_rows(open, @file_layout) } else { Reading {} }
+pub live punches = @reading.punches
+pub live sheet = rebuild(@punches, @chosen_limits)
+
+pub action open_files(files: List<File>) {
+  restart if running
+
+  [chosen] = files[..] else {
+    toasts.show("Open one export at a time.", kind: :error)
+    return
+  }
+
+  bytes = await Files.read_bytes(chosen) else {
+    toasts.show("That file couldn't be opened.", kind: :error)
+    return
+  }
+
+  opened = source.from_bytes(Files.name(chosen), bytes) catch refusal {
+    toasts.show(refusal.message, kind: :error, duration: 12s)
+    return
+  }
+
+  examine(opened)
+}
+
+pub fn open_sample() { examine(source.from_text(sample.file_name, sample.text())) }
+
+fn examine(take opened: Source) {
+  @file_layout = guess.guess_layout(opened)
+  @file = opened
+  @files_opened += 1
+}
+
+// Returns a line of the open file, just as it was written.
+pub fn quote(line: Int) -> Text {
+  if @file is some(open) { open.line(line) } else { "" }
+}

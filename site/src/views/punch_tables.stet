@@ -1,0 +1,127 @@
+// Between them, these two tables hold every punch.
+import fields
+import time
+import extra/data_table { DataTable, column }
+import ../audit
+import ../shifts/clock { date_of, day_of, day_text, length_text, time_text }
+import ../shifts/pairing { Shift, Unpaired }
+
+data ShiftRow {
+  id: Int,
+  badge: Text,
+  date: time.Date,
+  arrival: Text,
+  departure: Text,
+  minutes: Int,
+  kind: Text,
+  lines: Text,
+}
+
+ShiftRow is fields.Fields
+
+fn shift_row(id: Int, shift: Shift) -> ShiftRow {
+  (arrival, departure) = (shift.arrival, shift.departure)
+  ShiftRow {
+    id,
+    badge: arrival.badge,
+    date: date_of(day_of(arrival.at)),
+    arrival: time_text(arrival.at),
+    departure: time_text(departure.at),
+    minutes: shift.minutes(),
+    kind: if day_of(departure.at) > day_of(arrival.at) { "Overnight" } else { "Same day" },
+    lines: if arrival.line == departure.line {
+      "{arrival.line}"
+    } else {
+      "{arrival.line}, {departure.line}"
+    },
+  }
+}
+
+pub view ShiftTable() {
+  live rows = List.filled_by(
+    audit.sheet.pairing.shifts.size,
+    i => shift_row(i, audit.sheet.pairing.shifts[i]),
+  )
+  live columns = [
+    column("badge", "Badge"),
+    column("date", "Date"),
+    column("arrival", "In"),
+    column("departure", "Out"),
+    column("kind", "Kind", filter: true),
+    column("minutes", "Length", searchable: false),
+    column("lines", "Lines in the file", sortable: false, numeric: true, searchable: false),
+  ]
+  live table = data_table.table(@rows, row => "{row.id}", @columns)
+
+  <section class="panel stack">
+    <p class="muted">
+      "A shift is an arrival and the departure that comes straight after it, so a day with a punched lunch has two."
+    </p>
+    <DataTable table={@table} label="Shifts" empty="No arrival could be paired with a departure.">
+      view cell(row, field) {
+        match field {
+          "date" => "{day_text(row.date.day_number())}"
+          "minutes" => "{length_text(row.minutes)}"
+          else => "{@table.cell_text(row, field)}"
+        }
+      }
+    </DataTable>
+  </section>
+}
+
+data UnpairedRow {
+  id: Int,
+  badge: Text,
+  date: time.Date,
+  punch: Text,
+  reason: Text,
+  line: Int,
+  text: Text,
+}
+
+UnpairedRow is fields.Fields
+
+fn unpaired_row(id: Int, lone: Unpaired) -> UnpairedRow {
+  punch = lone.punch
+  UnpairedRow {
+    id,
+    badge: punch.badge,
+    date: date_of(day_of(punch.at)),
+    punch: time_text(punch.at),
+    reason: lone.reason.label,
+    line: punch.line,
+    text: audit.quote(punch.line),
+  }
+}
+
+pub view UnpairedTable() {
+  live rows = List.filled_by(
+    audit.sheet.pairing.unpaired.size,
+    i => unpaired_row(i, audit.sheet.pairing.unpaired[i]),
+  )
+  live columns = [
+    column("badge", "Badge"),
+    column("date", "Date"),
+    column("punch", "Time"),
+    column("reason", "Reason", filter: true),
+    column("line", "Line"),
+    column("text", "As written in the file", sortable: false),
+  ]
+  live table = data_table.table(@rows, row => "{row.id}", @columns)
+
+  <section class="panel stack">
+    <p class="muted">
+      "These punches have no partner, and none is made up for them. They add no hours, so the real totals may be higher."
+    </p>
+    <DataTable table={@table} label="Unpaired punches" empty="No punch is left unpaired.">
+      view cell(row, field) {
+        match field {
+          "date" => "{day_text(row.date.day_number())}"
+          "line" => "{row.line}"
+          "text" => <samp>{row.text}</samp>
+          else => "{@table.cell_text(row, field)}"
+        }
+      }
+    </DataTable>
+  </section>
+}

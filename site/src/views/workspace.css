@@ -1,0 +1,15 @@
+.workspace {
+  display: grid;
+  grid-template-columns: minmax(0, 1fr);
+  gap: 1rem;
+  max-width: 84rem;
+  margin-inline: auto;
+  padding: 1.25rem var(--gutter) 3rem;
+}
+
+.summary { display: flex; flex-wrap: wrap; gap: 0.75rem 2rem; justify-content: space-between }
+h1 { font-size: 1.5rem; overflow-wrap: anywhere }
+
+.ledger { display: flex; gap: 1rem; color: var(--muted-foreground); text-align: center }
+.ledger b, .ledger i { display: block; font: 600 1.5rem / 1.25 var(--font-heading) }
+.ledger b { color: var(--foreground) }

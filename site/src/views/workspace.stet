@@ -1,0 +1,56 @@
+import widgets/tabs
+import ../audit
+import ../shifts/clock { day_of, format_day, length_text }
+import ./punch_tables { ShiftTable, UnpairedTable }
+
+table Section | label: Str {
+  shifts      | "Shifts"
+  unpaired    | "Unpaired"
+}
+
+pub view Workspace(name: Str) {
+  var section = Section.shifts
+
+  <main class="workspace">
+    <Summary name={name}/>
+    <tabs.Tabs
+      id="sections"
+      class="screen-only"
+      aria-label="Sections"
+      items={Section.all}
+      selected={@section}
+      on.select={@section = value}
+    >
+      view label(tab) { {tab.label} }
+    </tabs.Tabs>
+    <tabs.Panel id="sections">
+      match @section {
+        :shifts => <ShiftTable/>
+        :unpaired => <UnpairedTable/>
+      }
+    </tabs.Panel>
+  </main>
+}
+
+view Summary(name: Str) {
+  live days = audit.punches.map(punch => day_of(punch.at))
+  live badges = Set.of(audit.punches.map(punch => punch.badge)).size
+  live minutes = audit.sheet.days.sum(day => day.minutes)
+
+  <header class="summary">
+    <hgroup>
+      <h1>{name}</h1>
+      if @days.min() is some(first) and @days.max() is some(last) {
+        period = "{format_day(first, "%-d %b %Y")} to {format_day(last, "%-d %b %Y")}"
+        <p>"{period} · {@badges.with_noun("badge", "badges")} · {length_text(@minutes)} worked"</p>
+      }
+    </hgroup>
+    <p class="ledger">
+      <span><b>{audit.punches.size.with_commas()}</b>" punches"</span>
+      <i>" = "</i>
+      <span><b>"2 × {audit.sheet.pairing.shifts.size.with_commas()}"</b>" shifts"</span>
+      <i>" + "</i>
+      <span><b>{audit.sheet.pairing.unpaired.size.with_commas()}</b>" unpaired"</span>
+    </p>
+  </header>
+}
