@@ -18,6 +18,7 @@
 }
 
 body { background: var(--desk) }
+h1, h2, h3, p, figure { margin: 0 }
 samp { font: 0.8rem var(--mono); white-space: pre-wrap; overflow-wrap: anywhere }
 
 .page { min-height: 100dvh; border-radius: 0; print-color-adjust: exact }
@@ -34,8 +35,8 @@ samp { font: 0.8rem var(--mono); white-space: pre-wrap; overflow-wrap: anywhere 
   color: #f6f2e9;
 }
 
-.masthead button { border-color: #fff5; background: none; color: inherit }
-.masthead button:hover { background: #fff2 }
+.masthead button { background: #fff2; color: inherit }
+.masthead button:hover { background: #fff3 }
 .wordmark { display: flex; gap: 0.6rem; align-items: center; font: 600 1.15rem / 1.1 var(--font-heading) }
 
 .panel {
@@ -43,7 +44,7 @@ samp { font: 0.8rem var(--mono); white-space: pre-wrap; overflow-wrap: anywhere 
   padding: clamp(0.75rem, 2vw, 1.5rem);
   border: 1px solid var(--border);
   border-radius: var(--radius);
-  background: var(--card);
+  background: var(--background);
 }
 
 .eyebrow {

@@ -1,5 +1,5 @@
-import test_tabs { css, open_tab, role }
-import ./page_helpers { drop, open_export, small_export }
+import test_tabs { css, role }
+import ./page_helpers { drop, open_export, open_sample, small_export, table_rows }
 
 with test_tabs
 
@@ -10,7 +10,7 @@ test "every punch of a dropped file is in a shift or listed as unpaired" {
   expect tab.texts(css(".ledger b")) == ["7", "2 × 3", "1"]
 
   tab.click(role(:tab, "Shifts"))
-  expect tab.texts(css("tbody td")).chunks(7).list().map(row => row.join("|")) == [
+  expect table_rows(tab, "main", 7) == [
     "7|Mon 2 Nov|08:00|18:30|Same day|10h 30m|2, 3",
     "7|Wed 4 Nov|08:01|17:01|Same day|9h|7, 8",
     "9|Mon 2 Nov|22:00|06:05|Overnight|8h 05m|4, 5",
@@ -29,8 +29,7 @@ test "a file that can't be used is refused, and the open one stays" {
 }
 
 test "a short file can replace the sample" {
-  tab = open_tab("/")
-  tab.click("Try a sample month")
+  tab = open_sample()
   tab.click(role(:tab, "Unpaired"))
   drop(tab, small_export)
   expect tab.texts(css(".ledger b")) == ["7", "2 × 3", "1"]

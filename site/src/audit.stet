@@ -4,6 +4,7 @@ import ./reading/guess
 import ./reading/layout { Layout }
 import ./reading/rows { Reading, read_rows }
 import ./reading/source { Source }
+import ./report/hours_findings { hours_findings }
 import ./sample
 import ./shifts/limits { Limits }
 import ./shifts/timesheet { rebuild }
@@ -19,6 +20,7 @@ pub live chosen_limits = Limits {}
 pub live reading = if @file is some(open) { read_rows(open, @file_layout) } else { Reading {} }
 pub live punches = @reading.punches
 pub live sheet = rebuild(@punches, @chosen_limits)
+pub live findings = hours_findings(@sheet, @chosen_limits)
 
 pub action open_files(files: List<File>) {
   restart if running

@@ -2,7 +2,7 @@ import test_tabs { BrowserTab, css, open_tab }
 
 pub fn drop(tab: BrowserTab, text: Str, name: Str = "punches.csv") {
   tab.add_file(name, "text/csv", text.bytes)
-  tab.drop_files(css(".page"), [name])
+  tab.drop_files(css(".wordmark"), [name])
 }
 
 pub fn open_export(text: Str) -> BrowserTab {
@@ -20,4 +20,33 @@ pub const small_export = """
   7,2026-11-03,07:58,IN
   7,2026-11-04,08:01,IN
   7,2026-11-04,17:01,OUT
+  """
+
+pub fn open_sample() -> BrowserTab {
+  tab = open_tab("/")
+  tab.click("Try a sample month")
+  tab
+}
+
+// Returns the rows of the table inside `within`, each with bars between its `width` cells.
+pub fn table_rows(tab: BrowserTab, within: Str, width: Int) -> List<Text> {
+  tab.texts(css("{within} tbody td")).chunks(width).list().map(row => row.join("|"))
+}
+
+pub fn titles(tab: BrowserTab) -> List<Text> { tab.texts(css(".findings nav b")) }
+
+pub fn open_finding(tab: BrowserTab, title: Str) { tab.click(css(".findings nav b", text: title)) }
+
+// Badge 7 works for seven days running, 65h 30m in all. Badge 9's punches can't be paired.
+pub const long_week = """
+  Badge,Date,In,Out
+  7,02/11/2026,08:01,17:01
+  7,03/11/2026,08:02,22:32
+  7,04/11/2026,07:03,18:03
+  7,05/11/2026,08:04,17:04
+  7,06/11/2026,08:06,17:06
+  7,07/11/2026,08:07,17:07
+  7,08/11/2026,08:08,12:08
+  9,02/11/2026,08:01,
+  9,03/11/2026,08:02,06:02
   """

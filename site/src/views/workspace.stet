@@ -1,15 +1,18 @@
 import widgets/tabs
 import ../audit
 import ../shifts/clock { day_of, format_day, length_text }
+import ./findings { Findings }
 import ./punch_tables { ShiftTable, UnpairedTable }
 
 table Section | label: Str {
+  findings    | "Findings"
   shifts      | "Shifts"
   unpaired    | "Unpaired"
 }
 
 pub view Workspace(name: Str) {
-  var section = Section.shifts
+  var section = Section.findings
+  var open_finding = ""
 
   <main class="workspace">
     <Summary name={name}/>
@@ -25,6 +28,7 @@ pub view Workspace(name: Str) {
     </tabs.Tabs>
     <tabs.Panel id="sections">
       match @section {
+        :findings => <Findings open_id={edit @open_finding}/>
         :shifts => <ShiftTable/>
         :unpaired => <UnpairedTable/>
       }

@@ -1,0 +1,46 @@
+import ../shifts/clock { Day }
+import ../shifts/punch { Punch }
+
+// The only sentence about fraud that a finding ever comes with.
+pub const caution = "A finding is a reason to ask a question. It is not proof of fraud."
+
+pub table Kind | heading: Str {
+  over_limit   | "Outside your limits"
+  missing      | "Gaps in the record"
+}
+
+// One instance of a broken limit. `amount_text` says what `amount` is, with its unit.
+pub data Case {
+  badge: Text,
+  first: Day,
+  last: Day,
+  amount: Int,
+  amount_text: Text,
+  punches: List<Punch>,
+}
+
+pub type Evidence = cases(heading: Text, cases: List<Case>) | rows_alone
+
+// None of the wording names a badge, since the factory can tell whose each one is.
+pub data Finding {
+  // This stays the same when a change of limits leaves the finding standing.
+  key id: Text,
+  kind: Kind,
+  title: Text,
+  summary: Text,
+  question: Text,
+  other_explanation: Text,
+  method: Text,
+  evidence: Evidence,
+  punches: List<Punch>,
+} where punches.size > 0
+
+pub fn Finding.badges(self) -> List<Text> { badges_of(@punches) }
+
+pub fn badges_of(punches: [Punch]) -> List<Text> {
+  Set.of(punches.map(punch => punch.badge)).keys().sorted_by(badge => (badge.size, badge[..]))
+}
+
+pub fn count_badges(punches: [Punch]) -> Text {
+  badges_of(punches).size.with_noun("badge", "badges")
+}

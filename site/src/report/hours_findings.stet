@@ -1,0 +1,145 @@
+// Puts broken limits and missing punches into words.
+import ../shifts/breaches { Breach }
+import ../shifts/clock { day_of, day_text, length_text }
+import ../shifts/limits { Limits }
+import ../shifts/timesheet { Timesheet }
+import ../shifts/workdays { punches_of }
+import ./finding { Case, Finding, count_badges }
+
+pub fn hours_findings(sheet: Timesheet, limits: Limits) -> List<Finding> {
+  long_days(sheet, limits)
+    + long_weeks(sheet, limits)
+    + short_rests(sheet, limits)
+    + long_streaks(sheet, limits)
+    + missing_punches(sheet)
+    + distant_punches(sheet, limits)
+}
+
+// The largest amount comes first.
+fn cases_of(found: [Breach], describe: fn(Int) -> Text) -> List<Case> {
+  found.sorted_by(breach => -breach.amount).map(breach => Case {
+    badge: breach.days[0].badge,
+    first: breach.days[0].day(),
+    last: breach.days[breach.days.size - 1].day(),
+    amount: breach.amount,
+    amount_text: describe(breach.amount),
+    punches: punches_of(breach.days),
+  })
+}
+
+fn long_days(sheet: Timesheet, limits: Limits) -> List<Finding> {
+  cases = cases_of(breaches.long_days(sheet.days, limits), length_text)
+  worst = cases.first() else return []
+  limit = length_text(limits.day())
+  [
+    Finding {
+      id: "long-days",
+      kind: :over_limit,
+      title: "{cases.size.with_noun("working day", "working days")} over {limit}",
+      summary: "The longest was {worst.amount_text}, on {day_text(worst.first)}. Your limit is {length_text(limits.regular_day)} plus {length_text(limits.daily_overtime)} of overtime.",
+      question: "Some working days ran past {limit}, as on {day_text(worst.first)}. Who approved that overtime, could workers decline it, and may we see how it was paid?",
+      other_explanation: "Time on the clock can include a meal that wasn't punched, or a wait for transport. You can allow for a meal in your limits.",
+      method: "The shifts of one working day are added up, and work past midnight counts toward the day on which it began.",
+      evidence: :cases("Worked", cases),
+      punches: cases.flat_map(case => case.punches),
+    },
+  ]
+}
+
+fn long_weeks(sheet: Timesheet, limits: Limits) -> List<Finding> {
+  cases = cases_of(breaches.long_weeks(sheet.weeks, limits), length_text)
+  worst = cases.first() else return []
+  limit = length_text(limits.week)
+  [
+    Finding {
+      id: "long-weeks",
+      kind: :over_limit,
+      title: "{cases.size.with_noun("working week", "working weeks")} over {limit}",
+      summary: "The longest was {worst.amount_text}, from {day_text(worst.first)} to {day_text(worst.last)}.",
+      question: "Which orders were due around {day_text(worst.last)}, and what is done when a worker's week is about to pass {limit}?",
+      other_explanation: "Some codes allow longer weeks in exceptional circumstances, and the factory's week may begin on another day.",
+      method: "Each badge's working days are added up in weeks that begin on {limits.week_start.label}. A week at either end of the file may be incomplete.",
+      evidence: :cases("Worked", cases),
+      punches: cases.flat_map(case => case.punches),
+    },
+  ]
+}
+
+fn short_rests(sheet: Timesheet, limits: Limits) -> List<Finding> {
+  var cases = cases_of(breaches.short_rests(sheet.days, limits), length_text)
+  cases.sort_by(case => case.amount)
+  worst = cases.first() else return []
+  [
+    Finding {
+      id: "short-rests",
+      kind: :over_limit,
+      title: "{cases.size.with_noun("rest", "rests")} shorter than {length_text(limits.rest)}",
+      summary: "The shortest was {worst.amount_text}, before work began on {day_text(worst.last)}.",
+      question: "After a late finish, is the next start put back? What happened before {day_text(worst.last)}?",
+      other_explanation: "A change from nights to days, or a swap between workers, can shorten a single rest.",
+      method: "A rest runs from the last departure of one working day to the first arrival of the next.",
+      evidence: :cases("Rest", cases),
+      // A day can be in two cases, with a short rest on each side.
+      punches: Set.of(cases.flat_map(case => case.punches)).keys(),
+    },
+  ]
+}
+
+fn long_streaks(sheet: Timesheet, limits: Limits) -> List<Finding> {
+  cases = cases_of(breaches.long_streaks(sheet.days, limits), days => days.with_noun("day", "days"))
+  worst = cases.first() else return []
+  [
+    Finding {
+      id: "long-streaks",
+      kind: :over_limit,
+      title: "{cases.size.with_noun("stretch", "stretches")} with no day off",
+      summary: "The longest was {worst.amount_text} in a row, and your limit is {limits.days_in_a_row}.",
+      question: "The records show work with no day off from {day_text(worst.first)} to {day_text(worst.last)}. Was that agreed with the workers, and when was the rest day made up?",
+      other_explanation: "A rest day may have been moved to join a holiday, which some laws allow.",
+      method: "Working days are counted until the badge has been off the clock for 24 hours.",
+      evidence: :cases("In a row", cases),
+      punches: cases.flat_map(case => case.punches),
+    },
+  ]
+}
+
+fn missing_punches(sheet: Timesheet) -> List<Finding> {
+  lone = sheet.pairing.unpaired.filter(it => it.reason is :no_departure | :no_arrival)
+  punches = lone.map(it => it.punch)
+  by_day = punches.group_by(punch => day_of(punch.at)).map((day, group) => (group.size, day))
+  (most, worst_day) = by_day.max() else return []
+  arrivals = lone.count(it => it.reason == :no_departure)
+  [
+    Finding {
+      id: "missing-punches",
+      kind: :missing,
+      title: "{lone.size.with_noun("punch", "punches")} with no partner",
+      summary: "The file has {arrivals.with_noun("arrival", "arrivals")} with no departure, and {(lone.size - arrivals).with_noun("departure", "departures")} with no arrival. {day_text(worst_day)} has {most} of them. They add no hours, so the real totals may be higher.",
+      question: "When a punch is missing, as on {day_text(worst_day)}, how are the hours worked out for pay? May we see the gate log and the payslips for that day?",
+      other_explanation: "People forget to punch, clocks lose power, and an export can begin or end in the middle of a night shift.",
+      method: "An arrival is paired only if the badge's very next punch is a departure. Double taps aren't counted here.",
+      evidence: :rows_alone,
+      punches,
+    },
+  ]
+}
+
+// These could be the longest shifts of all, so they get a finding of their own.
+fn distant_punches(sheet: Timesheet, limits: Limits) -> List<Finding> {
+  punches = sheet.pairing.unpaired.filter(it => it.reason == :too_far_apart).map(it => it.punch)
+  first = punches.first() else return []
+  longest = length_text(limits.longest_shift)
+  [
+    Finding {
+      id: "distant-punches",
+      kind: :missing,
+      title: "{(punches.size / 2).with_noun("departure", "departures")} over {longest} after arriving",
+      summary: "For {count_badges(punches)}, an arrival and the next departure are too far apart to pair. They add no hours. If the shifts were real, raise the longest shift in your limits.",
+      question: "Did anyone who arrived on {day_text(day_of(first.at))} work on for more than {longest}? May we see the gate log?",
+      other_explanation: "A missed departure and then a missed arrival look like one very long shift.",
+      method: "An arrival and a departure are paired only if they're at most {longest} apart.",
+      evidence: :rows_alone,
+      punches,
+    },
+  ]
+}
