@@ -54,6 +54,17 @@ samp { font: 0.8rem var(--mono); white-space: pre-wrap; overflow-wrap: anywhere 
   text-transform: uppercase;
 }
 
+.key { color: var(--muted-foreground); font-size: 0.8rem; white-space: nowrap }
+
+.key i {
+  display: inline-block;
+  width: 0.7rem;
+  height: 0.7rem;
+  margin-right: 0.35rem;
+  border-radius: 2px;
+  background: var(--ordinary);
+}
+
 @media print {
   body { background: none }
   .masthead, .screen-only { display: none !important }

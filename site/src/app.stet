@@ -1,6 +1,7 @@
 import icons { Icon }
 import uploads
 import widgets/toasts
+import widgets/tooltips
 import ./audit
 import ./views/welcome { Welcome }
 import ./views/workspace { Workspace }
@@ -22,5 +23,6 @@ view Page() {
       <Welcome/>
     }
     <toasts.ToastList/>
+    <tooltips.Tooltips delay={80ms}/>
   </uploads.DropZone>
 }

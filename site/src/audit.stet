@@ -4,7 +4,7 @@ import ./reading/guess
 import ./reading/layout { Layout }
 import ./reading/rows { Reading, read_rows }
 import ./reading/source { Source }
-import ./report/hours_findings { hours_findings }
+import ./report/examine { all_findings }
 import ./sample
 import ./shifts/limits { Limits }
 import ./shifts/timesheet { rebuild }
@@ -20,7 +20,7 @@ pub live chosen_limits = Limits {}
 pub live reading = if @file is some(open) { read_rows(open, @file_layout) } else { Reading {} }
 pub live punches = @reading.punches
 pub live sheet = rebuild(@punches, @chosen_limits)
-pub live findings = hours_findings(@sheet, @chosen_limits)
+pub live findings = all_findings(@punches, @sheet, @chosen_limits)
 
 pub action open_files(files: List<File>) {
   restart if running
@@ -40,12 +40,12 @@ pub action open_files(files: List<File>) {
     return
   }
 
-  examine(opened)
+  begin(opened)
 }
 
-pub fn open_sample() { examine(source.from_text(sample.file_name, sample.text())) }
+pub fn open_sample() { begin(source.from_text(sample.file_name, sample.text())) }
 
-fn examine(take opened: Source) {
+fn begin(take opened: Source) {
   @file_layout = guess.guess_layout(opened)
   @file = opened
   @files_opened += 1

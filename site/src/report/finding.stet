@@ -1,10 +1,13 @@
 import ../shifts/clock { Day }
 import ../shifts/punch { Punch }
+import ./charts { Chart }
 
 // The only sentence about fraud that a finding ever comes with.
 pub const caution = "A finding is a reason to ask a question. It is not proof of fraud."
 
 pub table Kind | heading: Str {
+  typed        | "May have been typed in"
+  trimmed      | "May have been trimmed"
   over_limit   | "Outside your limits"
   missing      | "Gaps in the record"
 }
@@ -19,7 +22,7 @@ pub data Case {
   punches: List<Punch>,
 }
 
-pub type Evidence = cases(heading: Text, cases: List<Case>) | rows_alone
+pub type Evidence = chart(Chart) | cases(heading: Text, cases: List<Case>) | rows_alone
 
 // None of the wording names a badge, since the factory can tell whose each one is.
 pub data Finding {

@@ -2,6 +2,7 @@
 import icons { Icon }
 import ../audit
 import ../report/finding { Finding, Kind, caution, count_badges }
+import ./chart { BarChart }
 import ./evidence_tables { Cases, SourceRows }
 
 pub view Findings(edit open_id: Text) {
@@ -53,6 +54,7 @@ view Detail(found: Finding) {
       <h2 id="finding-title" tabindex="-1">{found.title}</h2>
       <p class="account">{found.summary}</p>
     </header>
+    if found.evidence is :chart(bars) { <BarChart chart={bars}/> }
     <div class="advice">
       <section class="question">
         <h3 class="eyebrow">"Ask management"</h3>
@@ -66,7 +68,7 @@ view Detail(found: Finding) {
     </div>
     match found.evidence {
       :cases(heading, cases) => <Cases heading={heading} cases={cases} punches={found.punches}/>
-      :rows_alone => <SourceRows punches={found.punches}/>
+      :chart(_) | :rows_alone => <SourceRows punches={found.punches}/>
     }
     <p class="muted"><b>"How it was found. "</b>{found.method}</p>
   </article>

@@ -1,0 +1,14 @@
+import ../shifts/limits { Limits }
+import ../shifts/punch { Punch }
+import ../shifts/timesheet { Timesheet }
+import ./finding { Finding }
+import ./hours_findings { hours_findings }
+import ./minute_findings { minute_findings }
+import ./pileup_findings { pileup_findings }
+
+// Runs every check. The findings come in the order of their kinds.
+pub fn all_findings(punches: [Punch], sheet: Timesheet, limits: Limits) -> List<Finding> {
+  minute_findings(punches, sheet.days)
+    + pileup_findings(sheet, limits)
+    + hours_findings(sheet, limits)
+}

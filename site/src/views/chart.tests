@@ -1,0 +1,48 @@
+import test_tabs { css }
+import ../page_helpers { open_export, open_finding, table_rows, titles }
+
+with test_tabs
+
+fn bar(description: Str) -> Text { ".slot[aria-label='{description}']" }
+
+test "a pile-up is drawn against the limit" {
+  // Twelve days last from 9h 55m to 9h 58m, three of each. One lasts 9h 50m, and two 10h 01m.
+  var text = "Badge,Date,In,Out\n20,2026-11-02,08:00,17:50\n21,2026-11-02,08:00,18:01\n22,2026-11-02,08:00,18:01\n"
+  for i in 0..12 { text.add("{i},2026-11-{10 + i},08:00,17:{55 + i % 4}\n") }
+  tab = open_export(text)
+
+  expect titles(tab) == ["Departures pile up just below 10h", "2 working days over 10h"]
+  expect tab.texts(css(".account")) == [
+    "12 working days end in the last 10 minutes up to the daily overtime limit. That compares with 1 in the 10 minutes before, and 2 in the 10 minutes after.",
+  ]
+  expect tab.texts(css(".bar b")) == ["3", "9"] and tab.count(css(".bar")) == 4
+  expect tab.attribute(css(".slot.limit"), "aria-label") == "9h 56m to 10h: 9"
+  expect tab.attribute(css("{bar("9h 51m to 9h 55m: 3")} .bar"), "style") == "height: 33.3%;"
+  expect tab.count(css(".limit + {bar("10h 01m to 10h 05m: 2")}")) == 1
+}
+
+test "a fixed minute is drawn among everyone's arrivals" {
+  var text = "Badge,Date,In,Out\n9,2026-11-02,08:00,17:01\n9,2026-11-03,07:57,17:02\n"
+  for day in 2..=6 { text.add("7,2026-11-0{day},08:00,17:{5 * day}\n") }
+  tab = open_export(text)
+
+  expect titles(tab)
+    == ["Day after day, arrivals at exactly 08:00", "Times that keep ending in 0 or 5"]
+  expect tab.has_text(css(".account"), "For 1 badge, 5 of 5 working days begin at 08:00")
+  expect tab.texts(css("{bar("08:00: 6")} b")) == ["5"] and tab.count(css(bar("07:57: 1"))) == 1
+  expect table_rows(tab, ".source-rows", 5)[4] == "7|Fri 6 Nov|08:00 In|8|7,2026-11-06,08:00,17:30"
+
+  open_finding(tab, "Times that keep ending in 0 or 5")
+  expect tab.has_text(css(".account"), "For 1 badge, 10 of 10 punches")
+  expect tab.texts(css(".bar b")) == ["5", "1", "1", "1", "1", "1"]
+}
+
+test "a crowd at midnight is drawn with the minutes on both sides of it" {
+  var text = "Badge,Date,In,Out\n20,2026-11-02,15:00,23:58\n20,2026-11-03,15:00,23:58\n"
+  for i in 0..12 { text.add("{i},2026-11-02,15:{10 + i},00:00\n") }
+  tab = open_export(text)
+
+  expect titles(tab) == ["12 departures in one minute, at 00:00"]
+  expect tab.has_text(css(".account"), "On Tue 3 Nov, 12 badges punched at 00:00")
+  expect tab.count(css(bar("23:58: 1"))) == 1 and tab.count(css(bar("00:00: 12"))) == 1
+}
