@@ -1,3 +1,4 @@
+import ../patterns/side_by_side { SideBySide }
 import ../shifts/clock { Day }
 import ../shifts/punch { Punch }
 import ./charts { Chart }
@@ -6,6 +7,7 @@ import ./charts { Chart }
 pub const caution = "A finding is a reason to ask a question. It is not proof of fraud."
 
 pub table Kind | heading: Str {
+  copied       | "May have been copied"
   typed        | "May have been typed in"
   trimmed      | "May have been trimmed"
   over_limit   | "Outside your limits"
@@ -22,7 +24,11 @@ pub data Case {
   punches: List<Punch>,
 }
 
-pub type Evidence = chart(Chart) | cases(heading: Text, cases: List<Case>) | rows_alone
+pub type Evidence =
+  | side_by_side(List<SideBySide>)
+  | chart(Chart)
+  | cases(heading: Text, cases: List<Case>)
+  | rows_alone
 
 // None of the wording names a badge, since the factory can tell whose each one is.
 pub data Finding {
@@ -36,7 +42,7 @@ pub data Finding {
   method: Text,
   evidence: Evidence,
   punches: List<Punch>,
-} where punches.size > 0
+} where punches.size > 0 and (kind != :copied or evidence is :side_by_side([_, ..]))
 
 pub fn Finding.badges(self) -> List<Text> { badges_of(@punches) }
 

@@ -3,6 +3,7 @@ import icons { Icon }
 import ../audit
 import ../report/finding { Finding, Kind, caution, count_badges }
 import ./chart { BarChart }
+import ./copied_weeks { CopiedWeeks }
 import ./evidence_tables { Cases, SourceRows }
 
 pub view Findings(edit open_id: Text) {
@@ -54,22 +55,36 @@ view Detail(found: Finding) {
       <h2 id="finding-title" tabindex="-1">{found.title}</h2>
       <p class="account">{found.summary}</p>
     </header>
-    if found.evidence is :chart(bars) { <BarChart chart={bars}/> }
-    <div class="advice">
-      <section class="question">
-        <h3 class="eyebrow">"Ask management"</h3>
-        <p>{found.question}</p>
-      </section>
-      <section>
-        <h3 class="eyebrow">"What else could explain it"</h3>
-        <p>{found.other_explanation}</p>
-        <p class="muted">{caution}</p>
-      </section>
-    </div>
     match found.evidence {
-      :cases(heading, cases) => <Cases heading={heading} cases={cases} punches={found.punches}/>
-      :chart(_) | :rows_alone => <SourceRows punches={found.punches}/>
+      :side_by_side(group) => <CopiedWeeks group={group}><Advice found={found}/></CopiedWeeks>
+      :chart(bars) => {
+        <BarChart chart={bars}/>
+        <Advice found={found}/>
+        <SourceRows punches={found.punches}/>
+      }
+      :cases(heading, cases) => {
+        <Advice found={found}/>
+        <Cases heading={heading} cases={cases} punches={found.punches}/>
+      }
+      :rows_alone => {
+        <Advice found={found}/>
+        <SourceRows punches={found.punches}/>
+      }
     }
     <p class="muted"><b>"How it was found. "</b>{found.method}</p>
   </article>
+}
+
+view Advice(found: Finding) {
+  <div class="advice">
+    <section class="question">
+      <h3 class="eyebrow">"Ask management"</h3>
+      <p>{found.question}</p>
+    </section>
+    <section>
+      <h3 class="eyebrow">"What else could explain it"</h3>
+      <p>{found.other_explanation}</p>
+      <p class="muted">{caution}</p>
+    </section>
+  </div>
 }

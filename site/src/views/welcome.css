@@ -25,22 +25,8 @@ h1 em { color: var(--flag) }
 
 .cards { display: flex; justify-content: center }
 
-.paper {
-  width: 14rem;
-  padding: 1.1rem 1.1rem 1.75rem;
-  border-radius: 4px 22px 4px 4px;
-  background: #f1e2bc;
-  color: #3b3220;
-  font: 0.9rem var(--mono);
-  box-shadow: 0 12px 30px #2b200c33;
-  rotate: -4deg;
-}
-
-.paper + .paper { background: #f7ecd0; rotate: 3deg; translate: -0.25rem 1.5rem }
-.paper header, .paper p { display: flex; justify-content: space-between; padding-block: 0.7rem }
-.paper header { border-bottom: 3px double #3b322088 }
-.paper p { border-bottom: 1px solid #3b322033 }
-mark { padding-inline: 0.3rem; background: #e8832a38; color: #27336b }
+.example { width: 14.5rem; line-height: 1.9; rotate: -4deg }
+.example + .example { rotate: 3deg; translate: 0.4rem 1.5rem }
 
 .patterns {
   grid-column: 1 / -1;

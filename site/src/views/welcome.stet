@@ -1,6 +1,7 @@
 import icons { Icon }
 import uploads
 import ../audit
+import ./paper_card { CardRow, CardTime, PaperCard }
 
 pub view Welcome() {
   <main class="welcome">
@@ -23,8 +24,8 @@ pub view Welcome() {
       </div>
     </section>
     <div class="cards" aria-hidden="true">
-      <PaperCard badge="2303"/>
-      <PaperCard badge="2307"/>
+      <PaperCard class="example" badge="2303" rows={example_rows()}/>
+      <PaperCard class="example" badge="2307" rows={example_rows()}/>
     </div>
     <ul class="patterns">
       <li>
@@ -46,16 +47,14 @@ pub view Welcome() {
   </main>
 }
 
-const card_rows: List<(Text, Text, Text)> = [
+const example_week: List<(Text, Text, Text)> = [
   ("MON", "07:52", "17:09"), ("TUE", "07:47", "17:41"), ("WED", "07:58", "17:03"),
   ("THU", "07:49", "18:12"), ("FRI", "07:55", "17:06"), ("SAT", "07:44", "17:14"),
 ]
 
-view PaperCard(badge: Str) {
-  <div class="paper">
-    <header><span>"TIME CARD"</span><b>"№ {badge}"</b></header>
-    for (day, arrival, departure) in card_rows key day {
-      <p><span>{day}</span><mark>{arrival}</mark><mark>{departure}</mark></p>
-    }
-  </div>
+fn example_rows() -> List<CardRow> {
+  example_week.map(((day, arrival, departure)) => CardRow {
+    day,
+    times: [arrival, departure].map(text => CardTime { text, is_marked: true }),
+  })
 }

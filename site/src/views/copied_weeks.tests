@@ -1,0 +1,43 @@
+import test_tabs { css }
+import ../page_helpers { open_export, open_sample, table_rows, titles }
+
+with test_tabs
+
+test "a copied week shows each matching punch beside its twin, and marks no other" {
+  tab = open_export("""
+    Badge,Date,In,Out
+    7,2026-11-02,07:51,17:01
+    7,2026-11-03,07:52,17:02
+    7,2026-11-04,07:53,17:03
+    7,2026-11-05,07:54,17:04
+    7,2026-11-06,07:56,17:06
+    9,2026-11-09,07:51,17:01
+    9,2026-11-10,07:52,17:19
+    9,2026-11-11,07:53,17:03
+    9,2026-11-12,07:54,17:04
+    9,2026-11-13,07:56,17:06
+    """)
+
+  expect titles(tab) == ["The same week under 2 badges"]
+  rows = table_rows(tab, ".source-rows", 3)
+  expect rows.size == 8
+  expect rows[2] == "Wed 07:53 In|line 4 7,2026-11-04,07:53,17:03|line 9 9,2026-11-11,07:53,17:03"
+  marked = "07:51 17:01 07:53 17:03 07:54 17:04 07:56 17:06"
+  expect tab.texts(css(".paper mark")).join(" ") == "{marked} {marked}"
+  expect tab.texts(css(".paper + .paper p"))[1] == "Tue 10 Nov 07:52 17:19"
+}
+
+test "the sample shows each pattern that was planted, and no other" {
+  tab = open_sample()
+  expect tab.texts(css("nav :is([data-kind=copied], [data-kind=typed], [data-kind=trimmed]) b"))
+    == [
+      "The same week under 3 badges",
+      "Day after day, arrivals at exactly 08:00",
+      "14 departures in one minute, at 17:00",
+      "Times that keep ending in 0 or 5",
+      "Departures pile up just below 10h",
+    ]
+  expect tab.texts(css(".paper b")) == ["№ 2303", "№ 2307"] and tab.count(css("mark")) == 2 * 6 * 4
+  tab.type("Compare with", "Compare with 2311, week of 9 Nov")
+  expect tab.texts(css(".paper b")) == ["№ 2303", "№ 2311"] and tab.count(css("mark")) == 2 * 5 * 4
+}
