@@ -1,4 +1,5 @@
 // The page's state: the open file, and all that follows from it.
+import storage
 import widgets/toasts
 import ./reading/guess
 import ./reading/layout { Layout }
@@ -15,7 +16,10 @@ pub var file_layout = Layout {}
 // The views start over whenever this changes.
 pub var files_opened = 0
 
-pub live chosen_limits = Limits {}
+// The limits are all that's ever saved.
+live saved_limits = storage.slot("limits", Limits {})
+pub live chosen_limits = @saved_limits.value
+pub live has_own_limits = @saved_limits.found is not none
 
 pub live reading = if @file is some(open) { read_rows(open, @file_layout) } else { Reading {} }
 pub live punches = @reading.punches
@@ -50,6 +54,8 @@ fn begin(take opened: Source) {
   @file = opened
   @files_opened += 1
 }
+
+pub fn set_limits(chosen: Limits) { @saved_limits.set(chosen) }
 
 // Returns a line of the open file, just as it was written.
 pub fn quote(line: Int) -> Text {

@@ -1,5 +1,5 @@
 import json { Json }
-import ./clock { Weekday }
+import ./clock { Weekday, length_text }
 
 // The limits that the auditor supplies. Every length is in minutes.
 pub data Limits {
@@ -19,3 +19,14 @@ pub data Limits {
 pub Limits is Json
 
 pub fn Limits.day(self) -> Int { Int(@regular_day) + @daily_overtime }
+
+pub fn Limits.summary(self) -> Text {
+  var parts: List<Text> = [
+    "{length_text(@regular_day)} a day plus {length_text(@daily_overtime)} overtime",
+    "{length_text(@week)} a week from {@week_start.label}",
+    "{length_text(@rest)} rest",
+    "{Int(@days_in_a_row).with_noun("day", "days")} in a row",
+  ]
+  if @meal_break > 0 { parts.push("{length_text(@meal_break)} unpaid meal") }
+  parts.join(" · ")
+}

@@ -2,6 +2,7 @@ import widgets/tabs
 import ../audit
 import ../shifts/clock { day_of, format_day, length_text }
 import ./findings { Findings }
+import ./limits_form { LimitsBar }
 import ./punch_tables { ShiftTable, UnpairedTable }
 
 table Section | label: Str {
@@ -16,6 +17,7 @@ pub view Workspace(name: Str) {
 
   <main class="workspace">
     <Summary name={name}/>
+    <LimitsBar/>
     <tabs.Tabs
       id="sections"
       class="screen-only"
