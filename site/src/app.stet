@@ -18,7 +18,7 @@ view Page() {
       }
     </header>
     if audit.file is some(file) {
-      <Workspace key={audit.files_opened} name={file.name}/>
+      <Workspace key={audit.files_opened} file={file}/>
     } else {
       <Welcome/>
     }

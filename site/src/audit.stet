@@ -2,12 +2,15 @@
 import storage
 import widgets/toasts
 import ./reading/guess
-import ./reading/layout { Layout }
+import ./reading/layout { Layout, Role }
 import ./reading/rows { Reading, read_rows }
 import ./reading/source { Source }
+import ./reading/stamps { DateOrder }
+import ./report/caveats { caveats_of }
 import ./report/examine { all_findings }
 import ./sample
 import ./shifts/limits { Limits }
+import ./shifts/punch { Direction }
 import ./shifts/timesheet { rebuild }
 
 pub var file: Source? = none
@@ -23,6 +26,7 @@ pub live has_own_limits = @saved_limits.found is not none
 
 pub live reading = if @file is some(open) { read_rows(open, @file_layout) } else { Reading {} }
 pub live punches = @reading.punches
+pub live warnings = caveats_of(@reading)
 pub live sheet = rebuild(@punches, @chosen_limits)
 pub live findings = all_findings(@punches, @sheet, @chosen_limits)
 
@@ -56,6 +60,22 @@ fn begin(take opened: Source) {
 }
 
 pub fn set_limits(chosen: Limits) { @saved_limits.set(chosen) }
+
+pub fn set_role(column: Int, role: Role) {
+  direction_column = @file_layout.roles.find(:direction)
+  @file_layout.set_role(column, role)
+  if @file is some(open) and @file_layout.roles.find(:direction) != direction_column {
+    @file_layout.words = guess.guess_words(open, @file_layout)
+  }
+}
+
+pub fn set_meaning(word: Str, meaning: Direction) { @file_layout.words[word] = meaning }
+
+pub fn set_date_order(order: DateOrder) { @file_layout.date_order = order }
+
+pub fn set_heading_lines(count: Size) {
+  if @file is some(open) { @file_layout.heading_lines = min(count, open.lines.size) }
+}
 
 // Returns a line of the open file, just as it was written.
 pub fn quote(line: Int) -> Text {

@@ -22,6 +22,12 @@ pub data Layout {
   words: Map<Text, Direction> = Map(),
 }
 
+// Only one column can be the badge or the direction, so any that had the role gives it up.
+pub fn Layout.set_role(edit self, column: Int, role: Role) {
+  if role is :badge | :direction and @roles.find(role) is some(other) { @roles[other] = :ignored }
+  @roles[column] = role
+}
+
 // Returns the cell of the first column that has this role.
 pub fn Layout.cell(self, cells: [Text], role: Role) -> Str? {
   (try cells.get(try @roles.find(role)))[..]

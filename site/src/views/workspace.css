@@ -13,3 +13,14 @@ h1 { font-size: 1.5rem; overflow-wrap: anywhere }
 .ledger { display: flex; gap: 1rem; color: var(--muted-foreground); text-align: center }
 .ledger b, .ledger i { display: block; font: 600 1.5rem / 1.25 var(--font-heading) }
 .ledger b { color: var(--foreground) }
+
+.caveats {
+  display: flex;
+  flex-wrap: wrap;
+  gap: 0.25rem 0.5rem;
+  align-items: baseline;
+  padding: 0.75rem 1rem;
+  border: 1px solid var(--flag-fill);
+  border-radius: var(--radius);
+  background: var(--flag-wash);
+}

@@ -1,6 +1,8 @@
 import widgets/tabs
 import ../audit
+import ../reading/source { Source }
 import ../shifts/clock { day_of, format_day, length_text }
+import ./file_setup { FileSetup }
 import ./findings { Findings }
 import ./limits_form { LimitsBar }
 import ./punch_tables { ShiftTable, UnpairedTable }
@@ -9,15 +11,27 @@ table Section | label: Str {
   findings    | "Findings"
   shifts      | "Shifts"
   unpaired    | "Unpaired"
+  file        | "File"
 }
 
-pub view Workspace(name: Str) {
-  var section = Section.findings
+pub view Workspace(file: Source) {
+  // A file that gives no shifts has probably been misread.
+  var section: Section = if audit.sheet.days.is_empty() { :file } else { :findings }
   var open_finding = ""
 
   <main class="workspace">
-    <Summary name={name}/>
+    <Summary name={file.name}/>
     <LimitsBar/>
+    if not audit.warnings.is_empty() {
+      <div class="caveats" role="status">
+        for warning in audit.warnings { <p>{warning}</p> }
+        if @section != :file {
+          <button class="link screen-only" on.click={@section = :file}>
+            "See how it was read"
+          </button>
+        }
+      </div>
+    }
     <tabs.Tabs
       id="sections"
       class="screen-only"
@@ -33,6 +47,7 @@ pub view Workspace(name: Str) {
         :findings => <Findings open_id={edit @open_finding}/>
         :shifts => <ShiftTable/>
         :unpaired => <UnpairedTable/>
+        :file => <FileSetup file={file}/>
       }
     </tabs.Panel>
   </main>

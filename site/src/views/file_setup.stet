@@ -1,0 +1,109 @@
+// Shows how the file was read, and lets the auditor correct that.
+import fields
+import extra/data_table { DataTable, column }
+import ../audit
+import ../reading/layout { Role }
+import ../reading/source { Source }
+import ../reading/stamps { DateOrder }
+import ../shifts/punch { Direction }
+
+const examples_shown = 3
+
+pub view FileSetup(file: Source) {
+  live heading_lines = audit.file_layout.heading_lines
+  live headings = file.headings(@heading_lines)
+  live examples =
+    file.lines[@heading_lines..].first_items(examples_shown).filter_map(line => file.cells(line))
+
+  <div class="stack">
+    <section class="panel stack">
+      <hgroup>
+        <h2>"How the file was read"</h2>
+        <p>
+          "These are guesses, so check them. It needs a badge, a date, and either a punch time with in or out, or arrival and departure times."
+        </p>
+      </hgroup>
+      <div class="file-columns">
+        for i, role in audit.file_layout.roles key i {
+          <div class="file-column" class.ignored={role == :ignored}>
+            <b>
+              if @headings.get(i) is some(heading) and heading != "" {
+                {heading}
+              } else {
+                "Column {i + 1}"
+              }
+            </b>
+            <select
+              aria-label="Column {i + 1} holds"
+              value={role}
+              on.change={audit.set_role(i, value)}
+            >
+              for choice in Role.all { <option value={choice.name}>{choice.label}</option> }
+            </select>
+            for row, cells in @examples key row { <samp>{cells.get(i) else ""}</samp> }
+          </div>
+        }
+      </div>
+      <div class="settings">
+        <label>
+          "Dates are written"
+          <select value={audit.file_layout.date_order} on.change={audit.set_date_order(value)}>
+            for order in DateOrder.all { <option value={order.name}>{order.label}</option> }
+          </select>
+        </label>
+        <label>
+          "Lines before the punches"
+          <input
+            inputmode="numeric"
+            value={@heading_lines}
+            on.change={audit.set_heading_lines(value)}
+          />
+        </label>
+        for word, meaning in audit.file_layout.words key word {
+          <label>
+            "“{word}” means"
+            <select value={meaning} on.change={audit.set_meaning(word, value)}>
+              for choice in Direction.all { <option value={choice.name}>{choice.label}</option> }
+            </select>
+          </label>
+        }
+      </div>
+    </section>
+    <UnreadLines/>
+  </div>
+}
+
+data UnreadRow { line: Int, fault: Text, text: Text }
+UnreadRow is fields.Fields
+
+view UnreadLines() {
+  live rows = audit.reading.unread.map(it => UnreadRow {
+    line: it.line,
+    fault: it.fault.label,
+    text: audit.quote(it.line),
+  })
+
+  live columns = [
+    column("fault", "Problem", filter: true),
+    column("line", "Line"),
+    column("text", "As written in the file", sortable: false),
+  ]
+  live table = data_table.table(@rows, row => "{row.line}", @columns)
+
+  <section class="panel stack unread">
+    <h2>"Lines that couldn't be read in full"</h2>
+    if @rows.is_empty() {
+      <p class="muted">"There are none."</p>
+    } else {
+      <DataTable table={@table} label="Unread lines">
+        view cell(row, field) {
+          match field {
+            "line" => "{row.line}"
+            "text" => <samp>{row.text}</samp>
+            else => "{row.fault}"
+          }
+        }
+      </DataTable>
+    }
+  </section>
+}

@@ -1,0 +1,42 @@
+import test_tabs { css, role }
+import ../page_helpers { open_export, table_rows }
+
+with test_tabs
+
+test "an export in another language can be explained to the page" {
+  tab = open_export("""
+    Bagian;Kartu;Waktu;Arah
+    Jahit;7;02/11/2026 08:00;Masuk
+    Jahit;7;02/11/2026 17:00;Keluar
+    Jahit;7;rusak;Keluar
+    """)
+
+  expect tab.texts(css(".caveats p")) == [
+    "1 line couldn't be read in full.",
+    "In or out isn't stated for 2 punches, which can't be paired.",
+  ]
+  expect table_rows(tab, ".unread", 3) == ["Can't read a time|4|Jahit;7;rusak;Keluar"]
+  tab.type("Column 2 holds", "Badge")
+  tab.type("Column 4 holds", "In or out")
+  tab.type("“Masuk” means", "In")
+  tab.type("“Keluar” means", "Out")
+  tab.type("Dates are written", "Month, day, year")
+  tab.click(role(:tab, "Shifts"))
+  expect table_rows(tab, "main", 7) == ["7|Wed 11 Feb|08:00|17:00|Same day|9h|2, 3"]
+
+  tab.click("See how it was read")
+  tab.type("Lines before the punches", "99")
+  tab.press("enter")
+  expect tab.texts(css(".ledger b")) == ["0", "2 × 0", "0"]
+  tab.type("Lines before the punches", "1")
+  tab.press("enter")
+  expect tab.texts(css(".ledger b")) == ["2", "2 × 1", "0"]
+}
+
+test "a file with no punches says that nothing was checked, in every section" {
+  tab = open_export("Dear auditor,\nplease find attached")
+  for name in tab.texts(role(:tab)) {
+    tab.click(role(:tab, name))
+    expect tab.has_text(css(".caveats"), "nothing was checked")
+  }
+}
