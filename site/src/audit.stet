@@ -9,12 +9,14 @@ import ./reading/stamps { DateOrder }
 import ./report/caveats { caveats_of }
 import ./report/examine { all_findings }
 import ./sample
+import ./shifts/alternation { assume_alternation }
 import ./shifts/limits { Limits }
 import ./shifts/punch { Direction }
 import ./shifts/timesheet { rebuild }
 
 pub var file: Source? = none
 pub var file_layout = Layout {}
+pub var assumes_alternation = false
 
 // The views start over whenever this changes.
 pub var files_opened = 0
@@ -25,8 +27,14 @@ pub live chosen_limits = @saved_limits.value
 pub live has_own_limits = @saved_limits.found is not none
 
 pub live reading = if @file is some(open) { read_rows(open, @file_layout) } else { Reading {} }
-pub live punches = @reading.punches
-pub live warnings = caveats_of(@reading)
+
+pub live punches = if @assumes_alternation {
+  assume_alternation(@reading.punches, @chosen_limits.longest_shift)
+} else {
+  @reading.punches
+}
+
+pub live warnings = caveats_of(@reading, @punches)
 pub live sheet = rebuild(@punches, @chosen_limits)
 pub live findings = all_findings(@punches, @sheet, @chosen_limits)
 
@@ -56,6 +64,7 @@ pub fn open_sample() { begin(source.from_text(sample.file_name, sample.text())) 
 fn begin(take opened: Source) {
   @file_layout = guess.guess_layout(opened)
   @file = opened
+  @assumes_alternation = false
   @files_opened += 1
 }
 
@@ -70,6 +79,8 @@ pub fn set_role(column: Int, role: Role) {
 }
 
 pub fn set_meaning(word: Str, meaning: Direction) { @file_layout.words[word] = meaning }
+
+pub fn set_alternation(is_assumed: Bool) { @assumes_alternation = is_assumed }
 
 pub fn set_date_order(order: DateOrder) { @file_layout.date_order = order }
 

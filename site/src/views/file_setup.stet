@@ -69,8 +69,27 @@ pub view FileSetup(file: Source) {
         }
       </div>
     </section>
+    if audit.reading.punches.any(punch => punch.direction == :unknown) { <Alternation/> }
     <UnreadLines/>
   </div>
+}
+
+view Alternation() {
+  <section class="panel stack">
+    <h2>"Punches that don't say in or out"</h2>
+    <label>
+      <input
+        type="checkbox"
+        role="switch"
+        checked={audit.assumes_alternation}
+        on.change={audit.set_alternation(checked)}
+      />
+      "Assume that they alternate in and out"
+    </label>
+    <p class="muted">
+      "A stretch of days with an odd number of punches stays unpaired. Two missing punches in one stretch can't be seen, and would swap work with rest between them, so ask the factory for an export that states each direction."
+    </p>
+  </section>
 }
 
 data UnreadRow { line: Int, fault: Text, text: Text }

@@ -40,3 +40,13 @@ test "a file with no punches says that nothing was checked, in every section" {
     expect tab.has_text(css(".caveats"), "nothing was checked")
   }
 }
+
+test "punches with no direction are paired only while the auditor says so" {
+  tab = open_export("Badge,Time\n7,2026-11-02 22:00\n7,2026-11-03 06:00\n7,2026-11-05 22:00")
+  expect tab.texts(css(".ledger b")) == ["3", "2 × 0", "3"]
+  tab.click("Assume that they alternate in and out")
+  expect tab.texts(css(".ledger b")) == ["3", "2 × 1", "1"]
+  expect tab.has_text(css(".caveats"), "In and out were assumed for 2 punches")
+  tab.click("Assume that they alternate in and out")
+  expect tab.texts(css(".ledger b")) == ["3", "2 × 0", "3"]
+}
