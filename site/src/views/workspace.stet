@@ -5,10 +5,12 @@ import ../shifts/clock { day_of, format_day, length_text }
 import ./file_setup { FileSetup }
 import ./findings { Findings }
 import ./limits_form { LimitsBar }
+import ./month_grid { MonthGrid }
 import ./punch_tables { ShiftTable, UnpairedTable }
 
 table Section | label: Str {
   findings    | "Findings"
+  month       | "Month"
   shifts      | "Shifts"
   unpaired    | "Unpaired"
   file        | "File"
@@ -45,6 +47,7 @@ pub view Workspace(file: Source) {
     <tabs.Panel id="sections">
       match @section {
         :findings => <Findings open_id={edit @open_finding}/>
+        :month => <MonthGrid/>
         :shifts => <ShiftTable/>
         :unpaired => <UnpairedTable/>
         :file => <FileSetup file={file}/>

@@ -1,0 +1,117 @@
+import fields
+import extra/data_table { Query, column }
+import ../audit
+import ../report/month { Tile, calendar, months_by_badge }
+import ../shifts/clock { Day, day_text, format_day, length_text, week_of }
+
+data BadgeRow { badge: Text, minutes: Int, longest_week: Int, findings: Int }
+BadgeRow is fields.Fields
+
+pub view MonthGrid() {
+  var query = Query { page_size: 50 }
+  live days = calendar(audit.punches)
+  live months = months_by_badge(audit.sheet, audit.findings, audit.chosen_limits)
+  live rows = @months.map((badge, it) => BadgeRow {
+    badge,
+    minutes: it.minutes,
+    longest_week: it.longest_week,
+    findings: it.findings,
+  })
+
+  live columns = [
+    column("badge", "Badge"),
+    column("days", "Days", has_data: false),
+    column("minutes", "Worked", searchable: false),
+    column("longest_week", "Longest week", searchable: false),
+    column("findings", "Findings", searchable: false),
+  ]
+  live table = data_table.table(
+    @rows,
+    row => row.badge,
+    @columns,
+    @query,
+    default_sort: "badge",
+    on.query: @query = value,
+  )
+
+  <section class="panel stack month">
+    <div class="row">
+      <data_table.Search table={@table}/>
+      <span class="key end"><i class="regular"></i>"Regular hours"</span>
+      <span class="key"><i class="overtime"></i>"Overtime"</span>
+      <span class="key"><i class="pattern"></i>"Part of a pattern"</span>
+      <span class="key"><i class="over"></i>"Over the daily limit"</span>
+      <span class="key"><i class="unpaired"></i>"Unpaired punch"</span>
+    </div>
+    <data_table.Table table={@table} label="Badges" cards={false} class="pin-first">
+      view header(index, heading) {
+        if heading.field == "days" {
+          <th scope="col" aria-label="Days"><Dates days={@days}/></th>
+        } else {
+          <data_table.Header table={@table} index={index} column={heading}/>
+        }
+      }
+      view cell(row, field) {
+        match field {
+          "badge" => "{row.badge}"
+          "days" => if @months.get(row.badge) is some(found) {
+            <Tiles days={@days} tiles={found.tiles}/>
+          }
+          "minutes" => "{length_text(row.minutes)}"
+          "longest_week" => <span class.danger={row.longest_week > audit.chosen_limits.week}>
+            {length_text(row.longest_week)}
+          </span>
+          else => "{row.findings}"
+        }
+      }
+    </data_table.Table>
+    <data_table.Footer table={@table}/>
+  </section>
+}
+
+view Dates(days: List<Day>) {
+  <div class="strip dates">
+    for day in days {
+      begins_week = week_of(day, audit.chosen_limits.week_start) == day
+      <span class.week-start={begins_week}>
+        <b>
+          if begins_week { {format_day(day, "%b")} }
+        </b>
+        {format_day(day, "%-d")}
+      </span>
+    }
+  </div>
+}
+
+view Tiles(days: List<Day>, tiles: Map<Day, Tile>) {
+  limits = audit.chosen_limits
+
+  <div class="strip">
+    for day in days {
+      tile = tiles.get(day) else Tile {}
+      overtime_percent =
+        100 * (tile.minutes - limits.regular_day) / max(1, Int(limits.daily_overtime))
+      <span
+        class="tile"
+        class.week-start={week_of(day, limits.week_start) == day}
+        class.regular={tile.minutes > 0}
+        class.pattern={tile.is_in_pattern}
+        class.over={tile.is_over}
+        class.unpaired={tile.has_unpaired}
+        style.--overtime="{overtime_percent.clamp(0, 100)}%"
+        role="img"
+        aria-label={describe(day, tile)}
+        data-tip={describe(day, tile)}
+      ></span>
+    }
+  </div>
+}
+
+fn describe(day: Day, tile: Tile) -> Text {
+  var text =
+    "{day_text(day)}: {if tile.minutes > 0 { length_text(tile.minutes) } else { "no shift" }}"
+  if tile.is_over { text.add(", over the limit") }
+  if tile.is_in_pattern { text.add(", part of a pattern") }
+  if tile.has_unpaired { text.add(", unpaired punch") }
+  text
+}
