@@ -6,6 +6,7 @@ import ../audit
 import ../report/finding { Case }
 import ../shifts/clock { date_of, day_of, day_text, time_text }
 import ../shifts/punch { Punch }
+import ./badge_card { BadgeLink }
 
 data SourceRow { id: Int, badge: Text, date: time.Date, punch: Text, line: Int, text: Text }
 SourceRow is fields.Fields
@@ -42,6 +43,7 @@ pub view SourceRows(punches: List<Punch>, title: Str = "Source rows") {
     <data_table.Table table={@table} label="Source rows">
       view cell(row, field) {
         match field {
+          "badge" => <BadgeLink badge={row.badge}/>
           "date" => "{day_text(row.date.day_number())}"
           "line" => "{row.line}"
           "text" => <samp>{row.text}</samp>
@@ -107,7 +109,7 @@ pub view Cases(heading: Str, cases: List<Case>, punches: List<Punch>) {
     <data_table.Table table={@table} label="Cases">
       view cell(row, field) {
         match field {
-          "badge" => "{row.badge}"
+          "badge" => <BadgeLink badge={row.badge}/>
           "first" => "{row.period}"
           "amount" => "{row.amount_text}"
           else => <button

@@ -3,6 +3,7 @@ import extra/data_table { Query, column }
 import ../audit
 import ../report/month { Tile, calendar, months_by_badge }
 import ../shifts/clock { Day, day_text, format_day, length_text, week_of }
+import ./badge_card { BadgeLink }
 
 data BadgeRow { badge: Text, minutes: Int, longest_week: Int, findings: Int }
 BadgeRow is fields.Fields
@@ -53,7 +54,7 @@ pub view MonthGrid() {
       }
       view cell(row, field) {
         match field {
-          "badge" => "{row.badge}"
+          "badge" => <BadgeLink badge={row.badge}/>
           "days" => if @months.get(row.badge) is some(found) {
             <Tiles days={@days} tiles={found.tiles}/>
           }

@@ -5,6 +5,7 @@ import extra/data_table { DataTable, column }
 import ../audit
 import ../shifts/clock { date_of, day_of, day_text, length_text, time_text }
 import ../shifts/pairing { Shift, Unpaired }
+import ./badge_card { BadgeLink }
 
 data ShiftRow {
   id: Int,
@@ -60,6 +61,7 @@ pub view ShiftTable() {
     <DataTable table={@table} label="Shifts" empty="No arrival could be paired with a departure.">
       view cell(row, field) {
         match field {
+          "badge" => <BadgeLink badge={row.badge}/>
           "date" => "{day_text(row.date.day_number())}"
           "minutes" => "{length_text(row.minutes)}"
           else => "{@table.cell_text(row, field)}"
@@ -116,6 +118,7 @@ pub view UnpairedTable() {
     <DataTable table={@table} label="Unpaired punches" empty="No punch is left unpaired.">
       view cell(row, field) {
         match field {
+          "badge" => <BadgeLink badge={row.badge}/>
           "date" => "{day_text(row.date.day_number())}"
           "line" => "{row.line}"
           "text" => <samp>{row.text}</samp>

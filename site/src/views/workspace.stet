@@ -2,6 +2,7 @@ import widgets/tabs
 import ../audit
 import ../reading/source { Source }
 import ../shifts/clock { day_of, format_day, length_text }
+import ./badge_card { BadgeDialog }
 import ./file_setup { FileSetup }
 import ./findings { Findings }
 import ./limits_form { LimitsBar }
@@ -53,6 +54,7 @@ pub view Workspace(file: Source) {
         :file => <FileSetup file={file}/>
       }
     </tabs.Panel>
+    <BadgeDialog/>
   </main>
 }
 

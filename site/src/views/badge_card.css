@@ -1,0 +1,29 @@
+.badge-card { width: 60rem; max-width: calc(100vw - 1rem) }
+h2 { font: 600 1.5rem var(--font-heading) }
+.tags:empty { display: none }
+
+.week { display: grid; gap: 3px; font-size: 0.8rem; font-variant-numeric: tabular-nums }
+.lane { display: grid; grid-template-columns: 4.75rem 1fr 3.75rem; gap: 0.5rem; align-items: center }
+.total { text-align: end }
+.total.danger { font-weight: 700 }
+
+.track { position: relative; height: 1.3rem; border-radius: 3px; background: var(--desk); line-height: 1.3rem }
+.track > * { position: absolute; inset-block: 0; text-align: center }
+.hours { background: none }
+.hours small { translate: -50%; color: var(--muted-foreground) }
+
+.shift { container-type: inline-size; border-radius: 3px; background: #4a5ba6; color: white; font-size: 0.72rem }
+
+.lone {
+  width: 1.3rem;
+  translate: -50%;
+  border-radius: 50%;
+  background: var(--flag-fill);
+  color: black;
+  font-weight: 700;
+}
+
+/* A bar that's too short for its times still has them in its tooltip, and for screen readers. */
+@container (max-width: 4.5rem) {
+  .shift span { font-size: 0 }
+}
