@@ -24,3 +24,8 @@ h1 { font-size: 1.5rem; overflow-wrap: anywhere }
   border-radius: var(--radius);
   background: var(--flag-wash);
 }
+
+/* The sheet of questions has a heading and caveats of its own. */
+@media print {
+  .workspace[data-section="questions"] :is(.summary, .caveats) { display: none }
+}

@@ -8,12 +8,14 @@ import ./findings { Findings }
 import ./limits_form { LimitsBar }
 import ./month_grid { MonthGrid }
 import ./punch_tables { ShiftTable, UnpairedTable }
+import ./questions { Questions }
 
 table Section | label: Str {
   findings    | "Findings"
   month       | "Month"
   shifts      | "Shifts"
   unpaired    | "Unpaired"
+  questions   | "Questions"
   file        | "File"
 }
 
@@ -21,8 +23,9 @@ pub view Workspace(file: Source) {
   // A file that gives no shifts has probably been misread.
   var section: Section = if audit.sheet.days.is_empty() { :file } else { :findings }
   var open_finding = ""
+  var left_out = Set<Text>()
 
-  <main class="workspace">
+  <main class="workspace" data-section={@section}>
     <Summary name={file.name}/>
     <LimitsBar/>
     if not audit.warnings.is_empty() {
@@ -51,6 +54,7 @@ pub view Workspace(file: Source) {
         :month => <MonthGrid/>
         :shifts => <ShiftTable/>
         :unpaired => <UnpairedTable/>
+        :questions => <Questions file={file} left_out={edit @left_out}/>
         :file => <FileSetup file={file}/>
       }
     </tabs.Panel>

@@ -1,0 +1,37 @@
+// What the auditor takes away: questions to hand over, and evidence to keep.
+import csv
+import ../reading/source { Source }
+import ../shifts/clock { date_of, day_of, time_text }
+import ../shifts/limits { Limits }
+import ./finding { Finding, caution }
+
+// These lines head the questions, on paper and in the download.
+pub fn preamble(file_name: Str, limits: Limits, caveats: [Text]) -> List<Text> {
+  ["About {file_name}, checked against {limits.summary()}.", "{caution}"] + caveats
+}
+
+pub fn questions_text(preamble: [Text], findings: [Finding]) -> Text {
+  var text = "Questions for factory management\n\n{preamble.join("\n")}\n"
+  for i, found in findings {
+    text.add("\n{i + 1}. {found.title}\n{found.summary}\nQuestion: {found.question}\n")
+  }
+
+  text
+}
+
+pub fn evidence_csv(file: Source, findings: [Finding]) -> Text {
+  var sheet = csv.Writer.for_people(',')
+  sheet.write_row([
+    "Question", "Finding", "Badge", "Date", "Time", "Direction", "Line", "As written",
+  ])
+  for i, found in findings {
+    for punch in found.punches {
+      sheet.write_row([
+        "{i + 1}", found.title, punch.badge, "{date_of(day_of(punch.at))}", time_text(punch.at),
+        punch.direction.label, "{punch.line}", file.line(punch.line),
+      ])
+    }
+  }
+
+  sheet.take_text()
+}
