@@ -82,6 +82,8 @@ pub fn set_meaning(word: Str, meaning: Direction) { @file_layout.words[word] = m
 
 pub fn set_alternation(is_assumed: Bool) { @assumes_alternation = is_assumed }
 
+pub fn set_zero_is_midnight(is_midnight: Bool) { @file_layout.zero_is_midnight = is_midnight }
+
 pub fn set_date_order(order: DateOrder) { @file_layout.date_order = order }
 
 pub fn set_heading_lines(count: Size) {

@@ -137,13 +137,14 @@ fn role_by_itself(column: Column) -> Role {
   // A spreadsheet may write a plain date with the time 00:00.
   has_times = column.is_mostly(cell => time_in(cell) is not none)
     and column.cells.any(cell => time_in(cell) != 0)
-  if has_times {
-    if column.says(computed_words) { return :ignored }
-    return match direction_named(column.words) {
-      :arrival => :arrival
-      :departure => :departure
-      :unknown => :time
-    }
+
+  // A second "Out" column may be used too seldom for the sample to catch it.
+  is_unused = column.cells.all(cell => stamps.is_all_zeros(cell))
+  if (has_times or is_unused) and column.says(computed_words) { return :ignored }
+  match direction_named(column.words) {
+    :arrival if has_times or is_unused => return :arrival
+    :departure if has_times or is_unused => return :departure
+    else => if has_times { return :time }
   }
 
   if column.is_mostly(cell => has_date(cell)) { return :date }

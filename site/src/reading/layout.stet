@@ -18,6 +18,8 @@ pub data Layout {
   heading_lines: Size = 0,
   roles: List<Role> = [],
   date_order: DateOrder = :day_first,
+  // Many exports fill an empty arrival or departure with 00:00, so by default that isn't a punch.
+  zero_is_midnight: Bool = false,
   // What each word in the direction column means.
   words: Map<Text, Direction> = Map(),
 }

@@ -11,6 +11,7 @@ pub table Fault | label: Str {
   no_time       | "No time"
   bad_date      | "Can't read the date"
   bad_time      | "Can't read a time"
+  zero_time     | "00:00 may mean no punch"
 }
 
 pub data Unread { line: Size, fault: Fault }
@@ -74,6 +75,10 @@ fn read_row(cells: [Text], line: Size, layout: Layout) -> Row {
     if stamps.is_placeholder(cell) { continue }
     if role == :date { (date, earliest) = (cell[..], 0) }
     if not role.has_time { continue }
+    if role != :time and not layout.zero_is_midnight and stamps.is_all_zeros(cell) {
+      row.fault = :zero_time
+      continue
+    }
 
     at = read_minute(cell, date, earliest, layout.date_order) catch fault {
       row.fault = fault

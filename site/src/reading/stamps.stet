@@ -20,6 +20,8 @@ pub fn is_placeholder(cell: Str) -> Bool {
   cell.bytes.all(byte => placeholder_characters.has(byte))
 }
 
+pub fn is_all_zeros(cell: Str) -> Bool { cell.bytes.all(byte => byte is '0' | ':') }
+
 // A cell's date and its time, either of which may be empty.
 pub data Stamp { date: Str, time: Str }
 

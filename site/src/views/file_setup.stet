@@ -68,6 +68,18 @@ pub view FileSetup(file: Source) {
           </label>
         }
       </div>
+      if audit.file_layout.zero_is_midnight
+          or audit.reading.unread.any(it => it.fault == :zero_time) {
+        <label>
+          <input
+            type="checkbox"
+            role="switch"
+            checked={audit.file_layout.zero_is_midnight}
+            on.change={audit.set_zero_is_midnight(checked)}
+          />
+          "00:00 is a real punch at midnight"
+        </label>
+      }
     </section>
     if audit.reading.punches.any(punch => punch.direction == :unknown) { <Alternation/> }
     <UnreadLines/>

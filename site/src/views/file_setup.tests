@@ -50,3 +50,12 @@ test "punches with no direction are paired only while the auditor says so" {
   tab.click("Assume that they alternate in and out")
   expect tab.texts(css(".ledger b")) == ["3", "2 × 0", "3"]
 }
+
+test "00:00 isn't taken for a departure until the auditor says that it is one" {
+  tab = open_export("Badge,Date,In,Out\n7,2026-11-02,08:00,00:00")
+  expect tab.texts(css(".ledger b")) == ["1", "2 × 0", "1"]
+  expect table_rows(tab, ".unread", 3) == ["00:00 may mean no punch|2|7,2026-11-02,08:00,00:00"]
+  tab.click("00:00 is a real punch at midnight")
+  expect tab.texts(css(".ledger b")) == ["2", "2 × 1", "0"]
+  expect tab.has_text(css(".summary"), "· 16h worked")
+}
