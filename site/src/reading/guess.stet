@@ -1,4 +1,5 @@
 // A first guess at an export's layout. The page shows it, and the auditor can correct it.
+import random
 import ../shifts/punch { Direction }
 import ./layout { Layout, Role }
 import ./source { Source }
@@ -89,11 +90,10 @@ fn is_headings(cells: [Text]) -> Bool {
 }
 
 fn sample_columns(source: Source, heading_lines: Size) -> List<Column> {
-  var rows = List<List<Text>>()
-  step = 1 + source.lines.size / sampled_rows
-  for i in heading_lines..source.lines.size by step {
-    rows.push(source.cells(source.lines[i]) else [])
-  }
+  // The sample is scattered, since every thirtieth row might have the same date.
+  var rng = random.new(0)
+  lines = rng.sample(source.lines[heading_lines..], sampled_rows)
+  rows = lines.filter_map(line => source.cells(line))
 
   headings = source.headings(heading_lines)
   width = max(headings.size, rows.map(row => row.size).max() else 0)
@@ -107,6 +107,14 @@ fn sample_columns(source: Source, heading_lines: Size) -> List<Column> {
 
 fn guess_roles(columns: [Column]) -> List<Role> {
   var roles = columns.map(role_by_itself)
+
+  // "Start" and "End" are punches only if there are no others, since they may be a break's.
+  if roles.count(role => role.has_time) == 2 {
+    for i, column in columns {
+      if roles[i] == :time and column.says(["start"]) { roles[i] = :arrival }
+      if roles[i] == :time and column.says(["end", "finish"]) { roles[i] = :departure }
+    }
+  }
 
   // With a row for each day, any other times are totals, and a status is "Present" or the like.
   if roles.has(:arrival) or roles.has(:departure) {

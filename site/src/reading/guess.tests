@@ -43,3 +43,13 @@ test "no text makes the reader panic" (text: Text) {
   file = source.from_text("a", text)
   _ = rows.read_rows(file, guess_layout(file))
 }
+
+test "start and end are punches if nothing else is" {
+  expect guessed("ID,Date,Start,End\n7,2026-11-02,08:00,17:00").roles[2..] == [:arrival, :departure]
+  with_break = guessed("ID,Date,In,Break start,Break end,Out\n7,2026-11-02,08:00,12:00,13:00,17:00")
+  expect with_break.roles[2..] == [:arrival, :ignored, :ignored, :departure]
+}
+
+test "a long file's dates are sampled from more than one of each badge's rows" {
+  expect guessed("7,11/12/2026,08:00\n7,11/13/2026,08:00\n".repeat(300)).date_order == :month_first
+}
