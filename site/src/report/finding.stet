@@ -2,6 +2,7 @@ import ../patterns/side_by_side { SideBySide }
 import ../shifts/clock { Day }
 import ../shifts/punch { Punch }
 import ./charts { Chart }
+import ./dot_plot { DotPlot }
 
 // The only sentence about fraud that a finding ever comes with.
 pub const caution = "A finding is a reason to ask a question. It is not proof of fraud."
@@ -27,6 +28,7 @@ pub data Case {
 pub type Evidence =
   | side_by_side(List<SideBySide>)
   | chart(Chart)
+  | dots(DotPlot)
   | cases(heading: Text, cases: List<Case>)
   | rows_alone
 

@@ -4,6 +4,7 @@ import ../shifts/clock { day_of, day_text, minutes_a_day, time_text }
 import ../shifts/punch { Direction, Punch }
 import ../shifts/workdays { Workday }
 import ./charts
+import ./dot_plot { plot_around }
 import ./finding { Finding, badges_of, count_badges }
 
 table plural(direction: Direction) -> Str {
@@ -31,9 +32,7 @@ fn fixed_minute(same: SameMinute, punches: [Punch], days: [Workday]) -> Finding 
     question: "Does the system ever fill in or round a punch to {time}? May we watch someone punch, and then see that punch in the clock's own log?",
     other_explanation: "Some systems move an early or late punch to the scheduled time, and some staff aren't required to punch.",
     method: "A badge counts if at least {minutes.fewest_fixed_days} of its working days, and {minutes.fixed_percent}% of them, {verb} on one minute.",
-    evidence: :chart(
-      charts.around_minute("All {nouns} near {time}, minute by minute", same, punches)
-    ),
+    evidence: :dots(plot_around("Everyone's {nouns} near {time}, day by day", same, punches)),
     punches: same.punches,
   }
 }

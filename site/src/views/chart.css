@@ -35,6 +35,22 @@ small { top: calc(100% + 0.3rem); color: var(--muted-foreground) }
 
 .limit small { color: var(--over); font-weight: 600 }
 
+.dots { position: relative; height: 12rem; margin: 1.25rem 0 1.5rem 2.75rem }
+
+.rule {
+  position: absolute;
+  inset-inline: 0;
+  height: 0;
+  border-top: 1px solid var(--border);
+  color: var(--muted-foreground);
+  font-size: 0.75rem;
+  line-height: 0;
+  text-indent: -2.75rem;
+}
+
+.dot { position: absolute; width: 4px; aspect-ratio: 1; translate: -50% 50%; border-radius: 50%; background: var(--ordinary) }
+.dot.flagged { width: 9px; background: var(--flag-fill) }
+
 @media (max-width: 40rem) {
   .of-ranges b { display: none }
 }

@@ -29,7 +29,9 @@ test "a fixed minute is drawn among everyone's arrivals" {
   expect titles(tab)
     == ["Day after day, arrivals at exactly 08:00", "Times that keep ending in 0 or 5"]
   expect tab.has_text(css(".account"), "For 1 badge, 5 of 5 working days begin at 08:00")
-  expect tab.texts(css("{bar("08:00: 6")} b")) == ["5"] and tab.count(css(bar("07:57: 1"))) == 1
+  expect tab.texts(css(".rule")) == ["07:40", "07:50", "08:00", "08:10", "08:20"]
+  expect tab.count(css(".dot.flagged[style*='bottom: 50%']")) == 5
+  expect tab.attribute(css(".dot:not(.flagged)"), "style") == "left: 30%; bottom: 42.5%;"
   expect table_rows(tab, ".source-rows", 5)[4] == "7|Fri 6 Nov|08:00 In|8|7,2026-11-06,08:00,17:30"
 
   open_finding(tab, "Times that keep ending in 0 or 5")

@@ -2,7 +2,7 @@
 import icons { Icon }
 import ../audit
 import ../report/finding { Finding, Kind, caution, count_badges }
-import ./chart { BarChart }
+import ./chart { BarChart, DotChart }
 import ./copied_weeks { CopiedWeeks }
 import ./evidence_tables { Cases, SourceRows }
 
@@ -59,6 +59,11 @@ view Detail(found: Finding) {
       :side_by_side(group) => <CopiedWeeks group={group}><Advice found={found}/></CopiedWeeks>
       :chart(bars) => {
         <BarChart chart={bars}/>
+        <Advice found={found}/>
+        <SourceRows punches={found.punches}/>
+      }
+      :dots(plot) => {
+        <DotChart plot={plot}/>
         <Advice found={found}/>
         <SourceRows punches={found.punches}/>
       }
