@@ -1,5 +1,5 @@
 import test_tabs { css, role }
-import ./page_helpers { drop, open_export, open_sample, small_export, table_rows }
+import ./page_helpers { drop, long_week, open_export, open_sample, small_export, table_rows }
 
 with test_tabs
 
@@ -33,4 +33,21 @@ test "a short file can replace the sample" {
   tab.click(role(:tab, "Unpaired"))
   drop(tab, small_export)
   expect tab.texts(css(".ledger b")) == ["7", "2 × 3", "1"]
+}
+
+test "every section of the sample fits a phone" {
+  set_time_limit(120s)
+  tab = open_sample()
+  tab.resize(390, 800)
+  for name in tab.texts(role(:tab)) {
+    tab.click(role(:tab, name))
+    expect not tab.overflows_horizontally(css("html"))
+  }
+}
+
+test "clicking and typing at random breaks nothing" {
+  set_time_limit(120s)
+  tab = open_export(long_week)
+  tab.click(role(:tab, each("Findings", "File")))
+  tab.run_random_steps(30)
 }

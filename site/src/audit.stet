@@ -18,6 +18,8 @@ pub var file: Source? = none
 pub var file_layout = Layout {}
 pub var assumes_alternation = false
 
+pub var open_badge: Text? = none
+
 // The views start over whenever this changes.
 pub var files_opened = 0
 
@@ -65,8 +67,13 @@ fn begin(take opened: Source) {
   @file_layout = guess.guess_layout(opened)
   @file = opened
   @assumes_alternation = false
+  @open_badge = none
   @files_opened += 1
 }
+
+pub fn show_badge(badge: Str) { @open_badge = badge }
+
+pub fn close_badge() { @open_badge = none }
 
 pub fn set_limits(chosen: Limits) { @saved_limits.set(chosen) }
 

@@ -1,8 +1,8 @@
 import test_tabs { BrowserTab, css, open_tab }
 
-pub fn drop(tab: BrowserTab, text: Str, name: Str = "punches.csv") {
+pub fn drop(tab: BrowserTab, text: Str, name: Str = "punches.csv", onto: Str = ".wordmark") {
   tab.add_file(name, "text/csv", text.bytes)
-  tab.drop_files(css(".wordmark"), [name])
+  tab.drop_files(css(onto), [name])
 }
 
 pub fn open_export(text: Str) -> BrowserTab {

@@ -36,7 +36,7 @@ fn long_days(sheet: Timesheet, limits: Limits) -> List<Finding> {
       id: "long-days",
       kind: :over_limit,
       title: "{cases.size.with_noun("working day", "working days")} over {limit}",
-      summary: "The longest was {worst.amount_text}, on {day_text(worst.first)}. Your limit is {length_text(limits.regular_day)} plus {length_text(limits.daily_overtime)} of overtime.",
+      summary: "The longest was {worst.amount_text}, on {day_text(worst.first)}. The limit is {length_text(limits.regular_day)} plus {length_text(limits.daily_overtime)} of overtime.",
       question: "Some working days ran past {limit}, as on {day_text(worst.first)}. Who approved that overtime, could workers decline it, and may we see how it was paid?",
       other_explanation: "Time on the clock can include a meal that wasn't punched, or a wait for transport. You can allow for a meal in your limits.",
       method: "The shifts of one working day are added up, and work past midnight counts toward the day on which it began.",
@@ -93,7 +93,7 @@ fn long_streaks(sheet: Timesheet, limits: Limits) -> List<Finding> {
       id: "long-streaks",
       kind: :over_limit,
       title: "{cases.size.with_noun("stretch", "stretches")} with no day off",
-      summary: "The longest was {worst.amount_text} in a row, and your limit is {limits.days_in_a_row}.",
+      summary: "The longest was {worst.amount_text} in a row, and the limit is {limits.days_in_a_row}.",
       question: "The records show work with no day off from {day_text(worst.first)} to {day_text(worst.last)}. Was that agreed with the workers, and when was the rest day made up?",
       other_explanation: "A rest day may have been moved to join a holiday, which some laws allow.",
       method: "Working days are counted until the badge has been off the clock for 24 hours.",
@@ -134,9 +134,9 @@ fn distant_punches(sheet: Timesheet, limits: Limits) -> List<Finding> {
       id: "distant-punches",
       kind: :missing,
       title: "{(punches.size / 2).with_noun("departure", "departures")} over {longest} after arriving",
-      summary: "For {count_badges(punches)}, an arrival and the next departure are too far apart to pair. They add no hours. If the shifts were real, raise the longest shift in your limits.",
+      summary: "For {count_badges(punches)}, an arrival and the next departure are too far apart to pair. They add no hours.",
       question: "Did anyone who arrived on {day_text(day_of(first.at))} work on for more than {longest}? May we see the gate log?",
-      other_explanation: "A missed departure and then a missed arrival look like one very long shift.",
+      other_explanation: "A missed departure and then a missed arrival look like one very long shift. If these were real, raise the longest shift in your limits.",
       method: "An arrival and a departure are paired only if they're at most {longest} apart.",
       evidence: :rows_alone,
       punches,

@@ -6,24 +6,24 @@ import ../shifts/clock { day_text, length_text, time_text }
 import ../shifts/timesheet { rebuild }
 import ./evidence_tables { SourceRows }
 
-var open_badge: Text? = none
-
 pub view BadgeLink(badge: Str) {
-  <button class="link" aria-label="Badge {badge}" on.click={@open_badge = badge}>{badge}</button>
+  <button class="link" aria-label="Badge {badge}" on.click={audit.show_badge(badge)}>
+    {badge}
+  </button>
 }
 
 // The page draws this once, for all of its links.
 pub view BadgeDialog() {
-  if @open_badge is some(badge) {
+  if audit.open_badge is some(badge) {
     <dialog.Dialog
       class="badge-card"
       aria-label="Shifts of badge {badge}"
-      on.close={@open_badge = none}
+      on.close={audit.close_badge()}
     >
       <div class="stack">
         <header class="row">
           <h2>"Badge {badge}"</h2>
-          <button class="end screen-only" on.click={@open_badge = none}>"Close"</button>
+          <button class="end screen-only" on.click={audit.close_badge()}>"Close"</button>
         </header>
         <Card badge={badge}/>
       </div>
@@ -34,12 +34,14 @@ pub view BadgeDialog() {
 view Card(badge: Str) {
   live punches = audit.punches.filter(punch => punch.badge == badge).sorted_by(punch => punch.at)
   live drawn = timeline_of(@punches, rebuild(@punches, audit.chosen_limits), audit.chosen_limits)
+  live mentions = audit.findings.filter(found => found.punches.any(punch => punch.badge == badge))
 
-  <p class="row tags">
-    for found in audit.findings if found.punches.any(punch => punch.badge == badge) {
-      <span class="badge warning">{found.title}</span>
-    }
-  </p>
+  if not @mentions.is_empty() {
+    <p class="row tags">
+      "Of the findings for the whole file, it's in: "
+      for found in @mentions { <span class="badge warning">{found.title}</span> }
+    </p>
+  }
   for week in @drawn.weeks {
     <section class="week">
       <div class="lane">

@@ -1,5 +1,5 @@
 import test_tabs { css, role }
-import ../page_helpers { open_export, table_rows }
+import ../page_helpers { drop, open_export, small_export, table_rows }
 
 with test_tabs
 
@@ -25,4 +25,13 @@ test "a badge's shifts are drawn to scale, and a lone arrival gets no bar" {
 
   tab.click("Close")
   expect tab.count(css(".shift")) == 0
+}
+
+test "a new file closes the old one's badge" {
+  tab = open_export(small_export)
+  tab.click(role(:tab, "Month"))
+  tab.click("Badge 9")
+  expect tab.count(css("dialog")) == 1
+  drop(tab, "Badge,Date,In,Out\n7,2026-11-07,08:00,19:00", onto: "dialog h2")
+  expect tab.count(css("dialog")) == 0
 }

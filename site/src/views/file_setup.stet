@@ -46,7 +46,7 @@ pub view FileSetup(file: Source) {
       </div>
       <div class="settings">
         <label>
-          "Dates are written"
+          "Read 02/11/26 as"
           <select value={audit.file_layout.date_order} on.change={audit.set_date_order(value)}>
             for order in DateOrder.all { <option value={order.name}>{order.label}</option> }
           </select>

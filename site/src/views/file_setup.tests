@@ -20,7 +20,7 @@ test "an export in another language can be explained to the page" {
   tab.type("Column 4 holds", "In or out")
   tab.type("“Masuk” means", "In")
   tab.type("“Keluar” means", "Out")
-  tab.type("Dates are written", "Month, day, year")
+  tab.type("Read 02/11/26 as", "Month, day, year")
   tab.click(role(:tab, "Shifts"))
   expect table_rows(tab, "main", 7) == ["7|Wed 11 Feb|08:00|17:00|Same day|9h|2, 3"]
 

@@ -34,4 +34,9 @@ article h2 { font: 600 1.75rem / 1.15 var(--font-heading); outline: none }
 
 @media (max-width: 60rem) {
   .findings, .advice { grid-template-columns: minmax(0, 1fr) }
+
+  /* The list scrolls sideways, so that the open finding stays in sight. */
+  nav { display: flex; padding: 2px 2px 0.5rem; overflow-x: auto; white-space: nowrap }
+  nav section { flex: none; grid-auto-flow: column; grid-template-rows: auto 1fr; column-gap: 0.5rem }
+  nav button { grid-row: 2 }
 }

@@ -35,7 +35,7 @@ pub view LimitsBar() {
     </span>
   </div>
   if @is_editing {
-    <dialog.Dialog aria-label="Your limits" on.close={@is_editing = false}>
+    <dialog.Dialog class="limits-dialog" aria-label="Your limits" on.close={@is_editing = false}>
       <LimitsForm current={audit.chosen_limits} on.close={@is_editing = false}/>
     </dialog.Dialog>
   }

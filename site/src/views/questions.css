@@ -1,5 +1,6 @@
 .questions { display: grid; grid-template-columns: 20rem minmax(0, 1fr); gap: 1.5rem; align-items: start }
 aside { --gap: 0.5rem }
+aside button { width: 100% }
 aside p { margin-block: 0.25rem 0.75rem }
 aside button:not(.primary) { background: var(--card); box-shadow: 0 0 0 1px var(--border) }
 

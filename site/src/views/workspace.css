@@ -25,6 +25,10 @@ h1 { font-size: 1.5rem; overflow-wrap: anywhere }
   background: var(--flag-wash);
 }
 
+@media (max-width: 30rem) {
+  .workspace :global([role="tablist"]) { gap: 0.75rem }
+}
+
 /* The sheet of questions has a heading and caveats of its own. */
 @media print {
   .workspace[data-section="questions"] :is(.summary, .caveats) { display: none }
