@@ -1,0 +1,113 @@
+#!/usr/bin/env python3
+"""Drops a large factory's month on the built page, and compares its totals with this script's."""
+import http.server
+import json
+import os
+import queue
+import random
+import shutil
+import subprocess
+import sys
+import tempfile
+import threading
+
+BADGES = 2000
+WORKING_DAYS = [day for day in range(2, 29) if day % 7 != 1]
+
+DRIVER = """
+const texts = selector => [...document.querySelectorAll(selector)].map(it => it.textContent);
+const pause = () => new Promise(resolve => setTimeout(resolve, 20));
+async function appears(selector) { do await pause(); while (!texts(selector).length); }
+
+const dataTransfer = new DataTransfer();
+dataTransfer.items.add(new File([await (await fetch("/month.csv")).blob()], "month.csv"));
+await appears(".page");
+
+const milliseconds = {};
+let began = Date.now();
+document.querySelector(".page").dispatchEvent(new DragEvent("drop", { dataTransfer, bubbles: true }));
+await appears(".ledger");
+milliseconds.open = Date.now() - began;
+const shown = { ledger: texts(".ledger b"), period: texts("hgroup p"), titles: texts("nav b") };
+
+for (const tab of document.querySelectorAll("[role=tab]")) {
+  began = Date.now();
+  tab.click();
+  await pause();
+  milliseconds[tab.textContent] = Date.now() - began;
+}
+await fetch("/", { method: "POST", body: JSON.stringify({ ...shown, milliseconds }) });
+"""
+
+
+def make_month():
+    """Returns the rows and the minutes worked. The last badge's first week is the first badge's."""
+    rows, worked = [], 0
+    for badge in range(BADGES):
+        for day in WORKING_DAYS:
+            is_copy = badge == BADGES - 1 and day < 8
+            rng = random.Random(f"{0 if is_copy else badge} {day}")
+            times = [bell + rng.randrange(15) for bell in (465, 720, 765, 1020)]
+            worked += times[1] - times[0] + times[3] - times[2]
+            for time, word in zip(times, ["IN", "OUT"] * 2):
+                rows.append(f"{badge},{day:02}/11/2026,{time // 60:02}:{time % 60:02},{word}")
+    random.Random(0).shuffle(rows)
+    return rows, worked
+
+
+def show_in_browser(chromium, rows):
+    site = os.environ["SITE"]
+    with open(f"{site}/index.html") as index:
+        page = index.read() + '<script type="module" src="/driver.js"></script>'
+    served = {
+        "/": ("text/html", page),
+        "/driver.js": ("text/javascript", DRIVER),
+        "/month.csv": ("text/csv", "\n".join(["Badge,Date,Time,Direction"] + rows)),
+    }
+    reports = queue.Queue()
+
+    class Handler(http.server.SimpleHTTPRequestHandler):
+        def __init__(self, *args):
+            super().__init__(*args, directory=site)
+
+        def do_GET(self):
+            if self.path not in served:
+                return super().do_GET()
+            kind, body = served[self.path]
+            self.send_response(200)
+            self.send_header("Content-Type", kind)
+            self.end_headers()
+            self.wfile.write(body.encode())
+
+        def do_POST(self):
+            reports.put(json.loads(self.rfile.read(int(self.headers["Content-Length"]))))
+
+    server = http.server.ThreadingHTTPServer(("127.0.0.1", 0), Handler)
+    threading.Thread(target=server.serve_forever, daemon=True).start()
+    with tempfile.TemporaryDirectory(ignore_cleanup_errors=True) as profile:
+        flags = ["--headless", "--no-sandbox", f"--user-data-dir={profile}"]
+        address = f"http://127.0.0.1:{server.server_port}/"
+        browser = subprocess.Popen([chromium, *flags, address], stderr=subprocess.DEVNULL)
+        try:
+            return reports.get(timeout=180)
+        finally:
+            browser.terminate()
+            browser.wait()
+
+
+def main():
+    chromium = os.environ.get("CHROME_PATH") or shutil.which("chromium")
+    if not chromium:
+        with open(os.environ["SKIP_FILE"], "w") as skip:
+            skip.write("Chromium isn't installed.")
+        sys.exit(0)
+
+    rows, worked = make_month()
+    shown = show_in_browser(chromium, rows)
+    print(shown)
+    assert shown["ledger"] == [f"{len(rows):,}", f"2 × {len(rows) // 2:,}", "0"]
+    assert shown["period"][0].endswith(f"2,000 badges · {worked // 60:,}h {worked % 60:02}m worked")
+    assert shown["titles"] == ["The same week under 2 badges"]
+
+
+main()
