@@ -107,7 +107,7 @@ def main():
     print(shown)
     assert shown["ledger"] == [f"{len(rows):,}", f"2 × {len(rows) // 2:,}", "0"]
     assert shown["period"][0].endswith(f"2,000 badges · {worked // 60:,}h {worked % 60:02}m worked")
-    assert shown["titles"] == ["The same week under 2 badges"]
+    assert shown["titles"] == ["2 badges share the week of 2 Nov"]
 
 
 main()

@@ -1,41 +1,70 @@
 // Puts copied weeks into words.
 import ../patterns/copies { copied_weeks }
 import ../patterns/side_by_side { SideBySide, fewest_matching_days }
-import ../shifts/clock { day_text }
+import ../shifts/clock { format_day }
+import ../shifts/punch { Punch }
 import ../shifts/workdays { Week }
-import ./finding { Finding, badges_of }
+import ./finding { Finding, count_badges }
 
-// The largest group comes first.
+const method: Text = "Two weeks count if at least {fewest_matching_days} working days match in every punch, at times too rare in this file for chance to be a likely cause."
+
+// The largest group comes first. Badges that only repeat themselves share one finding, since a
+// whole factory may do that.
 pub fn copy_findings(weeks: [Week]) -> List<Finding> {
-  copied_weeks(weeks).sorted_by(group => -group.size).map(group => copy_finding(group))
+  var found = List<Finding>(), repeats = List<SideBySide>()
+  for group in copied_weeks(weeks).sorted_by(group => -group.size) {
+    if group.any(pair => pair.left.badge != pair.right.badge) {
+      found.push(shared_week(group))
+    } else {
+      repeats.extend(group)
+    }
+  }
+
+  if not repeats.is_empty() { found.push(repeated_weeks(repeats)) }
+  found
 }
 
-fn copy_finding(group: [SideBySide]) -> Finding {
+fn shared_week(group: [SideBySide]) -> Finding {
   first = group[0].left
-  twins = group.flat_map(pair => pair.days)
-  punches = Set.of(twins.flat_map(it => it.left.punches())).keys()
-    + twins.flat_map(it => it.right.punches())
-  badges = badges_of(punches).size
-  whose = if badges > 1 { "{badges.with_commas()} badges" } else { "one badge" }
+  week = "week of {format_day(first.start, "%-d %b")}"
+  punches = matching_punches(group)
+  badges = count_badges(punches)
   Finding {
     id: "copy-{first.badge}-{first.start}",
     kind: :copied,
-    title: if badges > 1 {
-      "The same week under {whose}"
-    } else {
-      "One badge repeats its own week"
-    },
-    summary: "The week of {day_text(first.start)} matches {group.size.with_noun("other week", "other weeks")} in the file, punch for punch and to the minute, on {matching_days(group)}. The file can't say which came first.",
-    question: "The times in the week of {day_text(first.start)} appear {group.size + 1} times, under {whose}. Can records be copied in your system, or can one person punch for another? May we see the clock's own log?",
+    title: "{badges} share the {week}",
+    summary: "One badge's {week} matches {group.size.with_noun("other week", "other weeks")} in the file, punch for punch and to the minute, on {matching_days(group)}. The file can't say which came first.",
+    question: "Times from the {week} appear under {badges}. Can records be copied in your system, or can one person punch for another? May we see the clock's own log?",
     other_explanation: "People who travel and eat together can punch together, and a fault in an export can repeat rows.",
-    method: "Two weeks count if at least {fewest_matching_days} working days match in every punch, at times too rare in this file for chance to be a likely cause.",
+    method,
     evidence: :side_by_side(group),
     punches,
   }
 }
 
-fn matching_days(group: [SideBySide]) -> Text {
-  counts = group.map(pair => pair.days.size).sorted()
+fn repeated_weeks(pairs: [SideBySide]) -> Finding {
+  punches = matching_punches(pairs)
+  Finding {
+    id: "repeated-weeks",
+    kind: :copied,
+    title: "Weeks repeated under the same badge",
+    summary: "For {count_badges(punches)}, an earlier week's times come round again, punch for punch and to the minute, on {matching_days(pairs)}.",
+    question: "Can a week's attendance be carried forward from an earlier week? May we see the clock's own log?",
+    other_explanation: "A system may fill in a personal timetable for staff who aren't required to punch.",
+    method,
+    evidence: :side_by_side(pairs),
+    punches,
+  }
+}
+
+// A week can be on the left of several pairs, but its punches are listed once.
+fn matching_punches(pairs: [SideBySide]) -> List<Punch> {
+  twins = pairs.flat_map(pair => pair.days)
+  Set.of(twins.flat_map(it => it.left.punches())).keys() + twins.flat_map(it => it.right.punches())
+}
+
+fn matching_days(pairs: [SideBySide]) -> Text {
+  counts = pairs.map(pair => pair.days.size).sorted()
   (fewest, most) = (counts[0], counts[counts.size - 1])
   if fewest == most { "{most} days" } else { "{fewest} to {most} days" }
 }

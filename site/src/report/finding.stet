@@ -32,7 +32,8 @@ pub type Evidence =
   | cases(heading: Text, cases: List<Case>)
   | rows_alone
 
-// None of the wording names a badge, since the factory can tell whose each one is.
+// None of the wording names a badge, since the factory can tell whose each one is. Every finding
+// has source rows, and one about copying has weeks to show side by side.
 pub data Finding {
   // This stays the same when a change of limits leaves the finding standing.
   key id: Text,

@@ -18,7 +18,7 @@ test "a copied week shows each matching punch beside its twin, and marks no othe
     9,2026-11-13,07:56,17:06
     """)
 
-  expect titles(tab) == ["The same week under 2 badges"]
+  expect titles(tab) == ["2 badges share the week of 2 Nov"]
   rows = table_rows(tab, ".source-rows", 3)
   expect rows.size == 8
   expect rows[2] == "Wed 07:53 In|line 4 7,2026-11-04,07:53,17:03|line 9 9,2026-11-11,07:53,17:03"
@@ -31,7 +31,7 @@ test "the sample shows each pattern that was planted, and no other" {
   tab = open_sample()
   expect tab.texts(css("nav :is([data-kind=copied], [data-kind=typed], [data-kind=trimmed]) b"))
     == [
-      "The same week under 3 badges",
+      "3 badges share the week of 9 Nov",
       "Day after day, arrivals at exactly 08:00",
       "14 departures in one minute, at 17:00",
       "Times that keep ending in 0 or 5",

@@ -1,6 +1,15 @@
 .findings { display: grid; grid-template-columns: 20rem minmax(0, 1fr); gap: 1.5rem; align-items: start }
 
-nav { display: grid; gap: 1rem }
+nav {
+  position: sticky;
+  top: 0.75rem;
+  display: grid;
+  gap: 1rem;
+  max-height: calc(100dvh - 1.5rem);
+  padding: 2px;
+  overflow: auto;
+}
+
 nav section { display: grid; gap: 2px }
 nav h2 { margin-bottom: 0.25rem }
 
@@ -36,7 +45,7 @@ article h2 { font: 600 1.75rem / 1.15 var(--font-heading); outline: none }
   .findings, .advice { grid-template-columns: minmax(0, 1fr) }
 
   /* The list scrolls sideways, so that the open finding stays in sight. */
-  nav { display: flex; padding: 2px 2px 0.5rem; overflow-x: auto; white-space: nowrap }
+  nav { position: static; display: flex; padding-bottom: 0.5rem; white-space: nowrap }
   nav section { flex: none; grid-auto-flow: column; grid-template-rows: auto 1fr; column-gap: 0.5rem }
   nav button { grid-row: 2 }
 }

@@ -1,0 +1,31 @@
+import ../helpers { sheet, worked }
+
+fn examined(punches: [Punch], limits: Limits = Limits {}) -> List<(Text, Int)> {
+  all_findings(punches, sheet(punches), limits).map(found => (found.title, Int(found.punches.size)))
+}
+
+test "badges that repeat their own weeks make one finding, which has each punch once" {
+  var punches = List<Punch>()
+  for monday in [2, 9, 16] {
+    for i in 0..4 {
+      punches += worked("A", monday + i, 741 + i, 1701) + worked("B", monday + i, 751 + i, 1702 + i)
+    }
+  }
+
+  expect examined(punches) == [
+    ("Weeks repeated under the same badge", 48),
+    ("Day after day, departures at exactly 17:01", 12),
+  ]
+}
+
+test "a pile-up is found below whichever limit it's under, and only once" {
+  // Ten badges work one day each, of 7h 57m, and an eleventh works a short day.
+  punches =
+    List.filled_by(10, i => worked("{i}", 2 + i, 801, 1558)).flatten() + worked("X", 2, 801, 1200)
+  daily: List<(Text, Int)> = [("Departures pile up just below 8h", 20)]
+  expect examined(punches) == daily
+  expect examined(punches, Limits { daily_overtime: 0 }) == daily
+  expect examined(punches, Limits { regular_day: 540 }) == []
+  expect examined(punches, Limits { regular_day: 540, week: 510 })
+    == [("Weeks pile up just below 8h 30m", 20)]
+}
