@@ -5,7 +5,11 @@ pub type Shift { pub readonly arrival: Punch, pub readonly departure: Punch }
   claim @arrival.direction == :arrival and @departure.direction == :departure
   claim @arrival.badge == @departure.badge and @arrival.at < @departure.at
 
-pub fn Shift.minutes(self) -> Int { @departure.at - @arrival.at }
+pub fn Shift.minutes(self) -> Int {
+  claim result > 0 and @arrival.at + result == @departure.at
+
+  @departure.at - @arrival.at
+}
 
 pub table Reason | label: Str {
   no_departure   | "No departure"

@@ -46,3 +46,27 @@ test "a punch with no direction is never taken for a departure" {
   expect reasons([punched("A", :arrival, 2, 800), punched("A", :unknown, 2, 1700)])
     == [:no_departure, :no_direction]
 }
+
+type Hour = Int where 0 <= it < 60
+
+// The model sorts nothing. It tries each arrival with each departure.
+test "pairing agrees with a plain model" (presses: Map<(Bool, Hour), Bool>) {
+  punches = presses.map((who_and_when, is_arrival) => Punch {
+    badge: "{who_and_when.0}",
+    at: who_and_when.1 * 60,
+    direction: if is_arrival { :arrival } else { :departure },
+    line: 1,
+  })
+
+  var expected = List<Int>()
+  for start in punches.filter(punch => punch.direction == :arrival) {
+    later = punches.filter(punch => punch.badge == start.badge and punch.at > start.at)
+    for end in later.filter(punch => punch.direction == :departure) {
+      if end.at - start.at <= 1200 and later.all(punch => punch.at >= end.at) {
+        expected.push(end.at - start.at)
+      }
+    }
+  }
+
+  expect lengths(punches).sorted() == expected.sorted()
+}

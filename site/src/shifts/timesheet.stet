@@ -7,6 +7,14 @@ import ./workdays { Week, Workday }
 pub data Timesheet { pairing: Pairing, days: List<Workday>, weeks: List<Week> }
 
 pub fn rebuild(punches: [Punch], limits: Limits) -> Timesheet {
+  claim every punch: Punch {
+    pairing.uses(result.pairing.shifts, result.pairing.unpaired, punch)
+      == punches.count(given => given == punch)
+  }
+
+  // The hours come from those shifts, each counted once, and so never from an unpaired punch.
+  claim identical(result.days.flat_map(day => day.shifts), result.pairing.shifts)
+
   paired = pair(punches, limits.longest_shift)
   days = workdays.workdays(paired.shifts, limits.meal_break)
   weeks = workdays.weeks(days, limits.week_start)
