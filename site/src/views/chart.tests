@@ -42,6 +42,9 @@ test "a fixed minute is drawn among everyone's arrivals" {
 test "a crowd at midnight is drawn with the minutes on both sides of it" {
   var text = "Badge,Date,In,Out\n20,2026-11-02,15:00,23:58\n20,2026-11-03,15:00,23:58\n"
   for i in 0..12 { text.add("{i},2026-11-02,15:{10 + i},24:00\n") }
+
+  // An arrival in the same minutes isn't drawn among the departures.
+  text.add("21,2026-11-02,23:58,06:01\n")
   tab = open_export(text)
 
   expect titles(tab) == ["12 departures in one minute, at 00:00"]

@@ -42,3 +42,20 @@ test "a file with no findings isn't called clean" {
   tab = open_export("Badge,Date,In,Out\n7,02/11/2026,08:01,17:01")
   expect tab.has_text(css(".empty"), "That doesn't show that the records are true.")
 }
+
+test "a finding names its worst case" {
+  tab = open_export("""
+    Badge,Date,In,Out
+    7,02/11/2026,14:00,22:00
+    7,03/11/2026,08:00,23:00
+    7,04/11/2026,08:00,17:00
+    7,05/11/2026,08:00,
+    8,03/11/2026,08:00,
+    9,03/11/2026,,17:00
+    """)
+
+  open_finding(tab, "2 rests shorter than 11h")
+  expect tab.texts(css(".account")) == ["The shortest was 9h, before work began on Wed 4 Nov."]
+  open_finding(tab, "3 punches with no partner")
+  expect tab.has_text(css(".account"), "and 1 departure with no arrival. Tue 3 Nov has 2 of them.")
+}

@@ -27,3 +27,12 @@ test "only the days that are in a pattern are marked, and a day at the limit isn
   expect tab.count(css(".tile.pattern")) == 5
   expect tab.attribute(css(".tile:last-child"), "aria-label") == "Sat 7 Nov: 10h"
 }
+
+test "a longest week is red only if that week is over the limit" {
+  var text: Text = long_week
+  for day in 2..=12 by 2 { text.add("\n8,{day}/11/2026,08:00,20:00") }
+  tab = open_export(text)
+  tab.click(role(:tab, "Month"))
+  expect table_rows(tab, ".month", 5)[1].starts_with("8||72h|48h|")
+  expect tab.texts(css(".month .danger")) == ["65h 30m"]
+}
