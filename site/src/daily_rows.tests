@@ -1,0 +1,98 @@
+// What the page shows for exports that have a row for each day.
+import test_tabs { BrowserTab, css, role }
+import ./page_helpers { open_export, table_rows, titles }
+
+with test_tabs
+
+const two_pairs = "Badge,Date,In,Out,In,Out"
+
+fn open_rows(rows: [Str], headings: Str = "Badge,Date,In,Out") -> BrowserTab {
+  open_export("{headings}\n{rows.join("\n")}")
+}
+
+fn ledger(tab: BrowserTab) -> List<Text> { tab.texts(css(".ledger b")) }
+
+fn unpaired(tab: BrowserTab) -> List<Text> {
+  tab.click(role(:tab, "Unpaired"))
+  table_rows(tab, "main", 6)
+}
+
+test "two days with one punch each don't make a night shift" {
+  tab = open_rows([
+    "7,2026-11-02,17:03,17:03", "7,2026-11-03,07:51,07:51", "7,2026-11-04,07:55,17:01",
+  ])
+  expect ledger(tab) == ["4", "2 × 1", "2"]
+  expect tab.has_text(css(".summary"), "· 9h 06m worked")
+  expect tab.count(css(".caveats")) == 0
+  expect titles(tab) == ["2 punches with no partner"]
+  expect table_rows(tab, ".source-rows", 5) == [
+    "7|Mon 2 Nov|17:03 In and out|2|7,2026-11-02,17:03,17:03",
+    "7|Tue 3 Nov|07:51 In and out|3|7,2026-11-03,07:51,07:51",
+  ]
+  expect unpaired(tab) == [
+    "7|Mon 2 Nov|17:03|Same time in and out|2|7,2026-11-02,17:03,17:03",
+    "7|Tue 3 Nov|07:51|Same time in and out|3|7,2026-11-03,07:51,07:51",
+  ]
+}
+
+test "two mornings with one punch each aren't a departure long after arriving" {
+  tab = open_rows(["7,2026-11-02,07:58,07:58", "7,2026-11-03,07:51,07:51"])
+  expect ledger(tab) == ["2", "2 × 0", "2"]
+  tab.click(role(:tab, "Findings"))
+  expect titles(tab) == ["2 punches with no partner"]
+}
+
+test "the same time in and out doesn't end the day before's shift" {
+  tab = open_rows(["7,2026-11-02,14:00,", "7,2026-11-03,07:51,07:51"])
+  expect ledger(tab) == ["2", "2 × 0", "2"]
+  expect unpaired(tab) == [
+    "7|Mon 2 Nov|14:00|No departure|2|7,2026-11-02,14:00,",
+    "7|Tue 3 Nov|07:51|Same time in and out|3|7,2026-11-03,07:51,07:51",
+  ]
+}
+
+test "the same time in and out doesn't begin the next day's shift" {
+  tab = open_rows(["7,2026-11-02,17:03,17:03", "7,2026-11-03,,12:00"])
+  expect ledger(tab) == ["2", "2 × 0", "2"]
+  expect unpaired(tab) == [
+    "7|Mon 2 Nov|17:03|Same time in and out|2|7,2026-11-02,17:03,17:03",
+    "7|Tue 3 Nov|12:00|No arrival|3|7,2026-11-03,,12:00",
+  ]
+}
+
+test "a row can have both a shift and the same time in and out" {
+  tab = open_rows(
+    ["7,2026-11-02,08:00,12:00,13:00,13:00", "7,2026-11-03,07:51,07:51,,"],
+    headings: two_pairs,
+  )
+  expect ledger(tab) == ["4", "2 × 1", "2"]
+  expect tab.has_text(css(".summary"), "· 4h worked")
+  expect unpaired(tab) == [
+    "7|Mon 2 Nov|13:00|Same time in and out|2|7,2026-11-02,08:00,12:00,13:00,13:00",
+    "7|Tue 3 Nov|07:51|Same time in and out|3|7,2026-11-03,07:51,07:51,,",
+  ]
+}
+
+test "clocking out and straight back in makes two shifts" {
+  tab = open_rows(["7,2026-11-02,08:00,17:00,17:00,19:00"], headings: two_pairs)
+  expect ledger(tab) == ["4", "2 × 2", "0"]
+  expect tab.has_text(css(".summary"), "· 11h worked")
+}
+
+test "a night shift may be in one row or in two" {
+  tab = open_rows(["7,2026-11-02,22:00,06:00", "7,2026-11-03,22:00,", "7,2026-11-04,,06:00"])
+  expect ledger(tab) == ["4", "2 × 2", "0"]
+  expect tab.has_text(css(".summary"), "· 16h worked")
+  tab.click(role(:tab, "Shifts"))
+  expect table_rows(tab, "main", 7)
+    == ["7|Mon 2 Nov|22:00|06:00|Overnight|8h|2", "7|Tue 3 Nov|22:00|06:00|Overnight|8h|3, 4"]
+}
+
+test "the same time on two dates is two punches" {
+  tab = open_rows(["7,2026-11-02 08:00,2026-11-03 08:00"], headings: "Badge,In,Out")
+  expect ledger(tab) == ["2", "2 × 0", "2"]
+  expect unpaired(tab) == [
+    "7|Mon 2 Nov|08:00|Too far apart to pair|2|7,2026-11-02 08:00,2026-11-03 08:00",
+    "7|Tue 3 Nov|08:00|Too far apart to pair|2|7,2026-11-02 08:00,2026-11-03 08:00",
+  ]
+}
