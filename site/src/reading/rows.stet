@@ -61,6 +61,14 @@ fn read_row(cells: [Text], line: Size, layout: Layout) -> Row {
     layout.roles[column].has_time and not cells[column].is_empty()
   })
 
+  // An arrival and its departure in one minute can't pair with each other, so each would be free to
+  // make a shift with some other day's punch.
+  claim every i in 1..result.punches.size {
+    if result.punches[i - 1].direction == :arrival and result.punches[i].direction == :departure {
+      result.punches[i - 1].at != result.punches[i].at
+    }
+  }
+
   badge = layout.cell(cells, :badge) else ""
   if badge.is_empty() { return Row { fault: :no_badge } }
 

@@ -1,4 +1,6 @@
 import ../helpers { at }
+import ../shifts/alternation { assume_alternation }
+import ../shifts/pairing { pair }
 
 const daily = Layout { roles: [:badge, :date, :arrival, :departure, :arrival, :departure] }
 
@@ -43,4 +45,62 @@ test "each line that can't be read is listed by its number" {
     (9, :bad_date),
   ]
   expect reading.punches.map(punch => punch.line) == [7, 8, 8]
+}
+
+// What a worker punched in one spell of work, and how the export fills its In and Out cells.
+type Spell = nothing | start_and_end | start_alone | end_alone | start_in_both | end_in_both
+type Lateness = Int where 0 <= it < 30
+type Hour = Int where 0 <= it < 24
+data DiaryDay { late: Lateness, has_break: Bool, first: Spell, second: Spell }
+
+fn written(spell: Spell, start: Int) -> (Int?, Int?) {
+  end = start + 240
+  match spell {
+    :nothing => (none, none)
+    :start_and_end => (start, end)
+    :start_alone => (start, none)
+    :end_alone => (none, end)
+    :start_in_both => (start, start)
+    :end_in_both => (end, end)
+  }
+}
+
+// One visit to the clock, and the cells that it was written in.
+data Visit { at: Int, is_in: Bool, is_out: Bool }
+
+test "each visit to the clock is one punch, and only a plain in and out make a shift" (
+  diary: List<DiaryDay>,
+  bell: Hour,
+) {
+  var text = "", visits = List<Visit>()
+  for i, day in diary {
+    start = at(2 + i, bell * 100) + day.late
+    restart = start + if day.has_break { 300 } else { 240 }
+    var cells = List<Text>(), today = List<Visit>()
+    for (time_in, time_out) in [written(day.first, start), written(day.second, restart)] {
+      cells += [time_in, time_out].map(cell => cell.map(clock.time_text) else "")
+      for time in Set.of([time_in, time_out].filter_map(cell => cell)) {
+        today.push(Visit { at: time, is_in: time_in == time, is_out: time_out == time })
+      }
+    }
+
+    first = today.first() else continue
+    text.add("7,{clock.date_of(clock.day_of(first.at))},{cells.join(",")}\n")
+    visits += today
+  }
+
+  var expected = List<(Int, Int)>()
+  for i in 1..visits.size {
+    (from, to) = (visits[i - 1], visits[i])
+    if not from.is_out and not to.is_in and from.at < to.at <= from.at + 1200 {
+      expected.push((from.at, to.at))
+    }
+  }
+
+  read = read_rows(source.from_text("a", text), Layout { ..daily, zero_is_midnight: true }).punches
+  for punches in [read, assume_alternation(read, 1200)] {
+    paired = pair(punches, 1200)
+    expect paired.shifts.map(shift => (Int(shift.arrival.at), Int(shift.departure.at))) == expected
+    expect paired.unpaired.size == visits.size - 2 * expected.size
+  }
 }
