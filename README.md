@@ -32,6 +32,14 @@ departure of one badge, with none of that badge's punches in the minutes between
 is missed is proved for punches that are next to each other once sorted, and tested as a whole
 against a plain model.
 
+**A time that a row gives as both an arrival and its departure never begins or ends a shift.** In a
+row for a day, an arrival and the departure that follows it, on the same date and minute, are one
+punch. It's listed as "Same time in and out", and counts among the punches with no partner. So a real
+shift that's written this way, such as exactly 24 hours under one date, stays unpaired. It's proved
+that every such pair in a row is joined and nothing else is, that alternation gives a direction only
+to punches that have none, and that a joined punch can't be an end of a shift. That the page passes
+the punches from each of those steps to the next, and how it lists them, are only tested.
+
 **A copied week is reported only if its punches can be shown side by side.** It's proved that the
 evidence holds four or more days from two different weeks, whose punches match one for one, on the
 same weekday and minute. That a finding about copying has such evidence is checked whenever one is
@@ -62,6 +70,11 @@ The rest were decided like this.
 - Times are those of the factory's wall clock. Seconds, time zones and daylight saving are ignored.
 - In a row for a day, a time that's earlier than the one before it is on the next morning. A 00:00
   there is listed as unread until the auditor says that it's a real punch.
+- The same time is joined only between columns that are read as an arrival and a departure. Headings
+  such as First and Last are guessed to be plain punch times, so set those under **File**. Another
+  cell with that minute is still its own punch: `08:00,12:00,12:00,12:00` has a shift of 4h.
+- A joined punch is neither an arrival nor a departure, so a crowd of them is counted by itself, as
+  "lone punches".
 - Of two arrivals or two departures in a row, the one that gives the shorter shift is used.
 - Shifts make one working day if they're under 3 hours apart, or under 8 and begin on the same date.
   It counts toward the date and the week in which it began. A day off is 24 hours off the clock.

@@ -96,3 +96,22 @@ test "the same time on two dates is two punches" {
     "7|Tue 3 Nov|08:00|Too far apart to pair|2|7,2026-11-02 08:00,2026-11-03 08:00",
   ]
 }
+
+test "the finding counts same times apart from arrivals and departures" {
+  tab = open_rows([
+    "1,2026-11-02,08:01,17:01", "2,2026-11-02,08:02,", "3,2026-11-02,,17:03",
+    "4,2026-11-03,,17:04", "5,2026-11-03,08:05,08:05", "6,2026-11-03,17:06,17:06",
+    "7,2026-11-04,17:07:05,17:07:50",
+  ])
+  expect titles(tab) == ["6 punches with no partner"]
+  expect tab.texts(css(".account")) == [
+    "The file has 3 punches with the same time in and out, 1 arrival with no departure, and 2 departures with no arrival. Tue 3 Nov has 3 of them. They add no hours, so the real totals may be higher.",
+  ]
+}
+
+test "a crowd of same times is one finding, and isn't called arrivals or departures" {
+  rows = List.filled_by(12, badge => "{badge},2026-11-02,17:03,17:03")
+  tab = open_export("Badge,Date,In,Out\n{rows.join("\n")}")
+  tab.click(role(:tab, "Findings"))
+  expect titles(tab) == ["12 lone punches in one minute, at 17:03", "12 punches with no partner"]
+}

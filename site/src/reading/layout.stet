@@ -12,6 +12,9 @@ pub table Role | label: Str       | has_time: Bool {
   departure    | "Departure time" | true
 }
 
+// What the auditor may say that a word in the direction column means.
+pub const word_meanings: List<Direction> = [:departure, :arrival, :unknown]
+
 // How to read an export, which may have a row for each punch or a row for each day.
 pub data Layout {
   // How many lines come before the first row of punches.

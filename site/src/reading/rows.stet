@@ -63,11 +63,7 @@ fn read_row(cells: [Text], line: Size, layout: Layout) -> Row {
 
   // An arrival and its departure in one minute can't pair with each other, so each would be free to
   // make a shift with some other day's punch.
-  claim every i in 1..result.punches.size {
-    if result.punches[i - 1].direction == :arrival and result.punches[i].direction == :departure {
-      result.punches[i - 1].at != result.punches[i].at
-    }
-  }
+  claim has_no_same_times(result.punches)
 
   badge = layout.cell(cells, :badge) else ""
   if badge.is_empty() { return Row { fault: :no_badge } }
@@ -97,7 +93,46 @@ fn read_row(cells: [Text], line: Size, layout: Layout) -> Row {
     earliest = at
   }
 
+  row.punches = join_same_times(row.punches)
   row
+}
+
+// Many exports give a day's first and last punch, so a worker's only punch stands in both cells.
+fn join_same_times(written: [Punch]) -> List<Punch> {
+  // Nothing is lost or changed, and nothing is joined but an arrival and the departure after it.
+  claim result.flat_map(as_written) == written.flat_map(as_written)
+  claim result.size <= written.size and has_no_same_times(result)
+  claim every punch in result { written.any(given => given.line == punch.line) }
+
+  var joined = List<Punch>()
+  for i, punch in written {
+    invariant joined.flat_map(as_written) == written[..i].flat_map(as_written)
+    invariant joined.size <= i and has_no_same_times(joined)
+
+    if joined.last() is some(previous)
+        and previous.direction == :arrival
+        and punch.direction == :departure
+        and previous.at == punch.at {
+      joined[joined.size - 1].direction = :in_and_out
+    } else {
+      joined.push(punch)
+    }
+  }
+
+  joined
+}
+
+spec fn has_no_same_times(punches: [Punch]) -> Bool {
+  every i in 1..punches.size {
+    if punches[i - 1].direction == :arrival and punches[i].direction == :departure {
+      punches[i - 1].at != punches[i].at
+    }
+  }
+}
+
+spec fn as_written(punch: Punch) -> [(Minute, Direction)] {
+  if punch.direction != :in_and_out { return [(punch.at, punch.direction)] }
+  [(punch.at, :arrival), (punch.at, :departure)]
 }
 
 fn read_minute(cell: Str, row_date: Str, earliest: Int, order: stamps.DateOrder) -> Minute {

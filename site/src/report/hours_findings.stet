@@ -104,20 +104,26 @@ fn long_streaks(sheet: Timesheet, limits: Limits) -> List<Finding> {
 }
 
 fn missing_punches(sheet: Timesheet) -> List<Finding> {
-  lone = sheet.pairing.unpaired.filter(it => it.reason is :no_departure | :no_arrival)
+  lone = sheet.pairing.unpaired.filter(it => it.reason is :no_departure | :no_arrival | :same_time)
   punches = lone.map(it => it.punch)
   by_day = punches.group_by(punch => day_of(punch.at)).map((day, group) => (group.size, day))
   (most, worst_day) = by_day.max() else return []
   arrivals = lone.count(it => it.reason == :no_departure)
+  departures = lone.count(it => it.reason == :no_arrival)
+  same_times = match lone.count(it => it.reason == :same_time) {
+    0 => ""
+    count => "{count.with_noun("punch", "punches")} with the same time in and out, "
+  }
+
   [
     Finding {
       id: "missing-punches",
       kind: :missing,
       title: "{lone.size.with_noun("punch", "punches")} with no partner",
-      summary: "The file has {arrivals.with_noun("arrival", "arrivals")} with no departure, and {(lone.size - arrivals).with_noun("departure", "departures")} with no arrival. {day_text(worst_day)} has {most} of them. They add no hours, so the real totals may be higher.",
+      summary: "The file has {same_times}{arrivals.with_noun("arrival", "arrivals")} with no departure, and {departures.with_noun("departure", "departures")} with no arrival. {day_text(worst_day)} has {most} of them. They add no hours, so the real totals may be higher.",
       question: "When a punch is missing, as on {day_text(worst_day)}, how are the hours worked out for pay? May we see the gate log and the payslips for that day?",
       other_explanation: "People forget to punch, clocks lose power, and an export can begin or end in the middle of a night shift.",
-      method: "An arrival is paired only if the badge's very next punch is a departure. Double taps aren't counted here.",
+      method: "An arrival is paired only if the badge's very next punch is a departure. A time that a row gives as both in and out is one punch, which is never paired. Double taps aren't counted here.",
       evidence: :rows_alone,
       punches,
     },

@@ -8,9 +8,10 @@ import ./dot_plot { plot_around }
 import ./finding { Finding, badges_of, count_badges }
 
 table plural(direction: Direction) -> Str {
-  :arrival   => "arrivals"
-  :departure => "departures"
-  :unknown   => "punches"
+  :arrival    => "arrivals"
+  :departure  => "departures"
+  :in_and_out => "lone punches"
+  :unknown    => "punches"
 }
 
 pub fn minute_findings(punches: [Punch], days: [Workday]) -> List<Finding> {

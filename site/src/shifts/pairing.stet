@@ -14,6 +14,7 @@ pub fn Shift.minutes(self) -> Int {
 pub table Reason | label: Str {
   no_departure   | "No departure"
   no_arrival     | "No arrival"
+  same_time      | "Same time in and out"
   too_far_apart  | "Too far apart to pair"
   double_tap     | "Double tap"
   no_direction   | "In or out not stated"
@@ -99,6 +100,7 @@ fn why_unpaired(ordered: [Punch], position: Int) -> Reason {
   punch = ordered[position]
   match punch.direction {
     :unknown => :no_direction
+    :in_and_out => :same_time
     :arrival => match ordered.get(position + 1) {
       some(next) if next.repeats(punch) => :double_tap
       some(next) if is_in_then_out(punch, next) => :too_far_apart

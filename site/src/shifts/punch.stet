@@ -4,6 +4,8 @@ import ./clock { Minute }
 // in ends one shift before beginning the next, however the file is sorted.
 pub table Direction | label: Str {
   departure         | "Out"
+  // A time that a row gives as both an arrival and its departure. It could have been either.
+  in_and_out        | "In and out"
   arrival           | "In"
   unknown           | "Not stated"
 }

@@ -2,10 +2,9 @@
 import fields
 import extra/data_table { DataTable, column }
 import ../audit
-import ../reading/layout { Role }
+import ../reading/layout { Role, word_meanings }
 import ../reading/source { Source }
 import ../reading/stamps { DateOrder }
-import ../shifts/punch { Direction }
 
 const examples_shown = 3
 
@@ -63,7 +62,7 @@ pub view FileSetup(file: Source) {
           <label>
             "“{word}” means"
             <select value={meaning} on.change={audit.set_meaning(word, value)}>
-              for choice in Direction.all { <option value={choice.name}>{choice.label}</option> }
+              for choice in word_meanings { <option value={choice.name}>{choice.label}</option> }
             </select>
           </label>
         }

@@ -59,3 +59,19 @@ test "00:00 isn't taken for a departure until the auditor says that it is one" {
   expect tab.texts(css(".ledger b")) == ["2", "2 × 1", "0"]
   expect tab.has_text(css(".summary"), "· 16h worked")
 }
+
+test "the same time in and out stays unpaired while alternation is assumed" {
+  tab = open_export("Badge,Date,First,Last\n7,2026-11-02,17:03,17:03\n7,2026-11-03,07:51,07:51")
+  tab.click("Assume that they alternate in and out")
+  expect tab.has_text(css(".caveats"), "In and out were assumed for 4 punches")
+  tab.type("Column 3 holds", "Arrival time")
+  tab.type("Column 4 holds", "Departure time")
+  expect tab.texts(css(".ledger b")) == ["2", "2 × 0", "2"]
+  expect tab.count(css(".caveats")) == 0
+}
+
+test "with a row for each punch, none is ever both in and out" {
+  tab = open_export("Badge,Date,Time,Direction\n7,2026-11-02,17:03,IN\n7,2026-11-02,17:03,OUT")
+  expect tab.texts(css(".ledger b")) == ["2", "2 × 0", "2"]
+  expect tab.texts(css(".settings label:last-child option")) == ["Out", "In", "Not stated"]
+}
