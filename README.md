@@ -52,7 +52,7 @@ isn't proof. That's only tested, on the sample's findings.
 limit, and that a day's total is its time on the clock, less at most the meal break. Which shifts
 make a day, which days make a week, rests, days off, the other patterns and all that's drawn are only
 tested. test/large_export.py puts 192,000 punches through the built page, which opens them in about
-two seconds.
+two seconds. It also tries a month of first and last punches, of which 2% were forgotten.
 
 ## Where the brief was silent
 

@@ -1,5 +1,5 @@
 #!/usr/bin/env python3
-"""Drops a large factory's month on the built page, and compares its totals with this script's."""
+"""Drops large factories' months on the built page, and compares the totals with this script's."""
 import http.server
 import json
 import os
@@ -50,19 +50,41 @@ def make_month():
             times = [bell + rng.randrange(15) for bell in (465, 720, 765, 1020)]
             worked += times[1] - times[0] + times[3] - times[2]
             for time, word in zip(times, ["IN", "OUT"] * 2):
-                rows.append(f"{badge},{day:02}/11/2026,{time // 60:02}:{time % 60:02},{word}")
+                rows.append(f"{badge},{day:02}/11/2026,{clock(time)},{word}")
     random.Random(0).shuffle(rows)
     return rows, worked
 
 
-def show_in_browser(chromium, rows):
+def make_forgetful_month():
+    """Returns rows with each day's first and last punch, the shifts' lengths, and the number of lone
+    punches. Nobody breaks a limit, but 2% of punches are forgotten."""
+    rng = random.Random(0)
+    rows, shifts, lone = [], [], 0
+    for badge in range(BADGES):
+        for day in WORKING_DAYS:
+            times = [bell + rng.randrange(15) for bell in (465, 1020) if rng.random() >= 0.02]
+            if not times:
+                continue
+            if len(times) == 2:
+                shifts.append(times[1] - times[0])
+            else:
+                lone += 1
+            rows.append(f"{badge},2026-11-{day:02},{clock(times[0])},{clock(times[-1])}")
+    return rows, shifts, lone
+
+
+def clock(time):
+    return f"{time // 60:02}:{time % 60:02}"
+
+
+def show_in_browser(chromium, headings, rows):
     site = os.environ["SITE"]
     with open(f"{site}/index.html") as index:
         page = index.read() + '<script type="module" src="/driver.js"></script>'
     served = {
         "/": ("text/html", page),
         "/driver.js": ("text/javascript", DRIVER),
-        "/month.csv": ("text/csv", "\n".join(["Badge,Date,Time,Direction"] + rows)),
+        "/month.csv": ("text/csv", "\n".join([headings] + rows)),
     }
     reports = queue.Queue()
 
@@ -103,11 +125,18 @@ def main():
         sys.exit(0)
 
     rows, worked = make_month()
-    shown = show_in_browser(chromium, rows)
+    shown = show_in_browser(chromium, "Badge,Date,Time,Direction", rows)
     print(shown)
     assert shown["ledger"] == [f"{len(rows):,}", f"2 × {len(rows) // 2:,}", "0"]
     assert shown["period"][0].endswith(f"2,000 badges · {worked // 60:,}h {worked % 60:02}m worked")
     assert shown["titles"] == ["2 badges share the week of 2 Nov"]
+
+    rows, shifts, lone = make_forgetful_month()
+    shown = show_in_browser(chromium, "Badge,Date,In,Out", rows)
+    print(shown)
+    assert shown["ledger"] == [f"{2 * len(shifts) + lone:,}", f"2 × {len(shifts):,}", f"{lone:,}"]
+    assert shown["period"][0].endswith(f" {sum(shifts) // 60:,}h {sum(shifts) % 60:02}m worked")
+    assert shown["titles"] == [f"{lone:,} punches with no partner"]
 
 
 main()
