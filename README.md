@@ -56,14 +56,14 @@ two seconds. It also tries a month of first and last punches, of which 2% were f
 
 ## Where the brief was silent
 
-These two are open questions for the owner.
+The owner has decided these two.
 
 - **Some exports don't say in or out.** Their punches stay unpaired unless the auditor chooses to
   assume that they alternate, which the page and the questions then say. A stretch with an odd number
   of punches still stays unpaired. But if two are missing from one stretch, an arrival can be taken
-  for a departure. That step is only tested.
-- **"The overtime limit"** could be where overtime begins or where it has to end. Pile-ups are looked
-  for below both, and below the weekly limit.
+  for a departure. Which direction each gets is only tested.
+- **"The overtime limit"** means all three: where overtime begins, where it has to end, and the weekly
+  limit. Pile-ups are looked for below each.
 
 The rest were decided like this.
 
