@@ -1,5 +1,6 @@
 // Pairs arrivals with departures. Nothing here makes a punch, or changes one.
-import ./punch { Punch, in_order }
+import ./punch { Punch, in_order, is_not_after }
+import ./runs { is_ordered }
 
 pub type Shift { pub readonly arrival: Punch, pub readonly departure: Punch }
   claim @arrival.direction == :arrival and @departure.direction == :departure
@@ -48,7 +49,15 @@ pub fn pair(punches: [Punch], longest: Int) -> Pairing {
     every other in punches { not is_inside(other, shift) }
   }
 
+  // The shifts go badge by badge, and one badge's never overlap.
+  claim is_ordered(result.shifts, ends_before)
+
   pair_neighbors(in_order(punches), longest)
+}
+
+pub spec fn ends_before(first: Shift, second: Shift) -> Bool {
+  first.arrival.badge < second.arrival.badge
+    or first.arrival.badge == second.arrival.badge and first.departure.at <= second.arrival.at
 }
 
 spec fn is_inside(punch: Punch, shift: Shift) -> Bool {
@@ -56,6 +65,8 @@ spec fn is_inside(punch: Punch, shift: Shift) -> Bool {
 }
 
 fn pair_neighbors(ordered: [Punch], longest: Int) -> Pairing {
+  proved require is_ordered(ordered, is_not_after)
+  claim is_ordered(result.shifts, ends_before)
   claim every punch: Punch {
     uses(result.shifts, result.unpaired, punch) == ordered.count(given => given == punch)
   }
@@ -71,6 +82,11 @@ fn pair_neighbors(ordered: [Punch], longest: Int) -> Pairing {
   while next < ordered.size {
     invariant every punch: Punch {
       uses(shifts, unpaired, punch) == ordered[..next].count(given => given == punch)
+    }
+
+    invariant is_ordered(shifts, ends_before)
+    invariant every shift in shifts {
+      every i in next..ordered.size { is_not_after(shift.departure, ordered[i]) }
     }
 
     if next + 1 < ordered.size and can_pair(ordered[next], ordered[next + 1], longest) {

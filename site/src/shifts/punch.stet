@@ -1,4 +1,5 @@
 import ./clock { Minute }
+import ./runs { is_ordered }
 
 // Punches in the same minute are taken in this order. So someone who clocks out and straight back
 // in ends one shift before beginning the next, however the file is sorted.
@@ -24,5 +25,11 @@ pub fn Punch.repeats(self, other: Punch) -> Bool {
 
 // Returns the punches badge by badge, with each badge's in order of time.
 pub fn in_order(punches: [Punch]) -> List<Punch> {
+  claim is_ordered(result, is_not_after)
+
   punches.sorted_by(punch => (punch.badge[..], punch.at, Int(punch.direction)))
+}
+
+pub spec fn is_not_after(first: Punch, second: Punch) -> Bool {
+  first.badge < second.badge or first.badge == second.badge and first.at <= second.at
 }

@@ -1,8 +1,8 @@
 // Gathers shifts into working days, and those into weeks.
 import ./clock { Day, Minute, Weekday, day_of, week_of }
-import ./pairing { Shift }
+import ./pairing { Shift, ends_before }
 import ./punch { Punch }
-import ./runs { runs }
+import ./runs { is_ordered, runs, runs_keep_order }
 
 // A gap this long between two shifts is a rest, and not a break in one day's work.
 const shortest_rest = 3 * 60
@@ -23,8 +23,22 @@ pub fn Workday.punches(self) -> List<Punch> {
 
 pub fn punches_of(days: [Workday]) -> List<Punch> { days.flat_map(day => day.punches()) }
 
-// The shifts have to be in the order that `pair` gives them.
+// Days go badge by badge, and one badge's never overlap.
+pub spec fn comes_before(first: Workday, second: Workday) -> Bool {
+  first.badge < second.badge
+    or first.badge == second.badge and first.start < first.end <= second.start
+}
+
 pub fn workdays(shifts: [Shift], meal_break: u16) -> List<Workday> {
+  proved require is_ordered(shifts, ends_before)
+  claim is_ordered(result, comes_before)
+
+  // A day is one badge's, and runs from its first arrival to its last departure.
+  claim every day in result { day.shifts.all(shift => shift.arrival.badge == day.badge) }
+  claim every day in result {
+    day.shifts.first()?.arrival.at == day.start and day.shifts.last()?.departure.at == day.end
+  }
+
   // Every shift is in exactly one working day.
   claim identical(result.flat_map(day => day.shifts), shifts)
 
@@ -39,6 +53,12 @@ pub fn workdays(shifts: [Shift], meal_break: u16) -> List<Workday> {
   groups = runs(shifts, is_same_workday)
   days = groups.map(group => workday(group, meal_break))
   proof flat_map_same(days, day => day.shifts, groups, group => group)
+  proof runs_keep_order(groups, ends_before)
+  prove every group in groups {
+    every i in 0..group.size { group[i].arrival.badge == group[0].arrival.badge }
+  }
+
+  prove every day in days { day.start < day.end }
   days
 }
 
@@ -75,7 +95,37 @@ pub data Week { badge: Text, start: Day, days: List<Workday> }
 pub fn Week.minutes(self) -> Int { @days.sum(day => day.minutes) }
 
 pub fn weeks(days: [Workday], week_start: Weekday) -> List<Week> {
-  days.chunks_by(day => (day.badge[..], week_of(day.day(), week_start))).map(run => {
-    Week { badge: run[0].badge, start: week_of(run[0].day(), week_start), days: run }
+  proved require is_ordered(days, comes_before)
+
+  // Every working day is in exactly one week, which is its own badge's and has the day's date.
+  claim identical(result.flat_map(week => week.days), days)
+  claim every week in result {
+    every day in week.days {
+      day.badge == week.badge and week.start <= day.day() < week.start + 7
+    }
+  }
+
+  // Weeks begin on the auditor's weekday. Day 4 was a Monday.
+  claim every week in result { (week.start - 4).floor_mod(7) == Int(week_start) }
+
+  // A week is never split in two, where each part could be under the limit.
+  claim every later in 0..result.size {
+    every earlier in 0..later {
+      result[earlier].badge != result[later].badge
+        or result[earlier].start + 7 <= result[later].start
+    }
+  }
+
+  groups = runs(days, (earlier, day) => {
+    day.badge == earlier[0].badge
+      and week_of(day.day(), week_start) == week_of(earlier[0].day(), week_start)
   })
+
+  found = groups.map(group => {
+    Week { badge: group[0].badge, start: week_of(group[0].day(), week_start), days: group }
+  })
+
+  proof flat_map_same(found, week => week.days, groups, group => group)
+  proof runs_keep_order(groups, comes_before)
+  found
 }
