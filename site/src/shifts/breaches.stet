@@ -41,6 +41,21 @@ pub fn long_weeks(weeks: [Week], limits: Limits) -> List<Breach> {
 }
 
 pub fn short_rests(days: [Workday], limits: Limits) -> List<Breach> {
+  // Every short rest is picked out, just once, and nothing else is.
+  claim result.size
+    == range_list(1, days.size).count(i => is_back_within(limits.rest, days[i - 1], days[i]))
+  claim every i in 1..days.size {
+    if is_back_within(limits.rest, days[i - 1], days[i]) {
+      result.any(breach => breach.days == [days[i - 1], days[i]])
+    }
+  }
+
+  claim every breach in result {
+    breach.days is [first, second]
+      and is_back_within(limits.rest, first, second)
+      and breach.amount == second.start - first.end
+  }
+
   var found = List<Breach>()
   for i in 1..days.size {
     rest = days[i].start - days[i - 1].end
@@ -52,14 +67,66 @@ pub fn short_rests(days: [Workday], limits: Limits) -> List<Breach> {
   found
 }
 
+spec fn is_back_within(minutes: Int, first: Workday, second: Workday) -> Bool {
+  first.badge == second.badge and second.start < first.end + minutes
+}
+
 // A day off is 24 hours off the clock, so that night work is judged as day work is.
 pub fn long_streaks(days: [Workday], limits: Limits) -> List<Breach> {
+  // Nobody who had a day off in time is picked out.
+  claim every breach in result {
+    has_no_day_off(breach.days)
+      and breach.amount == breach.days.size
+      and breach.amount > limits.days_in_a_row
+  }
+
+  // Any day that's one too many in a row is picked out.
+  claim every i in limits.days_in_a_row..days.size {
+    if has_no_day_off(days[i - limits.days_in_a_row..i + 1]) {
+      result.any(breach => breach.days.has(days[i]))
+    }
+  }
+
   streaks = runs(days, (streak, day) => {
     previous = streak[streak.size - 1]
     day.badge == previous.badge and day.start - previous.end < minutes_a_day
   })
 
+  proof no_streak_is_cut_short(streaks, limits.days_in_a_row)
   streaks
     .filter(streak => streak.size > limits.days_in_a_row)
     .map(streak => Breach { days: streak, amount: streak.size })
+}
+
+spec fn has_no_day_off(days: [Workday]) -> Bool {
+  every i in 1..days.size { is_back_within(24 * 60, days[i - 1], days[i]) }
+}
+
+proof fn no_streak_is_cut_short(streaks: [List<Workday>], most: u16) {
+  require every streak in streaks { streak.size > 0 }
+  require every i in 1..streaks.size {
+    not is_back_within(24 * 60, streaks[i - 1][streaks[i - 1].size - 1], streaks[i][0])
+  }
+
+  spec days = streaks.flat_map(streak => streak)
+  claim every i in most..days.size {
+    if has_no_day_off(days[i - most..i + 1]) {
+      streaks.any(streak => streak.size > most and streak.has(days[i]))
+    }
+  }
+
+  if streaks.last() is some(last) {
+    rest = streaks[..streaks.size - 1]
+    front = rest.flat_map(streak => streak)
+    no_streak_is_cut_short(rest, most)
+    prove identical(days, front + last)
+    prove if front.size > 0 {
+      not is_back_within(24 * 60, days[front.size - 1], days[front.size])
+    }
+
+    prove every i in most..front.size { identical(days[i - most..i + 1], front[i - most..i + 1]) }
+    prove every i in max(Int(most), front.size)..days.size {
+      if has_no_day_off(days[i - most..i + 1]) { i - most >= front.size }
+    }
+  }
 }

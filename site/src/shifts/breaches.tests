@@ -30,3 +30,16 @@ test "six nights are six days, though they touch seven dates" {
   )
   expect amounts(long_streaks(month.days, Limits {})) == [7]
 }
+
+test "exactly 24 hours off the clock is a day off, and a minute less isn't" {
+  before = worked_days("A", 2, 5, 800, 1700)
+  expect long_streaks(sheet(before + worked_days("A", 6, 8, 1700, 2300)).days, Limits {}) == []
+  month = sheet(before + worked_days("A", 6, 8, 1659, 2300))
+  expect amounts(long_streaks(month.days, Limits {})) == [7]
+}
+
+test "rests and days in a row run on from one week into the next" {
+  month = sheet(worked_days("A", 5, 8, 1400, 2200) + worked_days("A", 9, 11, 600, 1400))
+  expect amounts(short_rests(month.days, Limits {})) == [480]
+  expect amounts(long_streaks(month.days, Limits {})) == [7]
+}

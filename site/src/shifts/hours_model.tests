@@ -1,0 +1,121 @@
+// Compares the hours with a plain model of README.md's rules, which shares no code with them.
+import random
+import ../helpers { at, november }
+import ./breaches { Breach }
+import ./clock { Weekday }
+import ./limits { Limits }
+import ./punch { Punch }
+import ./timesheet { rebuild }
+
+// One badge's time from an arrival to a departure, and what that came to.
+data Span { badge: Text, start: Int, end: Int, amount: Int }
+
+// These fall on both sides of each threshold.
+const lengths = [1, 240, 360, 361, 480, 600, 601, 660, 900]
+const gaps = [0, 20, 60, 179, 180, 479, 480, 659, 660, 900, 960, 1439, 1440, 3000]
+
+fn draw_shifts(badge: Str, edit rng: random.Rng) -> List<Span> {
+  var shifts = List<Span>(), start = at(2, 0) + rng.below(7 * 24) * 60
+  for _ in 0..rng.between(0, 24) {
+    amount = lengths[rng.below(lengths.size)]
+    shifts.push(Span { badge, start, end: start + amount, amount })
+    start += amount + gaps[rng.below(gaps.size)]
+  }
+
+  shifts
+}
+
+fn plain_days(shifts: [Span], meal_break: Int) -> List<Span> {
+  var days = List<Span>()
+  for shift in shifts {
+    if days.last() is some(day)
+        and (shift.start - day.end < 180
+          or shift.start - day.end < 480 and shift.start / 1440 == day.start / 1440) {
+      days[days.size - 1] = Span { ..day, end: shift.end, amount: day.amount + shift.amount }
+    } else {
+      days.push(shift)
+    }
+  }
+
+  for edit day in days {
+    if day.amount > 360 {
+      day.amount = min(day.amount, day.end - day.start - meal_break)
+    }
+  }
+
+  days
+}
+
+fn plain_weeks(days: [Span], week_start: Weekday) -> List<Span> {
+  var weeks = List<Span>()
+  for first in november(2) - 7 + Int(week_start)..november(100) by 7 {
+    within = days.filter(day => first <= day.start / 1440 < first + 7)
+    last = within.last() else continue
+    weeks.push(Span { ..within[0], end: last.end, amount: within.sum(day => day.amount) })
+  }
+
+  weeks
+}
+
+fn plain_rests(days: [Span]) -> List<Span> {
+  days.filter_map(day => {
+    next = try days.first_where(other => other.start > day.start)
+    Span { ..day, end: next.end, amount: next.start - day.end }
+  })
+}
+
+fn plain_streaks(days: [Span]) -> List<Span> {
+  firsts = days.filter(day => not days.any(other => 0 < day.start - other.end < 1440))
+  lasts = days.filter(day => not days.any(other => 0 < other.start - day.end < 1440))
+  List.filled_by(firsts.size, i => Span {
+    ..firsts[i],
+    end: lasts[i].end,
+    amount: days.count(day => firsts[i].start <= day.start < lasts[i].end),
+  })
+}
+
+fn spans(found: [Breach]) -> List<Span> {
+  found.map(breach => {
+    (first, last) = (breach.days[0], breach.days[breach.days.size - 1])
+    Span { badge: first.badge, start: first.start, end: last.end, amount: breach.amount }
+  })
+}
+
+test "days, weeks, rests and days in a row agree with a plain model" (
+  seed: u32,
+  week_start: Weekday,
+) {
+  var rng = random.new(seed)
+  limits = Limits {
+    daily_overtime: u16(60 * rng.below(4)),
+    week: u16(600 * (1 + rng.below(6))),
+    rest: u16([0, 480, 660, 1440][rng.below(4)]),
+    days_in_a_row: u16(1 + rng.below(7)),
+    meal_break: u16(30 * rng.below(3)),
+    week_start,
+  }
+
+  rosters = ["10", "7", "9"].map(badge => draw_shifts(badge, edit rng))
+  var punches = rosters.flatten().flat_map(shift => [
+    Punch { badge: shift.badge, at: shift.start, direction: :arrival, line: 1 },
+    Punch { badge: shift.badge, at: shift.end, direction: :departure, line: 1 },
+  ])
+  rng.shuffle(edit punches)
+  sheet = rebuild(punches, limits)
+
+  by_badge = rosters.map(shifts => plain_days(shifts, limits.meal_break))
+  days = by_badge.flatten()
+  weeks = by_badge.flat_map(own => plain_weeks(own, week_start))
+  expect spans(sheet.days.map(day => Breach { days: [day], amount: day.minutes })) == days
+  expect spans(sheet.weeks.map(week => Breach { days: week.days, amount: week.minutes() })) == weeks
+  expect spans(breaches.long_days(sheet.days, limits))
+    == days.filter(day => day.amount > 480 + limits.daily_overtime)
+  expect spans(breaches.long_weeks(sheet.weeks, limits))
+    == weeks.filter(week => week.amount > limits.week)
+  expect spans(breaches.short_rests(sheet.days, limits))
+    == by_badge.flat_map(own => plain_rests(own)).filter(rest => rest.amount < limits.rest)
+  expect spans(breaches.long_streaks(sheet.days, limits))
+    == by_badge
+      .flat_map(own => plain_streaks(own))
+      .filter(streak => streak.amount > limits.days_in_a_row)
+}
