@@ -45,3 +45,15 @@ test "coincidences in a large, punctual factory aren't reported, but a copy ther
 
   expect found(punches) == ["A=B on 6"]
 }
+
+test "rows that are repeated, or shifts of one day, don't count as more days" {
+  var punches = List<Punch>()
+  for badge in ["A", "B"] {
+    for day in 2..=4 {
+      punches += worked(badge, day, 741 + day, 1200) + worked(badge, day, 1300, 1701 + day)
+    }
+  }
+
+  month = sheet(punches.repeat(each(1, 2)))
+  expect line_up(month.weeks[0], month.weeks[1]) is none
+}

@@ -12,7 +12,17 @@ const shortest_rest_within_a_date = 8 * 60
 const longest_day_without_a_meal = 6 * 60
 
 // One badge's shifts, with only breaks between them. `minutes` is the time that counts as worked.
-pub data Workday { badge: Text, start: Minute, end: Minute, minutes: Int, shifts: List<Shift> }
+pub type Workday {
+  pub readonly badge: Text,
+  pub readonly start: Minute,
+  pub readonly end: Minute,
+  pub readonly minutes: Int,
+  pub readonly shifts: List<Shift>,
+}
+  // It runs from its first arrival to its last departure.
+  claim @shifts.size > 0 and @start < @end
+  claim @start == @shifts[0].arrival.at and @end == @shifts[@shifts.size - 1].departure.at
+  claim every shift in @shifts { shift.arrival.badge == @badge }
 
 // Work that runs past midnight belongs to the day on which it began.
 pub fn Workday.day(self) -> Day { day_of(@start) }
@@ -33,12 +43,6 @@ pub fn workdays(shifts: [Shift], meal_break: u16) -> List<Workday> {
   proved require is_ordered(shifts, ends_before)
   claim is_ordered(result, comes_before)
 
-  // A day is one badge's, and runs from its first arrival to its last departure.
-  claim every day in result { day.shifts.all(shift => shift.arrival.badge == day.badge) }
-  claim every day in result {
-    day.shifts.first()?.arrival.at == day.start and day.shifts.last()?.departure.at == day.end
-  }
-
   // Every shift is in exactly one working day.
   claim identical(result.flat_map(day => day.shifts), shifts)
 
@@ -51,14 +55,13 @@ pub fn workdays(shifts: [Shift], meal_break: u16) -> List<Workday> {
   }
 
   groups = runs(shifts, is_same_workday)
-  days = groups.map(group => workday(group, meal_break))
-  proof flat_map_same(days, day => day.shifts, groups, group => group)
   proof runs_keep_order(groups, ends_before)
   prove every group in groups {
     every i in 0..group.size { group[i].arrival.badge == group[0].arrival.badge }
   }
 
-  prove every day in days { day.start < day.end }
+  days = groups.map(group => workday(group, meal_break))
+  proof flat_map_same(days, day => day.shifts, groups, group => group)
   days
 }
 
@@ -71,6 +74,9 @@ fn is_same_workday(earlier: [Shift], shift: Shift) -> Bool {
 }
 
 fn workday(shifts: [Shift], meal_break: u16) -> Workday {
+  proved require is_ordered(shifts, ends_before)
+  proved require every shift in shifts { shift.arrival.badge == shifts[0].arrival.badge }
+
   (start, end) = (shifts[0].arrival.at, shifts[shifts.size - 1].departure.at)
   on_the_clock = shifts.sum(shift => shift.minutes())
   punched_breaks = max(0, end - start - on_the_clock)
@@ -90,20 +96,23 @@ fn workday(shifts: [Shift], meal_break: u16) -> Workday {
 }
 
 // One badge's working days in the week that begins on `start`.
-pub data Week { badge: Text, start: Day, days: List<Workday> }
+pub type Week {
+  pub readonly badge: Text,
+  pub readonly start: Day,
+  pub readonly days: List<Workday>,
+}
+  claim every day in @days {
+    day.badge == @badge and @start <= day.start / 1440 < @start + 7
+  }
+  claim is_ordered(@days, comes_before)
 
 pub fn Week.minutes(self) -> Int { @days.sum(day => day.minutes) }
 
 pub fn weeks(days: [Workday], week_start: Weekday) -> List<Week> {
   proved require is_ordered(days, comes_before)
 
-  // Every working day is in exactly one week, which is its own badge's and has the day's date.
+  // Every working day is in exactly one week.
   claim identical(result.flat_map(week => week.days), days)
-  claim every week in result {
-    every day in week.days {
-      day.badge == week.badge and week.start <= day.day() < week.start + 7
-    }
-  }
 
   // Weeks begin on the auditor's weekday. Day 4 was a Monday.
   claim every week in result { (week.start - 4).floor_mod(7) == Int(week_start) }
@@ -116,16 +125,25 @@ pub fn weeks(days: [Workday], week_start: Weekday) -> List<Week> {
     }
   }
 
+  // So a week has all of its badge's days that began in it.
+  claim every week in result {
+    every day in days {
+      if day.badge == week.badge and week.start <= day.start / 1440 < week.start + 7 {
+        week.days.has(day)
+      }
+    }
+  }
+
   groups = runs(days, (earlier, day) => {
     day.badge == earlier[0].badge
       and week_of(day.day(), week_start) == week_of(earlier[0].day(), week_start)
   })
 
+  proof runs_keep_order(groups, comes_before)
   found = groups.map(group => {
     Week { badge: group[0].badge, start: week_of(group[0].day(), week_start), days: group }
   })
 
   proof flat_map_same(found, week => week.days, groups, group => group)
-  proof runs_keep_order(groups, comes_before)
   found
 }
