@@ -79,6 +79,8 @@ The rest were decided like this.
 - Shifts make one working day if they're under 3 hours apart, or under 8 and begin on the same date.
   It counts toward the date and the week in which it began. A day off is 24 hours off the clock.
 - An unpaired punch adds no hours and no working day, so the real totals may be higher.
+- Each week that matches another is shown beside at least one of its matches, though not every pair
+  is shown. Two copies that match only their original can put it in two findings.
 
 | Pattern | It's reported when |
 |-|-|

@@ -16,27 +16,40 @@ data Sightings { weeks: List<Int> = [], chance: F64 = 1.0 }
 // `by_week` has the positions in `sightings` of each week's days.
 data Index { sightings: List<Sightings>, by_week: List<List<Int>> }
 
-// Each group's weeks all match the one that's on their left, and no week is in two groups.
+// Each group's weeks all match the one that's on their left. Every week that has a match is in a
+// group, and none is on the right twice.
 pub fn copied_weeks(weeks: [Week]) -> List<List<SideBySide>> {
   index = index_of(weeks)
   pairs_of_weeks = F64(weeks.size) * F64(weeks.size - 1) / 2.0
   highest_chance = most_coincidences / pairs_of_weeks
 
-  var groups = List<List<SideBySide>>(), is_grouped = List.filled(weeks.size, false)
+  var groups = Map<Int, List<SideBySide>>(), is_grouped = List.filled(weeks.size, false)
   for first, week in weeks {
     if is_grouped[first] or index.chance_of_match(first, first) > highest_chance { continue }
 
-    var group = List<SideBySide>()
-    for other in index.candidates_after(first) {
-      if is_grouped[other] or index.chance_of_match(first, other) > highest_chance { continue }
-      group.push(line_up(week, weeks[other]) else continue)
+    // An earlier week that's in no group has been searched for, and matches nothing.
+    others = index
+      .candidates(first, other => other > first or is_grouped[other])
+      .filter(other => index.chance_of_match(first, other) <= highest_chance)
+    for other in others {
+      if is_grouped[other] { continue }
+      pair = line_up(week, weeks[other]) else continue
+      groups.get_or_insert(first, []).push(pair)
+      is_grouped[first] = true
       is_grouped[other] = true
     }
 
-    if not group.is_empty() { groups.push(group) }
+    // Two copies that were altered on different days may match only their original. The second then
+    // goes beside it too, though it's in a group already.
+    for other in others {
+      if is_grouped[first] { break }
+      pair = line_up(weeks[other], week) else continue
+      groups.get_or_insert(other, []).push(pair)
+      is_grouped[first] = true
+    }
   }
 
-  groups
+  groups.values()
 }
 
 fn Index.chance_of_match(self, first: Int, second: Int) -> F64 {
@@ -50,12 +63,12 @@ fn Index.chance_of_match(self, first: Int, second: Int) -> F64 {
 
 // Any four of a week's days include one that isn't among its three commonest. Leaving those three
 // out keeps the search quick where thousands of badges share a timetable.
-fn Index.candidates_after(self, week: Int) -> List<Int> {
+fn Index.candidates(self, week: Int, is_wanted: fn(Int) -> Bool) -> List<Int> {
   rarest_first = @by_week[week].sorted_by(pattern => @sightings[pattern].weeks.size)
   var found = Set<Int>()
   for pattern in rarest_first.first_items(max(0, rarest_first.size - fewest_matching_days + 1)) {
     for other in @sightings[pattern].weeks {
-      if other > week { found.add(other) }
+      if is_wanted(other) { found.add(other) }
     }
   }
 

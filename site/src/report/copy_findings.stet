@@ -57,10 +57,10 @@ fn repeated_weeks(pairs: [SideBySide]) -> Finding {
   }
 }
 
-// A week can be on the left of several pairs, but its punches are listed once.
+// A week can be in several pairs, but its punches are listed once.
 fn matching_punches(pairs: [SideBySide]) -> List<Punch> {
   twins = pairs.flat_map(pair => pair.days)
-  Set.of(twins.flat_map(it => it.left.punches())).keys() + twins.flat_map(it => it.right.punches())
+  Set.of(twins.flat_map(it => it.left.punches()) + twins.flat_map(it => it.right.punches())).keys()
 }
 
 fn matching_days(pairs: [SideBySide]) -> Text {

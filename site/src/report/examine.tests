@@ -29,3 +29,28 @@ test "a pile-up is found below whichever limit it's under, and only once" {
   expect examined(punches, Limits { regular_day: 540, week: 510 })
     == [("Weeks pile up just below 8h 30m", 20)]
 }
+
+// Two copies of a week were altered on different days, so each matches only the original.
+fn two_altered_copies(places: [(Str, Int)], original: Int) -> List<Punch> {
+  var punches = List<Punch>()
+  for i, (badge, monday) in places {
+    for day in 0..6 {
+      moved = if i != original and day / 2 == i { 1 } else { 0 }
+      punches += worked(badge, monday + day, 741 + 3 * day, 1601 + 7 * day + moved)
+    }
+  }
+
+  punches
+}
+
+test "both altered copies of a week are reported, whichever badge has the original" {
+  punches = two_altered_copies([("A", 2), ("B", 2), ("C", 2)], each(0..3))
+  found = all_findings(punches, sheet(punches), Limits {})
+  expect finding.badges_of(found.flat_map(it => it.punches)) == ["A", "B", "C"]
+  expect Set.of(found.map(it => it.id)).size == found.size
+}
+
+test "a week that's on both sides of one finding has its punches listed once" {
+  punches = two_altered_copies([("A", 2), ("A", 9), ("A", 16)], each(0..3))
+  expect examined(punches) == [("Weeks repeated under the same badge", 12 + 8 + 8)]
+}
