@@ -1,6 +1,6 @@
 // Some clocks record only a time. If the auditor says so, those punches are taken as in, out, in,
 // out. That's an assumption, and the page says that it was made.
-import ./punch { Punch, in_order }
+import ./punch { Direction, Punch, in_order }
 import ./runs { runs }
 
 // A stretch ends at a gap that's longer than any shift. If it has an odd number of punches, there's
@@ -9,12 +9,34 @@ pub fn assume_alternation(punches: [Punch], longest_shift: Int) -> List<Punch> {
   // Only a punch with no direction is given one, so one that's both in and out stays that way.
   claim every punch in result { comes_from(punch, punches) }
 
+  // No punch is dropped or repeated, and each keeps its badge, its time and its line.
+  claim is_permutation(result.map(without_direction), punches.map(without_direction))
+  claim only_fills_in(result, in_order(punches))
+
   stretches = runs(in_order(punches), (stretch, punch) => {
     previous = stretch[stretch.size - 1]
     punch.badge == previous.badge and punch.at - previous.at <= longest_shift
   })
 
-  stretches.flat_map(stretch => alternate(stretch))
+  var assumed = List<Punch>()
+  for i, stretch in stretches {
+    invariant only_fills_in(assumed, stretches[..i].flat_map(run => run))
+
+    assumed.append(alternate(stretch))
+  }
+
+  prove identical(assumed.map(without_direction), in_order(punches).map(without_direction))
+  proof permutation_map(in_order(punches), punches, without_direction)
+  assumed
+}
+
+spec fn without_direction(punch: Punch) -> Punch { Punch { ..punch, direction: :unknown } }
+
+// The two lists are the same, punch for punch, but for directions that weren't stated.
+spec fn only_fills_in(assumed: [Punch], given: [Punch]) -> Bool {
+  assumed.size == given.size and every i in 0..given.size {
+    assumed[i] == given[i] or without_direction(assumed[i]) == given[i]
+  }
 }
 
 spec fn comes_from(punch: Punch, given: [Punch]) -> Bool {
@@ -23,15 +45,18 @@ spec fn comes_from(punch: Punch, given: [Punch]) -> Bool {
 
 fn alternate(stretch: [Punch]) -> List<Punch> {
   claim every punch in result { comes_from(punch, stretch) }
+  claim only_fills_in(result, stretch)
 
   // A double tap is one visit to the clock.
-  var visits = runs(stretch, (visit, punch) => punch.repeats(visit[0]))
+  visits = runs(stretch, (visit, punch) => punch.repeats(visit[0]))
   if visits.size % 2 == 1 or stretch.any(punch => punch.direction != :unknown) { return stretch }
-  for i in 0..visits.size {
-    for edit punch in visits[i] {
-      punch.direction = if i % 2 == 0 { :arrival } else { :departure }
-    }
+  var assumed = List<Punch>()
+  for i, visit in visits {
+    invariant only_fills_in(assumed, visits[..i].flat_map(run => run))
+
+    direction: Direction = if i % 2 == 0 { :arrival } else { :departure }
+    assumed.append(visit.map(punch => Punch { ..punch, direction }))
   }
 
-  visits.flatten()
+  assumed
 }

@@ -1,3 +1,4 @@
+import random
 import ../helpers { punched, worked, worked_days }
 
 fn unmarked(punches: [Punch]) -> List<Punch> {
@@ -20,4 +21,50 @@ test "a stretch with a punch missing is left alone, and the next is still read" 
 test "no punch is added, lost or moved" (times: List<u16>) {
   punches = times.map(at => Punch { badge: "A", at, direction: :unknown, line: 1 })
   expect unmarked(assume_alternation(punches, 1200)) == in_order(punches)
+}
+
+test "a stretch with a stated direction is left alone, and doesn't affect another badge" {
+  stated = punched("A", each(Direction.arrival, :departure, :in_and_out), 2, 800)
+  mixed: List<Punch> = [stated, punched("A", :unknown, 2, 1700)]
+  other = worked("B", 2, 800, 1700)
+  expect assume_alternation(unmarked(other) + mixed, 1200) == mixed + other
+}
+
+// Works out the direction of one of a badge's punches, by looking both ways from it.
+fn plain_direction(own: [Punch], position: Int, longest: Int) -> Direction {
+  var first = position, last = position
+  while first > 0 and own[first].at - own[first - 1].at <= longest { first -= 1 }
+  while last + 1 < own.size and own[last + 1].at - own[last].at <= longest { last += 1 }
+
+  var visits = List<Int>()
+  for punch in own[first..last + 1] {
+    if punch.direction != :unknown { return own[position].direction }
+    if visits.all(began => punch.at > began + 2) { visits.push(punch.at) }
+  }
+
+  if visits.size % 2 == 1 { return :unknown }
+  if visits.count(began => began <= own[position].at) % 2 == 1 { :arrival } else { :departure }
+}
+
+test "several badges, with some directions stated, agree with a plain model" (seed: u32) {
+  var rng = random.new(seed), punches = List<Punch>(), expected = List<Punch>()
+  longest = [720, 1200][rng.below(2)]
+  gaps = [0, 1, 2, 3, 60, 540, longest, longest + 1, 3000]
+  for badge in ["A", "B", "C"] {
+    var own = List<Punch>(), at = 0
+    for i in 0..rng.between(0, 12) {
+      at += gaps[rng.below(gaps.size)]
+      direction = if rng.chance(0.15) { Direction.all[rng.below(3)] } else { Direction.unknown }
+      own.push(Punch { badge, at, direction, line: punches.size + i + 1 })
+    }
+
+    for i, punch in own {
+      expected.push(Punch { ..punch, direction: plain_direction(own, i, longest) })
+    }
+
+    punches += own
+  }
+
+  rng.shuffle(edit punches)
+  expect assume_alternation(punches, longest).sorted_by(punch => punch.line) == expected
 }

@@ -25,7 +25,7 @@ pub fn Punch.repeats(self, other: Punch) -> Bool {
 
 // Returns the punches badge by badge, with each badge's in order of time.
 pub fn in_order(punches: [Punch]) -> List<Punch> {
-  claim is_ordered(result, is_not_after)
+  claim is_permutation(result, punches) and is_ordered(result, is_not_after)
 
   punches.sorted_by(punch => (punch.badge[..], punch.at, Int(punch.direction)))
 }
