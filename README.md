@@ -70,6 +70,8 @@ The rest were decided like this.
 - Times are those of the factory's wall clock. Seconds, time zones and daylight saving are ignored.
 - In a row for a day, a time that's earlier than the one before it is on the next morning. A 00:00
   there is listed as unread until the auditor says that it's a real punch.
+- Columns are guessed from the headings and 500 rows. A row that has a filled cell beyond them gives
+  its other punches, and is listed as unread. To have it read, add a heading for that cell to the file.
 - The same time is joined only between columns that are read as an arrival and a departure. Headings
   such as First and Last are guessed to be plain punch times, so set those under **File**. Another
   cell with that minute is still its own punch: `08:00,12:00,12:00,12:00` has a shift of 4h.

@@ -115,3 +115,15 @@ test "a crowd of same times is one finding, and isn't called arrivals or departu
   tab.click(role(:tab, "Findings"))
   expect titles(tab) == ["12 lone punches in one minute, at 17:03", "12 punches with no partner"]
 }
+
+test "a rare row with more times than the sampled rows isn't cut short in silence" {
+  set_time_limit(120s)
+  var rows = List.filled_by(3000, badge => "{badge},2026-11-02,08:01,17:02")
+  rows[1500] += ",18:03,22:04"
+  tab = open_export("Badge,Date,In,Out\n{rows.join("\n")}")
+  expect ledger(tab) == ["6,000", "2 × 3,000", "0"]
+  expect tab.texts(css(".caveats p")) == ["1 line couldn't be read in full."]
+  tab.click(role(:tab, "File"))
+  expect table_rows(tab, ".unread", 3)
+    == ["More cells than there are columns|1502|1500,2026-11-02,08:01,17:02,18:03,22:04"]
+}

@@ -12,6 +12,7 @@ pub table Fault | label: Str {
   bad_date      | "Can't read the date"
   bad_time      | "Can't read a time"
   zero_time     | "00:00 may mean no punch"
+  extra_cells   | "More cells than there are columns"
 }
 
 pub data Unread { line: Size, fault: Fault }
@@ -68,7 +69,11 @@ fn read_row(cells: [Text], line: Size, layout: Layout) -> Row {
   badge = layout.cell(cells, :badge) else ""
   if badge.is_empty() { return Row { fault: :no_badge } }
 
+  // The columns are guessed from a sample, so a rare row may be longer than any that was seen.
   var row = Row {}
+  if cells[min(cells.size, layout.roles.size)..].any(cell => not stamps.is_placeholder(cell)) {
+    row.fault = :extra_cells
+  }
 
   // A time takes the nearest date on its left, or else the row's first. `earliest` is the last
   // punch that was read under that date.
@@ -144,7 +149,7 @@ fn read_minute(cell: Str, row_date: Str, earliest: Int, order: stamps.DateOrder)
 
   // In a row such as "2 Nov, 22:00, 06:00", the second time is on the next morning.
   at = day * minutes_a_day + minutes
-  is_overnight = not has_own_date and at < earliest
+  is_overnight = not has_own_date and 0 <= at < earliest
   Minute.of(if is_overnight { at + minutes_a_day } else { at }) else fail Fault.bad_date
 }
 

@@ -47,6 +47,17 @@ test "each line that can't be read is listed by its number" {
   expect reading.punches.map(punch => punch.line) == [7, 8, 8]
 }
 
+test "a filled cell beyond the last column lists its line, and an empty one doesn't" {
+  layout = Layout { roles: [:badge, :date, :time, :time] }
+  text = "7,2/11/2026,08:00,17:00,,--\n7,3/11/2026,08:00,17:00,,22:00"
+  reading = read_rows(source.from_text("a", text), layout)
+  expect reading.punches.size == 4 and reading.unread.map(unread => unread.line) == [2]
+}
+
+test "a time on the last day of 1969 isn't moved to the next morning" {
+  expect times("7,31/12/1969,19:00", daily) == []
+}
+
 // What a worker punched in one spell of work, and how the export fills its In and Out cells.
 type Spell = nothing | start_and_end | start_alone | end_alone | start_in_both | end_in_both
 type Lateness = Int where 0 <= it < 30
