@@ -1,7 +1,7 @@
 // A first guess at an export's layout. The page shows it, and the auditor can correct it.
 import random
 import ../shifts/punch { Direction }
-import ./layout { Layout, Role }
+import ./layout { Layout, Role, WordMeaning }
 import ./source { Source }
 import ./stamps { DateOrder }
 
@@ -51,8 +51,8 @@ pub fn guess_layout(source: Source) -> Layout {
 }
 
 // Lists the words in the direction column, each with its likely meaning.
-pub fn guess_words(source: Source, layout: Layout) -> Map<Text, Direction> {
-  var meanings = Map<Text, Direction>()
+pub fn guess_words(source: Source, layout: Layout) -> Map<Text, WordMeaning> {
+  var meanings = Map<Text, WordMeaning>()
   for line in source.lines[layout.heading_lines..] {
     cells = source.cells(line) else continue
     word = layout.cell(cells, :direction) else continue

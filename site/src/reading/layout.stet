@@ -13,6 +13,8 @@ pub table Role | label: Str       | has_time: Bool {
 }
 
 // What the auditor may say that a word in the direction column means.
+pub type WordMeaning = Direction where it != :in_and_out
+
 pub const word_meanings: List<Direction> = [:departure, :arrival, :unknown]
 
 // How to read an export, which may have a row for each punch or a row for each day.
@@ -24,7 +26,7 @@ pub data Layout {
   // Many exports fill an empty arrival or departure with 00:00, so by default that isn't a punch.
   zero_is_midnight: Bool = false,
   // What each word in the direction column means.
-  words: Map<Text, Direction> = Map(),
+  words: Map<Text, WordMeaning> = Map(),
 }
 
 // Only one column can be the badge or the direction, so any that had the role gives it up.

@@ -2,6 +2,7 @@
 import ../shifts/clock { Minute, minutes_a_day }
 import ../shifts/punch { Direction, Punch }
 import ./layout { Layout, Role }
+import ./meaning { as_written }
 import ./source { Source }
 import ./stamps
 
@@ -24,11 +25,21 @@ pub fn read_rows(source: Source, layout: Layout) -> Reading {
     source.lines[i].is_blank() or accounts_for(result, i + 1)
   }
 
+  // A line's punches are just what its cells say, and none of its times is dropped in silence.
+  claim every punch in result.punches { layout.heading_lines < punch.line <= source.lines.size }
+  claim every i in layout.heading_lines..source.lines.size {
+    has_read(result, source, layout, i + 1)
+  }
+
   var reading = Reading {}
   for i in layout.heading_lines..source.lines.size {
     invariant every done in layout.heading_lines..i {
       source.lines[done].is_blank() or accounts_for(reading, done + 1)
     }
+
+    invariant every punch in reading.punches { layout.heading_lines < punch.line <= i }
+    invariant every unread in reading.unread { unread.line <= i }
+    invariant every done in layout.heading_lines..i { has_read(reading, source, layout, done + 1) }
 
     if source.lines[i].is_blank() { continue }
     row = match source.cells(source.lines[i]) {
@@ -36,8 +47,14 @@ pub fn read_rows(source: Source, layout: Layout) -> Reading {
       none => Row { fault: :stray_quote }
     }
 
-    if row.fault is not none or row.punches.is_empty() {
+    if row.is_unread() {
       reading.unread.push(Unread { line: i + 1, fault: row.fault else :no_time })
+    }
+
+    prove identical(row.punches.filter(punch => punch.line == i + 1), row.punches)
+    prove reading.punches.filter(punch => punch.line == i + 1).size == 0
+    prove every done in layout.heading_lines..i {
+      row.punches.filter(punch => punch.line == done + 1).size == 0
     }
 
     reading.punches.extend(row.punches)
@@ -51,8 +68,22 @@ spec fn accounts_for(reading: Reading, line: Int) -> Bool {
     or reading.unread.any(unread => unread.line == line)
 }
 
-// A row that has one unreadable time still gives its other punches.
-data Row { punches: List<Punch> = [], fault: Fault? = none }
+spec fn has_read(reading: Reading, source: Source, layout: Layout, line: Int) -> Bool {
+  punches = reading.punches.filter(punch => punch.line == line)
+  if source.lines[line - 1].is_blank() { return punches.size == 0 }
+  cells = source.cells(source.lines[line - 1]) else return punches.size == 0
+  meaning.is_reading_of(cells, layout, punches, reading.unread.any(unread => unread.line == line))
+}
+
+// A row that has one unreadable time still gives its other punches. `columns` says which cells they
+// came from.
+data Row {
+  punches: List<Punch> = [],
+  fault: Fault? = none,
+  columns: ProofOnly<List<Int>> = proof_only([]),
+}
+
+fn Row.is_unread(self) -> Bool { @fault is not none or @punches.is_empty() }
 
 fn read_row(cells: [Text], line: Size, layout: Layout) -> Row {
   claim every punch in result.punches { punch.line == line }
@@ -65,6 +96,38 @@ fn read_row(cells: [Text], line: Size, layout: Layout) -> Row {
   // An arrival and its departure in one minute can't pair with each other, so each would be free to
   // make a shift with some other day's punch.
   claim has_no_same_times(result.punches)
+
+  claim meaning.is_reading_of(cells, layout, result.punches, result.is_unread())
+
+  var row = read_cells(cells, line, layout)
+  row.punches = join_same_times(row.punches)
+  prove meaning.are_read_from(row.columns, cells, layout, row.punches.flat_map(as_written))
+  prove meaning.leaves_nothing_out(row.columns, cells.size, cells, layout, row.is_unread())
+  proof meaning.is_read_by(row.columns, cells, layout, row.punches, row.is_unread())
+  row
+}
+
+fn read_cells(cells: [Text], line: Size, layout: Layout) -> Row {
+  claim every punch in result.punches {
+    punch.line == line
+      and punch.badge == meaning.first_cell(:badge, cells, layout)
+      and punch.badge != ""
+  }
+
+  claim result.punches.size <= range_list(0, min(cells.size, layout.roles.size)).count(column => {
+    layout.roles[column].has_time and not cells[column].is_empty()
+  })
+
+  claim meaning.are_read_from(result.columns, cells, layout, result.punches.flat_map(as_written))
+  claim meaning.leaves_nothing_out(
+    result.columns,
+    cells.size,
+    cells,
+    layout,
+    result.fault is not none,
+  )
+
+  claim result.fault is none or result.punches.is_empty() or meaning.has_a_fault(cells, layout)
 
   badge = layout.cell(cells, :badge) else ""
   if badge.is_empty() { return Row { fault: :no_badge } }
@@ -79,6 +142,18 @@ fn read_row(cells: [Text], line: Size, layout: Layout) -> Row {
   // punch that was read under that date.
   var date = layout.cell(cells, :date) else "", earliest = 0
   for column in 0..min(cells.size, layout.roles.size) {
+    invariant date == meaning.date_for(column, cells, layout)
+    invariant meaning.are_read_from(row.columns, cells, layout, row.punches.flat_map(as_written))
+    invariant meaning.leaves_nothing_out(row.columns, column, cells, layout, row.fault is not none)
+    invariant row.fault is none or meaning.has_a_fault(cells, layout)
+    invariant every done in row.columns { done < column }
+    invariant earliest
+      == if row.columns.last() is some(last) and meaning.date_column(column, cells, layout) < last {
+        row.punches.flat_map(as_written)[row.columns.size - 1].0
+      } else {
+        0
+      }
+
     role = layout.roles[column]
     cell = cells[column]
     if stamps.is_placeholder(cell) { continue }
@@ -95,10 +170,10 @@ fn read_row(cells: [Text], line: Size, layout: Layout) -> Row {
     }
 
     row.punches.push(Punch { badge, at, direction: direction_of(role, cells, layout), line })
+    row.columns = proof_only(row.columns + [column])
     earliest = at
   }
 
-  row.punches = join_same_times(row.punches)
   row
 }
 
@@ -107,7 +182,9 @@ fn join_same_times(written: [Punch]) -> List<Punch> {
   // Nothing is lost or changed, and nothing is joined but an arrival and the departure after it.
   claim result.flat_map(as_written) == written.flat_map(as_written)
   claim result.size <= written.size and has_no_same_times(result)
-  claim every punch in result { written.any(given => given.line == punch.line) }
+  claim every punch in result {
+    written.any(given => given.line == punch.line and given.badge == punch.badge)
+  }
 
   var joined = List<Punch>()
   for i, punch in written {
@@ -135,12 +212,17 @@ spec fn has_no_same_times(punches: [Punch]) -> Bool {
   }
 }
 
-spec fn as_written(punch: Punch) -> [(Minute, Direction)] {
-  if punch.direction != :in_and_out { return [(punch.at, punch.direction)] }
-  [(punch.at, :arrival), (punch.at, :departure)]
-}
-
 fn read_minute(cell: Str, row_date: Str, earliest: Int, order: stamps.DateOrder) -> Minute {
+  spec written = meaning.minute_in(cell, row_date, order)
+  claim if succeeds {
+    written is some(minute)
+      and minute >= 0
+      and result
+        == if minute < earliest and not meaning.has_own_date(cell) { minute + 1440 } else { minute }
+  }
+
+  claim if written is some(minute) and 0 <= minute <= 4_223_371_679 - 1440 { succeeds }
+
   stamp = stamps.split(cell)
   has_own_date = not stamp.date.is_empty()
   minutes = stamps.read_time(stamp.time) else fail Fault.bad_time

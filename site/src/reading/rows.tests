@@ -1,3 +1,4 @@
+import random
 import ../helpers { at }
 import ../shifts/alternation { assume_alternation }
 import ../shifts/pairing { pair }
@@ -56,6 +57,44 @@ test "a filled cell beyond the last column lists its line, and an empty one does
 
 test "a time on the last day of 1969 isn't moved to the next morning" {
   expect times("7,31/12/1969,19:00", daily) == []
+}
+
+test "punches read back from their lines, whatever the columns' order and separator" (seed: u32) {
+  var rng = random.new(seed)
+  var layout = Layout { roles: [:badge, :date, :time, :direction, :ignored] }
+  rng.shuffle(edit layout.roles)
+  layout.words["In"] = :arrival
+  layout.words["Out"] = :departure
+  (separator, quote) = ([",", ";", "\t"][rng.below(3)], ["", `"`][rng.below(2)])
+
+  var text = "", expected = Reading {}
+  for line in 1..=10 {
+    punch = Punch {
+      badge: ["7", "007", "A 12"][rng.below(3)],
+      at: at(1, 0) + rng.below(90 * 1440),
+      direction: [Direction.arrival, :departure, :unknown][rng.below(3)],
+      line,
+    }
+
+    is_smudged = rng.chance(0.2)
+    cells = layout.roles.map(role => match role {
+      :badge => punch.badge
+      :date => clock.format_day(clock.day_of(punch.at), "%d/%m/%Y")
+      :time if is_smudged => "8h"
+      :time => clock.time_text(punch.at)
+      :direction => "{punch.direction.label}"
+      else => "09:30"
+    })
+
+    text.add("{cells.map(cell => "{quote}{cell}{quote}").join(separator)}\n")
+    if is_smudged {
+      expected.unread.push(Unread { line, fault: :bad_time })
+    } else {
+      expected.punches.push(punch)
+    }
+  }
+
+  expect read_rows(source.from_text("a", text), layout) == expected
 }
 
 // What a worker punched in one spell of work, and how the export fills its In and Out cells.

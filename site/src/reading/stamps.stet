@@ -17,6 +17,9 @@ const placeholder_characters = ascii_set("-: ")
 
 // Exports mark a missing punch with nothing at all, or with something such as --:--.
 pub fn is_placeholder(cell: Str) -> Bool {
+  // Such a cell is passed over in silence, so nothing that could be a time may count as one.
+  claim result == every byte in cell.bytes { byte is '-' | ':' | ' ' }
+
   cell.bytes.all(byte => placeholder_characters.has(byte))
 }
 

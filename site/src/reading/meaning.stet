@@ -1,0 +1,191 @@
+// What a row's cells say, for the claims on reading. None of this runs, and it shares only
+// stamps.stet with the code.
+import ../shifts/clock { Minute }
+import ../shifts/punch { Direction, Punch }
+import ./layout { Layout, Role }
+import ./stamps { DateOrder }
+
+// True if these are the punches that a row should give. `is_listed` says that it's listed as
+// unread.
+pub spec fn is_reading_of(
+  cells: [Text],
+  layout: Layout,
+  punches: [Punch],
+  is_listed: Bool,
+) -> Bool {
+  opaque
+  punches.all(punch => punch.badge == first_cell(:badge, cells, layout) and punch.badge != "")
+    and (not is_listed or punches.size == 0 or has_a_fault(cells, layout))
+    and has_its_times(cells, layout, punches, is_listed)
+}
+
+// The column that each of a row's times came from.
+spec data Columns { used: [Int] }
+
+pub spec fn has_its_times(
+  cells: [Text],
+  layout: Layout,
+  punches: [Punch],
+  is_listed: Bool,
+) -> Bool {
+  opaque
+  any columns: Columns { are_its_columns(columns, cells, layout, punches, is_listed) }
+}
+
+spec fn are_its_columns(
+  columns: Columns,
+  cells: [Text],
+  layout: Layout,
+  punches: [Punch],
+  is_listed: Bool,
+) -> Bool {
+  opaque
+  are_read_from(columns.used, cells, layout, punches.flat_map(as_written))
+    and leaves_nothing_out(columns.used, cells.size, cells, layout, is_listed)
+}
+
+pub proof fn is_read_by(
+  used: [Int],
+  cells: [Text],
+  layout: Layout,
+  punches: [Punch],
+  is_listed: Bool,
+) {
+  require are_read_from(used, cells, layout, punches.flat_map(as_written))
+  require leaves_nothing_out(used, cells.size, cells, layout, is_listed)
+  claim has_its_times(cells, layout, punches, is_listed)
+
+  prove are_its_columns(Columns { used }, cells, layout, punches, is_listed)
+}
+
+// Up to `end`, each time that can be read is among `columns`. If any other is filled in, or any
+// cell beyond the layout's last column, the row is listed.
+pub spec fn leaves_nothing_out(
+  columns: [Int],
+  end: Int,
+  cells: [Text],
+  layout: Layout,
+  is_listed: Bool,
+) -> Bool {
+  every column in 0..end {
+    if is_readable(column, cells, layout) and first_cell(:badge, cells, layout) != "" {
+      columns.has(column)
+    } else if is_filled_time(column, cells, layout) {
+      columns.has(column) or is_listed
+    } else if column >= layout.roles.size {
+      stamps.is_placeholder(cells[column]) or is_listed
+    }
+  }
+}
+
+// True if the row has a filled cell that can't be read.
+pub spec fn has_a_fault(cells: [Text], layout: Layout) -> Bool {
+  any column in 0..cells.size {
+    is_filled_time(column, cells, layout) and not is_readable(column, cells, layout)
+      or column >= layout.roles.size and not stamps.is_placeholder(cells[column])
+  }
+}
+
+// A punch that's both in and out stands for two cells.
+pub spec fn as_written(punch: Punch) -> [(Minute, Direction)] {
+  if punch.direction != :in_and_out { return [(punch.at, punch.direction)] }
+  [(punch.at, :arrival), (punch.at, :departure)]
+}
+
+pub spec fn is_filled_time(column: Int, cells: [Text], layout: Layout) -> Bool {
+  0 <= column < min(cells.size, layout.roles.size)
+    and layout.roles[column].has_time
+    and not stamps.is_placeholder(cells[column])
+}
+
+pub spec fn first_cell(role: Role, cells: [Text], layout: Layout) -> Str {
+  if layout.roles.find(role) is some(column) and column < cells.size { cells[column] } else { "" }
+}
+
+pub spec fn direction_in(column: Int, cells: [Text], layout: Layout) -> Direction {
+  if layout.roles[column] == :arrival { return :arrival }
+  if layout.roles[column] == :departure { return :departure }
+  layout.words.get(first_cell(:direction, cells, layout)) else :unknown
+}
+
+// The nearest filled date on a column's left, or -1.
+pub spec fn date_column(column: Int, cells: [Text], layout: Layout) -> Int {
+  decreases column
+  claim -1 <= result < max(column, 0)
+
+  if not (0 < column <= min(cells.size, layout.roles.size)) { return -1 }
+  if layout.roles[column - 1] == :date and not stamps.is_placeholder(cells[column - 1]) {
+    return column - 1
+  }
+
+  date_column(column - 1, cells, layout)
+}
+
+pub spec fn date_for(column: Int, cells: [Text], layout: Layout) -> Str {
+  left = date_column(column, cells, layout)
+  if left >= 0 { cells[left] } else { first_cell(:date, cells, layout) }
+}
+
+pub spec fn has_own_date(cell: Str) -> Bool {
+  opaque
+  not stamps.split(cell).date.is_empty()
+}
+
+// A cell's time, on its own date or else on the row's.
+pub spec fn minute_in(cell: Str, row_date: Str, order: DateOrder) -> Int? {
+  opaque
+  date = stamps.split(if has_own_date(cell) { cell } else { row_date }).date
+  1440 * (try stamps.read_day(date, order)) + try stamps.read_time(stamps.split(cell).time)
+}
+
+// True if the column gives this time and direction. `previous` is the row's last time under the
+// same date, and a time that's earlier than that is on the next morning.
+pub spec fn gives(
+  column: Int,
+  cells: [Text],
+  layout: Layout,
+  previous: Int,
+  time: (Minute, Direction),
+) -> Bool {
+  if not is_filled_time(column, cells, layout) or is_doubtful_zero(column, cells, layout) {
+    return false
+  }
+
+  written =
+    minute_in(cells[column], date_for(column, cells, layout), layout.date_order) else return false
+  is_overnight = written < previous and not has_own_date(cells[column])
+  written >= 0
+    and time.0 == (if is_overnight { written + 1440 } else { written })
+    and time.1 == direction_in(column, cells, layout)
+}
+
+pub spec fn is_doubtful_zero(column: Int, cells: [Text], layout: Layout) -> Bool {
+  layout.roles[column] is :arrival | :departure
+    and not layout.zero_is_midnight
+    and stamps.is_all_zeros(cells[column])
+}
+
+// A filled time that can be read, on a date from 1970 to the last day but one of 9999.
+pub spec fn is_readable(column: Int, cells: [Text], layout: Layout) -> Bool {
+  if not is_filled_time(column, cells, layout) or is_doubtful_zero(column, cells, layout) {
+    return false
+  }
+
+  written =
+    minute_in(cells[column], date_for(column, cells, layout), layout.date_order) else return false
+  0 <= written <= 4_223_371_679 - 1440
+}
+
+// True if each time is the one in its column, and no column is used twice.
+pub spec fn are_read_from(
+  columns: [Int],
+  cells: [Text],
+  layout: Layout,
+  times: [(Minute, Direction)],
+) -> Bool {
+  columns.size == times.size and every i in 0..times.size {
+    is_same_date = i > 0 and date_column(columns[i], cells, layout) < columns[i - 1]
+    previous = if is_same_date { times[i - 1].0 } else { 0 }
+    (i == 0 or columns[i - 1] < columns[i]) and gives(columns[i], cells, layout, previous, times[i])
+  }
+}
