@@ -45,7 +45,20 @@ pub data Finding {
   method: Text,
   evidence: Evidence,
   punches: List<Punch>,
-} where punches.size > 0 and (kind != :copied or evidence is :side_by_side([_, ..]))
+}
+  where punches.size > 0
+    and (kind != :copied or evidence is :side_by_side([_, ..]))
+    and question.has('?')
+    and not other_explanation.is_blank()
+    and is_silent_on_fraud("{title} {summary} {question} {other_explanation} {method}")
+
+// `caution` says all that may be said of it.
+fn is_silent_on_fraud(wording: Str) -> Bool {
+  lower = wording.lower_ascii()
+  not lower.contains("fraud") and not lower.contains("proof")
+}
+
+expect not is_silent_on_fraud(each("Fraudulent hours", "This is proof."))
 
 pub fn Finding.badges(self) -> List<Text> { badges_of(@punches) }
 

@@ -1,0 +1,124 @@
+// What the findings and questions may say, tried on every kind of finding.
+import random
+import test_tabs { css, role }
+import ./helpers { punched, sheet, worked, worked_days }
+import ./page_helpers { open_export, open_finding, titles }
+import ./report/downloads { questions_text }
+import ./report/examine { all_findings }
+import ./report/finding { Finding }
+import ./shifts/clock { date_of, day_of, time_text }
+import ./shifts/limits { Limits }
+import ./shifts/punch { Direction, Punch }
+
+const caution = "a finding is a reason to ask a question. it is not proof of fraud."
+
+const accusations: List<Text> = [
+  "fraud", "proof", " prove", "falsif", "fake", "forged", "forgery", "fabricat", "tamper", "cheat",
+  "illegal", "guilt", "deliberate",
+]
+
+fn accusations_in(text: Str) -> List<Text> {
+  accusations.filter(word => text.lower_ascii().replace(caution, "").contains(word))
+}
+
+// Every badge begins with this, which nothing else in the file or on the page has.
+const mark = "86753"
+
+fn four_days(badge: Str, monday: Int, from: Int) -> List<Punch> {
+  List.filled_by(4, i => worked(badge, monday + i, from + i, 1501 + 2 * i)).flatten()
+}
+
+fn troubled_month() -> List<Punch> {
+  var punches = four_days("original", 2, 741) + four_days("copy", 2, 741)
+  punches += four_days("repeater", 2, 751) + four_days("repeater", 9, 751)
+  punches += worked_days("overworked", 2, 8, 600, 2100)
+  punches += worked("distant", 2, 802, 602)
+  punches += worked_days("trimmed", 9, 14, 811, 1808) + worked_days("trimmed", 16, 21, 811, 1808)
+  for i in 0..12 {
+    punches += worked_days("week{i}", 16, 19, 701 + i, 2151 + i / 2)
+    punches += worked("day{i}", 23, 821 + i, 1618 + i)
+    for direction in Direction.all {
+      punches.push(punched("crowd{i}", direction, 24 + Int(direction), 1203))
+    }
+  }
+
+  punches.map(punch => Punch { ..punch, badge: "{mark}{punch.badge}" })
+}
+
+fn findings_of(punches: [Punch]) -> List<Finding> {
+  all_findings(punches, sheet(punches), Limits {})
+}
+
+fn wording(found: Finding) -> Text {
+  "{found.kind.heading}\n{questions_text([], [found])}{found.other_explanation}\n{found.method}"
+}
+
+test "the troubled month has every kind of finding" {
+  expect findings_of(troubled_month()).map(found => found.id) == [
+    "copy-{mark}copy-20759", "repeated-weeks", "fixed-arrivals-06:00", "fixed-departures-21:00",
+    "fixed-arrivals-08:11", "fixed-departures-18:08",
+    "crowd-departures-12:03", "crowd-lone punches-12:03", "crowd-arrivals-12:03",
+    "crowd-punches-12:03",
+    "round-minutes", "pile-daily_limit", "pile-overtime_start", "pile-weekly_limit", "long-days",
+    "long-weeks", "short-rests", "long-streaks", "missing-punches", "distant-punches",
+  ]
+}
+
+test "whoever is in the file, no finding accuses, and none depends on a badge's name" (seed: u32) {
+  set_time_limit(120s)
+  var rng = random.new(seed)
+  month = troubled_month()
+  badges = finding.badges_of(month)
+  absent = rng.sample(badges, rng.below(1 + rng.below(badges.size)))
+  punches = month.filter(punch => not absent.has(punch.badge) and not rng.chance(0.01))
+  said = findings_of(punches).map(wording)
+  for text in said {
+    expect accusations_in(text) == [] and not text.contains(mark)
+  }
+
+  // This would catch even a part of a badge. The new names sort as the old ones did.
+  sorted = badges.sorted()
+  renamed = punches.map(punch => Punch {
+    ..punch,
+    badge: "{100 + sorted.count(badge => badge < punch.badge)}",
+  })
+
+  expect findings_of(renamed).map(wording) == said
+}
+
+// In and Out columns can't hold a punch with no direction, so its row is listed as unread.
+fn export_of(punches: [Punch]) -> Text {
+  rows = punches.map(punch => {
+    time = time_text(punch.at)
+    time_in = if punch.direction is :arrival | :in_and_out { time } else { "" }
+    time_out = if punch.direction is :departure | :in_and_out { time } else { "" }
+    "{punch.badge},{date_of(day_of(punch.at))},{time_in},{time_out}"
+  })
+
+  "Badge,Date,In,Out\n{rows.join("\n")}"
+}
+
+test "every kind of finding shows its rows, a question and the caution" with test_tabs {
+  set_time_limit(120s)
+  tab = open_export(export_of(troubled_month()))
+  expect titles(tab).size == 19
+  for title in titles(tab) {
+    open_finding(tab, title)
+    expect tab.texts(css("#finding-title")) == [title]
+    expect tab.has_text(css(".question"), "?") and tab.count(css(".source-rows samp")) > 0
+    shown = tab.texts(css("article")).join(" ")
+    expect shown.lower_ascii().contains(caution) and accusations_in(shown) == []
+  }
+}
+
+test "the questions name no badge and accuse nobody, on the page or as saved" with test_tabs {
+  set_time_limit(120s)
+  tab = open_export(export_of(troubled_month()))
+  tab.click(role(:tab, "Questions"))
+  expect tab.count(css("article li")) == 19
+  tab.click("Save them as text")
+  for text in [tab.texts(css("article")).join(" "), tab.downloads()[0].body.utf8_lossy()] {
+    expect text.contains("12 lines couldn't be read in full.") and not text.contains(mark)
+    expect text.lower_ascii().contains(caution) and accusations_in(text) == []
+  }
+}
