@@ -40,6 +40,10 @@ pub live warnings = caveats_of(@reading, @punches)
 pub live sheet = rebuild(@punches, @chosen_limits)
 pub live findings = all_findings(@punches, @sheet, @chosen_limits)
 
+// Each step above is proved by itself. These check that each is given the one before it.
+tested claim @reading.punches.size == 2 * @sheet.pairing.shifts.size + @sheet.pairing.unpaired.size
+tested claim @assumes_alternation or @punches == @reading.punches
+
 pub action open_files(files: List<File>) {
   restart if running
 
