@@ -16,47 +16,14 @@ pub spec fn is_reading_of(
   opaque
   punches.all(punch => punch.badge == first_cell(:badge, cells, layout) and punch.badge != "")
     and (not is_listed or punches.size == 0 or has_a_fault(cells, layout))
-    and has_its_times(cells, layout, punches, is_listed)
+    and any columns: Columns {
+      are_read_from(columns.used, cells, layout, punches.flat_map(as_written))
+        and leaves_nothing_out(columns.used, cells.size, cells, layout, is_listed)
+    }
 }
 
 // The column that each of a row's times came from.
 spec data Columns { used: [Int] }
-
-pub spec fn has_its_times(
-  cells: [Text],
-  layout: Layout,
-  punches: [Punch],
-  is_listed: Bool,
-) -> Bool {
-  opaque
-  any columns: Columns { are_its_columns(columns, cells, layout, punches, is_listed) }
-}
-
-spec fn are_its_columns(
-  columns: Columns,
-  cells: [Text],
-  layout: Layout,
-  punches: [Punch],
-  is_listed: Bool,
-) -> Bool {
-  opaque
-  are_read_from(columns.used, cells, layout, punches.flat_map(as_written))
-    and leaves_nothing_out(columns.used, cells.size, cells, layout, is_listed)
-}
-
-pub proof fn is_read_by(
-  used: [Int],
-  cells: [Text],
-  layout: Layout,
-  punches: [Punch],
-  is_listed: Bool,
-) {
-  require are_read_from(used, cells, layout, punches.flat_map(as_written))
-  require leaves_nothing_out(used, cells.size, cells, layout, is_listed)
-  claim has_its_times(cells, layout, punches, is_listed)
-
-  prove are_its_columns(Columns { used }, cells, layout, punches, is_listed)
-}
 
 // Up to `end`, each time that can be read is among `columns`. If any other is filled in, or any
 // cell beyond the layout's last column, the row is listed.

@@ -101,9 +101,6 @@ fn read_row(cells: [Text], line: Size, layout: Layout) -> Row {
 
   var row = read_cells(cells, line, layout)
   row.punches = join_same_times(row.punches)
-  prove meaning.are_read_from(row.columns, cells, layout, row.punches.flat_map(as_written))
-  prove meaning.leaves_nothing_out(row.columns, cells.size, cells, layout, row.is_unread())
-  proof meaning.is_read_by(row.columns, cells, layout, row.punches, row.is_unread())
   row
 }
 
@@ -142,9 +139,10 @@ fn read_cells(cells: [Text], line: Size, layout: Layout) -> Row {
   // punch that was read under that date.
   var date = layout.cell(cells, :date) else "", earliest = 0
   for column in 0..min(cells.size, layout.roles.size) {
+    // Each cell so far has given its punch, or has put the row on the unread list.
+    invariant meaning.leaves_nothing_out(row.columns, column, cells, layout, row.fault is not none)
     invariant date == meaning.date_for(column, cells, layout)
     invariant meaning.are_read_from(row.columns, cells, layout, row.punches.flat_map(as_written))
-    invariant meaning.leaves_nothing_out(row.columns, column, cells, layout, row.fault is not none)
     invariant row.fault is none or meaning.has_a_fault(cells, layout)
     invariant every done in row.columns { done < column }
     invariant earliest

@@ -102,6 +102,7 @@ spec fn has_no_day_off(days: [Workday]) -> Bool {
   every i in 1..days.size { is_back_within(24 * 60, days[i - 1], days[i]) }
 }
 
+// Days with no day off between them are all in one streak.
 proof fn no_streak_is_cut_short(streaks: [List<Workday>], most: u16) {
   require every streak in streaks { streak.size > 0 }
   require every i in 1..streaks.size {
@@ -115,18 +116,5 @@ proof fn no_streak_is_cut_short(streaks: [List<Workday>], most: u16) {
     }
   }
 
-  if streaks.last() is some(last) {
-    rest = streaks[..streaks.size - 1]
-    front = rest.flat_map(streak => streak)
-    no_streak_is_cut_short(rest, most)
-    prove identical(days, front + last)
-    prove if front.size > 0 {
-      not is_back_within(24 * 60, days[front.size - 1], days[front.size])
-    }
-
-    prove every i in most..front.size { identical(days[i - most..i + 1], front[i - most..i + 1]) }
-    prove every i in max(Int(most), front.size)..days.size {
-      if has_no_day_off(days[i - most..i + 1]) { i - most >= front.size }
-    }
-  }
+  if streaks.size > 0 { no_streak_is_cut_short(streaks[..streaks.size - 1], most) }
 }

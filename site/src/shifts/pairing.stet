@@ -84,7 +84,6 @@ fn pair_neighbors(ordered: [Punch], longest: Int) -> Pairing {
       uses(shifts, unpaired, punch) == ordered[..next].count(given => given == punch)
     }
 
-    invariant is_ordered(shifts, ends_before)
     invariant every shift in shifts {
       every i in next..ordered.size { is_not_after(shift.departure, ordered[i]) }
     }

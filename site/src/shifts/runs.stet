@@ -40,21 +40,7 @@ pub proof fn runs_keep_order<T: Exact>(found: [List<T>], before: fn(T, T) -> Boo
     }
   }
 
-  if found.size > 0 {
-    rest = found[..found.size - 1]
-    last = found[found.size - 1]
-    front = rest.flat_map(run => run)
-    whole = found.flat_map(run => run)
-    prove identical(whole, front + last)
-    prove every i in 0..front.size { identical(front[i], whole[i]) }
-    prove every i in 0..last.size { identical(last[i], whole[front.size + i]) }
-    prove is_ordered(last, before)
-    runs_keep_order(rest, before)
-    prove every item in front { before(item, last[0]) }
-    prove every run in rest {
-      every item in run { before(item, last[0]) }
-    }
-  }
+  if found.size > 0 { runs_keep_order(found[..found.size - 1], before) }
 }
 
 expect runs([1, 2, 4, 5, 6, 9], (run, n) => run.last() == n - 1).map(run => run.size) == [2, 3, 1]
