@@ -37,3 +37,14 @@ test "round minutes are judged badge by badge" {
   expect round_minutes(round + worked_days("A", 9, 10, 751, 1703)) == []
   expect round_minutes(round[..9]) == []
 }
+
+test "exactly 10 round punches are enough, and so is exactly 80%" {
+  ten = worked_days("A", 2, 6, 755, 1710)
+  expect round_minutes(ten) == ten
+  sixteen = worked_days("A", 2, 9, 755, 1710)
+  expect round_minutes(sixteen + worked_days("A", 10, 11, 751, 1703)) == sixteen
+}
+
+test "a queue that's six minutes away doesn't excuse a crowd" {
+  expect summary(crowds(leaving(12, 1700) + leaving(5, each(1654, 1706)))) == ["12 Out 17:00"]
+}

@@ -10,3 +10,4 @@ test "a pile has to stand out from both of its sides" {
 }
 
 expect pileup(pile[..9], 600, 10) is none
+expect pileup(pile[..10], 600, 10)?.piled == 10

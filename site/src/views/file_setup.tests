@@ -51,6 +51,16 @@ test "punches with no direction are paired only while the auditor says so" {
   expect tab.texts(css(".ledger b")) == ["3", "2 × 0", "3"]
 }
 
+test "alternation goes by the auditor's longest shift" {
+  tab = open_export("Badge,Date,Time\n7,2026-11-02,06:00\n7,2026-11-03,03:00")
+  tab.click("Assume that they alternate in and out")
+  expect tab.texts(css(".ledger b")) == ["2", "2 × 0", "2"]
+  tab.click("Set limits")
+  tab.type("Longest shift, in hours", "21")
+  tab.click("Apply")
+  expect tab.texts(css(".ledger b")) == ["2", "2 × 1", "0"]
+}
+
 test "00:00 isn't taken for a departure until the auditor says that it is one" {
   tab = open_export("Badge,Date,In,Out\n7,2026-11-02,08:00,00:00")
   expect tab.texts(css(".ledger b")) == ["1", "2 × 0", "1"]
