@@ -21,10 +21,19 @@ It's written in Stet, whose pages are experimental. This one has been tried only
 
 ## Its rules, and what's proved
 
-**Every punch is used in exactly one shift, or listed as unpaired.** That's proved for the punches
-that are read. So is that each shift counts toward exactly one working day, and that each line below
-the headings is blank, gives a punch, or is listed as unread. Guessing the columns, and reading the
-right date and time from them, are only tested.
+**Every punch is used in exactly one shift, or listed as unpaired.** Each step of that is proved:
+
+- *Reading.* Each line below the headings is blank, gives a punch, or is listed as unread. In a row
+  with a badge, each time that can be read gives one punch, apart from the joining described below.
+  The punch has its row's badge and line, and its cell's date, time and direction, and there are no
+  other punches. A line with a filled time that gives no punch, or a filled cell beyond the last
+  column, is listed as unread. A cell counts as empty if it has only dashes, colons and spaces.
+- *Alternation* drops and repeats no punch, and changes nothing but a direction that wasn't stated.
+- *Pairing* puts each punch at one end of one shift, or on the unpaired list.
+
+Guessing the columns, splitting the file into lines and cells, and what date or time a cell's text
+means are only tested. Times in a column that's set to Ignore aren't read or listed. That the page
+passes the punches from each step to the next, and how it lists them, are only tested too.
 
 **A missing departure is never invented.** It's proved that a row gives no more punches than it has
 filled time cells, and that both ends of a shift are among the punches given: an arrival and a later
@@ -37,22 +46,39 @@ row for a day, an arrival and the departure that follows it, on the same date an
 punch. It's listed as "Same time in and out", and counts among the punches with no partner. So a real
 shift that's written this way, such as exactly 24 hours under one date, stays unpaired. It's proved
 that every such pair in a row is joined and nothing else is, that alternation gives a direction only
-to punches that have none, and that a joined punch can't be an end of a shift. That the page passes
-the punches from each of those steps to the next, and how it lists them, are only tested.
+to punches that have none, and that a joined punch can't be an end of a shift.
 
 **A copied week is reported only if its punches can be shown side by side.** It's proved that the
-evidence holds four or more days from two different weeks, whose punches match one for one, on the
-same weekday and minute. That a finding about copying has such evidence is checked whenever one is
-made. The search for copies, and the drawing of them, are only tested.
+evidence holds four or more different working days from each of two different weeks, whose punches
+match one for one, on the same weekday and minute, and that it leaves out no day that matches. That a
+finding about copying has such evidence is checked whenever one is made. The search for copies is
+only tested, against a plain search of every pair of weeks. The drawing of them is only tested.
 
-**No pattern is called proof of fraud.** Each finding gives another explanation, and says that it
-isn't proof. That's only tested, on the sample's findings.
+**No pattern is called proof of fraud.** None of this is proved. Whenever a finding is made, it's
+checked that it asks a question, gives another explanation, and says neither "fraud" nor "proof". On
+a month that has every kind of finding, it's tested that each is shown with the sentence that it isn't
+proof, and without any of a list of accusing words. A new kind belongs in that month, which is in
+site/src/wording.tests.
 
-**Hours.** It's proved that a working day or week is picked out exactly when its total is over the
-limit, and that a day's total is its time on the clock, less at most the meal break. Which shifts
-make a day, which days make a week, rests, days off, the other patterns and all that's drawn are only
-tested. test/large_export.py puts 192,000 punches through the built page, which opens them in about
-two seconds. It also tries a month of first and last punches, of which 2% were forgotten.
+**The questions name no badge.** That's only tested, on the same month: no badge is on the sheet or in
+its download, and renaming the badges changes no word. The sheet does give the file's name, and a date
+or a time in a question may still let the factory work out who is meant.
+
+**Hours.** It's proved that:
+
+- Each shift counts toward exactly one working day of its badge, and a badge's days never overlap. A
+  day's total is its time on the clock, less at most the meal break.
+- Each working day counts toward exactly one week. A week begins on the auditor's weekday, and has all
+  of its badge's days that began in it, and no others.
+- A day or a week is picked out exactly when its total is over the limit, and a rest between two of a
+  badge's days exactly when it's under the limit.
+- Every day that's one too many in a row is picked out, and each stretch that's picked out is over the
+  limit and has no day off.
+
+Which shifts make a day, and how much of the meal comes off, are only tested, against a plain model
+of all these rules. The other patterns, the figures in a finding's words and all that's drawn are only
+tested, by examples. test/large_export.py puts 192,000 punches through the built page, which opens them
+in about two seconds. It also tries a month of first and last punches, of which 2% were forgotten.
 
 ## Where the brief was silent
 
@@ -61,7 +87,7 @@ The owner has decided these two.
 - **Some exports don't say in or out.** Their punches stay unpaired unless the auditor chooses to
   assume that they alternate, which the page and the questions then say. A stretch with an odd number
   of punches still stays unpaired. But if two are missing from one stretch, an arrival can be taken
-  for a departure. Which direction each gets is only tested.
+  for a departure. Which direction each gets is only tested, against a plain model.
 - **"The overtime limit"** means all three: where overtime begins, where it has to end, and the weekly
   limit. Pile-ups are looked for below each.
 
@@ -77,9 +103,11 @@ The rest were decided like this.
   cell with that minute is still its own punch: `08:00,12:00,12:00,12:00` has a shift of 4h.
 - A joined punch is neither an arrival nor a departure, so a crowd of them is counted by itself, as
   "lone punches".
+- Alternation leaves a stretch alone if any of its punches has a stated direction.
 - Of two arrivals or two departures in a row, the one that gives the shorter shift is used.
 - Shifts make one working day if they're under 3 hours apart, or under 8 and begin on the same date.
   It counts toward the date and the week in which it began. A day off is 24 hours off the clock.
+- Two working days that begin on one date count as two, both in a row and in a copied week.
 - An unpaired punch adds no hours and no working day, so the real totals may be higher.
 - Each week that matches another is shown beside at least one of its matches, though not every pair
   is shown. Two copies that match only their original can put it in two findings.
@@ -100,8 +128,8 @@ limit can hide a few trimmed ones.
 
 In site/src, reading/ turns a file into punches, shifts/ rebuilds the hours, patterns/ searches them
 and report/ puts the results into words and charts. None of those has a var or a view. audit.stet
-holds the state, and views/ draws it. To check it all, run `stet prove --thorough` and
-`stet test --thorough --scripts`.
+holds the state, and views/ draws it. reading/meaning.stet says what a row means, for the claims on
+reading. To check it all, run `stet prove --thorough` and `stet test --thorough --scripts`.
 
 The page uses Stet's look, data_table, uploads, icons, tabs, dialog, toasts and tooltips. It leaves
 diff_view, which marks what differs where a copied week needs what matches; code_view, which shows a
