@@ -1,0 +1,88 @@
+// What the page says of times in the columns that it ignores.
+import test_tabs { BrowserTab, css, role }
+import ./page_helpers { open_export, titles }
+
+with test_tabs
+
+const two_times = "2 ignored columns hold 2 times that weren't read."
+const one_time = "1 ignored column holds 1 time that wasn't read."
+
+const overtime = """
+  Badge,Date,In,Out,OT Start,OT End
+  7,2026-11-02,08:00,17:00,17:30,22:00
+  7,2026-11-03,07:55,17:02,,
+  """
+
+fn warnings(tab: BrowserTab) -> List<Text> { tab.texts(css(".caveats p")) }
+
+fn ledger(tab: BrowserTab) -> List<Text> { tab.texts(css(".ledger b")) }
+
+test "overtime in ignored columns adds no hours, and is warned of" {
+  tab = open_export(overtime)
+  expect ledger(tab) == ["4", "2 × 2", "0"]
+  expect tab.has_text(css(".summary"), "· 18h 07m worked")
+  expect warnings(tab) == [two_times]
+}
+
+test "the warning follows the columns' roles, whoever set them" {
+  tab = open_export(overtime)
+  tab.click(role(:tab, "File"))
+  tab.type("Column 5 holds", "Arrival time")
+  expect warnings(tab) == [one_time]
+  tab.type("Column 6 holds", "Departure time")
+  expect ledger(tab) == ["6", "2 × 3", "0"] and warnings(tab) == []
+  expect tab.has_text(css(".summary"), "· 22h 37m worked")
+  tab.click(role(:tab, "Findings"))
+  expect titles(tab) == ["1 working day over 10h", "1 rest shorter than 11h"]
+
+  tab.click(role(:tab, "File"))
+  tab.type("Column 5 holds", "Ignore")
+  tab.type("Column 6 holds", "Ignore")
+  expect warnings(tab) == [two_times]
+}
+
+test "the warning is on the sheet of questions, and in their saved text" {
+  tab = open_export("Badge,Date,In,Break,Resume,Out\n7,2026-11-02,08:00,12:00,13:00,19:00")
+  expect tab.has_text(css(".summary"), "· 11h worked")
+  expect titles(tab) == ["1 working day over 10h"] and warnings(tab) == [two_times]
+  tab.click(role(:tab, "Questions"))
+  expect tab.texts(css("article p")).has(two_times)
+  tab.click("Save them as text")
+  expect tab.downloads()[0].body.utf8_lossy().contains("\n{two_times}\n")
+
+  tab.click(role(:tab, "File"))
+  tab.type("Column 4 holds", "Departure time")
+  tab.type("Column 5 holds", "Arrival time")
+  tab.click(role(:tab, "Findings"))
+  expect tab.has_text(css(".summary"), "· 10h worked")
+  expect tab.is_visible("These checks found nothing") and warnings(tab) == []
+}
+
+test "words, numbers, blanks and 00:00 raise no warning" {
+  tab = open_export("""
+    Badge,Date,In,Out,Line,Late,Hours
+    7,2026-11-02,08:00,17:00,Sewing 2,00:00,9.0
+    7,2026-11-03,08:00,17:00,Sewing 2,--:--,9.0
+    """)
+  expect ledger(tab) == ["4", "2 × 2", "0"] and warnings(tab) == []
+}
+
+test "overtime on just the last of 2,000 rows is warned of" {
+  set_time_limit(120s)
+  rows = List.filled_by(1999, i => "{i + 1},2026-11-02,08:00,17:00,,\n").join("")
+  tab = open_export(
+    "Badge,Date,In,Out,OT Start,OT End\n{rows}2000,2026-11-02,08:00,17:00,17:30,22:00"
+  )
+  expect warnings(tab) == [two_times]
+}
+
+test "times in columns with no heading are warned of" {
+  tab = open_export("Badge,Date,In,Out\n7,2026-11-02,08:00,17:00,17:30,22:00")
+  expect warnings(tab) == [two_times]
+}
+
+test "ignored times are warned of even if no punch was read" {
+  tab = open_export("Badge,Date,Shift In,Shift Out\n7,2026-11-02,08:00,17:00")
+  expect warnings(tab)
+    == ["No punches could be read from this file, so nothing was checked.", two_times]
+}
