@@ -1,6 +1,8 @@
 // What the page says of times in the columns that it ignores.
+import random
 import test_tabs { BrowserTab, css, role }
 import ./page_helpers { open_export, titles }
+import ./shifts/clock { time_text }
 
 with test_tabs
 
@@ -85,4 +87,57 @@ test "ignored times are warned of even if no punch was read" {
   tab = open_export("Badge,Date,Shift In,Shift Out\n7,2026-11-02,08:00,17:00")
   expect warnings(tab)
     == ["No punches could be read from this file, so nothing was checked.", two_times]
+}
+
+// The headings and roles that a drawn column may have.
+const headings: List<Text> = ["In", "Out", "OT Start", "Break", "Total", "Shift In", "Note", ""]
+const roles: List<Text> = ["Ignore", "Ignore", "Punch time", "Arrival time", "Departure time"]
+
+// Returns an export with a badge, a date and more columns, and how many times each of those has. No
+// two of a row's times are the same, so none are joined.
+fn draw_export(edit rng: random.Rng) -> (Text, List<Int>) {
+  var times = List.filled(1 + rng.below(5), 0)
+  var text = "Printed,,09:15\nBadge,Date"
+  for _ in times { text.add(",{headings[rng.below(headings.size)]}") }
+  for badge in 0..=rng.below(6) {
+    text.add("\n{badge},2026-11-02")
+    for i in 0..min(times.size, 1 + rng.below(10)) {
+      time = time_text(480 + 120 * i + rng.below(60))
+      is_time = rng.chance(0.6)
+      forms: List<Text> = if is_time {
+        [time, "{time}:30", "\"{time}\"", "2026-11-02 {time}"]
+      } else {
+        ["", "--:--", "9.0", "Sewing 2"]
+      }
+
+      text.add(",{forms[rng.below(forms.size)]}")
+      if is_time { times[i] += 1 }
+    }
+  }
+
+  (text, times)
+}
+
+// Returns the numbers of columns and of times that the warning gives.
+fn warned(tab: BrowserTab) -> List<Int> {
+  warning = warnings(tab).first_where(text => text.contains("ignored")) else return [0, 0]
+  warning.words().list().filter_map(word => word.to_int())
+}
+
+test "whatever the headings and roles, each time is a punch or is in the warning" (seed: u32) {
+  set_time_limit(120s)
+  var rng = random.new(seed)
+  (text, times) = draw_export(edit rng)
+  tab = open_export(text)
+  tab.click(role(:tab, "File"))
+  selects = List.filled_by(times.size, i => "Column {i + 3} holds")
+  for _ in 0..6 {
+    left_out = List
+      .filled_by(times.size, i => i)
+      .filter(i => times[i] > 0 and tab.value(selects[i]) == "ignored")
+    punches = ledger(tab)[0].to_int() else panic("the ledger begins with a count")
+    expect warned(tab) == [left_out.size, times.sum() - punches]
+
+    tab.type(selects[rng.below(selects.size)], roles[rng.below(roles.size)])
+  }
 }
