@@ -32,8 +32,13 @@ It's written in Stet, whose pages are experimental. This one has been tried only
 - *Pairing* puts each punch at one end of one shift, or on the unpaired list.
 
 Guessing the columns, splitting the file into lines and cells, and what date or time a cell's text
-means are only tested. Times in a column that's set to Ignore aren't read or listed. That the page
-passes the punches from each step to the next, and how it lists them, are only tested too.
+means are only tested. That the page passes the punches from each step to the next, and how it lists
+them, are only tested too.
+
+**Times in an ignored column are counted in a warning. They add no hours until the auditor sets their
+columns under File,** since a file can't always say whether they're punches, totals or a timetable. A
+cell below the headings counts if it has a time that the page can read, with or without a date, other
+than 00:00. The warning is on the page, and on the printed and saved questions.
 
 **A missing departure is never invented.** It's proved that a row gives no more punches than it has
 filled time cells, and that both ends of a shift are among the punches given: an arrival and a later

@@ -1,6 +1,7 @@
 // The page's state: the open file, and all that follows from it.
 import storage
 import widgets/toasts
+import ./reading/columns { count_ignored_times }
 import ./reading/guess
 import ./reading/layout { Layout, Role }
 import ./reading/rows { Reading, read_rows }
@@ -36,7 +37,13 @@ pub live punches = if @assumes_alternation {
   @reading.punches
 }
 
-pub live warnings = caveats_of(@reading, @punches)
+pub live ignored_times: List<Int> = if @file is some(open) {
+  count_ignored_times(open, @file_layout)
+} else {
+  []
+}
+
+pub live warnings = caveats_of(@reading, @punches, @ignored_times)
 pub live sheet = rebuild(@punches, @chosen_limits)
 pub live findings = all_findings(@punches, @sheet, @chosen_limits)
 

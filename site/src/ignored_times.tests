@@ -84,7 +84,7 @@ test "times in columns with no heading are warned of" {
 }
 
 test "ignored times are warned of even if no punch was read" {
-  tab = open_export("Badge,Date,Shift In,Shift Out\n7,2026-11-02,08:00,17:00")
+  tab = open_export("Badge,Date,Shift Start,Shift End\n7,2026-11-02,08:00,17:00")
   expect warnings(tab)
     == ["No punches could be read from this file, so nothing was checked.", two_times]
 }
@@ -124,19 +124,21 @@ fn warned(tab: BrowserTab) -> List<Int> {
   warning.words().list().filter_map(word => word.to_int())
 }
 
-test "whatever the headings and roles, each time is a punch or is in the warning" (seed: u32) {
+test "whatever the headings and roles, each time is a punch or is in the warning" {
   set_time_limit(120s)
-  var rng = random.new(seed)
+  var rng = random.new(each(0..20))
   (text, times) = draw_export(edit rng)
   tab = open_export(text)
   tab.click(role(:tab, "File"))
   selects = List.filled_by(times.size, i => "Column {i + 3} holds")
+  with_times = List.filled_by(times.size, i => i).filter(i => times[i] > 0)
   for _ in 0..6 {
-    left_out = List
-      .filled_by(times.size, i => i)
-      .filter(i => times[i] > 0 and tab.value(selects[i]) == "ignored")
-    punches = ledger(tab)[0].to_int() else panic("the ledger begins with a count")
-    expect warned(tab) == [left_out.size, times.sum() - punches]
+    ignored = with_times.filter(i => tab.value(selects[i]) == "ignored")
+    expect warned(tab) == [ignored.size, ignored.sum(i => times[i])]
+
+    // If the guess finds no arrival or departure, it takes "Out" for the direction's column.
+    directions = with_times.filter(i => tab.value(selects[i]) == "direction").sum(i => times[i])
+    expect ledger(tab)[0] == "{times.sum() - warned(tab)[1] - directions}"
 
     tab.type(selects[rng.below(selects.size)], roles[rng.below(roles.size)])
   }

@@ -143,8 +143,8 @@ fn assign(edit roles: List<Role>, role: Role, fits: fn(Int) -> Bool) {
 
 fn role_by_itself(column: Column) -> Role {
   // A spreadsheet may write a plain date with the time 00:00.
-  has_times = column.is_mostly(cell => time_in(cell) is not none)
-    and column.cells.any(cell => time_in(cell) != 0)
+  has_times = column.is_mostly(cell => stamps.time_in(cell) is not none)
+    and column.cells.any(cell => stamps.time_in(cell) != 0)
 
   // A second "Out" column may be used too seldom for the sample to catch it.
   is_unused = column.cells.all(cell => stamps.is_all_zeros(cell))
@@ -178,8 +178,6 @@ fn guess_date_order(dates: [Text]) -> DateOrder {
 fn has_date(cell: Str) -> Bool {
   DateOrder.all.any(order => stamps.read_day(stamps.split(cell).date, order) is not none)
 }
-
-fn time_in(cell: Str) -> Int? { stamps.read_time(stamps.split(cell).time) }
 
 fn direction_named(words: [Text]) -> Direction {
   match (words.any(word => arrival_words.has(word)), words.any(word => departure_words.has(word))) {

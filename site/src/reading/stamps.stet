@@ -64,6 +64,9 @@ fn read_month(text: Str) -> Int? {
   1 + try time.month_names.find_where(name => name.lower_ascii().starts_with(text.lower_ascii()))
 }
 
+// A cell's time, whether or not a date comes before it.
+pub fn time_in(cell: Str) -> Int? { read_time(split(cell).time) }
+
 // Returns the minutes since midnight. Seconds are dropped, and 24:00 is the midnight that ends the
 // day.
 pub fn read_time(text: Str) -> Int? {

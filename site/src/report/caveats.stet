@@ -2,8 +2,13 @@ import ../reading/rows { Reading }
 import ../shifts/punch { Punch }
 
 // What a reader has to know about the way that the file was read, before trusting the findings.
-// `examined` is the reading's punches, with any directions that were assumed.
-pub fn caveats_of(reading: Reading, examined: [Punch]) -> List<Text> {
+// `examined` is the reading's punches, with any directions that were assumed, and `ignored_times`
+// has a count for each column.
+pub fn caveats_of(reading: Reading, examined: [Punch], ignored_times: [Int]) -> List<Text> {
+  punch_caveats(reading, examined) + column_caveats(ignored_times)
+}
+
+fn punch_caveats(reading: Reading, examined: [Punch]) -> List<Text> {
   if reading.punches.is_empty() {
     return ["No punches could be read from this file, so nothing was checked."]
   }
@@ -28,4 +33,20 @@ pub fn caveats_of(reading: Reading, examined: [Punch]) -> List<Text> {
   }
 
   found
+}
+
+fn column_caveats(ignored_times: [Int]) -> List<Text> {
+  counts = ignored_times.filter(count => count > 0)
+  if counts.is_empty() { [] } else { [ignored_times_warning(counts.size, counts.sum())] }
+}
+
+fn ignored_times_warning(columns: Int, times: Int) -> Text {
+  columns_hold = columns.with_noun("ignored column holds", "ignored columns hold")
+  "{columns_hold} {times.with_noun("time that wasn't", "times that weren't")} read."
+}
+
+test ignored_times_warning {
+  1, 1    => "1 ignored column holds 1 time that wasn't read."
+  1, 2    => "1 ignored column holds 2 times that weren't read."
+  2, 2902 => "2 ignored columns hold 2,902 times that weren't read."
 }
