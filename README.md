@@ -38,7 +38,9 @@ them, are only tested too.
 **Times in an ignored column are counted in a warning. They add no hours until the auditor sets their
 columns under File,** since a file can't always say whether they're punches, totals or a timetable. A
 cell below the headings counts if it has a time that the page can read, with or without a date, other
-than 00:00. The warning is on the page, and on the printed and saved questions.
+than 00:00. The warning is on the page, and on the printed and saved questions. Under **File**, each
+such column gives its count, and stands out until she marks it "These times aren't punches", which
+takes it out of the warning. She can undo that, and changing the column's role or opening a file clears it.
 
 **A missing departure is never invented.** It's proved that a row gives no more punches than it has
 filled time cells, and that both ends of a shift are among the punches given: an arrival and a later

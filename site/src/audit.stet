@@ -19,6 +19,11 @@ pub var file: Source? = none
 pub var file_layout = Layout {}
 pub var assumes_alternation = false
 
+// The ignored columns whose times the auditor says aren't punches. They're kept out of the layout,
+// so that no punch can depend on them.
+pub var marked_columns = Set<Int>()
+tested claim @marked_columns.all(column => @file_layout.roles.get(column) == :ignored)
+
 pub var open_badge: Text? = none
 
 // The views start over whenever this changes.
@@ -43,7 +48,7 @@ pub live ignored_times: List<Int> = if @file is some(open) {
   []
 }
 
-pub live warnings = caveats_of(@reading, @punches, @ignored_times)
+pub live warnings = caveats_of(@reading, @punches, @ignored_times, @marked_columns)
 pub live sheet = rebuild(@punches, @chosen_limits)
 pub live findings = all_findings(@punches, @sheet, @chosen_limits)
 
@@ -78,6 +83,7 @@ fn begin(take opened: Source) {
   @file_layout = guess.guess_layout(opened)
   @file = opened
   @assumes_alternation = false
+  @marked_columns.clear()
   @open_badge = none
   @files_opened += 1
 }
@@ -89,11 +95,16 @@ pub fn close_badge() { @open_badge = none }
 pub fn set_limits(chosen: Limits) { @saved_limits.set(chosen) }
 
 pub fn set_role(column: Int, role: Role) {
+  if role != @file_layout.roles[column] { set_mark(column, false) }
   direction_column = @file_layout.roles.find(:direction)
   @file_layout.set_role(column, role)
   if @file is some(open) and @file_layout.roles.find(:direction) != direction_column {
     @file_layout.words = guess.guess_words(open, @file_layout)
   }
+}
+
+pub fn set_mark(column: Int, is_marked: Bool) {
+  if is_marked { @marked_columns.add(column) } else { @marked_columns.swap_remove(column) }
 }
 
 pub fn set_meaning(word: Str, meaning: Direction) { @file_layout.words[word] = meaning }

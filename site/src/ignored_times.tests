@@ -1,7 +1,7 @@
 // What the page says of times in the columns that it ignores.
 import random
 import test_tabs { BrowserTab, css, role }
-import ./page_helpers { open_export, titles }
+import ./page_helpers { drop, open_export, titles }
 import ./shifts/clock { time_text }
 
 with test_tabs
@@ -18,6 +18,11 @@ const overtime = """
 fn warnings(tab: BrowserTab) -> List<Text> { tab.texts(css(".caveats p")) }
 
 fn ledger(tab: BrowserTab) -> List<Text> { tab.texts(css(".ledger b")) }
+
+fn flagged(tab: BrowserTab) -> List<Text> { tab.texts(css(".file-column.flagged b")) }
+
+// The box that says "These times aren't punches". Columns are counted from 1.
+fn mark(column: Int) -> Text { css(".file-column:nth-child({column}) input") }
 
 test "overtime in ignored columns adds no hours, and is warned of" {
   tab = open_export(overtime)
@@ -81,12 +86,66 @@ test "overtime on just the last of 2,000 rows is warned of" {
 test "times in columns with no heading are warned of" {
   tab = open_export("Badge,Date,In,Out\n7,2026-11-02,08:00,17:00,17:30,22:00")
   expect warnings(tab) == [two_times]
+  tab.click("See how it was read")
+  expect flagged(tab) == ["Column 5", "Column 6"]
 }
 
 test "ignored times are warned of even if no punch was read" {
   tab = open_export("Badge,Date,Shift Start,Shift End\n7,2026-11-02,08:00,17:00")
   expect warnings(tab)
     == ["No punches could be read from this file, so nothing was checked.", two_times]
+}
+
+const totals = "Badge,Date,In,Out,Late,Total\n7,2026-11-02,08:05,17:00,0:05,8:55"
+
+test "a mark takes its column out of the warning, until it's undone or a file is opened" {
+  tab = open_export(totals)
+  tab.click(role(:tab, "File"))
+  always(
+    () => ledger(tab)[0] == "2" and tab.has_text(css(".summary"), "· 8h 55m worked"),
+    () => {
+      expect warnings(tab) == [two_times] and flagged(tab) == ["Late", "Total"]
+      tab.click(mark(6))
+      expect warnings(tab) == [one_time] and flagged(tab) == ["Late"]
+      tab.click(mark(5))
+      expect warnings(tab) == [] and flagged(tab) == []
+      tab.click(mark(6))
+      expect warnings(tab) == [one_time] and flagged(tab) == ["Total"]
+      drop(tab, totals)
+      expect warnings(tab) == [two_times]
+    },
+  )
+}
+
+test "changing a column's role clears its mark, and no other" {
+  tab = open_export(totals)
+  tab.click(role(:tab, "File"))
+  tab.click(mark(5))
+  tab.click(mark(6))
+  tab.type("Column 6 holds", "Punch time")
+  tab.type("Column 6 holds", "Ignore")
+  expect tab.is_checked(mark(5)) and not tab.is_checked(mark(6)) and warnings(tab) == [one_time]
+
+  // Column 5 goes back to Ignore by losing its role to another.
+  tab.type("Column 5 holds", "Badge")
+  tab.type("Column 1 holds", "Badge")
+  expect warnings(tab) == [two_times]
+}
+
+test "a marked column keeps its count under File, and leaves the sheet of questions" {
+  tab = open_export("""
+    Badge,Date,In,Out,Line,Total
+    7,2026-11-02,08:00,19:00,Sewing 2,11:00
+    7,2026-11-03,08:00,17:00,Sewing 2,9:00
+    """)
+  tab.click(role(:tab, "Questions"))
+  expect tab.has_text(css("article"), "1 ignored column holds 2 times")
+  tab.click(role(:tab, "File"))
+  expect flagged(tab) == ["Total"]
+  tab.click("These times aren't punches")
+  expect tab.texts(css(".unread-times")) == ["2 times weren't read."]
+  tab.click(role(:tab, "Questions"))
+  expect not tab.has_text(css("article"), "ignored column")
 }
 
 // The headings and roles that a drawn column may have.
@@ -142,4 +201,33 @@ test "whatever the headings and roles, each time is a punch or is in the warning
 
     tab.type(selects[rng.below(selects.size)], roles[rng.below(roles.size)])
   }
+}
+
+// All that the page shows of the punches, the shifts and the findings. It's left on File.
+fn results(tab: BrowserTab) -> List<Text> {
+  var shown = tab.texts(css(".summary"))
+  for section in ["Shifts", "Unpaired", "Questions"] {
+    tab.click(role(:tab, section))
+    shown += tab.texts(css("tbody td, article li"))
+  }
+
+  tab.click(role(:tab, "File"))
+  shown
+}
+
+test "a mark takes just its own times out of the warning, and changes nothing else" {
+  set_time_limit(120s)
+  var rng = random.new(each(0..10))
+  (text, times) = draw_export(edit rng)
+  tab = open_export(text)
+  unmarked = results(tab)
+  for i, count in times {
+    if count == 0 or tab.value("Column {i + 3} holds") != "ignored" { continue }
+    expect tab.texts(css(".file-column:nth-child({i + 3}) p"))[0].starts_with("{count} time")
+    earlier = warned(tab)
+    tab.click(mark(i + 3))
+    expect results(tab) == unmarked and warned(tab) == [earlier[0] - 1, earlier[1] - count]
+  }
+
+  expect warned(tab) == [0, 0]
 }

@@ -2,10 +2,10 @@ import ../reading/rows { Reading }
 import ../shifts/punch { Punch }
 
 // What a reader has to know about the way that the file was read, before trusting the findings.
-// `examined` is the reading's punches, with any directions that were assumed, and `ignored_times`
-// has a count for each column.
-pub fn caveats_of(reading: Reading, examined: [Punch], ignored_times: [Int]) -> List<Text> {
-  punch_caveats(reading, examined) + column_caveats(ignored_times)
+// `examined` is the reading's punches, with any directions that were assumed. `ignored_times` has a
+// count for each column, and `marked` has the columns whose times the auditor says aren't punches.
+pub fn caveats_of(reading: Reading, examined: [Punch], ignored_times: [Int], marked: Set<Int>) -> List<Text> {
+  punch_caveats(reading, examined) + column_caveats(ignored_times, marked)
 }
 
 fn punch_caveats(reading: Reading, examined: [Punch]) -> List<Text> {
@@ -35,9 +35,15 @@ fn punch_caveats(reading: Reading, examined: [Punch]) -> List<Text> {
   found
 }
 
-fn column_caveats(ignored_times: [Int]) -> List<Text> {
-  counts = ignored_times.filter(count => count > 0)
-  if counts.is_empty() { [] } else { [ignored_times_warning(counts.size, counts.sum())] }
+fn column_caveats(ignored_times: [Int], marked: Set<Int>) -> List<Text> {
+  var columns = 0, times = 0
+  for column, count in ignored_times {
+    if count == 0 or marked.has(column) { continue }
+    columns += 1
+    times += count
+  }
+
+  if columns == 0 { [] } else { [ignored_times_warning(columns, times)] }
 }
 
 fn ignored_times_warning(columns: Int, times: Int) -> Text {

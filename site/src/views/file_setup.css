@@ -11,3 +11,5 @@
 }
 
 .file-column.ignored { border-color: var(--border); color: var(--muted-foreground) }
+.file-column.flagged { border-color: var(--flag-fill); background: var(--flag-wash); color: inherit }
+.flagged .unread-times { color: var(--flag); font-weight: 600 }

@@ -24,8 +24,16 @@ pub view FileSetup(file: Source) {
       </hgroup>
       <div class="file-columns">
         for i, role in audit.file_layout.roles key i {
-          <div class="file-column" class.ignored={role == :ignored}>
-            <b>
+          times = audit.ignored_times[i]
+          is_marked = audit.marked_columns.has(i)
+          <div
+            class="file-column"
+            class.ignored={role == :ignored}
+            class.flagged={times > 0 and not is_marked}
+            role="group"
+            aria-labelledby="file-column-{i}"
+          >
+            <b id="file-column-{i}">
               if @headings.get(i) is some(heading) and heading != "" {
                 {heading}
               } else {
@@ -40,6 +48,13 @@ pub view FileSetup(file: Source) {
               for choice in Role.all { <option value={choice.name}>{choice.label}</option> }
             </select>
             for row, cells in @examples key row { <samp>{cells.get(i) else ""}</samp> }
+            if times > 0 {
+              <p class="unread-times">"{times.with_noun("time wasn't", "times weren't")} read."</p>
+              <label>
+                <input type="checkbox" checked={is_marked} on.change={audit.set_mark(i, checked)}/>
+                "These times aren't punches"
+              </label>
+            }
           </div>
         }
       </div>

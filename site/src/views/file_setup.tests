@@ -1,5 +1,5 @@
 import test_tabs { css, role }
-import ../page_helpers { open_export, table_rows }
+import ../page_helpers { drop, open_export, table_rows }
 
 with test_tabs
 
@@ -84,4 +84,12 @@ test "with a row for each punch, none is ever both in and out" {
   tab = open_export("Badge,Date,Time,Direction\n7,2026-11-02,17:03,IN\n7,2026-11-02,17:03,OUT")
   expect tab.texts(css(".ledger b")) == ["2", "2 × 0", "2"]
   expect tab.texts(css(".settings label:last-child option")) == ["Out", "In", "Not stated"]
+}
+
+test "a file with fewer columns can replace one that has a mark" {
+  tab = open_export("Badge,Date,In,Out,Total\n7,2026-11-02,08:00,17:00,9:00")
+  tab.click(role(:tab, "File"))
+  tab.click("These times aren't punches")
+  drop(tab, "Badge,Time\n7,2026-11-02 22:00")
+  expect tab.texts(css(".file-column b")) == ["Badge", "Time"]
 }
