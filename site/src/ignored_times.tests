@@ -1,7 +1,7 @@
 // What the page says of times in the columns that it ignores.
 import random
 import test_tabs { BrowserTab, css, role }
-import ./page_helpers { drop, open_export, titles }
+import ./page_helpers { column_examples, drop, open_export, titles }
 import ./shifts/clock { time_text }
 
 with test_tabs
@@ -74,13 +74,15 @@ test "words, numbers, blanks and 00:00 raise no warning" {
   expect ledger(tab) == ["4", "2 × 2", "0"] and warnings(tab) == []
 }
 
-test "overtime on just the last of 2,000 rows is warned of" {
+test "overtime on just the last of 2,000 rows is warned of, and shown under File" {
   set_time_limit(120s)
   rows = List.filled_by(1999, i => "{i + 1},2026-11-02,08:00,17:00,,\n").join("")
   tab = open_export(
     "Badge,Date,In,Out,OT Start,OT End\n{rows}2000,2026-11-02,08:00,17:00,17:30,22:00"
   )
   expect warnings(tab) == [two_times]
+  tab.click(role(:tab, "File"))
+  expect column_examples(tab, 5) == ["17:30"] and column_examples(tab, 6) == ["22:00"]
 }
 
 test "times in columns with no heading are warned of" {

@@ -33,6 +33,11 @@ pub fn table_rows(tab: BrowserTab, within: Str, width: Int) -> List<Text> {
   tab.texts(css("{within} tbody td")).chunks(width).list().map(row => row.join("|"))
 }
 
+// What File shows of a column's cells. Columns are counted from 1.
+pub fn column_examples(tab: BrowserTab, column: Int) -> List<Text> {
+  tab.texts(css(".file-column:nth-child({column}) samp"))
+}
+
 pub fn titles(tab: BrowserTab) -> List<Text> { tab.texts(css(".findings nav b")) }
 
 pub fn open_finding(tab: BrowserTab, title: Str) { tab.click(css(".findings nav b", text: title)) }
