@@ -1,5 +1,6 @@
+import random
 import test_tabs { css, role }
-import ../page_helpers { drop, open_export, table_rows }
+import ../page_helpers { column_examples, drop, open_export, table_rows }
 
 with test_tabs
 
@@ -92,4 +93,25 @@ test "a file with fewer columns can replace one that has a mark" {
   tab.click("These times aren't punches")
   drop(tab, "Badge,Time\n7,2026-11-02 22:00")
   expect tab.texts(css(".file-column b")) == ["Badge", "Time"]
+}
+
+test "every column's examples are its first three filled cells" {
+  set_time_limit(120s)
+  var rng = random.new(each(0..10))
+  var text = "Badge,Date,In,Out,Note", filled = List.filled(5, List<Text>())
+  for row in 0..rng.below(15) {
+    if rng.chance(0.2) { text.add(["\n", "\n7,\"stray"][rng.below(2)]) }
+    var cells = List<Text>()
+    for i in 0..=rng.below(5) {
+      is_filled = rng.chance(0.6)
+      cells.push(if is_filled { "{i}:{row.zero_pad(2)}" } else { ["", " ", "--:--"][rng.below(3)] })
+      if is_filled { filled[i].push(cells[i]) }
+    }
+
+    text.add("\n{cells.join(",")}")
+  }
+
+  tab = open_export(text)
+  expect List.filled_by(5, i => column_examples(tab, i + 1))
+    == filled.map(cells => cells.first_items(3).list())
 }
