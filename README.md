@@ -13,8 +13,8 @@ It's written in Stet, whose pages are experimental. This one has been tried only
 
 1. Drop a CSV or tab-separated export on the page, or try the sample month. It may have a row for
    each punch or for each day. Save an Excel workbook as CSV first.
-2. Check the guessed columns under **File**, and choose **Set limits**. The limits that the page
-   starts with are only examples.
+2. Check the guessed columns under **File**, which shows the first three filled cells of each, and
+   choose **Set limits**. The limits that the page starts with are only examples.
 3. Go through **Findings**. **Month** has a tile for each badge and date, and a badge's number
    opens its timeline. **Shifts** and **Unpaired** hold every punch between them.
 4. Print or save the **Questions**. They name no badge, since the factory knows whose each one is.

@@ -3,6 +3,24 @@ import ./layout { Layout }
 import ./source { Source }
 import ./stamps
 
+const examples_shown = 3
+
+// Each column's first filled cells, however far down they are.
+pub fn examples_of(source: Source, layout: Layout) -> List<List<Text>> {
+  var examples = List.filled(layout.roles.size, List<Text>())
+  for line in source.lines[layout.heading_lines..] {
+    if examples.all(found => found.size == examples_shown) { break }
+    cells = source.cells(line) else continue
+    for column, cell in cells.first_items(examples.size) {
+      if examples[column].size < examples_shown and not stamps.is_placeholder(cell) {
+        examples[column].push(cell)
+      }
+    }
+  }
+
+  examples
+}
+
 // For each column, how many times go unread because it's ignored. 00:00 isn't counted, since many
 // exports fill an empty cell with it.
 pub fn count_ignored_times(source: Source, layout: Layout) -> List<Int> {

@@ -4,7 +4,12 @@ import ../shifts/punch { Punch }
 // What a reader has to know about the way that the file was read, before trusting the findings.
 // `examined` is the reading's punches, with any directions that were assumed. `ignored_times` has a
 // count for each column, and `marked` has the columns whose times the auditor says aren't punches.
-pub fn caveats_of(reading: Reading, examined: [Punch], ignored_times: [Int], marked: Set<Int>) -> List<Text> {
+pub fn caveats_of(
+  reading: Reading,
+  examined: [Punch],
+  ignored_times: [Int],
+  marked: Set<Int>,
+) -> List<Text> {
   punch_caveats(reading, examined) + column_caveats(ignored_times, marked)
 }
 

@@ -2,17 +2,15 @@
 import fields
 import extra/data_table { DataTable, column }
 import ../audit
+import ../reading/columns { examples_of }
 import ../reading/layout { Role, word_meanings }
 import ../reading/source { Source }
 import ../reading/stamps { DateOrder }
 
-const examples_shown = 3
-
 pub view FileSetup(file: Source) {
   live heading_lines = audit.file_layout.heading_lines
   live headings = file.headings(@heading_lines)
-  live examples =
-    file.lines[@heading_lines..].first_items(examples_shown).filter_map(line => file.cells(line))
+  live examples = examples_of(file, audit.file_layout)
 
   <div class="stack">
     <section class="panel stack">
@@ -47,7 +45,7 @@ pub view FileSetup(file: Source) {
             >
               for choice in Role.all { <option value={choice.name}>{choice.label}</option> }
             </select>
-            for row, cells in @examples key row { <samp>{cells.get(i) else ""}</samp> }
+            for place, cell in @examples[i] key place { <samp>{cell}</samp> }
             if times > 0 {
               <p class="unread-times">"{times.with_noun("time wasn't", "times weren't")} read."</p>
               <label>
