@@ -109,6 +109,16 @@ test "the finding counts same times apart from arrivals and departures" {
   ]
 }
 
+test "the finding doesn't mention a sort of lone punch that the file doesn't have" {
+  (row, opening) = each(
+    ("7,2026-11-02,08:00,", "The file has 1 arrival with no departure."),
+    ("7,2026-11-02,17:03,17:03", "The file has 1 punch with the same time in and out."),
+  )
+  tab = open_rows([row])
+  tab.click(role(:tab, "Findings"))
+  expect tab.texts(css(".account"))[0].starts_with(opening)
+}
+
 test "a crowd of same times is one finding, and isn't called arrivals or departures" {
   rows = List.filled_by(12, badge => "{badge},2026-11-02,17:03,17:03")
   tab = open_export("Badge,Date,In,Out\n{rows.join("\n")}")
