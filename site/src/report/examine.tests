@@ -1,4 +1,4 @@
-import ../helpers { sheet, worked }
+import ../helpers { punched, sheet, worked }
 
 fn examined(punches: [Punch], limits: Limits = Limits {}) -> List<(Text, Int)> {
   all_findings(punches, sheet(punches), limits).map(found => (found.title, Int(found.punches.size)))
@@ -53,4 +53,27 @@ test "both altered copies of a week are reported, whichever badge has the origin
 test "a week that's on both sides of one finding has its punches listed once" {
   punches = two_altered_copies([("A", 2), ("A", 9), ("A", 16)], each(0..3))
   expect examined(punches) == [("Weeks repeated under the same badge", 12 + 8 + 8)]
+}
+
+test "in any mix of lone punches, the summary counts just the sorts that there are" {
+  (same_times, arrivals, departures) = (each(0..3), each(0..3), each(0..3))
+  punches = List.filled_by(same_times, i => punched("S{i}", :in_and_out, 2, 1203))
+    + List.filled_by(arrivals, i => punched("A{i}", :arrival, 2, 801))
+    + List.filled_by(departures, i => punched("D{i}", :departure, 2, 1702))
+  found = all_findings(punches, sheet(punches), Limits {})
+  expect found.size == min(punches.size, 1)
+
+  sorts: List<Text> = [
+    [
+      "",
+      "1 punch with the same time in and out",
+      "2 punches with the same time in and out",
+    ][same_times],
+    ["", "1 arrival with no departure", "2 arrivals with no departure"][arrivals],
+    ["", "1 departure with no arrival", "2 departures with no arrival"][departures],
+  ]
+  for it in found {
+    expect it.summary.cut('.').0.replace(", and ", ", ")
+      == "The file has {sorts.filter(sort => sort != "").join(", ")}"
+  }
 }
