@@ -2,6 +2,7 @@
 import ../shifts/breaches { Breach }
 import ../shifts/clock { day_of, day_text, length_text }
 import ../shifts/limits { Limits }
+import ../shifts/pairing { Reason, Unpaired }
 import ../shifts/timesheet { Timesheet }
 import ../shifts/workdays { punches_of }
 import ./finding { Case, Finding, count_badges }
@@ -108,19 +109,16 @@ fn missing_punches(sheet: Timesheet) -> List<Finding> {
   punches = lone.map(it => it.punch)
   by_day = punches.group_by(punch => day_of(punch.at)).map((day, group) => (group.size, day))
   (most, worst_day) = by_day.max() else return []
-  arrivals = lone.count(it => it.reason == :no_departure)
-  departures = lone.count(it => it.reason == :no_arrival)
-  same_times = match lone.count(it => it.reason == :same_time) {
-    0 => ""
-    count => "{count.with_noun("punch", "punches")} with the same time in and out, "
-  }
+  sorts = count_sort(lone, :same_time, "punch", "punches", "the same time in and out")
+    + count_sort(lone, :no_departure, "arrival", "arrivals", "no departure")
+    + count_sort(lone, :no_arrival, "departure", "departures", "no arrival")
 
   [
     Finding {
       id: "missing-punches",
       kind: :missing,
       title: "{lone.size.with_noun("punch", "punches")} with no partner",
-      summary: "The file has {same_times}{arrivals.with_noun("arrival", "arrivals")} with no departure, and {departures.with_noun("departure", "departures")} with no arrival. {day_text(worst_day)} has {most} of them. They add no hours, so the real totals may be higher.",
+      summary: "The file has {joined_with_and(sorts)}. {day_text(worst_day)} has {most} of them. They add no hours, so the real totals may be higher.",
       question: "When a punch is missing, as on {day_text(worst_day)}, how are the hours worked out for pay? May we see the gate log and the payslips for that day?",
       other_explanation: "People forget to punch, clocks lose power, and an export can begin or end in the middle of a night shift.",
       method: "An arrival is paired only if the badge's very next punch is a departure. A time that a row gives as both in and out is one punch, which is never paired. Double taps aren't counted here.",
@@ -128,6 +126,17 @@ fn missing_punches(sheet: Timesheet) -> List<Finding> {
       punches,
     },
   ]
+}
+
+// A sort of which there are none is left out.
+fn count_sort(lone: [Unpaired], reason: Reason, one: Str, many: Str, detail: Str) -> List<Text> {
+  count = lone.count(it => it.reason == reason)
+  if count == 0 { [] } else { ["{count.with_noun(one, many)} with {detail}"] }
+}
+
+fn joined_with_and(parts: [Text]) -> Text {
+  last = parts.size - 1
+  if last == 0 { parts[0] } else { "{parts[..last].join(", ")}, and {parts[last]}" }
 }
 
 // These could be the longest shifts of all, so they get a finding of their own.

@@ -30,10 +30,7 @@ test "a finding opens onto the file's own lines, and a question" {
   expect table_rows(tab, ".source-rows", 5).size == 4
 
   open_finding(tab, "1 punch with no partner")
-  expect tab.has_text(
-    css(".account"),
-    "has 1 arrival with no departure, and 0 departures with no arrival",
-  )
+  expect tab.has_text(css(".account"), "The file has 1 arrival with no departure. ")
   expect tab.has_text(css(".question"), "When a punch is missing, as on Mon 2 Nov,")
   expect table_rows(tab, ".source-rows", 5) == ["9|Mon 2 Nov|08:01 In|9|9,02/11/2026,08:01,"]
 }
