@@ -29,6 +29,7 @@ document.querySelector(".page").dispatchEvent(new DragEvent("drop", { dataTransf
 await appears(".ledger");
 milliseconds.open = Date.now() - began;
 const shown = { ledger: texts(".ledger b"), period: texts("hgroup p"), titles: texts("nav b") };
+shown.warnings = texts(".caveats p");
 
 for (const tab of document.querySelectorAll("[role=tab]")) {
   began = Date.now();
@@ -71,6 +72,21 @@ def make_forgetful_month():
                 lone += 1
             rows.append(f"{badge},2026-11-{day:02},{clock(times[0])},{clock(times[-1])}")
     return rows, shifts, lone
+
+
+def make_overtime_month():
+    """Returns rows that have overtime in two more columns, and how many times those hold."""
+    rng = random.Random(0)
+    rows, overtime = [], 0
+    for badge in range(BADGES):
+        for day in WORKING_DAYS:
+            cells = [clock(bell + rng.randrange(15)) for bell in (465, 1020, 1050, 1320)]
+            if rng.random() < 0.6:
+                overtime += 2
+            else:
+                cells[2:] = ["", ""]
+            rows.append(f"{badge},2026-11-{day:02},{','.join(cells)}")
+    return rows, overtime
 
 
 def clock(time):
@@ -137,6 +153,12 @@ def main():
     assert shown["ledger"] == [f"{2 * len(shifts) + lone:,}", f"2 × {len(shifts):,}", f"{lone:,}"]
     assert shown["period"][0].endswith(f" {sum(shifts) // 60:,}h {sum(shifts) % 60:02}m worked")
     assert shown["titles"] == [f"{lone:,} punches with no partner"]
+
+    rows, overtime = make_overtime_month()
+    shown = show_in_browser(chromium, "Badge,Date,In,Out,OT Start,OT End", rows)
+    print(shown)
+    assert shown["ledger"] == [f"{2 * len(rows):,}", f"2 × {len(rows):,}", "0"]
+    assert shown["warnings"] == [f"2 ignored columns hold {overtime:,} times that weren't read."]
 
 
 main()
