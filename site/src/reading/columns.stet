@@ -24,6 +24,16 @@ pub fn examples_of(source: Source, layout: Layout) -> List<List<Text>> {
 // For each column, how many times go unread because it's ignored. 00:00 isn't counted, since many
 // exports fill an empty cell with it.
 pub fn count_ignored_times(source: Source, layout: Layout) -> List<Int> {
+  claim result.size == layout.roles.size
+  claim every column in 0..result.size {
+    result[column]
+      == if layout.roles[column] == :ignored {
+        source.lines[layout.heading_lines..].count(line => has_time_in(column, line, source))
+      } else {
+        0
+      }
+  }
+
   var counts = List.filled(layout.roles.size, 0)
   if not layout.roles.has(:ignored) { return counts }
   for line in source.lines[layout.heading_lines..] {
@@ -38,4 +48,10 @@ pub fn count_ignored_times(source: Source, layout: Layout) -> List<Int> {
   }
 
   counts
+}
+
+spec fn has_time_in(column: Int, line: Str, source: Source) -> Bool {
+  cells = source.cells(line) else return false
+  cell = cells.get(column) else return false
+  stamps.read_time(stamps.split(cell).time) is some(1..=1440)
 }

@@ -10,6 +10,15 @@ pub fn caveats_of(
   ignored_times: [Int],
   marked: Set<Int>,
 ) -> List<Text> {
+  // Whatever else is wrong, the warning has every ignored time that isn't marked, and no others.
+  spec unmarked = range_list(0, ignored_times.size).filter(column => not marked.has(column))
+  spec columns = unmarked.count(column => ignored_times[column] != 0)
+  spec times = unmarked.sum(column => ignored_times[column])
+  claim if columns > 0 {
+    Int.min_value() <= times <= Int.max_value()
+      and result.has(ignored_times_warning(columns, times))
+  }
+
   punch_caveats(reading, examined) + column_caveats(ignored_times, marked)
 }
 
@@ -43,6 +52,9 @@ fn punch_caveats(reading: Reading, examined: [Punch]) -> List<Text> {
 fn column_caveats(ignored_times: [Int], marked: Set<Int>) -> List<Text> {
   var columns = 0, times = 0
   for column, count in ignored_times {
+    invariant times
+      == range_list(0, column).filter(i => not marked.has(i)).sum(i => ignored_times[i])
+
     if count == 0 or marked.has(column) { continue }
     columns += 1
     times += count
