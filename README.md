@@ -35,12 +35,18 @@ Guessing the columns, splitting the file into lines and cells, and what date or 
 means are only tested. That the page passes the punches from each step to the next, and how it lists
 them, are only tested too.
 
-**Times in an ignored column are counted in a warning. They add no hours until the auditor sets their
-columns under File,** since a file can't always say whether they're punches, totals or a timetable. A
-cell below the headings counts if it has a time that the page can read, with or without a date, other
-than 00:00. The warning is on the page, and on the printed and saved questions. Under **File**, each
-such column gives its count, and stands out until she marks it "These times aren't punches", which
-takes it out of the warning. She can undo that, and changing the column's role or opening a file clears it.
+**Times in an ignored column are counted in a warning, and add no hours until the auditor sets their
+columns.** A file can't always say whether they're punches, totals or a timetable. A cell below the
+headings counts if it has a time that the page can read, with or without a date, other than 00:00. The
+warning is on the page, and on the printed and saved questions. Under **File**, each such column gives
+its count, and stands out until she marks it "These times aren't punches", which takes it out of the
+warning. She can undo that, and changing the column's role or opening a file clears it.
+
+It's proved that each ignored column's count is exactly the number of such cells, and that if any
+unmarked column has a count, there's a warning for just those columns and their total. What time a
+cell means, the warning's words, that the page passes the counts on and shows them, and when a mark is
+cleared are only tested. So is the rule that the warning and the marks change no punch, shift or
+finding, none of which is worked out from them.
 
 **A missing departure is never invented.** It's proved that a row gives no more punches than it has
 filled time cells, and that both ends of a shift are among the punches given: an arrival and a later
@@ -85,11 +91,12 @@ or a time in a question may still let the factory work out who is meant.
 Which shifts make a day, and how much of the meal comes off, are only tested, against a plain model
 of all these rules. The other patterns, the figures in a finding's words and all that's drawn are only
 tested, by examples. test/large_export.py puts 192,000 punches through the built page, which opens them
-in about two seconds. It also tries a month of first and last punches, of which 2% were forgotten.
+in about two seconds. It also tries a month of first and last punches, of which 2% were forgotten,
+and one with overtime in ignored columns.
 
 ## Where the brief was silent
 
-The owner has decided these two.
+The owner has decided these.
 
 - **Some exports don't say in or out.** Their punches stay unpaired unless the auditor chooses to
   assume that they alternate, which the page and the questions then say. A stretch with an odd number
@@ -97,6 +104,13 @@ The owner has decided these two.
   for a departure. Which direction each gets is only tested, against a plain model.
 - **"The overtime limit"** means all three: where overtime begins, where it has to end, and the weekly
   limit. Pile-ups are looked for below each.
+- **Two working days that begin on one date** count as two, both in a row and in a copied week.
+- **The questions give the file's name.**
+- **Another cell with a joined punch's minute** is still its own punch: `08:00,12:00,12:00,12:00` has a
+  shift of 4h.
+- **A joined punch** is neither an arrival nor a departure, so a crowd of them is counted by itself, as
+  "lone punches".
+- **An IN row and an OUT row in one minute** are two punches.
 
 The rest were decided like this.
 
@@ -105,16 +119,16 @@ The rest were decided like this.
   there is listed as unread until the auditor says that it's a real punch.
 - Columns are guessed from the headings and 500 rows. A row that has a filled cell beyond them gives
   its other punches, and is listed as unread. To have it read, add a heading for that cell to the file.
+- The warning about ignored columns counts 24:00, and a time whose date can't be read. It doesn't count
+  12:00 AM, which is 00:00, or what the page can't read as a time, such as 1730 or 17:30-22:00. Nor does
+  it count a cell beyond the last column or on a line with a stray quote, whose line is listed as
+  unread, or a time in a column that's read as the badge, a date, or in or out.
 - The same time is joined only between columns that are read as an arrival and a departure. Headings
-  such as First and Last are guessed to be plain punch times, so set those under **File**. Another
-  cell with that minute is still its own punch: `08:00,12:00,12:00,12:00` has a shift of 4h.
-- A joined punch is neither an arrival nor a departure, so a crowd of them is counted by itself, as
-  "lone punches".
+  such as First and Last are guessed to be plain punch times, so set those under **File**.
 - Alternation leaves a stretch alone if any of its punches has a stated direction.
 - Of two arrivals or two departures in a row, the one that gives the shorter shift is used.
 - Shifts make one working day if they're under 3 hours apart, or under 8 and begin on the same date.
   It counts toward the date and the week in which it began. A day off is 24 hours off the clock.
-- Two working days that begin on one date count as two, both in a row and in a copied week.
 - An unpaired punch adds no hours and no working day, so the real totals may be higher.
 - Each week that matches another is shown beside at least one of its matches, though not every pair
   is shown. Two copies that match only their original can put it in two findings.
