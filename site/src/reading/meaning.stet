@@ -126,10 +126,12 @@ pub spec fn gives(
     and time.1 == direction_in(column, cells, layout)
 }
 
+// In a row for a day, the stroke of midnight may only be filling an empty cell.
 pub spec fn is_doubtful_zero(column: Int, cells: [Text], layout: Layout) -> Bool {
-  layout.roles[column] is :arrival | :departure
+  (layout.roles[column] is :arrival | :departure or layout.roles.count(role => role.has_time) > 1)
     and not layout.zero_is_midnight
-    and stamps.is_all_zeros(cells[column])
+    and stamps.read_time(stamps.split(cells[column]).time) == 0
+    and stamps.is_on_the_hour(cells[column])
 }
 
 // A filled time that can be read, on a date from 1970 to the last day but one of 9999.

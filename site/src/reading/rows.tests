@@ -28,6 +28,21 @@ test "a missing or unreadable departure leaves just the arrival" {
   expect times("7,2/11/2026,08:00,{departure}", daily) == [(:arrival, at(2, 800))]
 }
 
+test "in a row for a day, no spelling of 00:00 is a punch until the auditor says so" {
+  zero = each("0:00", "00:00:00.000", "12:00:00 a.m.", "3/11/2026 0:00", "2026-11-03T00:00+05:30")
+  roles = each([Role.badge, :date, :arrival, :departure], [Role.badge, :date, :time, :time])
+  row = "7,2/11/2026,08:00,{zero}"
+  expect times(row, Layout { roles }).map(time => time.1) == [at(2, 800)]
+  expect times(row, Layout { roles, zero_is_midnight: true }).map(time => time.1)
+    == [at(2, 800), at(3, 0)]
+}
+
+test "midnight is a punch if it has seconds, is written 24:00, or has a row of its own" {
+  expect times("7,2/11/2026,08:00,{each("00:00:37", "12:00:37 AM", "24:00")}", daily)[1].1
+    == at(3, 0)
+  expect times("7,3/11/2026,00:00", Layout { roles: [:badge, :date, :time] })[0].1 == at(3, 0)
+}
+
 test "each line that can't be read is listed by its number" {
   text = """
     Badge,Date,In,Out

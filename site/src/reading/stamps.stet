@@ -67,6 +67,12 @@ fn read_month(text: Str) -> Int? {
 // A cell's time, whether or not a date comes before it.
 pub fn time_in(cell: Str) -> Int? { read_time(split(cell).time) }
 
+// True if a cell's time has no minutes and no seconds.
+pub fn is_on_the_hour(cell: Str) -> Bool {
+  (_, some(rest)) = split(cell).time.cut(':') else return false
+  not rest.bytes.any(byte => byte is '1'..='9')
+}
+
 // Returns the minutes since midnight. Seconds are dropped, and 24:00 is the midnight that ends the
 // day.
 pub fn read_time(text: Str) -> Int? {
