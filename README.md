@@ -115,8 +115,9 @@ The owner has decided these.
 The rest were decided like this.
 
 - Times are those of the factory's wall clock. Seconds, time zones and daylight saving are ignored.
-- In a row for a day, a time that's earlier than the one before it is on the next morning. A 00:00
-  there is listed as unread until the auditor says that it's a real punch.
+- In a row for a day, a time that's earlier than the one before it is on the next morning.
+- In such a row, 00:00 is listed as unread until the auditor says that it's a real punch. So is
+  12:00 AM, with or without a date. 24:00 and 00:00:37 are always punches.
 - Columns are guessed from the headings and 500 rows. A row that has a filled cell beyond them gives
   its other punches, and is listed as unread. To have it read, add a heading for that cell to the file.
 - The warning about ignored columns counts 24:00, and a time whose date can't be read. It doesn't count

@@ -157,7 +157,7 @@ fn read_cells(cells: [Text], line: Size, layout: Layout) -> Row {
     if stamps.is_placeholder(cell) { continue }
     if role == :date { (date, earliest) = (cell[..], 0) }
     if not role.has_time { continue }
-    if role != :time and not layout.zero_is_midnight and stamps.is_all_zeros(cell) {
+    if may_be_filler(cell, role, layout) {
       row.fault = :zero_time
       continue
     }
@@ -173,6 +173,15 @@ fn read_cells(cells: [Text], line: Size, layout: Layout) -> Row {
   }
 
   row
+}
+
+// A row for a day may fill an empty cell with 00:00, in any of the ways that it writes a time.
+fn may_be_filler(cell: Str, role: Role, layout: Layout) -> Bool {
+  is_daily = role != :time or layout.roles.count(other => other.has_time) > 1
+  is_daily
+    and not layout.zero_is_midnight
+    and stamps.is_on_the_hour(cell)
+    and stamps.time_in(cell) == 0
 }
 
 // Many exports give a day's first and last punch, so a worker's only punch stands in both cells.
