@@ -160,3 +160,33 @@ test "00:00 among a day's plain punch times isn't a punch" {
   tab.click("Assume that they alternate in and out")
   expect ledger(tab) == ["3", "2 × 1", "1"] and tab.has_text(css(".summary"), "· 9h worked")
 }
+
+fn shifts(tab: BrowserTab) -> List<Text> {
+  tab.click(role(:tab, "Shifts"))
+  table_rows(tab, "main", 7)
+}
+
+test "a lunch that's written after the departure doesn't end the next day's shift" {
+  tab = open_rows(
+    ["7,2026-11-02,08:00,17:00,12:00,13:00", "7,2026-11-03,08:00,,,"],
+    headings: "Badge,Date,In,Out,Lunch Out,Lunch In",
+  )
+  expect shifts(tab)
+    == ["7|Mon 2 Nov|08:00|12:00|Same day|4h|2", "7|Mon 2 Nov|13:00|17:00|Same day|4h|2"]
+}
+
+test "a night whose dates follow its times doesn't end the night before's shift" {
+  tab = open_rows(
+    ["7,22:00,2026-11-01,,", "7,22:00,2026-11-02,06:00,2026-11-03"],
+    headings: "Badge,In Time,In Date,Out Time,Out Date",
+  )
+  expect shifts(tab) == ["7|Mon 2 Nov|22:00|06:00|Overnight|8h|3"]
+}
+
+test "a night doesn't begin on its departure's date" {
+  tab = open_rows(
+    ["7,2026-11-02,2026-11-03,22:00,06:00"],
+    headings: "Badge,In Date,Out Date,In Time,Out Time",
+  )
+  expect shifts(tab) == ["7|Mon 2 Nov|22:00|06:00|Overnight|8h|2"]
+}
