@@ -16,6 +16,11 @@ test "a row's times run on past midnight" {
   ]
 }
 
+test "a row that's in order may run for over 24 hours" {
+  layout = each(daily, Layout { roles: [:badge, :date, :time, :time, :time, :time] })
+  expect times("7,2/11/2026,08:00,17:00,18:00,09:00", layout)[3].1 == at(3, 900)
+}
+
 test "a departure that has its own date is never moved" {
   expect times("7,2/11/2026,22:00,2/11/2026 06:00", daily)[1].1 == at(2, 600)
   two_dates = Layout { roles: [:badge, :date, :arrival, :date, :departure] }

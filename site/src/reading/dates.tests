@@ -1,0 +1,45 @@
+// Writes known punches as exports do, and checks that each is read on its own date.
+import random
+import ../helpers { at }
+import ../shifts/clock { date_of, day_of, time_text }
+import ./guess { guess_layout }
+import ./rows { read_rows }
+import ./source
+
+fn minutes_read(text: Str) -> List<Int> {
+  file = source.from_text("a", text)
+  read_rows(file, guess_layout(file)).punches.map(punch => Int(punch.at)).sorted()
+}
+
+// Each heading comes with the punch whose date or time it holds, of a day's four.
+const daily_layouts: List<List<(Text, Int)>> = [
+  [("Date", 0), ("In", 0), ("Out", 1), ("In", 2), ("Out", 3)],
+  [("Date", 0), ("In", 0), ("Out", 3), ("Lunch Out", 1), ("Lunch In", 2)],
+  [("Date", 0), ("In 1", 0), ("In 2", 2), ("Out 1", 1), ("Out 2", 3)],
+  [("Date", 0), ("Time 1", 0), ("Time 2", 1), ("Time 3", 2), ("Time 4", 3)],
+  [("In", 0), ("Out", 3), ("Date", 0)],
+  [("In Date", 0), ("In", 0), ("Out Date", 3), ("Out", 3)],
+  [("In", 0), ("In Date", 0), ("Out", 3), ("Out Date", 3)],
+  [("In Date", 0), ("Out Date", 3), ("In", 0), ("Out", 3)],
+]
+
+test "a day of under 24 hours reads back, whatever the order of its columns" (seed: u32) {
+  var rng = random.new(seed), punched: List<Int> = [at(2, 0) + rng.below(1440)]
+  for i in 0..3 { punched.push(punched[i] + 1 + rng.below(479)) }
+
+  for columns in daily_layouts {
+    var headings = "Badge", row = "7", written = List<Int>()
+    for (heading, i) in columns {
+      headings.add(",{heading}")
+      if heading.contains("Date") {
+        row.add(",{date_of(day_of(punched[i]))}")
+      } else {
+        // The seconds keep a punch at 00:00 from being doubted.
+        row.add(",{time_text(punched[i])}:30")
+        written.push(punched[i])
+      }
+    }
+
+    expect (headings, minutes_read("{headings}\n{row}")) == (headings, written.sorted())
+  }
+}
