@@ -115,9 +115,14 @@ The owner has decided these.
 The rest were decided like this.
 
 - Times are those of the factory's wall clock. Seconds, time zones and daylight saving are ignored.
-- In a row for a day, a time that's earlier than the one before it is on the next morning.
-- In such a row, 00:00 is listed as unread until the auditor says that it's a real punch. So is
-  12:00 AM, with or without a date. 24:00 and 00:00:37 are always punches.
+- In a row for a day, a time that's earlier than the row's first is on the next morning, so a lunch
+  may be written after the departure. A plain punch time, or a departure after coming back in, is on
+  the next morning if it's earlier than the time before it. If a row's first time isn't the day's first
+  punch, as under `Out,In`, the earlier ones are wrongly moved.
+- A time takes the nearest date on its left, or else the row's first. So an Out Date that stands
+  before the arrival is guessed to be ignored.
+- In a row for a day, 00:00 is listed as unread until the auditor says that it's a real punch. So
+  is 12:00 AM, with or without a date. 24:00 and 00:00:37 are always punches.
 - Columns are guessed from the headings and 500 rows. A row that has a filled cell beyond them gives
   its other punches, and is listed as unread. To have it read, add a heading for that cell to the file.
 - The warning about ignored columns counts 24:00, and a time whose date can't be read. It doesn't count

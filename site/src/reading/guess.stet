@@ -27,6 +27,8 @@ const departure_words: List<Text> = [
   "out", "o", "departure", "depart", "exit", "checkout", "clockout", "timeout", "outtime",
 ]
 
+const end_words: List<Text> = ["end", "finish"]
+
 // A column with one of these words has times that nobody punched, such as the timetable's.
 const computed_words: List<Text> = [
   "scheduled", "schedule", "sched", "planned", "shift", "late", "early", "total", "hours",
@@ -112,7 +114,17 @@ fn guess_roles(columns: [Column]) -> List<Role> {
   if roles.count(role => role.has_time) == 2 {
     for i, column in columns {
       if roles[i] == :time and column.says(["start"]) { roles[i] = :arrival }
-      if roles[i] == :time and column.says(["end", "finish"]) { roles[i] = :departure }
+      if roles[i] == :time and column.says(end_words) { roles[i] = :departure }
+    }
+  }
+
+  // A time takes the nearest date on its left, and an arrival mustn't take the departure's.
+  for i, column in columns {
+    if roles[i] == :date
+        and roles[..i].has(:date)
+        and (column.says(departure_words) or column.says(end_words))
+        and roles[i + 1..].first_where(role => role.has_time or role == :date) == :arrival {
+      roles[i] = :ignored
     }
   }
 

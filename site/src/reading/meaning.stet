@@ -79,6 +79,7 @@ pub spec fn direction_in(column: Int, cells: [Text], layout: Layout) -> Directio
 pub spec fn date_column(column: Int, cells: [Text], layout: Layout) -> Int {
   decreases column
   claim -1 <= result < max(column, 0)
+  claim result == -1 or layout.roles.get(result) == :date
 
   if not (0 < column <= min(cells.size, layout.roles.size)) { return -1 }
   if layout.roles[column - 1] == :date and not stamps.is_placeholder(cells[column - 1]) {
@@ -86,6 +87,12 @@ pub spec fn date_column(column: Int, cells: [Text], layout: Layout) -> Int {
   }
 
   date_column(column - 1, cells, layout)
+}
+
+// The column where the row last went on to another date than its first, or -1.
+pub spec fn date_change(column: Int, cells: [Text], layout: Layout) -> Int {
+  left = date_column(column, cells, layout)
+  if layout.roles.find(:date) == left { -1 } else { left }
 }
 
 pub spec fn date_for(column: Int, cells: [Text], layout: Layout) -> Str {
@@ -105,13 +112,13 @@ pub spec fn minute_in(cell: Str, row_date: Str, order: DateOrder) -> Int? {
   1440 * (try stamps.read_day(date, order)) + try stamps.read_time(stamps.split(cell).time)
 }
 
-// True if the column gives this time and direction. `previous` is the row's last time under the
-// same date, and a time that's earlier than that is on the next morning.
+// True if the column gives this time and direction. A time that's before `earliest` is on the next
+// morning.
 pub spec fn gives(
   column: Int,
   cells: [Text],
   layout: Layout,
-  previous: Int,
+  earliest: Int,
   time: (Minute, Direction),
 ) -> Bool {
   if not is_filled_time(column, cells, layout) or is_doubtful_zero(column, cells, layout) {
@@ -120,7 +127,7 @@ pub spec fn gives(
 
   written =
     minute_in(cells[column], date_for(column, cells, layout), layout.date_order) else return false
-  is_overnight = written < previous and not has_own_date(cells[column])
+  is_overnight = written < earliest and not has_own_date(cells[column])
   written >= 0
     and time.0 == (if is_overnight { written + 1440 } else { written })
     and time.1 == direction_in(column, cells, layout)
@@ -153,8 +160,20 @@ pub spec fn are_read_from(
   times: [(Minute, Direction)],
 ) -> Bool {
   columns.size == times.size and every i in 0..times.size {
-    is_same_date = i > 0 and date_column(columns[i], cells, layout) < columns[i - 1]
-    previous = if is_same_date { times[i - 1].0 } else { 0 }
-    (i == 0 or columns[i - 1] < columns[i]) and gives(columns[i], cells, layout, previous, times[i])
+    first = columns[..i].count(done => done < date_change(columns[i], cells, layout))
+    (i == 0 or columns[i - 1] < columns[i])
+      and gives(columns[i], cells, layout, time_to_follow(times, first, i), times[i])
   }
+}
+
+// A plain time follows the one before it, and so does the departure of someone who had come back
+// in. Any other follows the first time under its date.
+pub spec fn time_to_follow(times: [(Minute, Direction)], first: Int, i: Int) -> Int {
+  if first == i { return 0 }
+  if times[i].1 == :unknown { return times[i - 1].0 }
+  ends_return = first < i - 1
+    and times[i - 2].1 == :departure
+    and times[i - 1].1 == :arrival
+    and times[i].1 == :departure
+  if ends_return { times[i - 1].0 } else { times[first].0 }
 }

@@ -135,9 +135,9 @@ fn read_cells(cells: [Text], line: Size, layout: Layout) -> Row {
     row.fault = :extra_cells
   }
 
-  // A time takes the nearest date on its left, or else the row's first. `earliest` is the last
-  // punch that was read under that date.
-  var date = layout.cell(cells, :date) else "", earliest = 0
+  // A time takes the nearest date on its left, or else the row's first. The punches from
+  // `first` on were read under that date.
+  var date = layout.cell(cells, :date) else "", first = 0
   for column in 0..min(cells.size, layout.roles.size) {
     // Each cell so far has given its punch, or has put the row on the unread list.
     invariant meaning.leaves_nothing_out(row.columns, column, cells, layout, row.fault is not none)
@@ -145,34 +145,57 @@ fn read_cells(cells: [Text], line: Size, layout: Layout) -> Row {
     invariant meaning.are_read_from(row.columns, cells, layout, row.punches.flat_map(as_written))
     invariant row.fault is none or meaning.has_a_fault(cells, layout)
     invariant every done in row.columns { done < column }
-    invariant earliest
-      == if row.columns.last() is some(last) and meaning.date_column(column, cells, layout) < last {
-        row.punches.flat_map(as_written)[row.columns.size - 1].0
-      } else {
-        0
-      }
+    invariant first == row.columns.count(done => done < meaning.date_change(column, cells, layout))
+    invariant row.punches.flat_map(as_written) == row.punches.map(it => (it.at, it.direction))
+
+    prove row.columns.count(done => done < column) == row.punches.size
+    prove meaning.date_change(column + 1, cells, layout)
+      == if layout.roles[column] == :date
+          and not stamps.is_placeholder(cells[column])
+          and layout.roles.find(:date) != column {
+            column
+          } else {
+            meaning.date_change(column, cells, layout)
+          }
 
     role = layout.roles[column]
     cell = cells[column]
     if stamps.is_placeholder(cell) { continue }
-    if role == :date { (date, earliest) = (cell[..], 0) }
+    if role == :date {
+      date = cell[..]
+      if layout.roles.find(:date) != column { first = row.punches.size }
+    }
+
     if not role.has_time { continue }
     if may_be_filler(cell, role, layout) {
       row.fault = :zero_time
       continue
     }
 
+    direction = direction_of(role, cells, layout)
+    earliest = earliest_after(row.punches[first..], direction)
+    spec before = row
     at = read_minute(cell, date, earliest, layout.date_order) catch fault {
       row.fault = fault
       continue
     }
 
-    row.punches.push(Punch { badge, at, direction: direction_of(role, cells, layout), line })
+    row.punches.push(Punch { badge, at, direction, line })
     row.columns = proof_only(row.columns + [column])
-    earliest = at
+    prove earliest
+      == meaning.time_to_follow(row.punches.flat_map(as_written), first, before.punches.size)
   }
 
   row
+}
+
+// A time that's earlier than this is on the next morning. A lunch may be written after the day's
+// departure, so most times only have to follow the day's first.
+fn earliest_after(day: [Punch], direction: Direction) -> Int {
+  last = day.last() else return 0
+  is_back_in =
+    day.size > 1 and day[day.size - 2].direction == :departure and last.direction == :arrival
+  if direction == :unknown or direction == :departure and is_back_in { last.at } else { day[0].at }
 }
 
 // A row for a day may fill an empty cell with 00:00, in any of the ways that it writes a time.
