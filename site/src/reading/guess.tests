@@ -53,3 +53,8 @@ test "start and end are punches if nothing else is" {
 test "a long file's dates are sampled from more than one of each badge's rows" {
   expect guessed("7,11/12/2026,08:00\n7,11/13/2026,08:00\n".repeat(300)).date_order == :month_first
 }
+
+test "a row for 31 November doesn't turn a month's days into years" {
+  month = List.filled_by(31, i => "7,{(i + 1).zero_pad(2)}/11/26,08:00\n").join("")
+  expect guessed(month).date_order == :day_first
+}
