@@ -43,3 +43,16 @@ test "a day of under 24 hours reads back, whatever the order of its columns" (se
     expect (headings, minutes_read("{headings}\n{row}")) == (headings, written.sorted())
   }
 }
+
+test "a month's dates read back in any order, whatever one more row has for a date" (seed: u32) {
+  var rng = random.new(seed)
+  pattern = ["%d/%m/%y", "%m/%d/%y", "%y-%m-%d", "%d.%m.%Y", "%m/%d/%Y"][rng.below(5)]
+  start = at(rng.below(1000), 800)
+  punched = List.filled_by(rng.between(7, 31), i => start + 1440 * i)
+  rows = punched.map(minute => "7,{clock.format_day(day_of(minute), pattern)},08:00\n")
+
+  // The last row has a slip in its day or its month.
+  slip = pattern.replace(["%d", "%m"][rng.below(2)], rng.between(13, 32).zero_pad(2))
+  read = minutes_read("{rows.join("")}7,{clock.format_day(day_of(start), slip)},")
+  expect read == punched
+}
