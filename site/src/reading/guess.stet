@@ -1,5 +1,6 @@
 // A first guess at an export's layout. The page shows it, and the auditor can correct it.
 import random
+import ../shifts/clock { Day }
 import ../shifts/punch { Direction }
 import ./layout { Layout, Role, WordMeaning }
 import ./source { Source }
@@ -176,15 +177,22 @@ fn role_by_itself(column: Column) -> Role {
   }
 }
 
-// The best order reads the most dates. If several read them all, it's the one that puts them
-// closest together, since an export covers a month and not the first days of twelve.
+// An export covers a month, and not the first days of twelve, so the best order is the one that
+// best fills a month. How many dates it reads only breaks a tie, since 31/11/26 can be read as
+// 2031.
 fn guess_date_order(dates: [Text]) -> DateOrder {
   best = DateOrder.all.min_by(order => {
     days = dates.filter_map(cell => stamps.read_day(stamps.split(cell).date, order))
-    (-days.size, (days.max() else 0) - (days.min() else 0))
+    (-most_in_a_month(days), -days.size, (days.max() else 0) - (days.min() else 0))
   })
 
   best else :day_first
+}
+
+fn most_in_a_month(days: [Day]) -> Int {
+  sorted = Set.of(days).keys().sorted()
+  List.filled_by(sorted.size, i => sorted.partition_point(day => day < sorted[i] + 31) - i).max()
+    else 0
 }
 
 fn has_date(cell: Str) -> Bool {

@@ -58,3 +58,11 @@ test "a row for 31 November doesn't turn a month's days into years" {
   month = List.filled_by(31, i => "7,{(i + 1).zero_pad(2)}/11/26,08:00\n").join("")
   expect guessed(month).date_order == :day_first
 }
+
+test "dates of printing and of joining don't outweigh the month's own" {
+  lines = List.filled_by(
+    300,
+    i => "7,05/08/26,{1 + i % 28}/{1 + i % 12}/{10 + i % 13},{1 + i % 30}/03/26,08:00\n",
+  )
+  expect guessed(lines.join("")).date_order == :day_first
+}
