@@ -66,3 +66,7 @@ test "dates of printing and of joining don't outweigh the month's own" {
   )
   expect guessed(lines.join("")).date_order == :day_first
 }
+
+test "a column whose only punch is seconds after midnight isn't ignored" {
+  expect guessed("Badge,Date,In,Out\n7,2026-11-02,20:17:30,00:00:30").roles[3] == :departure
+}
