@@ -157,7 +157,7 @@ fn assign(edit roles: List<Role>, role: Role, fits: fn(Int) -> Bool) {
 fn role_by_itself(column: Column) -> Role {
   // A spreadsheet may write a plain date with the time 00:00.
   has_times = column.is_mostly(cell => stamps.time_in(cell) is not none)
-    and column.cells.any(cell => stamps.time_in(cell) != 0)
+    and column.cells.any(cell => not stamps.is_midnight(cell))
 
   // A second "Out" column may be used too seldom for the sample to catch it.
   is_unused = column.cells.all(cell => stamps.is_all_zeros(cell))

@@ -201,10 +201,7 @@ fn earliest_after(day: [Punch], direction: Direction) -> Int {
 // A row for a day may fill an empty cell with 00:00, in any of the ways that it writes a time.
 fn may_be_filler(cell: Str, role: Role, layout: Layout) -> Bool {
   is_daily = role != :time or layout.roles.count(other => other.has_time) > 1
-  is_daily
-    and not layout.zero_is_midnight
-    and stamps.is_on_the_hour(cell)
-    and stamps.time_in(cell) == 0
+  is_daily and not layout.zero_is_midnight and stamps.is_midnight(cell)
 }
 
 // Many exports give a day's first and last punch, so a worker's only punch stands in both cells.

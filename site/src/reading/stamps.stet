@@ -73,6 +73,9 @@ pub fn is_on_the_hour(cell: Str) -> Bool {
   not rest.bytes.any(byte => byte is '1'..='9')
 }
 
+// True of 00:00 to the second, however it's written.
+pub fn is_midnight(cell: Str) -> Bool { is_on_the_hour(cell) and time_in(cell) == 0 }
+
 // Returns the minutes since midnight. Seconds are dropped, and 24:00 is the midnight that ends the
 // day.
 pub fn read_time(text: Str) -> Int? {
