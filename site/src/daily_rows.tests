@@ -190,3 +190,9 @@ test "a night doesn't begin on its departure's date" {
   )
   expect shifts(tab) == ["7|Mon 2 Nov|22:00|06:00|Overnight|8h|2"]
 }
+
+test "a row's ID isn't taken for its badge, which would hide every long week" {
+  rows = List.filled_by(7, i => "{i + 1},7,2026-11-0{i + 2},08:0{i},17:1{i}")
+  tab = open_export("ID,Employee No,Date,In,Out\n{rows.join("\n")}")
+  expect titles(tab) == ["1 working week over 60h", "1 stretch with no day off"]
+}
