@@ -70,3 +70,19 @@ test "dates of printing and of joining don't outweigh the month's own" {
 test "a column whose only punch is seconds after midnight isn't ignored" {
   expect guessed("Badge,Date,In,Out\n7,2026-11-02,20:17:30,00:00:30").roles[3] == :departure
 }
+
+test "the worker's number is the badge, whichever side of it another ID is on" {
+  worker =
+    each("Employee No.", "EmpCode", "User ID", "USERID", "PIN", "AC-No.", "Badge", "Card Number")
+  (other, cell) = each(
+    ("ID", "1"),
+    ("Dept ID", "12"),
+    ("DeviceID", "3"),
+    ("Employee Grade", "4"),
+    ("Employee", "Rina"),
+    ("Card Reader", "2"),
+    ("Card No", ""),
+  )
+  expect guessed("{other},{worker},Date,In\n{cell},A7,2026-11-02,08:00").roles.find(:badge) == 1
+  expect guessed("{worker},{other},Date,In\nA7,{cell},2026-11-02,08:00").roles.find(:badge) == 0
+}
