@@ -12,9 +12,12 @@ const most_direction_words = 12
 
 const badge_words: List<Text> = ["badge", "card"]
 
-const id_words: List<Text> = [
-  "id", "userid", "empid", "enno", "employee", "emp", "worker", "user", "pin", "ac",
+const worker_words: List<Text> = [
+  "userid", "empid", "enno", "employee", "emp", "worker", "user", "pin", "ac",
 ]
+
+const id_words: List<Text> = worker_words + ["id"]
+const number_words: List<Text> = ["id", "no", "num", "number", "code"]
 
 const direction_headings: List<Text> = [
   "direction", "state", "status", "type", "checktype", "event", "punch", "inout",
@@ -42,6 +45,13 @@ data Column { words: List<Text>, cells: List<Text> }
 fn Column.says(self, any_of: [Text]) -> Bool { @words.any(word => any_of.has(word)) }
 
 fn Column.is_mostly(self, fits: fn(Text) -> Bool) -> Bool { 2 * @cells.count(fits) > @cells.size }
+
+// True of "Employee No" above numbers, but not of "Employee Grade", or "Employee" above names.
+fn Column.is_number_of(self, owners: [Text]) -> Bool {
+  @says(owners)
+    and @words.all(word => owners.has(word) or number_words.has(word))
+    and @is_mostly(cell => cell.bytes.any(byte => byte.is_digit()))
+}
 
 pub fn guess_layout(source: Source) -> Layout {
   heading_lines = count_heading_lines(source)
@@ -138,6 +148,9 @@ fn guess_roles(columns: [Column]) -> List<Role> {
     assign(edit roles, :direction, i => columns[i].says(direction_headings + ["out"]))
   }
 
+  // A row, a department or a clock may have an ID too, so the plainest headings come first.
+  assign(edit roles, :badge, i => columns[i].is_number_of(badge_words))
+  assign(edit roles, :badge, i => columns[i].is_number_of(worker_words))
   assign(edit roles, :badge, i => columns[i].says(badge_words))
   assign(edit roles, :badge, i => columns[i].says(id_words) and not columns[i].says(["name"]))
 
