@@ -115,3 +115,23 @@ test "every column's examples are its first three filled cells" {
   expect List.filled_by(5, i => column_examples(tab, i + 1))
     == filled.map(cells => cells.first_items(3).list())
 }
+
+test "rows above a late line of headings are listed, and can be brought in" {
+  tab = open_export("""
+    7,2026-11-02,08:00,IN
+    7,2026-11-02,22:00,OUT
+    Badge,Date,Time,State
+    8,2026-11-02,08:00,IN
+    8,2026-11-02,17:00,OUT
+    """)
+  expect tab.texts(css(".caveats p")) == ["2 lines couldn't be read in full."]
+  tab.click("See how it was read")
+  expect table_rows(tab, ".unread", 3) == [
+    "Among the lines before the punches|1|7,2026-11-02,08:00,IN",
+    "Among the lines before the punches|2|7,2026-11-02,22:00,OUT",
+  ]
+
+  tab.type("Lines before the punches", "0")
+  tab.press("enter")
+  expect tab.texts(css(".ledger b")) == ["4", "2 × 2", "0"]
+}
