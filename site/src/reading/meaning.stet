@@ -53,6 +53,13 @@ pub spec fn has_a_fault(cells: [Text], layout: Layout) -> Bool {
   }
 }
 
+// True if a column for times has one that can be read, whatever the rest of the row is like.
+pub spec fn has_a_time(cells: [Text], layout: Layout) -> Bool {
+  any column in 0..min(cells.size, layout.roles.size) {
+    layout.roles[column].has_time and stamps.read_time(stamps.split(cells[column]).time) is not none
+  }
+}
+
 // A punch that's both in and out stands for two cells.
 pub spec fn as_written(punch: Punch) -> [(Minute, Direction)] {
   if punch.direction != :in_and_out { return [(punch.at, punch.direction)] }

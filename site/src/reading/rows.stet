@@ -25,6 +25,13 @@ pub fn read_rows(source: Source, layout: Layout) -> Reading {
     source.lines[i].is_blank() or accounts_for(result, i + 1)
   }
 
+  // Nor is one above them that has a time where the punches do, since the headings are a guess.
+  claim every i in 0..min(layout.heading_lines, source.lines.size) {
+    if meaning.has_a_time(source.cells(source.lines[i]) else [], layout) {
+      accounts_for(result, i + 1)
+    }
+  }
+
   // A line's punches are just what its cells say, and none of its times is dropped in silence.
   claim every punch in result.punches { layout.heading_lines < punch.line <= source.lines.size }
   claim every i in layout.heading_lines..source.lines.size {
