@@ -27,7 +27,8 @@ It's written in Stet, whose pages are experimental. This one has been tried only
   with a badge, each time that can be read gives one punch, apart from the joining described below.
   The punch has its row's badge and line, and its cell's date, time and direction, and there are no
   other punches. A line with a filled time that gives no punch, or a filled cell beyond the last
-  column, is listed as unread. A cell counts as empty if it has only dashes, colons and spaces.
+  column, is listed as unread. A cell counts as empty if it has only dashes, colons and spaces. A line
+  above the headings is listed as unread if it has a time in a column of punches, even if it's a title.
 - *Alternation* drops and repeats no punch, and changes nothing but a direction that wasn't stated.
 - *Pairing* puts each punch at one end of one shift, or on the unpaired list.
 

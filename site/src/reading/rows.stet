@@ -6,14 +6,15 @@ import ./meaning { as_written }
 import ./source { Source }
 import ./stamps
 
-pub table Fault | label: Str {
-  stray_quote   | "A quotation mark is out of place"
-  no_badge      | "No badge"
-  no_time       | "No time"
-  bad_date      | "Can't read the date"
-  bad_time      | "Can't read a time"
-  zero_time     | "00:00 may mean no punch"
-  extra_cells   | "More cells than there are columns"
+pub table Fault  | label: Str {
+  stray_quote    | "A quotation mark is out of place"
+  no_badge       | "No badge"
+  no_time        | "No time"
+  bad_date       | "Can't read the date"
+  bad_time       | "Can't read a time"
+  zero_time      | "00:00 may mean no punch"
+  extra_cells    | "More cells than there are columns"
+  above_headings | "Among the lines before the punches"
 }
 
 pub data Unread { line: Size, fault: Fault }
@@ -38,7 +39,8 @@ pub fn read_rows(source: Source, layout: Layout) -> Reading {
     has_read(result, source, layout, i + 1)
   }
 
-  var reading = Reading {}
+  var reading = Reading { unread: rows_above_headings(source, layout) }
+  spec above = reading.unread
   for i in layout.heading_lines..source.lines.size {
     invariant every done in layout.heading_lines..i {
       source.lines[done].is_blank() or accounts_for(reading, done + 1)
@@ -46,6 +48,7 @@ pub fn read_rows(source: Source, layout: Layout) -> Reading {
 
     invariant every punch in reading.punches { layout.heading_lines < punch.line <= i }
     invariant every unread in reading.unread { unread.line <= i }
+    invariant every unread in above { reading.unread.has(unread) }
     invariant every done in layout.heading_lines..i { has_read(reading, source, layout, done + 1) }
 
     if source.lines[i].is_blank() { continue }
@@ -68,6 +71,33 @@ pub fn read_rows(source: Source, layout: Layout) -> Reading {
   }
 
   reading
+}
+
+fn rows_above_headings(source: Source, layout: Layout) -> List<Unread> {
+  claim every unread in result { unread.line <= layout.heading_lines }
+  claim every i in 0..min(layout.heading_lines, source.lines.size) {
+    if source.cells(source.lines[i]) is some(cells) and meaning.has_a_time(cells, layout) {
+      result.any(unread => unread.line == i + 1)
+    }
+  }
+
+  var found = List<Unread>()
+  for i in 0..min(layout.heading_lines, source.lines.size) {
+    cells = source.cells(source.lines[i]) else continue
+    if holds_a_time(cells, layout) { found.push(Unread { line: i + 1, fault: :above_headings }) }
+  }
+
+  found
+}
+
+fn holds_a_time(cells: [Text], layout: Layout) -> Bool {
+  claim result == meaning.has_a_time(cells, layout)
+
+  for column in 0..min(cells.size, layout.roles.size) {
+    if layout.roles[column].has_time and stamps.time_in(cells[column]) is not none { return true }
+  }
+
+  false
 }
 
 spec fn accounts_for(reading: Reading, line: Int) -> Bool {

@@ -68,6 +68,12 @@ test "each line that can't be read is listed by its number" {
   expect reading.punches.map(punch => punch.line) == [7, 8, 8]
 }
 
+test "a line above the headings is listed only if it has a time where the punches do" {
+  text = "Printed,1/12/2026 09:15\n7,smudged,,17:00\nBadge,Date,In,Out"
+  reading = read_rows(source.from_text("a", text), Layout { ..daily, heading_lines: 3 })
+  expect reading == Reading { unread: [Unread { line: 2, fault: :above_headings }] }
+}
+
 test "a filled cell beyond the last column lists its line, and an empty one doesn't" {
   layout = Layout { roles: [:badge, :date, :time, :time] }
   text = "7,2/11/2026,08:00,17:00,,--\n7,3/11/2026,08:00,17:00,,22:00"
