@@ -74,7 +74,9 @@ test "00:00 isn't taken for a departure until the auditor says that it is one" {
 test "the same time in and out stays unpaired while alternation is assumed" {
   tab = open_export("Badge,Date,First,Last\n7,2026-11-02,17:03,17:03\n7,2026-11-03,07:51,07:51")
   tab.click("Assume that they alternate in and out")
-  expect tab.has_text(css(".caveats"), "In and out were assumed for 4 punches")
+  expect tab.texts(css(".ledger b")) == ["4", "2 × 0", "4"]
+  expect tab.texts(css(".caveats p"))
+    == ["In or out isn't stated for 4 punches, which can't be paired."]
   tab.type("Column 3 holds", "Arrival time")
   tab.type("Column 4 holds", "Departure time")
   expect tab.texts(css(".ledger b")) == ["2", "2 × 0", "2"]
