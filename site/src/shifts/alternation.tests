@@ -1,5 +1,6 @@
 import random
 import ../helpers { punched, worked, worked_days }
+import ./pairing { pair }
 
 fn unmarked(punches: [Punch]) -> List<Punch> {
   punches.map(punch => Punch { ..punch, direction: :unknown })
@@ -67,4 +68,37 @@ test "several badges, with some directions stated, agree with a plain model" (se
 
   rng.shuffle(edit punches)
   expect assume_alternation(punches, longest).sorted_by(punch => punch.line) == expected
+}
+
+type Attendance = absent | both | start_alone | end_alone
+type Hour = Int where 0 <= it < 24
+
+test "from each day's first and last punch, every shift is one that was worked" (
+  diary: List<Attendance>,
+  bell: Hour,
+) {
+  var punches = List<Punch>(), real = List<(Int, Int)>()
+  for i, day in diary {
+    start = 1440 * i + 60 * bell
+    end = start + 540
+    cells = match day {
+      :absent => continue
+      :both => [start, end]
+      :start_alone => [start, start]
+      :end_alone => [end, end]
+    }
+
+    punches += cells.map(at => Punch { badge: "A", at, direction: :unknown, line: i + 1 })
+    if day == :both { real.push((start, end)) }
+  }
+
+  shifts = pair(assume_alternation(punches, 1200), 1200).shifts
+  found = shifts.map(shift => (Int(shift.arrival.at), Int(shift.departure.at)))
+  expect found.filter(shift => not real.has(shift)) == []
+  if diary.all(day => day is :absent | :both) { expect found == real }
+}
+
+test "a double tap among a row's other times is still one visit" {
+  punches = [punched("A", :arrival, 2, 800)] + worked("A", 2, 800, 1700)
+  expect assume_alternation(unmarked(punches), 1200) == punches
 }
