@@ -132,7 +132,8 @@ The rest were decided like this.
   unread, or a time in a column that's read as the badge, a date, or in or out.
 - The same time is joined only between columns that are read as an arrival and a departure. Headings
   such as First and Last are guessed to be plain punch times, so set those under **File**.
-- Alternation leaves a stretch alone if any of its punches has a stated direction.
+- Alternation leaves a stretch alone if any of its punches has a stated direction, or if one of its rows
+  has a single time that's written twice.
 - Of two arrivals or two departures in a row, the one that gives the shorter shift is used.
 - Shifts make one working day if they're under 3 hours apart, or under 8 and begin on the same date.
   It counts toward the date and the week in which it began. A day off is 24 hours off the clock.

@@ -50,6 +50,7 @@ fn alternate(stretch: [Punch]) -> List<Punch> {
   // A double tap is one visit to the clock.
   visits = runs(stretch, (visit, punch) => punch.repeats(visit[0]))
   if visits.size % 2 == 1 or stretch.any(punch => punch.direction != :unknown) { return stretch }
+  if has_a_lone_time(stretch) { return stretch }
   var assumed = List<Punch>()
   for i, visit in visits {
     invariant only_fills_in(assumed, visits[..i].flat_map(run => run))
@@ -59,4 +60,10 @@ fn alternate(stretch: [Punch]) -> List<Punch> {
   }
 
   assumed
+}
+
+// A row that has just one time, written twice, is a day on which the other punch was missed.
+fn has_a_lone_time(stretch: [Punch]) -> Bool {
+  rows = stretch.group_by(punch => punch.line)
+  rows.any((_, row) => row.size > 1 and row.all(punch => punch.at == row[0].at))
 }
