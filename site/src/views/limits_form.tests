@@ -47,3 +47,15 @@ test "limits that are blank, out of range or canceled change nothing" {
   tab.click("Set limits")
   expect tab.value("Most hours a week").to_float() == 60.0
 }
+
+test "a stray click beside the form doesn't lose the limits that were typed" {
+  tab = open_export(long_week)
+  tab.click("Set limits")
+  tab.type("Most hours a week", "72")
+  tab.point_at(css("dialog"), -20.0, 20.0)
+  tab.pointer_down()
+  tab.pointer_up()
+  expect tab.count(css("dialog")) == 1 and tab.value("Most hours a week").to_float() == 72.0
+  tab.press("escape")
+  expect tab.count(css("dialog")) == 0
+}
