@@ -35,9 +35,13 @@ pub view LimitsBar() {
     </span>
   </div>
   if @is_editing {
-    <dialog.Dialog class="limits-dialog" aria-label="Your limits" on.close={@is_editing = false}>
+    <dialog.AlertDialog
+      class="limits-dialog"
+      aria-label="Your limits"
+      on.close={@is_editing = false}
+    >
       <LimitsForm current={audit.chosen_limits} on.close={@is_editing = false}/>
-    </dialog.Dialog>
+    </dialog.AlertDialog>
   }
 }
 
