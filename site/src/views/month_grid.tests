@@ -36,3 +36,10 @@ test "a longest week is red only if that week is over the limit" {
   expect table_rows(tab, ".month", 5)[1].starts_with("8||72h|48h|")
   expect tab.texts(css(".month .danger")) == ["65h 30m"]
 }
+
+test "a pattern is marked on its tiles even if its punches are unpaired" {
+  rows = List.filled_by(12, badge => "{badge},2026-11-02,,17:03")
+  tab = open_export("Badge,Date,In,Out\n{rows.join("\n")}\n20,2026-11-02,,18:04")
+  tab.click(role(:tab, "Month"))
+  expect tab.count(css(".tile.pattern")) == 12 and tab.count(css(".tile.unpaired")) == 13
+}
