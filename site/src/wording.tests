@@ -28,7 +28,7 @@ fn four_days(badge: Str, monday: Int, from: Int) -> List<Punch> {
   List.filled_by(4, i => worked(badge, monday + i, from + i, 1501 + 2 * i)).flatten()
 }
 
-fn troubled_month() -> List<Punch> {
+pub fn troubled_month() -> List<Punch> {
   var punches = four_days("original", 2, 741) + four_days("copy", 2, 741)
   punches += four_days("repeater", 2, 751) + four_days("repeater", 9, 751)
   punches += worked_days("overworked", 2, 8, 600, 2100)
