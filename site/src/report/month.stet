@@ -46,7 +46,9 @@ pub fn months_by_badge(
 
   for lone in sheet.pairing.unpaired {
     edit month = months.get_or_insert(lone.punch.badge, BadgeMonth {})
-    month.tiles.get_or_insert(day_of(lone.punch.at), Tile {}).has_unpaired = true
+    edit tile = month.tiles.get_or_insert(day_of(lone.punch.at), Tile {})
+    tile.has_unpaired = true
+    if in_pattern.has(lone.punch) { tile.is_in_pattern = true }
   }
 
   months
