@@ -51,3 +51,12 @@ test "a crowd at midnight is drawn with the minutes on both sides of it" {
   expect tab.has_text(css(".account"), "On Tue 3 Nov, 12 badges punched at 00:00")
   expect tab.count(css(bar("23:58: 1"))) == 1 and tab.count(css(bar("00:00: 12"))) == 1
 }
+
+test "the queue beside a crowd can be counted without a mouse" {
+  var text = "Badge,Date,In,Out\n20,2026-11-02,08:00,17:01\n"
+  for i in 0..12 { text.add("{i},2026-11-02,08:{10 + i},17:03\n") }
+  tab = open_export(text)
+
+  tab.press_in("Show the counts", "enter")
+  expect tab.texts(css("figure li")) == ["17:01: 1", "17:03: 12"]
+}
