@@ -87,7 +87,7 @@ test "whoever is in the file, no finding accuses, and none depends on a badge's 
 }
 
 // In and Out columns can't hold a punch with no direction, so its row is listed as unread.
-fn export_of(punches: [Punch]) -> Text {
+pub fn export_of(punches: [Punch]) -> Text {
   rows = punches.map(punch => {
     time = time_text(punch.at)
     time_in = if punch.direction is :arrival | :in_and_out { time } else { "" }

@@ -1,5 +1,6 @@
 import test_tabs { css }
 import ../page_helpers { open_export, open_finding, table_rows, titles }
+import ../wording { export_of, troubled_month }
 
 with test_tabs
 
@@ -59,4 +60,19 @@ test "the queue beside a crowd can be counted without a mouse" {
 
   tab.press_in("Show the counts", "enter")
   expect tab.texts(css("figure li")) == ["17:01: 1", "17:03: 12"]
+}
+
+test "in every kind of finding, the keyboard reaches each count that a tooltip gives" {
+  set_time_limit(120s)
+  tab = open_export(export_of(troubled_month()))
+  for title in titles(tab) {
+    open_finding(tab, title)
+    tips = List.filled_by(tab.count(css("figure [data-tip]")), i => {
+      tab.attribute(css("figure [data-tip]:nth-child({i + 1})"), "data-tip")
+        else panic("it has one")
+    })
+
+    if not tips.is_empty() { tab.press_in("Show the counts", "enter") }
+    expect tab.texts(css("figure li")) == tips.filter(tip => not tip.ends_with(": 0"))
+  }
 }
