@@ -35,6 +35,9 @@ small { top: calc(100% + 0.3rem); color: var(--muted-foreground) }
 
 .limit small { color: var(--over); font-weight: 600 }
 
+.counts { columns: 12rem; max-width: none; padding: 0; list-style: none; font-size: 0.85rem }
+.counts li { margin: 0 }
+
 .dots { position: relative; height: 12rem; margin: 1.25rem 0 1.5rem 2.75rem }
 
 .rule {

@@ -29,6 +29,12 @@ pub view BarChart(chart: Chart) {
         </div>
       }
     </div>
+    <details>
+      <summary>"Show the counts"</summary>
+      <ul class="counts">
+        for i, bar in chart.bars if bar.total > 0 key i { <li>"{bar.label}: {bar.total}"</li> }
+      </ul>
+    </details>
   </figure>
 }
 
