@@ -175,6 +175,14 @@ test "a lunch that's written after the departure doesn't end the next day's shif
     == ["7|Mon 2 Nov|08:00|12:00|Same day|4h|2", "7|Mon 2 Nov|13:00|17:00|Same day|4h|2"]
 }
 
+test "nor does it if its own day has no arrival" {
+  tab = open_rows(
+    ["7,2026-11-02,,17:00,12:00,13:00", "7,2026-11-03,08:00,,,"],
+    headings: "Badge,Date,In,Out,Lunch Out,Lunch In",
+  )
+  expect shifts(tab) == ["7|Mon 2 Nov|13:00|17:00|Same day|4h|2"]
+}
+
 test "a night whose dates follow its times doesn't end the night before's shift" {
   tab = open_rows(
     ["7,22:00,2026-11-01,,", "7,22:00,2026-11-02,06:00,2026-11-03"],
