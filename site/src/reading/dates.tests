@@ -44,6 +44,22 @@ test "a day of under 24 hours reads back, whatever the order of its columns" (se
   }
 }
 
+test "so does the rest of a day whose arrival is missing, if it spans under 12 hours" (seed: u32) {
+  var rng = random.new(seed), punched: List<Int> = [at(2, 0) + rng.below(1440)]
+  for i in 0..2 { punched.push(punched[i] + 1 + rng.below(359)) }
+
+  for (headings, order) in [
+    ("In,Out,In,Out", [0, 1, 2]),
+    ("In,Out,Lunch Out,Lunch In", [2, 0, 1]),
+  ] {
+    // With no arrival, nothing in a row can say that its first time is on the next morning.
+    if day_of(punched[order[0]]) != day_of(punched[0]) { continue }
+    times = order.map(i => "{time_text(punched[i])}:30").join(",")
+    row = "7,{date_of(day_of(punched[0]))},,{times}"
+    expect minutes_read("Badge,Date,{headings}\n{row}") == punched
+  }
+}
+
 test "a month's dates read back in any order, whatever one more row has for a date" (seed: u32) {
   var rng = random.new(seed)
   pattern = ["%d/%m/%y", "%m/%d/%y", "%y-%m-%d", "%d.%m.%Y", "%m/%d/%Y"][rng.below(5)]
