@@ -118,8 +118,8 @@ The rest were decided like this.
 - Times are those of the factory's wall clock. Seconds, time zones and daylight saving are ignored.
 - In a row for a day, a time that's earlier than the row's first is on the next morning, so a lunch
   may be written after the departure. A plain punch time, or a departure after coming back in, is on
-  the next morning if it's earlier than the time before it. If a row's first time isn't the day's first
-  punch, as under `Out,In`, the earlier ones are wrongly moved.
+  the next morning if it's earlier than the time before it. If a row begins with a departure, a time
+  that's up to 12 hours before that stays on the row's date.
 - A time takes the nearest date on its left, or else the row's first. So an Out Date that stands
   before the arrival is guessed to be ignored.
 - In a row for a day, 00:00 is listed as unread until the auditor says that it's a real punch. So

@@ -174,7 +174,8 @@ pub spec fn are_read_from(
 }
 
 // A plain time follows the one before it, and so does the departure of someone who had come back
-// in. Any other follows the first time under its date.
+// in. Any other follows the first time under its date, or may be 12 hours before one that's a
+// departure.
 pub spec fn time_to_follow(times: [(Minute, Direction)], first: Int, i: Int) -> Int {
   if first == i { return 0 }
   if times[i].1 == :unknown { return times[i - 1].0 }
@@ -182,5 +183,6 @@ pub spec fn time_to_follow(times: [(Minute, Direction)], first: Int, i: Int) -> 
     and times[i - 2].1 == :departure
     and times[i - 1].1 == :arrival
     and times[i].1 == :departure
-  if ends_return { times[i - 1].0 } else { times[first].0 }
+  if ends_return { return times[i - 1].0 }
+  times[first].0 - if times[first].1 == :departure { 720 } else { 0 }
 }

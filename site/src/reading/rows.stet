@@ -232,7 +232,10 @@ fn earliest_after(day: [Punch], direction: Direction) -> Int {
   last = day.last() else return 0
   is_back_in =
     day.size > 1 and day[day.size - 2].direction == :departure and last.direction == :arrival
-  if direction == :unknown or direction == :departure and is_back_in { last.at } else { day[0].at }
+  if direction == :unknown or direction == :departure and is_back_in { return last.at }
+
+  // With no arrival, the first time may be the day's last, so another takes the nearer date.
+  if day[0].direction == :departure { day[0].at - minutes_a_day / 2 } else { day[0].at }
 }
 
 // A row for a day may fill an empty cell with 00:00, in any of the ways that it writes a time.
