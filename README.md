@@ -7,6 +7,32 @@ management. The file stays in the browser's tab, and only the limits are saved.
 
 It's written in Stet, whose pages are experimental. This one has been tried only in Chromium.
 
+## Questions for the owner
+
+Each of these can mislead an auditor today. The brief or an earlier decision leaves the choice to you.
+
+1. **Should a lone punch count as a day at work?** Thirteen days in a row with no departure on the
+   Sunday give "1 punch with no partner", and no stretch without a day off. So a factory can hide
+   rest-day work by deleting one punch. Counting it would also count a stray tap on a real day off.
+2. **Should pile-ups also go by the time of day?** They go by a day's length. If people arrive from 07:30
+   to 07:59, and every departure is cut to just before 18:00, there's no pile-up, though there are days
+   over the limit. Finding it would need the shift's starting time as another limit.
+3. **Should the warning about unread times cover more?** It leaves out 1730 and 17:30-22:00, so such
+   overtime is lost in silence, but 1730 could be any number. It also leaves out a "Shift Out" column
+   that's guessed to be In or out, which happens if no arrival or departure is found.
+4. **Should a row that says in or out give only one punch?** A second time in it, such as Upload Time, is
+   guessed to be a punch too, and can shorten a shift. It could be ignored, with the usual warning.
+5. **Should 12-hour times raise a warning?** `7:30,3:15` is read as 19h 45m. AM or PM in a column of its
+   own is ignored, so 8:00 AM to 10:00 PM is 2h.
+6. **Should an IN row and an OUT row in one minute be joined after all?** Such pairs at 17:03 and at 07:51
+   the next day still make a night of 14h 48m. They could be joined when no shift is open.
+7. **Should a row's own In and Out be paired first?** In `08:00,17:02,17:00,21:00`, the overtime overlaps
+   the day, which leaves a shift of 2m and two punches with no partner.
+8. **Should an unpaired punch stop two days from matching?** Now it doesn't, and the cards of a copied
+   week leave it out, though the finding says "punch for punch".
+9. **Should more be kept?** With no finding, Print and Save are disabled, so a warning can't be saved
+   alone. A reload or another file clears the columns' roles, the marks and the ticks without asking.
+
 ## Using it
 
     stet run --watch    # then open the address that it prints
@@ -28,13 +54,17 @@ It's written in Stet, whose pages are experimental. This one has been tried only
   The punch has its row's badge and line, and its cell's date, time and direction, and there are no
   other punches. A line with a filled time that gives no punch, or a filled cell beyond the last
   column, is listed as unread. A cell counts as empty if it has only dashes, colons and spaces. A line
-  above the headings is listed as unread if it has a time in a column of punches, even if it's a title.
+  above the headings is listed as unread if it has a time in a column of punches, even if it's a title,
+  unless it has a stray quote.
 - *Alternation* drops and repeats no punch, and changes nothing but a direction that wasn't stated.
 - *Pairing* puts each punch at one end of one shift, or on the unpaired list.
 
-Guessing the columns, splitting the file into lines and cells, and what date or time a cell's text
-means are only tested. That the page passes the punches from each step to the next, and how it lists
-them, are only tested too.
+Guessing the columns and the order of dates, splitting the file into lines and cells, and what date or
+time a cell's text means are only tested. It's proved that a time goes to the next morning by the rule
+below. That the rule gives the true date is only tested, on days of under 24 hours in eight layouts. It
+can be a day out if a row begins with a departure that was past midnight, or over 12 hours after another
+of its times. That the page passes the punches from each step to the next, and how it lists them, are
+only tested too.
 
 **Times in an ignored column are counted in a warning, and add no hours until the auditor sets their
 columns.** A file can't always say whether they're punches, totals or a timetable. A cell below the
@@ -63,7 +93,7 @@ that every such pair in a row is joined and nothing else is, that alternation gi
 to punches that have none, and that a joined punch can't be an end of a shift.
 
 **A copied week is reported only if its punches can be shown side by side.** It's proved that the
-evidence holds four or more different working days from each of two different weeks, whose punches
+evidence holds four or more different working days from each of two different weeks, whose shifts
 match one for one, on the same weekday and minute, and that it leaves out no day that matches. That a
 finding about copying has such evidence is checked whenever one is made. The search for copies is
 only tested, against a plain search of every pair of weeks. The drawing of them is only tested.
@@ -143,7 +173,7 @@ The rest were decided like this.
 
 | Pattern | It's reported when |
 |-|-|
-| Copied week | 4 or more days match in every punch, and chance would give such a match in fewer than 1 file in 100, by a rough estimate from how common those times are |
+| Copied week | 4 or more days match in every paired punch, and chance would give such a match in fewer than 1 file in 100, by a rough estimate from how common those times are |
 | Fixed minute | A badge begins, or ends, at least 5 days and 70% of its days on one minute |
 | Crowd | 12 or more badges punch in one minute, 3 times as many as in any minute within 5 of it |
 | Round minutes | At least 10 of a badge's punches, and 80% of them, end in 0 or 5 |
