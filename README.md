@@ -81,9 +81,21 @@ finding, none of which is worked out from them.
 
 **A missing departure is never invented.** It's proved that a row gives no more punches than it has
 filled time cells, and that both ends of a shift are among the punches given: an arrival and a later
-departure of one badge, with none of that badge's punches in the minutes between. That no real shift
-is missed is proved for punches that are next to each other once sorted, and tested as a whole
-against a plain model.
+departure of one badge, with none of that badge's punches in the minutes between, except for
+overlapping times. No two of a badge's shifts share a minute. That no real shift is missed is proved
+for punches that are next to each other once sorted, leaving out overlapping times, and tested as a
+whole against a plain model.
+
+**Where a row's pairs overlap, only their earliest arrival and latest departure go on to be paired.**
+A pair is an arrival with a later departure in the row's next column of punches. On a tie the leftmost
+is used, and pairs that just touch don't overlap. So `08:00,17:02,17:00,21:00` is one shift of 13h. The
+other punches are listed as "Overlapping times", each with its direction. Like double taps, they don't
+count among the punches with no partner.
+
+It's proved that reading marks a punch as overlapping exactly when it's in a pair, and lies inside
+another pair of its row or repeats the same end of one on its left. It's also proved that pairing lists
+just the marked punches as "Overlapping times". That what's left is the earliest arrival and the latest
+departure, and that a row of nothing but pairs loses none of their time, are only tested, on drawn rows.
 
 **A time that a row gives as both an arrival and its departure never begins or ends a shift.** In a
 row for a day, an arrival and the departure that follows it, on the same date and minute, are one
@@ -122,8 +134,8 @@ or a time in a question may still let the factory work out who is meant.
 Which shifts make a day, and how much of the meal comes off, are only tested, against a plain model
 of all these rules. The other patterns, the figures in a finding's words and all that's drawn are only
 tested, by examples. test/large_export.py puts 192,000 punches through the built page, which opens them
-in about two seconds. It also tries a month of first and last punches, of which 2% were forgotten,
-and one with overtime in ignored columns.
+in two or three seconds. It also tries a month of first and last punches, of which 2% were forgotten,
+one with overtime in ignored columns, and one whose overtime overlaps every day.
 
 ## Where the brief was silent
 

@@ -89,6 +89,18 @@ def make_overtime_month():
     return rows, overtime
 
 
+def make_overlapping_month():
+    """Returns rows whose overtime begins before the day's departure, and the minutes worked."""
+    rng = random.Random(0)
+    rows, worked = [], 0
+    for badge in range(BADGES):
+        for day in WORKING_DAYS:
+            times = [bell + rng.randrange(15) for bell in (465, 1020, 1005, 1260)]
+            worked += times[3] - times[0]
+            rows.append(f"{badge},2026-11-{day:02},{','.join(map(clock, times))}")
+    return rows, worked
+
+
 def clock(time):
     return f"{time // 60:02}:{time % 60:02}"
 
@@ -159,6 +171,14 @@ def main():
     print(shown)
     assert shown["ledger"] == [f"{2 * len(rows):,}", f"2 × {len(rows):,}", "0"]
     assert shown["warnings"] == [f"2 ignored columns hold {overtime:,} times that weren't read."]
+
+    rows, worked = make_overlapping_month()
+    shown = show_in_browser(chromium, "Badge,Date,In,Out,OT In,OT Out", rows)
+    print(shown)
+    assert shown["ledger"] == [f"{4 * len(rows):,}", f"2 × {len(rows):,}", f"{2 * len(rows):,}"]
+    assert shown["period"][0].endswith(f" {worked // 60:,}h {worked % 60:02}m worked")
+    assert f"{len(rows):,} working days over 10h" in shown["titles"]
+    assert not any("no partner" in title for title in shown["titles"])
 
 
 main()

@@ -19,6 +19,12 @@ pub spec fn is_reading_of(
     and any columns: Columns {
       are_read_from(columns.used, cells, layout, punches.flat_map(as_written))
         and leaves_nothing_out(columns.used, cells.size, cells, layout, is_listed)
+        and are_overlaps(
+          punches.flat_map(marks_of),
+          punches.flat_map(as_written),
+          columns.used,
+          layout.roles,
+        )
     }
 }
 
@@ -64,6 +70,54 @@ pub spec fn has_a_time(cells: [Text], layout: Layout) -> Bool {
 pub spec fn as_written(punch: Punch) -> [(Minute, Direction)] {
   if punch.direction != :in_and_out { return [(punch.at, punch.direction)] }
   [(punch.at, :arrival), (punch.at, :departure)]
+}
+
+// Whether each of a punch's cells is marked as overlapping.
+pub spec fn marks_of(punch: Punch) -> [Bool] {
+  if punch.direction != :in_and_out { return [punch.is_overlapping] }
+  [punch.is_overlapping, punch.is_overlapping]
+}
+
+pub spec fn are_overlaps(
+  marks: [Bool],
+  times: [(Minute, Direction)],
+  columns: [Int],
+  roles: [Role],
+) -> Bool {
+  marks.size == times.size
+    and every i in 0..times.size { marks[i] == is_overlapping(i, times, columns, roles) }
+}
+
+// True of a pair's time whose minute another pair covers: it lies inside that pair, or repeats the
+// same end of one on its left.
+pub spec fn is_overlapping(
+  i: Int,
+  times: [(Minute, Direction)],
+  columns: [Int],
+  roles: [Role],
+) -> Bool {
+  (begins_pair(i, times, columns, roles) or begins_pair(i - 1, times, columns, roles))
+    and any other in 0..times.size {
+      begins_pair(other, times, columns, roles)
+        and (times[other].0 < times[i].0 < times[other + 1].0
+          or other + 1 < i and (times[i] == times[other] or times[i] == times[other + 1]))
+    }
+}
+
+// True of an arrival that has a later departure in the next column of punches.
+pub spec fn begins_pair(
+  i: Int,
+  times: [(Minute, Direction)],
+  columns: [Int],
+  roles: [Role],
+) -> Bool {
+  0 <= i < min(times.size, columns.size) - 1
+    and times[i].1 == :arrival
+    and times[i + 1].1 == :departure
+    and times[i].0 < times[i + 1].0
+    and every column in 0..roles.size {
+      if columns[i] < column < columns[i + 1] { not roles[column].has_time }
+    }
 }
 
 pub spec fn is_filled_time(column: Int, cells: [Text], layout: Layout) -> Bool {

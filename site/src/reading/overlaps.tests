@@ -103,9 +103,10 @@ test "rows with gaps, ties and same times agree with a plain model" (seed: u32) 
         line: 1,
       }
 
+      previous = cells[..column].last_where(other => other.at is not none)
       if set_aside.has(column) {
         listed.push(listing(punch, "Overlapping times"))
-      } else if cell.role == :departure and kept.last() == Punch { ..punch, direction: :arrival } {
+      } else if cell.role == :departure and previous == Cell { ..cell, role: :arrival } {
         kept[kept.size - 1].direction = :in_and_out
       } else {
         kept.push(punch)

@@ -2,7 +2,8 @@
 import ../shifts/clock { Minute, minutes_a_day }
 import ../shifts/punch { Direction, Punch }
 import ./layout { Layout, Role }
-import ./meaning { as_written }
+import ./meaning { as_written, marks_of }
+import ./overlaps { mark_overlaps }
 import ./source { Source }
 import ./stamps
 
@@ -114,11 +115,7 @@ spec fn has_read(reading: Reading, source: Source, layout: Layout, line: Int) ->
 
 // A row that has one unreadable time still gives its other punches. `columns` says which cells they
 // came from.
-data Row {
-  punches: List<Punch> = [],
-  fault: Fault? = none,
-  columns: ProofOnly<List<Int>> = proof_only([]),
-}
+data Row { punches: List<Punch> = [], fault: Fault? = none, columns: List<Int> = [] }
 
 fn Row.is_unread(self) -> Bool { @fault is not none or @punches.is_empty() }
 
@@ -137,6 +134,7 @@ fn read_row(cells: [Text], line: Size, layout: Layout) -> Row {
   claim meaning.is_reading_of(cells, layout, result.punches, result.is_unread())
 
   var row = read_cells(cells, line, layout)
+  mark_overlaps(edit row.punches, row.columns, layout.roles)
   row.punches = join_same_times(row.punches)
   row
 }
@@ -146,6 +144,8 @@ fn read_cells(cells: [Text], line: Size, layout: Layout) -> Row {
     punch.line == line
       and punch.badge == meaning.first_cell(:badge, cells, layout)
       and punch.badge != ""
+      and punch.direction != :in_and_out
+      and not punch.is_overlapping
   }
 
   claim result.punches.size <= range_list(0, min(cells.size, layout.roles.size)).count(column => {
@@ -218,7 +218,7 @@ fn read_cells(cells: [Text], line: Size, layout: Layout) -> Row {
     }
 
     row.punches.push(Punch { badge, at, direction, line })
-    row.columns = proof_only(row.columns + [column])
+    row.columns.push(column)
     prove earliest
       == meaning.time_to_follow(row.punches.flat_map(as_written), first, before.punches.size)
   }
@@ -246,8 +246,17 @@ fn may_be_filler(cell: Str, role: Role, layout: Layout) -> Bool {
 
 // Many exports give a day's first and last punch, so a worker's only punch stands in both cells.
 fn join_same_times(written: [Punch]) -> List<Punch> {
+  proved require every i in 1..written.size {
+    if written[i - 1].direction == :arrival
+        and written[i].direction == :departure
+        and written[i - 1].at == written[i].at {
+      not written[i - 1].is_overlapping and not written[i].is_overlapping
+    }
+  }
+
   // Nothing is lost or changed, and nothing is joined but an arrival and the departure after it.
   claim result.flat_map(as_written) == written.flat_map(as_written)
+  claim result.flat_map(marks_of) == written.flat_map(marks_of)
   claim result.size <= written.size and has_no_same_times(result)
   claim every punch in result {
     written.any(given => given.line == punch.line and given.badge == punch.badge)
@@ -256,6 +265,7 @@ fn join_same_times(written: [Punch]) -> List<Punch> {
   var joined = List<Punch>()
   for i, punch in written {
     invariant joined.flat_map(as_written) == written[..i].flat_map(as_written)
+    invariant joined.flat_map(marks_of) == written[..i].flat_map(marks_of)
     invariant joined.size <= i and has_no_same_times(joined)
 
     if joined.last() is some(previous)

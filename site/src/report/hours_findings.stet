@@ -121,7 +121,7 @@ fn missing_punches(sheet: Timesheet) -> List<Finding> {
       summary: "The file has {joined_with_and(sorts)}. {day_text(worst_day)} has {most} of them. They add no hours, so the real totals may be higher.",
       question: "When a punch is missing, as on {day_text(worst_day)}, how are the hours worked out for pay? May we see the gate log and the payslips for that day?",
       other_explanation: "People forget to punch, clocks lose power, and an export can begin or end in the middle of a night shift.",
-      method: "An arrival is paired only if the badge's very next punch is a departure. A time that a row gives as both in and out is one punch, which is never paired. Double taps aren't counted here.",
+      method: "An arrival is paired only if the badge's very next punch, apart from overlapping times, is a departure. A time that a row gives as both in and out is one punch, which is never paired. Double taps and overlapping times aren't counted here.",
       evidence: :rows_alone,
       punches,
     },

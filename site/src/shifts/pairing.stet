@@ -18,6 +18,7 @@ pub table Reason | label: Str {
   same_time      | "Same time in and out"
   too_far_apart  | "Too far apart to pair"
   double_tap     | "Double tap"
+  overlapping    | "Overlapping times"
   no_direction   | "In or out not stated"
 }
 
@@ -33,6 +34,7 @@ pub spec fn uses(shifts: [Shift], unpaired: [Unpaired], punch: Punch) -> Int {
 }
 
 // A shift is an arrival whose badge's very next punch is a departure, at most `longest` minutes on.
+// Overlapping punches are passed over.
 pub fn pair(punches: [Punch], longest: Int) -> Pairing {
   // Every punch is used exactly once, and one that wasn't given is never used.
   claim every punch: Punch {
@@ -44,15 +46,44 @@ pub fn pair(punches: [Punch], longest: Int) -> Pairing {
   claim every shift in result.shifts { shift.minutes() <= longest }
 
   // A shift never reaches past another punch of its badge, such as the next morning's arrival, to
-  // borrow a later departure.
+  // borrow a later departure. Only an overlapping one may lie inside it.
   claim every shift in result.shifts {
-    every other in punches { not is_inside(other, shift) }
+    every other in punches { other.is_overlapping or not is_inside(other, shift) }
   }
+
+  // Each overlapping punch is listed as that, and no other is.
+  claim every shift in result.shifts {
+    not shift.arrival.is_overlapping and not shift.departure.is_overlapping
+  }
+
+  claim every lone in result.unpaired { (lone.reason == :overlapping) == lone.punch.is_overlapping }
 
   // The shifts go badge by badge, and one badge's never overlap.
   claim is_ordered(result.shifts, ends_before)
 
-  pair_neighbors(in_order(punches), longest)
+  usable = punches.filter(punch => not punch.is_overlapping)
+  overlapping = punches.filter(punch => punch.is_overlapping)
+  prove usable.size + overlapping.size == punches.size
+  prove every punch: Punch {
+    usable.count(given => given == punch) + overlapping.count(given => given == punch)
+      == punches.count(given => given == punch)
+  }
+
+  var paired = pair_neighbors(in_order(usable), longest)
+  list_overlapping(edit paired.unpaired, overlapping)
+  paired
+}
+
+fn list_overlapping(edit unpaired: List<Unpaired>, overlapping: [Punch]) {
+  claim unpaired.size == old unpaired.size + overlapping.size
+  claim every punch: Punch {
+    unpaired.count(lone => lone.punch == punch)
+      == (old unpaired).count(lone => lone.punch == punch)
+        + overlapping.count(given => given == punch)
+  }
+
+  for punch in overlapping { unpaired.push(Unpaired { punch, reason: :overlapping }) }
+  unpaired.sort_by(lone => (lone.punch.badge[..], lone.punch.at))
 }
 
 pub spec fn ends_before(first: Shift, second: Shift) -> Bool {
@@ -69,6 +100,15 @@ fn pair_neighbors(ordered: [Punch], longest: Int) -> Pairing {
   claim is_ordered(result.shifts, ends_before)
   claim every punch: Punch {
     uses(result.shifts, result.unpaired, punch) == ordered.count(given => given == punch)
+  }
+
+  claim 2 * result.shifts.size + result.unpaired.size == ordered.size
+  claim every lone in result.unpaired { ordered.has(lone.punch) and lone.reason != :overlapping }
+  claim every shift in result.shifts {
+    ordered.has(shift.arrival)
+      and ordered.has(shift.departure)
+      and shift.minutes() <= longest
+      and every other in ordered { not is_inside(other, shift) }
   }
 
   // No shift is missed.

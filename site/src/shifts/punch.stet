@@ -12,7 +12,14 @@ pub table Direction | label: Str {
 }
 
 // `line` is the line of the file that the punch was read from, counted from 1.
-pub data Punch { badge: Text, at: Minute, direction: Direction, line: Size }
+pub data Punch {
+  badge: Text,
+  at: Minute,
+  direction: Direction,
+  line: Size,
+  // Another arrival and departure in its row cover its minute, so it begins or ends no shift.
+  is_overlapping: Bool = false,
+}
 
 // A second press of the same key within this many minutes is taken for a double tap.
 const double_tap_minutes = 2

@@ -56,7 +56,7 @@ pub view ShiftTable() {
 
   <section class="panel stack">
     <p class="muted">
-      "A shift is an arrival and the departure that comes straight after it, so a day with a punched lunch has two."
+      "A shift is an arrival and the departure that comes straight after it, so a day with a punched lunch has two. Overlapping times are passed over."
     </p>
     <DataTable table={@table} label="Shifts" empty="No arrival could be paired with a departure.">
       view cell(row, field) {
@@ -85,11 +85,14 @@ UnpairedRow is fields.Fields
 
 fn unpaired_row(id: Int, lone: Unpaired) -> UnpairedRow {
   punch = lone.punch
+
+  // An overlap lists both an arrival and a departure, and its reason doesn't say which is which.
+  direction = if lone.reason == :overlapping { " {punch.direction.label}" } else { "" }
   UnpairedRow {
     id,
     badge: punch.badge,
     date: date_of(day_of(punch.at)),
-    punch: time_text(punch.at),
+    punch: "{time_text(punch.at)}{direction}",
     reason: lone.reason.label,
     line: punch.line,
     text: audit.quote(punch.line),
