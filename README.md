@@ -7,31 +7,28 @@ management. The file stays in the browser's tab, and only the limits are saved.
 
 It's written in Stet, whose pages are experimental. This one has been tried only in Chromium.
 
-## Questions for the owner
+## Its limits
 
-Each of these can mislead an auditor today. The brief or an earlier decision leaves the choice to you.
+Each of these can mislead an auditor.
 
-1. **Should a lone punch count as a day at work?** Thirteen days in a row with no departure on the
-   Sunday give "1 punch with no partner", and no stretch without a day off. So a factory can hide
-   rest-day work by deleting one punch. Counting it would also count a stray tap on a real day off.
-2. **Should pile-ups also go by the time of day?** They go by a day's length. If people arrive from 07:30
-   to 07:59, and every departure is cut to just before 18:00, there's no pile-up, though there are days
-   over the limit. Finding it would need the shift's starting time as another limit.
-3. **Should the warning about unread times cover more?** It leaves out 1730 and 17:30-22:00, so such
-   overtime is lost in silence, but 1730 could be any number. It also leaves out a "Shift Out" column
-   that's guessed to be In or out, which happens if no arrival or departure is found.
-4. **Should a row that says in or out give only one punch?** A second time in it, such as Upload Time, is
-   guessed to be a punch too, and can shorten a shift. It could be ignored, with the usual warning.
-5. **Should 12-hour times raise a warning?** `7:30,3:15` is read as 19h 45m. AM or PM in a column of its
-   own is ignored, so 8:00 AM to 10:00 PM is 2h.
-6. **Should an IN row and an OUT row in one minute be joined after all?** Such pairs at 17:03 and at 07:51
-   the next day still make a night of 14h 48m. They could be joined when no shift is open.
-7. **Should a row's own In and Out be paired first?** In `08:00,17:02,17:00,21:00`, the overtime overlaps
-   the day, which leaves a shift of 2m and two punches with no partner.
-8. **Should an unpaired punch stop two days from matching?** Now it doesn't, and the cards of a copied
-   week leave it out, though the finding says "punch for punch".
-9. **Should more be kept?** With no finding, Print and Save are disabled, so a warning can't be saved
-   alone. A reload or another file clears the columns' roles, the marks and the ticks without asking.
+- **A lone punch isn't a day at work.** Thirteen days in a row with no departure on the Sunday give
+  "1 punch with no partner", and no stretch without a day off. So a factory can hide rest-day work by
+  deleting one punch.
+- **Pile-ups go by a day's length,** and not by the time of day. If people arrive from 07:30 to 07:59,
+  and every departure is cut to just before 18:00, no pile-up is found.
+- **The warning about ignored times doesn't cover them all.** It leaves out 1730 and 17:30-22:00, so
+  such overtime is lost in silence. It also leaves out a "Shift Out" column that's guessed to be In or
+  out, which happens if no arrival or departure is found.
+- **An IN row and an OUT row in one minute are two punches,** since joining them would be a guess too.
+  Such rows at 17:03 and at 07:51 the next day make a night of 14h 48m that nobody may have worked.
+- **Only whole pairs in one row are taken to overlap.** With `08:00,17:02` in one row and `17:00,21:00`
+  in another, the day is 2m and has two punches with no partner. With half a pair, as in
+  `08:00,,17:00,21:00`, it's 4h, and in `08:00,17:02,17:00,` it's 2m.
+- **Overtime before the day is read as the next morning's,** if it's written after the day with no date
+  of its own. So `08:00,17:00,06:00,08:02` has no overlap, and its 11h show as 9h and 2h 02m.
+- **Two breaks that are written after the departure shorten the day.** Under
+  `In,Out,Lunch Out,Lunch In,Tea Out,Tea In`, Lunch In and Tea Out are a pair that overlaps the day's.
+  They're listed as "Overlapping times", and the work between them is lost, with no warning or finding.
 
 ## Using it
 
@@ -153,7 +150,6 @@ The owner has decided these.
   shift of 4h.
 - **A joined punch** is neither an arrival nor a departure, so a crowd of them is counted by itself, as
   "lone punches".
-- **An IN row and an OUT row in one minute** are two punches.
 
 The rest were decided like this.
 

@@ -275,3 +275,19 @@ test "a lunch that's written after the departure isn't a pair" {
   )
   expect ledger(tab) == ["4", "2 × 2", "0"] and tab.has_text(css(".summary"), "· 8h worked")
 }
+
+// README.md gives these two as limits.
+test "the time between two breaks that are written after the departure is a pair" {
+  tab = open_rows(
+    ["7,2026-11-02,08:00,17:00,12:00,13:00,15:00,15:15"],
+    headings: "Badge,Date,In,Out,Lunch Out,Lunch In,Tea Out,Tea In",
+  )
+  expect tab.has_text(css(".summary"), "· 5h 45m worked")
+  expect reasons(tab) == ["13:00 In|Overlapping times", "15:00 Out|Overlapping times"]
+}
+
+test "overtime that's earlier than the row's first time is the next morning's" {
+  tab = open_rows(["7,2026-11-02,08:00,17:00,06:00,08:02"], headings: with_overtime)
+  expect shifts(tab)
+    == ["7|Mon 2 Nov|08:00|17:00|Same day|9h|2", "7|Tue 3 Nov|06:00|08:02|Same day|2h 02m|2"]
+}
