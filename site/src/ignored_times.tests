@@ -233,3 +233,23 @@ test "a mark takes just its own times out of the warning, and changes nothing el
 
   expect warned(tab) == [0, 0]
 }
+
+test "an upload time is ignored and warned of, until the auditor says that it's a punch" {
+  tab = open_export("""
+    Badge,Date,Time,Direction,Upload Time
+    7,2026-11-02,08:00,IN,12:00
+    7,2026-11-02,20:00,OUT,23:00
+    """)
+  expect ledger(tab) == ["2", "2 × 1", "0"] and tab.has_text(css(".summary"), "· 12h worked")
+  expect titles(tab) == ["1 working day over 10h"]
+  expect warnings(tab) == ["1 ignored column holds 2 times that weren't read."]
+
+  tab.click(role(:tab, "File"))
+  tab.type("Column 5 holds", "Punch time")
+  expect ledger(tab) == ["4", "2 × 1", "2"] and warnings(tab) == []
+}
+
+test "a status that means neither in nor out leaves a row both of its punches" {
+  tab = open_export("Badge,Date,Punch 1,Punch 2,Status\n7,2026-11-02,08:00,17:00,Present")
+  expect ledger(tab) == ["2", "2 × 0", "2"]
+}
