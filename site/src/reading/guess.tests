@@ -1,3 +1,8 @@
+import random
+import ../helpers { at }
+import ../shifts/clock { time_text }
+import ../shifts/punch { Punch }
+import ./columns { count_ignored_times }
 import ./rows
 
 fn guessed(text: Str) -> Layout { guess_layout(source.from_text("a", text)) }
@@ -85,4 +90,43 @@ test "the worker's number is the badge, whichever side of it another ID is on" {
   )
   expect guessed("{other},{worker},Date,In\n{cell},A7,2026-11-02,08:00").roles.find(:badge) == 1
   expect guessed("{worker},{other},Date,In\nA7,{cell},2026-11-02,08:00").roles.find(:badge) == 0
+}
+
+test "a row that says in or out gives one punch, and its other times are counted" (seed: u32) {
+  var rng = random.new(seed)
+  extras = rng.sample(["Upload Time", "Synced", "Time 2", "Punch", ""], 1 + rng.below(3))
+  var headings: List<Text> = ["Time"]
+  for extra in extras { headings.push(extra) }
+  for other in ["Badge", "Date", "Status"] { headings.insert(rng.below(headings.size + 1), other) }
+  words = [["IN", "OUT"], ["C/In", "C/Out"], ["I", "O"], ["0", "1"]][rng.below(4)]
+
+  // Codes are only guessed to be directions under a heading.
+  var text = if words[0] == "0" or rng.chance(0.7) { headings.join(",") } else { "Report" }
+  var punched = List<Punch>()
+  for i in 0..4 {
+    direction = [Direction.arrival, :departure][i % 2]
+    punch = Punch { badge: "7", at: at(2, 600) + 240 * i + rng.below(60), direction, line: i + 2 }
+    cells = headings.map(heading => match heading {
+      "Badge" => "7"
+      "Date" => "2026-11-02"
+      "Time" => time_text(punch.at)
+      "Status" => words[i % 2]
+      else => "{["", "2026-11-03 "][rng.below(2)]}{time_text(1 + rng.below(1439))}"
+    })
+
+    text.add("\n{cells.join(",")}")
+    punched.push(punch)
+  }
+
+  file = source.from_text("a", text)
+  expect rows.read_rows(file, guess_layout(file)).punches == punched
+  expect count_ignored_times(file, guess_layout(file)).sum() == 4 * extras.size
+}
+
+test "one word that means in or out is enough, however rare it is" {
+  present = "7,2026-11-02,08:00,17:00,Present\n".repeat(2000)
+  found = guessed(
+    "Badge,Date,Time,Time,Status\n{present}7,2026-11-03,08:00,17:00,{each("In", "Out", "W/O")}"
+  )
+  expect found.roles == [:badge, :date, :time, :ignored, :direction]
 }
