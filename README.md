@@ -29,6 +29,9 @@ Each of these can mislead an auditor.
 - **Two breaks that are written after the departure shorten the day.** Under
   `In,Out,Lunch Out,Lunch In,Tea Out,Tea In`, Lunch In and Tea Out are a pair that overlaps the day's.
   They're listed as "Overlapping times", and the work between them is lost, with no warning or finding.
+- **The leftmost time may be the wrong one.** If the guessed In or out column has any word that's guessed
+  to mean in or out, even a single "W/O", only the leftmost column of punch times is guessed. The others
+  are ignored, with the usual warning. So if an upload time comes first, change them under **File**.
 
 ## Using it
 

@@ -60,6 +60,15 @@ pub fn guess_layout(source: Source) -> Layout {
   dates = columns.flat_map(column => column.cells.filter(cell => has_date(cell)))
   var guessed = Layout { heading_lines, roles, date_order: guess_date_order(dates) }
   guessed.words = guess_words(source, guessed)
+
+  // A row that says in or out is one punch, so another time may be when it was uploaded.
+  if guessed.words.any((_, meaning) => meaning != :unknown)
+      and roles.find(:time) is some(leftmost) {
+    for edit role in guessed.roles[leftmost + 1..] {
+      if role == :time { role = :ignored }
+    }
+  }
+
   guessed
 }
 
