@@ -1,6 +1,9 @@
 import ../reading/rows { Reading }
 import ../shifts/punch { Punch }
 
+const twelve_hour_warning: Text =
+  "Every punch is from 1:00 to 12:59. If these are 12-hour times, the hours are wrong."
+
 // What a reader has to know about the way that the file was read, before trusting the findings.
 // `examined` is the reading's punches, with any directions that were assumed. `ignored_times` has a
 // count for each column, and `marked` has the columns whose times the auditor says aren't punches.
@@ -18,6 +21,11 @@ pub fn caveats_of(
     Int.min_value() <= times <= Int.max_value()
       and result.has(ignored_times_warning(columns, times))
   }
+
+  // A file is warned of exactly when a 12-hour clock could have written all of its punches.
+  claim result.has(twelve_hour_warning)
+    == (reading.punches.size > 0
+      and every punch in reading.punches { 1 <= punch.at / 60 % 24 <= 12 })
 
   punch_caveats(reading, examined) + column_caveats(ignored_times, marked)
 }
