@@ -32,6 +32,9 @@ Each of these can mislead an auditor.
 - **The leftmost time may be the wrong one.** If the guessed In or out column has any word that's guessed
   to mean in or out, even a single "W/O", only the leftmost column of punch times is guessed. The others
   are ignored, with the usual warning. So if an upload time comes first, change them under **File**.
+- **AM or PM has to be in the time's own cell.** With those in columns of their own, 8:00 AM to 10:00 PM
+  is 2h, and without them `7:30,3:15` is 19h 45m. There's a warning only if every punch is read as a time
+  from 01:00 to 12:59, so one that isn't takes it away, and a file of real mornings has it too.
 
 ## Using it
 
@@ -78,6 +81,10 @@ unmarked column has a count, there's a warning for just those columns and their 
 cell means, the warning's words, that the page passes the counts on and shows them, and when a mark is
 cleared are only tested. So is the rule that the warning and the marks change no punch, shift or
 finding, none of which is worked out from them.
+
+**A file that may have 12-hour times has a warning,** wherever the others are. It's proved that this
+is among the warnings exactly when there are punches, and all are from 01:00 to 12:59. That it's shown,
+and changes no figure, is only tested.
 
 **A missing departure is never invented.** It's proved that a row gives no more punches than it has
 filled time cells, and that both ends of a shift are among the punches given: an arrival and a later

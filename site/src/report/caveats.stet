@@ -1,4 +1,5 @@
 import ../reading/rows { Reading }
+import ../shifts/clock { minute_of_day }
 import ../shifts/punch { Punch }
 
 const twelve_hour_warning: Text =
@@ -52,6 +53,10 @@ fn punch_caveats(reading: Reading, examined: [Punch]) -> List<Text> {
     found.push(
       "In or out isn't stated for {unstated.with_noun("punch", "punches")}, which can't be paired."
     )
+  }
+
+  if reading.punches.all(punch => 60 <= minute_of_day(punch.at) < 13 * 60) {
+    found.push(twelve_hour_warning)
   }
 
   found
