@@ -41,3 +41,28 @@ test "the sample shows each pattern that was planted, and no other" {
   tab.type("Compare with", "Compare with 2311, week of 9 Nov")
   expect tab.texts(css(".paper b")) == ["№ 2303", "№ 2311"] and tab.count(css("mark")) == 2 * 5 * 4
 }
+
+const five_days: List<Text> = [
+  "07:37,16:21", "07:40,16:28", "07:43,16:35", "07:46,16:42", "07:49,16:49",
+]
+
+fn week_rows(badge: Str, monday: Int) -> Text {
+  List.filled_by(5, i => "{badge},2026-11-{(monday + i).zero_pad(2)},{five_days[i]}\n").join("")
+}
+
+test "a day with an unpaired punch still matches, and its card shows that punch" {
+  tab = open_export("Badge,Date,In,Out\n{week_rows("7", 2)}{week_rows("8", 2)}8,2026-11-03,,21:30")
+  expect titles(tab)[0] == "2 badges share the week of 2 Nov"
+  expect tab.is_visible("5 matching days, highlighted")
+  expect tab.texts(css(".paper b")) == ["№ 7", "№ 8"]
+  expect tab.texts(css(".paper:first-child p"))[1] == "Tue 3 Nov 07:40 16:28"
+  expect tab.texts(css(".paper:last-child p"))[1] == "Tue 3 Nov 07:40 16:28 21:30 unpaired"
+  marked = five_days.join(",")
+  expect tab.texts(css(".paper mark")).join(",") == "{marked},{marked}"
+}
+
+test "both kinds of copy are said to match shift for shift, and not in every punch" {
+  tab = open_export("Badge,Date,In,Out\n{week_rows("7", 2)}{week_rows(each("7", "8"), 9)}")
+  expect tab.has_text(css(".account"), "shift for shift and to the minute, on 5 days.")
+  expect tab.has_text(css("article"), "working days match in every shift")
+}
