@@ -1,5 +1,8 @@
+import random
 import test_tabs { css }
+import ../helpers { november }
 import ../page_helpers { open_export, open_sample, table_rows, titles }
+import ../shifts/clock { date_of, day_text }
 
 with test_tabs
 
@@ -65,4 +68,44 @@ test "both kinds of copy are said to match shift for shift, and not in every pun
   tab = open_export("Badge,Date,In,Out\n{week_rows("7", 2)}{week_rows(each("7", "8"), 9)}")
   expect tab.has_text(css(".account"), "shift for shift and to the minute, on 5 days.")
   expect tab.has_text(css("article"), "working days match in every shift")
+}
+
+// Each is a row's In and Out, and the time that they leave unpaired beside any of `five_days`.
+const strays: List<(Text, Text)> = [
+  ("00:00:30,", "00:00"), ("05:10,05:10", "05:10"), ("07:35,", "07:35"), (",16:50", "16:50"),
+  (",23:59", "23:59"),
+]
+
+test "a card has every punch of its badge on its dates, and highlights only those that match" {
+  set_time_limit(120s)
+  var rng = random.new(each(0..8))
+  weeks = [("7", 2), [("8", 2), ("8", 9), ("7", 9)][rng.below(3)]]
+  var text = "Badge,Date,In,Out\n", expected = Map<(Text, Int), List<Text>>()
+  for (badge, monday) in weeks {
+    text.add(week_rows(badge, monday))
+    for i, times in five_days { expected[(badge, monday + i)] = [times[..5], times[6..]] }
+  }
+
+  // These go on past both ends of each week, and one badge has no card.
+  for badge in ["7", "8", "9"] {
+    for day in 1..=16 {
+      for _ in 0..rng.below(4) {
+        (cells, time) = strays[rng.below(strays.size)]
+        text.add("{badge},{date_of(november(day))},{cells}\n")
+        expected.get_or_insert((badge, day), []).push("{time} unpaired")
+      }
+    }
+  }
+
+  tab = open_export(text)
+  var rows = List<Text>()
+  for (badge, monday) in weeks {
+    for day in monday..monday + 7 {
+      times = expected.get_or_insert((badge, day), ["–"]).sorted()
+      rows.push("{day_text(november(day))} {times.join(" ")}")
+    }
+  }
+
+  expect tab.texts(css(".paper p")) == rows
+  expect tab.texts(css(".paper mark")).join(",") == (five_days + five_days).join(",")
 }
