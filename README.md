@@ -117,6 +117,11 @@ match one for one, on the same weekday and minute, and that it leaves out no day
 finding about copying has such evidence is checked whenever one is made. The search for copies is
 only tested, against a plain search of every pair of weeks. The drawing of them is only tested.
 
+**A copied week's cards leave out no unpaired punch on the dates that they show.** Such a punch doesn't
+stop two days from matching. It's proved that the list for a card's date has each of that badge's
+unpaired punches on that date, marked as unpaired, and that it highlights only the paired punches of
+matching days. That the page asks for all seven dates, and draws those lists, is only tested.
+
 **No pattern is called proof of fraud.** None of this is proved. Whenever a finding is made, it's
 checked that it asks a question, gives another explanation, and says neither "fraud" nor "proof". On
 a month that has every kind of finding, it's tested that each is shown with the sentence that it isn't

@@ -45,7 +45,7 @@ spec fn times_in(week: Week, shift: Shift) -> (Int, Int) {
   (shift.arrival.at - week.start * 1440, shift.departure.at - week.start * 1440)
 }
 
-// Returns none unless enough of the two weeks' days match, punch for punch, to the minute.
+// Returns none unless enough of the two weeks' days match, shift for shift, to the minute.
 pub fn line_up(left: Week, right: Week) -> SideBySide? {
   claim if result is some(found) { found.left == left and found.right == right }
 

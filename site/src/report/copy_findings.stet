@@ -6,7 +6,7 @@ import ../shifts/punch { Punch }
 import ../shifts/workdays { Week }
 import ./finding { Finding, count_badges }
 
-const method: Text = "Two weeks count if at least {fewest_matching_days} working days match in every punch, at times too rare in this file for chance to be a likely cause."
+const method: Text = "Two weeks count if at least {fewest_matching_days} working days match in every shift, at times too rare in this file for chance to be a likely cause. Unpaired punches aren't compared."
 
 // The largest group comes first. Badges that only repeat themselves share one finding, since a
 // whole factory may do that.
@@ -33,7 +33,7 @@ fn shared_week(group: [SideBySide]) -> Finding {
     id: "copy-{first.badge}-{first.start}",
     kind: :copied,
     title: "{badges} share the {week}",
-    summary: "One badge's {week} matches {group.size.with_noun("other week", "other weeks")} in the file, punch for punch and to the minute, on {matching_days(group)}. The file can't say which came first.",
+    summary: "One badge's {week} matches {group.size.with_noun("other week", "other weeks")} in the file, shift for shift and to the minute, on {matching_days(group)}. The file can't say which came first.",
     question: "Times from the {week} appear under {badges}. Can records be copied in your system, or can one person punch for another? May we see the clock's own log?",
     other_explanation: "People who travel and eat together can punch together, and a fault in an export can repeat rows.",
     method,
@@ -48,7 +48,7 @@ fn repeated_weeks(pairs: [SideBySide]) -> Finding {
     id: "repeated-weeks",
     kind: :copied,
     title: "Weeks repeated under the same badge",
-    summary: "For {count_badges(punches)}, an earlier week's times come round again, punch for punch and to the minute, on {matching_days(pairs)}.",
+    summary: "For {count_badges(punches)}, an earlier week's times come round again, shift for shift and to the minute, on {matching_days(pairs)}.",
     question: "Can a week's attendance be carried forward from an earlier week? May we see the clock's own log?",
     other_explanation: "A system may fill in a personal timetable for staff who aren't required to punch.",
     method,

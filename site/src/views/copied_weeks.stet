@@ -3,6 +3,7 @@ import fields
 import extra/data_table { column }
 import ../audit
 import ../patterns/side_by_side { SideBySide }
+import ../report/card { punches_under }
 import ../shifts/clock { day_of, day_text, format_day, time_text }
 import ../shifts/workdays { Week, Workday, punches_of }
 import ./paper_card { CardRow, CardTime, PaperCard }
@@ -25,11 +26,8 @@ pub view CopiedWeeks(group: List<SideBySide>, children: view()) {
       }
     </header>
     <div class="pair">
-      <PaperCard badge={pair.left.badge} rows={card_rows(pair.left, pair.days.map(it => it.left))}/>
-      <PaperCard
-        badge={pair.right.badge}
-        rows={card_rows(pair.right, pair.days.map(it => it.right))}
-      />
+      <WeekCard week={pair.left} matching={pair.days.map(it => it.left)}/>
+      <WeekCard week={pair.right} matching={pair.days.map(it => it.right)}/>
     </div>
   </section>
   children()
@@ -38,15 +36,16 @@ pub view CopiedWeeks(group: List<SideBySide>, children: view()) {
 
 fn name_of(week: Week) -> Text { "{week.badge}, week of {format_day(week.start, "%-d %b")}" }
 
-fn card_rows(week: Week, matching: [Workday]) -> List<CardRow> {
-  var rows = List.filled_by(7, i => CardRow { day: day_text(week.start + i), times: [] })
-  for day in week.days {
-    times = day.punches()
-      .map(punch => CardTime { text: time_text(punch.at), is_marked: matching.has(day) })
-    rows[day.day() - week.start].times.extend(times)
-  }
+view WeekCard(week: Week, matching: List<Workday>) {
+  live rows = List.filled_by(7, i => {
+    punches = punches_under(week.start + i, week, matching, audit.sheet.pairing.unpaired)
+    CardRow {
+      day: day_text(week.start + i),
+      times: punches.map(it => CardTime { text: time_text(it.punch.at), standing: it.standing }),
+    }
+  })
 
-  rows
+  <PaperCard badge={week.badge} rows={@rows}/>
 }
 
 data MatchRow { id: Int, punch: Text, left_line: Int, right_line: Int }

@@ -89,8 +89,11 @@ test "a card has every punch of its badge on its dates, and highlights only thos
   // These go on past both ends of each week, and one badge has no card.
   for badge in ["7", "8", "9"] {
     for day in 1..=16 {
-      for _ in 0..rng.below(4) {
-        (cells, time) = strays[rng.below(strays.size)]
+      var drawn = List.filled_by(rng.below(4), _ => strays[rng.below(strays.size)])
+
+      // On a day off, two of them would make a shift if nothing came between.
+      if drawn.size > 1 and not expected.has((badge, day)) { drawn.push(("12:00,12:00", "12:00")) }
+      for (cells, time) in drawn {
         text.add("{badge},{date_of(november(day))},{cells}\n")
         expected.get_or_insert((badge, day), []).push("{time} unpaired")
       }
@@ -108,4 +111,15 @@ test "a card has every punch of its badge on its dates, and highlights only thos
 
   expect tab.texts(css(".paper p")) == rows
   expect tab.texts(css(".paper mark")).join(",") == (five_days + five_days).join(",")
+}
+
+test "a night's overlapping times are under the next morning's date" {
+  nights = List.filled_by(4, i => "2026-11-0{i + 2},20:0{i},05:02,05:00,07:1{i}\n")
+  rows = ["7", "8"].map(badge => nights.map(night => "{badge},{night}").join("")).join("")
+  tab = open_export("Badge,Date,In,Out,OT In,OT Out\n{rows}")
+  card = tab.texts(css(".paper:last-child p"))
+  expect card[0] == "Mon 2 Nov 20:00 07:10"
+  expect card[1] == "Tue 3 Nov 05:00 unpaired 05:02 unpaired 20:01 07:11"
+  expect card[4] == "Fri 6 Nov 05:00 unpaired 05:02 unpaired"
+  expect tab.count(css(".paper mark")) == 2 * 4 * 2
 }

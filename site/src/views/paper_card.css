@@ -12,4 +12,5 @@ header { border-bottom: 3px double #3b322088 }
 p { border-bottom: 1px solid #3b322033; white-space: nowrap }
 .times { display: flex; flex-wrap: wrap; gap: 0.25rem 0.4rem; justify-content: end }
 .times > * { padding-inline: 0.25rem }
+.unpaired { outline: 1px dashed #3b322088; outline-offset: -1px }
 mark { background: #e8832a47; color: #27336b }

@@ -1,6 +1,7 @@
 // A week drawn as an old paper time card.
+import ../report/card { Standing }
 
-pub data CardTime { text: Text, is_marked: Bool }
+pub data CardTime { text: Text, standing: Standing }
 pub data CardRow { day: Text, times: List<CardTime> }
 
 pub view PaperCard(badge: Str, rows: List<CardRow>, ...div) {
@@ -11,7 +12,11 @@ pub view PaperCard(badge: Str, rows: List<CardRow>, ...div) {
         <span>"{row.day} "</span>
         <span class="times">
           for i, time in row.times key i {
-            if time.is_marked { <mark>"{time.text} "</mark> } else { <span>"{time.text} "</span> }
+            match time.standing {
+              :matching => <mark>"{time.text} "</mark>
+              :unmatched => <span>"{time.text} "</span>
+              :unpaired => <span class="unpaired">"{time.text} "<small>"unpaired "</small></span>
+            }
           }
           if row.times.is_empty() { <span>"–"</span> }
         </span>

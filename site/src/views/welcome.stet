@@ -55,6 +55,6 @@ const example_week: List<(Text, Text, Text)> = [
 fn example_rows() -> List<CardRow> {
   example_week.map(((day, arrival, departure)) => CardRow {
     day,
-    times: [arrival, departure].map(text => CardTime { text, is_marked: true }),
+    times: [arrival, departure].map(text => CardTime { text, standing: :matching }),
   })
 }
