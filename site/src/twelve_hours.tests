@@ -30,3 +30,26 @@ test "AM and PM in columns of their own aren't read, so the page and the sheet w
   tab.click(role(:tab, "Questions"))
   expect tab.texts(css("article p")).has(warning)
 }
+
+test "the warning can be printed and saved though there's no finding" {
+  tab = open_export(separate_halves)
+  tab.click(role(:tab, "Questions"))
+  expect not tab.is_disabled("Print the questions") and tab.is_disabled("Save their source rows")
+  tab.click("Save them as text")
+  saved = tab.downloads()[0].body.utf8_lossy()
+  expect saved.lines() == [
+    "Questions for factory management",
+    "",
+    "About punches.csv, checked against 8h a day plus 2h overtime · 60h a week from Monday · 11h rest · 6 days in a row.",
+    "A finding is a reason to ask a question. It is not proof of fraud.",
+    warning,
+    "",
+    "There are no questions on this sheet.",
+  ]
+
+  tab.click("Print the questions")
+  tab.set_printing(true)
+  for line in saved.lines()[1..] {
+    expect line.is_empty() or tab.is_visible(css("article p", text: line))
+  }
+}
