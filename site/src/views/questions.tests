@@ -40,3 +40,26 @@ test "each finding asks a question, and speaks of fraud only to say that it isn'
   sheet = tab.texts(css("article")).join(" ")
   for badge in ["1108", "2201", "2303", "2307", "3101", "4104"] { expect not sheet.contains(badge) }
 }
+
+test "whichever questions are ticked, the sheet can be printed, and is saved line for line" {
+  (extra_line, warnings) = each(("", 0), ("\n7,2026-11-05,smudged,IN", 1))
+  tab = open_export("{small_export}{extra_line}")
+  findings = titles(tab)
+  tab.click(role(:tab, "Questions"))
+  var ticked = 0
+  for title in findings {
+    if each(true, false) { ticked += 1 } else { tab.click(role(:checkbox, title)) }
+  }
+
+  expect not tab.is_disabled("Print the questions")
+  expect tab.is_disabled("Save their source rows") == (ticked == 0)
+  tab.click("Save them as text")
+  saved = tab.downloads()[0].body.utf8_lossy()
+  expect saved.count("couldn't be read") == warnings
+  expect saved.contains("There are no questions on this sheet.") == (ticked == 0)
+
+  lines = saved.lines().filter(line => not line.is_empty())
+  shown = tab.texts(css("article :is(h2, h3, p)"))
+  expect lines.size == shown.size
+  for i, line in lines { expect line.ends_with(shown[i]) }
+}
