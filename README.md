@@ -46,7 +46,8 @@ Each of these can mislead an auditor.
    choose **Set limits**. The limits that the page starts with are only examples.
 3. Go through **Findings**. **Month** has a tile for each badge and date, and a badge's number
    opens its timeline. **Shifts** and **Unpaired** hold every punch between them.
-4. Print or save the **Questions**. They name no badge, since the factory knows whose each one is.
+4. Print or save the **Questions**. They name no badge, since the factory knows whose each one is. With
+   no question chosen, the sheet still gives the limits and any warnings.
 
 ## Its rules, and what's proved
 

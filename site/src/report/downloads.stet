@@ -5,6 +5,8 @@ import ../shifts/clock { date_of, day_of, time_text }
 import ../shifts/limits { Limits }
 import ./finding { Finding, caution }
 
+pub const no_questions = "There are no questions on this sheet."
+
 // These lines head the questions, on paper and in the download.
 pub fn preamble(file_name: Str, limits: Limits, caveats: [Text]) -> List<Text> {
   ["About {file_name}, checked against {limits.summary()}.", "{caution}"] + caveats
@@ -16,6 +18,7 @@ pub fn questions_text(preamble: [Text], findings: [Finding]) -> Text {
     text.add("\n{i + 1}. {found.title}\n{found.summary}\nQuestion: {found.question}\n")
   }
 
+  if findings.is_empty() { text.add("\n{no_questions}\n") }
   text
 }
 

@@ -3,7 +3,7 @@ import browser
 import icons { Icon }
 import ../audit
 import ../reading/source { Source }
-import ../report/downloads { evidence_csv, questions_text }
+import ../report/downloads { evidence_csv, no_questions, questions_text }
 
 // `left_out` has the ids of the findings that the auditor doesn't want to ask about.
 pub view Questions(file: Source, edit left_out: Set<Text>) {
@@ -16,11 +16,10 @@ pub view Questions(file: Source, edit left_out: Set<Text>) {
 
   <div class="questions">
     <aside class="stack screen-only">
-      <button class="primary" disabled={@chosen.is_empty()} on.click={Window.print()}>
+      <button class="primary" on.click={Window.print()}>
         <Icon name={icons.printer}/>"Print the questions"
       </button>
       <button
-        disabled={@chosen.is_empty()}
         on.click={Files.download(File([questions_text(@preamble, @chosen)], "questions.txt"))}
       >
         <Icon name={icons.download}/>"Save them as text"
@@ -60,7 +59,7 @@ pub view Questions(file: Source, edit left_out: Set<Text>) {
           </li>
         }
       </ol>
-      if @chosen.is_empty() { <p class="empty">"There are no questions on this sheet."</p> }
+      if @chosen.is_empty() { <p class="empty">{no_questions}</p> }
     </article>
   </div>
 }
