@@ -197,7 +197,7 @@ The rest were decided like this.
 
 | Pattern | It's reported when |
 |-|-|
-| Copied week | 4 or more days match in every paired punch, and chance would give such a match in fewer than 1 file in 100, by a rough estimate from how common those times are |
+| Copied week | 4 or more days match shift for shift, and chance would give such a match in fewer than 1 file in 100, by a rough estimate from how common those times are |
 | Fixed minute | A badge begins, or ends, at least 5 days and 70% of its days on one minute |
 | Crowd | 12 or more badges punch in one minute, 3 times as many as in any minute within 5 of it |
 | Round minutes | At least 10 of a badge's punches, and 80% of them, end in 0 or 5 |

@@ -246,6 +246,7 @@ fn may_be_filler(cell: Str, role: Role, layout: Layout) -> Bool {
 
 // Many exports give a day's first and last punch, so a worker's only punch stands in both cells.
 fn join_same_times(written: [Punch]) -> List<Punch> {
+  // The same time in and out isn't a pair, so joining loses no mark.
   proved require every i in 1..written.size {
     if written[i - 1].direction == :arrival
         and written[i].direction == :departure

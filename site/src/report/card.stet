@@ -23,7 +23,13 @@ pub fn punches_under(
 
   // Only the ends of a matching day's shifts are highlighted.
   claim every shown in result {
-    if shown.standing == :matching { matching.any(day => day.punches().has(shown.punch)) }
+    if shown.standing == :matching {
+      any day in matching {
+        any shift in day.shifts {
+          shown.punch == shift.arrival or shown.punch == shift.departure
+        }
+      }
+    }
   }
 
   var found = List<CardPunch>()

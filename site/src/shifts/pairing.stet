@@ -74,6 +74,7 @@ pub fn pair(punches: [Punch], longest: Int) -> Pairing {
   paired
 }
 
+// The list stays badge by badge, in order of time.
 fn list_overlapping(edit unpaired: List<Unpaired>, overlapping: [Punch]) {
   claim unpaired.size == old unpaired.size + overlapping.size
   claim every punch: Punch {
