@@ -150,6 +150,34 @@ tested, by examples. test/large_export.py puts 192,000 punches through the built
 in two or three seconds. It also tries a month of first and last punches, of which 2% were forgotten,
 one with overtime in ignored columns, and one whose overtime overlaps every day.
 
+## The timetable and monthly overtime
+
+The timetable has start bells and finish bells, which apply to every badge and date, a grace of 0 to 60
+minutes, weekly rest days and holidays. A bad entry is refused with the reason, and changes nothing. The
+timetable outlasts opening another file, but not a reload, and is stated wherever the limits are.
+
+- **Waiting** runs from a working day's first arrival to a start bell that's at most the grace later, and
+  to its last departure from a finish bell that's at most the grace earlier. The bell has to be within
+  the punch's own shift, ends included, and the nearest is used. No minute is waiting twice.
+- **A day's total** has its meal worked out first, and then its waiting taken off. Shifts, rests, days in
+  a row, copies and the patterns in minutes go by the punches.
+- **A day, a week or a month that's over its limit only with its waiting left in** is in a finding of its
+  own, whose title ends "only if waiting counts". Month doesn't mark such a day as over.
+- **Pile-ups** are looked for with waiting left in. Where a limit has none, they're looked for again with
+  only the waiting before start bells taken off, and that title ends ", counted from the bell".
+- **On a rest day or a holiday,** the working days that begin then are reported. So, separately, are the
+  unpaired punches, apart from double taps and overlapping times. Month marks those dates.
+- **A day's overtime** is its total beyond the regular hours, or all of it on a rest day or a holiday. It
+  counts toward the calendar month of its first arrival. The monthly limit, of 0 to 300 hours, may be left
+  blank, and is saved with the others. Month's Overtime column is for the whole file.
+
+These must always hold:
+
+- The timetable hides nothing. Each day or week that's over its limit without it is in exactly one of that
+  limit's two findings with it, and no pile-up disappears.
+- No timetable changes a punch, a shift or what's unpaired. A day's total and its waiting add up to its
+  total without one.
+
 ## Where the brief was silent
 
 The owner has decided these.
