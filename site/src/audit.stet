@@ -14,6 +14,7 @@ import ./shifts/alternation { assume_alternation }
 import ./shifts/limits { Limits }
 import ./shifts/punch { Direction }
 import ./shifts/timesheet { rebuild }
+import ./shifts/timetable { Timetable }
 
 pub var file: Source? = none
 pub var file_layout = Layout {}
@@ -34,6 +35,9 @@ live saved_limits = storage.slot("limits", Limits {})
 pub live chosen_limits = @saved_limits.value
 pub live has_own_limits = @saved_limits.found is not none
 
+// This outlasts a file, but isn't saved.
+pub var chosen_timetable = Timetable {}
+
 pub live reading = if @file is some(open) { read_rows(open, @file_layout) } else { Reading {} }
 
 pub live punches = if @assumes_alternation {
@@ -49,7 +53,7 @@ pub live ignored_times: List<Int> = if @file is some(open) {
 }
 
 pub live warnings = caveats_of(@reading, @punches, @ignored_times, @marked_columns)
-pub live sheet = rebuild(@punches, @chosen_limits)
+pub live sheet = rebuild(@punches, @chosen_limits, @chosen_timetable)
 pub live findings = all_findings(@punches, @sheet, @chosen_limits)
 
 // Each step above is proved by itself. These check that each is given the one before it.

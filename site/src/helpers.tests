@@ -3,6 +3,7 @@ import ./shifts/clock { Day, Minute }
 import ./shifts/limits { Limits }
 import ./shifts/punch { Direction, Punch }
 import ./shifts/timesheet { Timesheet, rebuild }
+import ./shifts/timetable { Timetable }
 
 pub fn november(day: Int) -> Day { 20_757 + day }
 
@@ -25,4 +26,8 @@ pub fn worked_days(badge: Str, first: Int, last: Int, from: Int, to: Int) -> Lis
   List.filled_by(last - first + 1, i => worked(badge, first + i, from, to)).flatten()
 }
 
-pub fn sheet(punches: [Punch]) -> Timesheet { rebuild(punches, Limits {}) }
+pub fn sheet(punches: [Punch]) -> Timesheet { rebuild(punches, Limits {}, Timetable {}) }
+
+// Work begins at 08:00, and ends at 17:00 or 19:00.
+pub const bells = Timetable { start_bells: [8 * 60], finish_bells: [17 * 60, 19 * 60] }
+pub const with_meal = Limits { meal_break: 60 }

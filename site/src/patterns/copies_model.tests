@@ -5,6 +5,7 @@ import ../shifts/clock { Weekday }
 import ../shifts/limits { Limits }
 import ../shifts/punch { Punch }
 import ../shifts/timesheet { rebuild }
+import ../shifts/timetable { Timetable }
 import ../shifts/workdays { Week, Workday }
 import ./copies { copied_weeks }
 
@@ -106,7 +107,7 @@ test "the search shows just the weeks that a search of all pairs finds" (
 ) {
   set_time_limit(120s)
   var rng = random.new(seed)
-  weeks = rebuild(draw_month(edit rng), Limits { week_start }).weeks
+  weeks = rebuild(draw_month(edit rng), Limits { week_start }, Timetable {}).weeks
   matches = all_matches(weeks)
   groups = copied_weeks(weeks).map(group => {
     group.map(pair => Match {

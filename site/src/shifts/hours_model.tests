@@ -6,6 +6,7 @@ import ./clock { Weekday }
 import ./limits { Limits }
 import ./punch { Punch }
 import ./timesheet { rebuild }
+import ./timetable { Bell, Grace, Timetable }
 
 // One badge's time from an arrival to a departure, and what that came to.
 data Span { badge: Text, start: Int, end: Int, amount: Int }
@@ -46,6 +47,39 @@ fn plain_days(shifts: [Span], meal_break: Int) -> List<Span> {
   days
 }
 
+// The bells are close to the hour, as many of the shifts' ends are.
+fn draw_bells(edit rng: random.Rng) -> List<Bell> {
+  List.filled_by(rng.below(30), _ => (60 * rng.below(24) + rng.between(-20, 20)).floor_mod(1440))
+}
+
+// Lists each minute that's waiting, by walking in from the two ends of the day to the first bell.
+fn plain_waiting(day: Span, shifts: [Span], timetable: Timetable) -> Set<Int> {
+  var minutes = Set<Int>()
+  for shift in shifts {
+    if shift.start == day.start {
+      for bell in shift.start..=min(shift.end, shift.start + timetable.grace) {
+        if not timetable.start_bells.has(bell % 1440) { continue }
+        for minute in shift.start..bell { minutes.add(minute) }
+        break
+      }
+    }
+
+    if shift.end == day.end {
+      for bell in reverse max(shift.start, shift.end - timetable.grace)..=shift.end {
+        if not timetable.finish_bells.has(bell % 1440) { continue }
+        for minute in bell..shift.end { minutes.add(minute) }
+        break
+      }
+    }
+  }
+
+  minutes
+}
+
+fn less_waiting(day: Span, shifts: [Span], timetable: Timetable) -> Span {
+  Span { ..day, amount: day.amount - plain_waiting(day, shifts, timetable).size }
+}
+
 fn plain_weeks(days: [Span], week_start: Weekday) -> List<Span> {
   var weeks = List<Span>()
   for first in november(2) - 7 + Int(week_start)..november(100) by 7 {
@@ -84,6 +118,7 @@ fn spans(found: [Breach]) -> List<Span> {
 test "days, weeks, rests and days in a row agree with a plain model" (
   seed: u32,
   week_start: Weekday,
+  grace: Grace,
 ) {
   var rng = random.new(seed)
   limits = Limits {
@@ -101,9 +136,16 @@ test "days, weeks, rests and days in a row agree with a plain model" (
     Punch { badge: shift.badge, at: shift.end, direction: :departure, line: 1 },
   ])
   rng.shuffle(edit punches)
-  sheet = rebuild(punches, limits)
+  timetable = each(
+    Timetable {},
+    Timetable { start_bells: draw_bells(edit rng), finish_bells: draw_bells(edit rng), grace },
+  )
+  sheet = rebuild(punches, limits, timetable)
 
-  by_badge = rosters.map(shifts => plain_days(shifts, limits.meal_break))
+  by_badge = rosters.map(shifts => {
+    plain_days(shifts, limits.meal_break).map(day => less_waiting(day, shifts, timetable))
+  })
+
   days = by_badge.flatten()
   weeks = by_badge.flat_map(own => plain_weeks(own, week_start))
   expect spans(sheet.days.map(day => Breach { days: [day], amount: day.minutes })) == days

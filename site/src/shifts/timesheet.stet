@@ -1,12 +1,13 @@
 import ./limits { Limits }
 import ./pairing { Pairing, pair }
 import ./punch { Punch }
+import ./timetable { Timetable }
 import ./workdays { Week, Workday }
 
 // All that's rebuilt from an export's punches. Each list goes badge by badge, in order of time.
 pub data Timesheet { pairing: Pairing, days: List<Workday>, weeks: List<Week> }
 
-pub fn rebuild(punches: [Punch], limits: Limits) -> Timesheet {
+pub fn rebuild(punches: [Punch], limits: Limits, timetable: Timetable) -> Timesheet {
   claim every punch: Punch {
     pairing.uses(result.pairing.shifts, result.pairing.unpaired, punch)
       == punches.count(given => given == punch)
@@ -25,7 +26,7 @@ pub fn rebuild(punches: [Punch], limits: Limits) -> Timesheet {
   }
 
   paired = pair(punches, limits.longest_shift)
-  days = workdays.workdays(paired.shifts, limits.meal_break)
+  days = workdays.workdays(paired.shifts, limits.meal_break, timetable)
   weeks = workdays.weeks(days, limits.week_start)
   Timesheet { pairing: paired, days, weeks }
 }

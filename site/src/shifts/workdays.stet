@@ -3,6 +3,7 @@ import ./clock { Day, Minute, Weekday, day_of, week_of }
 import ./pairing { Shift, ends_before }
 import ./punch { Punch }
 import ./runs { is_ordered, runs, runs_keep_order }
+import ./timetable { Timetable, Waiting }
 
 // A gap this long between two shifts is a rest, and not a break in one day's work.
 const shortest_rest = 3 * 60
@@ -11,12 +12,14 @@ const shortest_rest = 3 * 60
 const shortest_rest_within_a_date = 8 * 60
 const longest_day_without_a_meal = 6 * 60
 
-// One badge's shifts, with only breaks between them. `minutes` is the time that counts as worked.
+// One badge's shifts, with only breaks between them. `minutes` is the time that counts as worked,
+// which leaves out the meal and the waiting.
 pub type Workday {
   pub readonly badge: Text,
   pub readonly start: Minute,
   pub readonly end: Minute,
   pub readonly minutes: Int,
+  pub readonly waiting: Waiting,
   pub readonly shifts: List<Shift>,
 }
   // It runs from its first arrival to its last departure.
@@ -26,6 +29,8 @@ pub type Workday {
 
 // Work that runs past midnight belongs to the day on which it began.
 pub fn Workday.day(self) -> Day { day_of(@start) }
+
+pub fn Workday.with_waiting(self) -> Int { @minutes + @waiting.minutes() }
 
 pub fn Workday.punches(self) -> List<Punch> {
   @shifts.flat_map(shift => [shift.arrival, shift.departure])
@@ -39,7 +44,7 @@ pub spec fn comes_before(first: Workday, second: Workday) -> Bool {
     or first.badge == second.badge and first.start < first.end <= second.start
 }
 
-pub fn workdays(shifts: [Shift], meal_break: u16) -> List<Workday> {
+pub fn workdays(shifts: [Shift], meal_break: u16, timetable: Timetable) -> List<Workday> {
   proved require is_ordered(shifts, ends_before)
   claim is_ordered(result, comes_before)
 
@@ -49,9 +54,10 @@ pub fn workdays(shifts: [Shift], meal_break: u16) -> List<Workday> {
   // Nobody is said to have worked longer than they were on the clock.
   claim every day in result { day.minutes <= day.shifts.sum(shift => shift.minutes()) }
 
-  // No time is taken from them but the meal break.
+  // No time is taken from them but the meal break and their waiting.
   claim every day in result {
-    day.minutes >= day.shifts.sum(shift => shift.minutes()) - meal_break
+    on_the_clock = day.shifts.sum(shift => shift.minutes())
+    on_the_clock - meal_break <= day.minutes + day.waiting.before + day.waiting.after <= on_the_clock
   }
 
   groups = runs(shifts, is_same_workday)
@@ -60,7 +66,7 @@ pub fn workdays(shifts: [Shift], meal_break: u16) -> List<Workday> {
     every i in 0..group.size { group[i].arrival.badge == group[0].arrival.badge }
   }
 
-  days = groups.map(group => workday(group, meal_break))
+  days = groups.map(group => workday(group, meal_break, timetable))
   proof flat_map_same(days, day => day.shifts, groups, group => group)
   days
 }
@@ -73,7 +79,7 @@ fn is_same_workday(earlier: [Shift], shift: Shift) -> Bool {
   shift.arrival.badge == first.badge and gap < rest
 }
 
-fn workday(shifts: [Shift], meal_break: u16) -> Workday {
+fn workday(shifts: [Shift], meal_break: u16, timetable: Timetable) -> Workday {
   proved require is_ordered(shifts, ends_before)
   proved require every shift in shifts { shift.arrival.badge == shifts[0].arrival.badge }
 
@@ -86,11 +92,13 @@ fn workday(shifts: [Shift], meal_break: u16) -> Workday {
     0
   }
 
+  waiting = timetable.waiting_in(shifts)
   Workday {
     badge: shifts[0].arrival.badge,
     start,
     end,
-    minutes: on_the_clock - unpunched_break,
+    minutes: on_the_clock - unpunched_break - waiting.minutes(),
+    waiting,
     shifts,
   }
 }

@@ -33,7 +33,8 @@ pub view BadgeDialog() {
 
 view Card(badge: Str) {
   live punches = audit.punches.filter(punch => punch.badge == badge).sorted_by(punch => punch.at)
-  live drawn = timeline_of(@punches, rebuild(@punches, audit.chosen_limits), audit.chosen_limits)
+  live sheet = rebuild(@punches, audit.chosen_limits, audit.chosen_timetable)
+  live drawn = timeline_of(@punches, @sheet, audit.chosen_limits)
   live mentions = audit.findings.filter(found => found.punches.any(punch => punch.badge == badge))
 
   if not @mentions.is_empty() {

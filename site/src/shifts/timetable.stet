@@ -1,0 +1,51 @@
+// The factory's own word on when work begins and ends.
+import ./clock { Day, Weekday, minutes_a_day }
+import ./pairing { Shift }
+
+// A bell rings every day, this many minutes after midnight.
+pub type Bell = Int where 0 <= it < 1440
+pub type Grace = Int where 0 <= it <= 60
+
+pub data Timetable {
+  start_bells: List<Bell> = [],
+  finish_bells: List<Bell> = [],
+  grace: Grace = 15,
+  rest_days: List<Weekday> = [],
+  holidays: List<Day> = [],
+}
+
+// The minutes on the clock before a start bell, and after a finish bell.
+pub data Waiting { before: Grace, after: Grace }
+
+pub fn Waiting.minutes(self) -> Int { Int(@before) + @after }
+
+// `shifts` are one working day's, in order.
+pub fn Timetable.waiting_in(self, shifts: [Shift]) -> Waiting {
+  require shifts.size > 0
+
+  (first, last) = (shifts[0], shifts[shifts.size - 1])
+  before = @wait_to_start(first)
+  after = @wait_after_finish(last)
+
+  // A finish bell that rings before the start bell would have the minutes between counted twice.
+  Waiting {
+    before,
+    after: if shifts.size == 1 { min(after, last.minutes() - before) } else { after },
+  }
+}
+
+fn Timetable.wait_to_start(self, shift: Shift) -> Grace {
+  gaps = @start_bells.map(bell => (bell - shift.arrival.at).floor_mod(minutes_a_day))
+  @nearest_within(shift, gaps)
+}
+
+fn Timetable.wait_after_finish(self, shift: Shift) -> Grace {
+  gaps = @finish_bells.map(bell => (shift.departure.at - bell).floor_mod(minutes_a_day))
+  @nearest_within(shift, gaps)
+}
+
+// `gaps` are the minutes between one end of the shift and each bell, going into the shift.
+fn Timetable.nearest_within(self, shift: Shift, gaps: [Int]) -> Grace {
+  nearest = gaps.min() else return 0
+  if nearest <= min(@grace, shift.minutes()) { nearest } else { 0 }
+}
