@@ -1,7 +1,7 @@
 // What the findings and questions may say, tried on every kind of finding.
 import random
 import test_tabs { css, role }
-import ./helpers { punched, sheet, worked, worked_days }
+import ./helpers { punched, worked, worked_days }
 import ./page_helpers { open_export, open_finding, titles }
 import ./report/downloads { questions_text }
 import ./report/examine { all_findings }
@@ -9,6 +9,8 @@ import ./report/finding { Finding }
 import ./shifts/clock { date_of, day_of, time_text }
 import ./shifts/limits { Limits }
 import ./shifts/punch { Direction, Punch }
+import ./shifts/timesheet { rebuild }
+import ./shifts/timetable { Timetable }
 
 const caution = "a finding is a reason to ask a question. it is not proof of fraud."
 
@@ -34,6 +36,10 @@ pub fn troubled_month() -> List<Punch> {
   punches += worked_days("overworked", 2, 8, 600, 2100)
   punches += worked("distant", 2, 802, 602)
   punches += worked_days("trimmed", 9, 14, 811, 1808) + worked_days("trimmed", 16, 21, 811, 1808)
+  for i in 0..6 {
+    punches += worked("waiting", 2 + i, 946 + i % 2, 1958 + i % 2)
+  }
+
   for i in 0..12 {
     punches += worked_days("week{i}", 16, 19, 701 + i, 2151 + i / 2)
     punches += worked("day{i}", 23, 821 + i, 1618 + i)
@@ -45,8 +51,10 @@ pub fn troubled_month() -> List<Punch> {
   punches.map(punch => Punch { ..punch, badge: "{mark}{punch.badge}" })
 }
 
+const stated = Timetable { start_bells: [10 * 60] }
+
 fn findings_of(punches: [Punch]) -> List<Finding> {
-  all_findings(punches, sheet(punches), Limits {})
+  all_findings(punches, rebuild(punches, Limits {}, stated), Limits {})
 }
 
 fn wording(found: Finding) -> Text {
@@ -60,7 +68,8 @@ test "the troubled month has every kind of finding" {
     "crowd-departures-12:03", "crowd-lone punches-12:03", "crowd-arrivals-12:03",
     "crowd-punches-12:03",
     "round-minutes", "pile-daily_limit", "pile-overtime_start", "pile-weekly_limit", "long-days",
-    "long-weeks", "short-rests", "long-streaks", "missing-punches", "distant-punches",
+    "long-days-with-waiting", "long-weeks", "long-weeks-with-waiting", "short-rests",
+    "long-streaks", "missing-punches", "distant-punches",
   ]
 }
 

@@ -1,4 +1,6 @@
-import ../helpers { punched, sheet, worked }
+import ../helpers { bells, punched, sheet, with_meal, worked }
+import ../shifts/timesheet { rebuild }
+import ../shifts/timetable { Timetable }
 
 fn examined(punches: [Punch], limits: Limits = Limits {}) -> List<(Text, Int)> {
   all_findings(punches, sheet(punches), limits).map(found => (found.title, Int(found.punches.size)))
@@ -76,4 +78,27 @@ test "in any mix of lone punches, the summary counts just the sorts that there a
     expect it.summary.cut('.').0.replace(", and ", ", ")
       == "The file has {sorts.filter(sort => sort != "").join(", ")}"
   }
+}
+
+// Returns each finding's title, and the amounts of any cases that it has.
+fn checked(punches: [Punch], timetable: Timetable) -> List<Text> {
+  all_findings(punches, rebuild(punches, with_meal, timetable), with_meal).map(found => {
+    :cases(_, cases) = found.evidence else return found.title
+    "{found.title}: {cases.map(case => case.amount_text).join(", ")}"
+  })
+}
+
+test "a day that's over the limit only with its waiting has a finding of its own" {
+  punches = worked("7", 2, 750, 1905) + worked("7", 3, 750, 1920) + worked("7", 4, 800, 1900)
+  expect checked(punches, Timetable {}) == ["2 working days over 10h: 10h 30m, 10h 15m"]
+  expect checked(punches, bells)
+    == ["1 working day over 10h: 10h 20m", "1 working day over 10h only if waiting counts: 10h 15m"]
+}
+
+test "a week that's over the limit only with its waiting has a finding of its own" {
+  punches = List.filled_by(6, i => worked("7", 2 + i, 751 + i, 1901 + i)).flatten()
+  expect checked(punches, bells) == [
+    "6 working days over 10h only if waiting counts: {List.filled(6, "10h 10m").join(", ")}",
+    "1 working week over 60h only if waiting counts: 61h",
+  ]
 }

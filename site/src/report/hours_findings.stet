@@ -9,7 +9,9 @@ import ./finding { Case, Finding, count_badges }
 
 pub fn hours_findings(sheet: Timesheet, limits: Limits) -> List<Finding> {
   long_days(sheet, limits)
+    + days_long_by_waiting(sheet, limits)
     + long_weeks(sheet, limits)
+    + weeks_long_by_waiting(sheet, limits)
     + short_rests(sheet, limits)
     + long_streaks(sheet, limits)
     + missing_punches(sheet)
@@ -61,6 +63,45 @@ fn long_weeks(sheet: Timesheet, limits: Limits) -> List<Finding> {
       other_explanation: "Some codes allow longer weeks in exceptional circumstances, and the factory's week may begin on another day.",
       method: "Each badge's working days are added up in weeks that begin on {limits.week_start.label}. A week at either end of the file may be incomplete.",
       evidence: :cases("Worked", cases),
+      punches: cases.flat_map(case => case.punches),
+    },
+  ]
+}
+
+fn days_long_by_waiting(sheet: Timesheet, limits: Limits) -> List<Finding> {
+  cases = cases_of(breaches.days_long_by_waiting(sheet.days, limits), length_text)
+  worst = cases.first() else return []
+  only_with_waiting(
+    "long-days",
+    "{cases.size.with_noun("working day", "working days")} over {length_text(limits.day())}",
+    "The longest was {worst.amount_text} with its waiting, on {day_text(worst.first)}.",
+    cases,
+  )
+}
+
+fn weeks_long_by_waiting(sheet: Timesheet, limits: Limits) -> List<Finding> {
+  cases = cases_of(breaches.weeks_long_by_waiting(sheet.weeks, limits), length_text)
+  worst = cases.first() else return []
+  only_with_waiting(
+    "long-weeks",
+    "{cases.size.with_noun("working week", "working weeks")} over {length_text(limits.week)}",
+    "The longest was {worst.amount_text} with its waiting, from {day_text(worst.first)} to {day_text(worst.last)}.",
+    cases,
+  )
+}
+
+// The second finding of a limit. `id` and `title` are written as the first's are.
+fn only_with_waiting(id: Str, title: Str, summary: Str, cases: [Case]) -> List<Finding> {
+  [
+    Finding {
+      id: "{id}-with-waiting",
+      kind: :over_limit,
+      title: "{title} only if waiting counts",
+      summary: "{summary} Without the waiting, it's within the limit.",
+      question: "Do people work, or attend meetings, before the start bell or after the finish bell? Is that time paid, and may we watch a shift begin and end?",
+      other_explanation: "People may only be queuing at the clock, or may choose to come in early and be free until the bell.",
+      method: "Waiting runs from a day's first arrival to a start bell, and from a finish bell to its last departure, if that's within the grace. Only the factory's timetable says that it isn't work.",
+      evidence: :cases("With waiting", cases),
       punches: cases.flat_map(case => case.punches),
     },
   ]

@@ -40,6 +40,43 @@ pub fn long_weeks(weeks: [Week], limits: Limits) -> List<Breach> {
     .map(week => Breach { days: week.days, amount: week.minutes() })
 }
 
+// These are over the limit only if waiting counts, so each amount has its waiting left in.
+pub fn days_long_by_waiting(days: [Workday], limits: Limits) -> List<Breach> {
+  spec limit = limits.regular_day + limits.daily_overtime
+  claim every day in days {
+    result.any(breach => breach.days == [day]) == (day.minutes <= limit < total_and_waiting(day))
+  }
+
+  claim every breach in result {
+    breach.days is [day] and days.has(day) and breach.amount == total_and_waiting(day)
+  }
+
+  days
+    .filter(day => day.minutes <= limits.day() < day.with_waiting())
+    .map(day => Breach { days: [day], amount: day.with_waiting() })
+}
+
+pub fn weeks_long_by_waiting(weeks: [Week], limits: Limits) -> List<Breach> {
+  claim every week in weeks {
+    if week.days.sum(day => day.minutes) <= limits.week < week.days.sum(total_and_waiting) {
+      result.any(breach => breach.days == week.days)
+    }
+  }
+
+  claim every breach in result {
+    breach.amount == breach.days.sum(total_and_waiting)
+      and breach.days.sum(day => day.minutes) <= limits.week < breach.amount
+  }
+
+  weeks
+    .filter(week => week.minutes() <= limits.week < week.with_waiting())
+    .map(week => Breach { days: week.days, amount: week.with_waiting() })
+}
+
+pub spec fn total_and_waiting(day: Workday) -> Int {
+  day.minutes + day.waiting.before + day.waiting.after
+}
+
 pub fn short_rests(days: [Workday], limits: Limits) -> List<Breach> {
   // Every short rest is picked out, just once, and nothing else is.
   claim result.size

@@ -108,6 +108,16 @@ fn plain_streaks(days: [Span]) -> List<Span> {
   })
 }
 
+// Returns the spans that were over the limit before their waiting came off, and aren't after.
+fn newly_within(before: [Span], after: [Span], limit: Int) -> List<Span> {
+  var found = List<Span>()
+  for i, span in before {
+    if span.amount > limit and after[i].amount <= limit { found.push(span) }
+  }
+
+  found
+}
+
 fn spans(found: [Breach]) -> List<Span> {
   found.map(breach => {
     (first, last) = (breach.days[0], breach.days[breach.days.size - 1])
@@ -142,6 +152,7 @@ test "days, weeks, rests and days in a row agree with a plain model" (
   )
   sheet = rebuild(punches, limits, timetable)
 
+  untimed = rosters.map(shifts => plain_days(shifts, limits.meal_break))
   by_badge = rosters.map(shifts => {
     plain_days(shifts, limits.meal_break).map(day => less_waiting(day, shifts, timetable))
   })
@@ -154,6 +165,10 @@ test "days, weeks, rests and days in a row agree with a plain model" (
     == days.filter(day => day.amount > 480 + limits.daily_overtime)
   expect spans(breaches.long_weeks(sheet.weeks, limits))
     == weeks.filter(week => week.amount > limits.week)
+  expect spans(breaches.days_long_by_waiting(sheet.days, limits))
+    == newly_within(untimed.flatten(), days, 480 + limits.daily_overtime)
+  expect spans(breaches.weeks_long_by_waiting(sheet.weeks, limits))
+    == newly_within(untimed.flat_map(own => plain_weeks(own, week_start)), weeks, limits.week)
   expect spans(breaches.short_rests(sheet.days, limits))
     == by_badge.flat_map(own => plain_rests(own)).filter(rest => rest.amount < limits.rest)
   expect spans(breaches.long_streaks(sheet.days, limits))

@@ -116,6 +116,8 @@ pub type Week {
 
 pub fn Week.minutes(self) -> Int { @days.sum(day => day.minutes) }
 
+pub fn Week.with_waiting(self) -> Int { @days.sum(day => day.with_waiting()) }
+
 pub fn weeks(days: [Workday], week_start: Weekday) -> List<Week> {
   proved require is_ordered(days, comes_before)
 
