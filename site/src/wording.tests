@@ -1,7 +1,7 @@
 // What the findings and questions may say, tried on every kind of finding.
 import random
 import test_tabs { css, role }
-import ./helpers { punched, worked, worked_days }
+import ./helpers { punched, sheet, worked, worked_days }
 import ./page_helpers { open_export, open_finding, titles }
 import ./report/downloads { questions_text }
 import ./report/examine { all_findings }
@@ -43,6 +43,7 @@ pub fn troubled_month() -> List<Punch> {
   for i in 0..12 {
     punches += worked_days("week{i}", 16, 19, 701 + i, 2151 + i / 2)
     punches += worked("day{i}", 23, 821 + i, 1618 + i)
+    punches += worked("queuing{i}", 30, 946 + i, 1653 + i / 2)
     for direction in Direction.all {
       punches.push(punched("crowd{i}", direction, 24 + Int(direction), 1203))
     }
@@ -53,8 +54,14 @@ pub fn troubled_month() -> List<Punch> {
 
 const stated = Timetable { start_bells: [10 * 60] }
 
+// A limit has one pile-up at most, so overtime has to begin earlier for one to count from the bell.
+const own_limits = Limits { regular_day: 7 * 60, daily_overtime: 3 * 60 }
+
+// Has the findings with no timetable, and then those that a timetable adds.
 fn findings_of(punches: [Punch]) -> List<Finding> {
-  all_findings(punches, rebuild(punches, Limits {}, stated), Limits {})
+  plain = all_findings(punches, sheet(punches), Limits {})
+  timed = all_findings(punches, rebuild(punches, own_limits, stated), own_limits)
+  plain + timed.filter(found => not plain.any(it => it.id == found.id))
 }
 
 fn wording(found: Finding) -> Text {
@@ -68,8 +75,8 @@ test "the troubled month has every kind of finding" {
     "crowd-departures-12:03", "crowd-lone punches-12:03", "crowd-arrivals-12:03",
     "crowd-punches-12:03",
     "round-minutes", "pile-daily_limit", "pile-overtime_start", "pile-weekly_limit", "long-days",
-    "long-days-with-waiting", "long-weeks", "long-weeks-with-waiting", "short-rests",
-    "long-streaks", "missing-punches", "distant-punches",
+    "long-weeks", "short-rests", "long-streaks", "missing-punches", "distant-punches",
+    "pile-overtime_start-from-bell", "long-days-with-waiting", "long-weeks-with-waiting",
   ]
 }
 

@@ -1,6 +1,7 @@
+import random
 import ../helpers { bells, punched, sheet, with_meal, worked }
 import ../shifts/timesheet { rebuild }
-import ../shifts/timetable { Timetable }
+import ../shifts/timetable { Grace, Timetable }
 
 fn examined(punches: [Punch], limits: Limits = Limits {}) -> List<(Text, Int)> {
   all_findings(punches, sheet(punches), limits).map(found => (found.title, Int(found.punches.size)))
@@ -101,4 +102,71 @@ test "a week that's over the limit only with its waiting has a finding of its ow
     "6 working days over 10h only if waiting counts: {List.filled(6, "10h 10m").join(", ")}",
     "1 working week over 60h only if waiting counts: 61h",
   ]
+}
+
+// Ten badges arrive a minute apart from 07:45, and leave in the same order.
+fn queue(day: Int, first_out: Int) -> List<Punch> {
+  List.filled_by(10, i => worked("{i + 1}", day, 745 + i, first_out + i)).flatten()
+}
+
+fn titles_of(punches: [Punch], timetable: Timetable) -> List<Text> {
+  checked(punches, timetable).map(text => text.cut(':').0)
+}
+
+test "a pile-up that the queue for the clock hides is found from the bell" {
+  expect titles_of(queue(2, 1851), Timetable {}) == ["10 working days over 10h"]
+  expect titles_of(queue(2, 1851), bells) == [
+    "Departures pile up just below 10h, counted from the bell",
+    "10 working days over 10h only if waiting counts",
+  ]
+}
+
+test "days that end on the limit because their waiting came off aren't a pile-up" {
+  expect rebuild(queue(2, 1901), with_meal, bells).days.all(day => day.minutes == 600)
+  expect titles_of(queue(2, 1901), bells) == ["10 working days over 10h only if waiting counts"]
+}
+
+test "a pile-up with waiting left in is reported once, whatever the timetable" {
+  expect titles_of(queue(2, 1841), each(Timetable {}, bells))
+    == ["Departures pile up just below 10h"]
+
+  // Counted from the bell, there's a pile here too.
+  on_time = List.filled_by(10, i => worked("{i}", 2, 759, 1852 + i / 2)).flatten()
+  expect titles_of(on_time, bells) == ["Departures pile up just below 10h"]
+}
+
+test "each limit gets its own second look" {
+  punches = queue(2, 1841) + queue(3, 1651)
+  limits = Limits { ..with_meal, week: 17 * 60 + 50 }
+  found = pileup_findings(rebuild(punches, limits, bells), limits)
+  expect found.map(it => (it.title, Int(it.punches.size))) == [
+    ("Departures pile up just below 10h", 20),
+    ("Departures pile up just below 8h, counted from the bell", 20),
+    ("Weeks pile up just below 17h 50m, counted from the bell", 40),
+  ]
+}
+
+// With few badges and times that are close to the bells, there's often a pile of either sort.
+test "a timetable hides no long day, long week or pile-up, and changes no other finding" (
+  seed: u32,
+  grace: Grace,
+) {
+  var rng = random.new(seed), punches = List<Punch>()
+  (first_in, first_out) = (rng.between(730, 750), [1640, 1840][rng.below(2)] + rng.below(25))
+  for badge in 0..12 {
+    for day in 2..4 {
+      punches += worked("{badge}", day, first_in + rng.below(6), first_out + rng.below(6))
+    }
+  }
+
+  limits = Limits { ..with_meal, week: u16([16 * 60, 20 * 60][rng.below(2)]) }
+  timetable = Timetable { ..bells, grace }
+  without = all_findings(punches, rebuild(punches, limits, Timetable {}), limits)
+  timed = all_findings(punches, rebuild(punches, limits, timetable), limits)
+  for found in without {
+    same = timed.filter(it => it.id == found.id or it.id == "{found.id}-with-waiting")
+    kept = same.flat_map(it => it.punches)
+    expect kept.size == found.punches.size and Set.of(kept) == Set.of(found.punches)
+    if not found.id.starts_with("long-") { expect same.map(it => it.summary) == [found.summary] }
+  }
 }

@@ -4,7 +4,7 @@ import ../patterns/pileups { pile_ratio, pileup, smallest_pile }
 import ../shifts/clock { length_text }
 import ../shifts/limits { Limits }
 import ../shifts/timesheet { Timesheet }
-import ../shifts/workdays { punches_of }
+import ../shifts/workdays { Workday, punches_of }
 import ./charts
 import ./finding { Finding }
 
@@ -15,6 +15,21 @@ table Line       | label: Str                 | unit: Str | window: Int {
   weekly_limit   | "the weekly limit"         | "weeks"   | 60
 }
 
+// Where a day's length is counted from. Either way, it runs to the last departure.
+table Start | id_ending: Str | title_ending: Str {
+  punch     | ""             | ""
+  bell      | "-from-bell"   | ", counted from the bell"
+}
+
+fn Start.length_of(self, day: Workday) -> Int {
+  match self {
+    :punch => day.with_waiting()
+    :bell => day.with_waiting() - day.waiting.before
+  }
+}
+
+fn Start.total_of(self, days: [Workday]) -> Int { days.sum(day => @length_of(day)) }
+
 pub fn pileup_findings(sheet: Timesheet, limits: Limits) -> List<Finding> {
   var found = pile_below(:daily_limit, limits.day(), sheet)
   if limits.daily_overtime > 0 {
@@ -24,35 +39,50 @@ pub fn pileup_findings(sheet: Timesheet, limits: Limits) -> List<Finding> {
   found + pile_below(:weekly_limit, limits.week, sheet)
 }
 
+// The first look leaves waiting in, so that no timetable can hide a pile.
 fn pile_below(line: Line, limit: Int, sheet: Timesheet) -> List<Finding> {
+  found = pile_from(:punch, line, limit, sheet)
+  if found.is_empty() { pile_from(:bell, line, limit, sheet) } else { found }
+}
+
+fn pile_from(start: Start, line: Line, limit: Int, sheet: Timesheet) -> List<Finding> {
   is_weekly = line == :weekly_limit
   lengths = if is_weekly {
-    sheet.weeks.map(week => week.minutes())
+    sheet.weeks.map(week => start.total_of(week.days))
   } else {
-    sheet.days.map(day => day.minutes)
+    sheet.days.map(day => start.length_of(day))
   }
 
   pile = pileup(lengths, limit, line.window) else return []
   days = if is_weekly {
-    sheet.weeks.filter(week => pile.holds(week.minutes())).flat_map(week => week.days)
+    sheet.weeks.filter(week => pile.holds(start.total_of(week.days))).flat_map(week => week.days)
   } else {
-    sheet.days.filter(day => pile.holds(day.minutes))
+    sheet.days.filter(day => pile.holds(start.length_of(day)))
   }
 
   (limit_text, window) = (length_text(limit), "{line.window} minutes")
   [
     Finding {
-      id: "pile-{line.name}",
+      id: "pile-{line.name}{start.id_ending}",
       kind: :trimmed,
-      title: "{if is_weekly { "Weeks" } else { "Departures" }} pile up just below {limit_text}",
+      title: "{if is_weekly { "Weeks" } else { "Departures" }} pile up just below {limit_text}{start.title_ending}",
       summary: "{pile.piled.with_commas()} working {line.unit} end in the last {window} up to {line.label}. That compares with {pile.earlier.with_commas()} in the {window} before, and {pile.over.with_commas()} in the {window} after.",
       question: "Many working {line.unit} end just short of {limit_text}. Does anyone go on working after punching out, and who can change a departure? May we see the edit log and the production records?",
       other_explanation: "A factory that watches the limit may really send people home just before it, or its timetable may end there.",
-      method: "A pile counts if it has at least {smallest_pile} {line.unit}, and {pile_ratio} times as many as the {window} on either side.",
+      method: "A pile counts if it has at least {smallest_pile} {line.unit}, and {pile_ratio} times as many as the {window} on either side.{waiting_note(start, sheet.days)}",
       evidence: :chart(
         charts.around_limit("Working {line.unit} near {line.label}, by their length", pile, lengths)
       ),
       punches: punches_of(days),
     },
   ]
+}
+
+// These lengths aren't the totals that the rest of the page shows, so the finding has to say so.
+fn waiting_note(start: Start, days: [Workday]) -> Str {
+  match start {
+    :bell => " Waiting before a start bell is taken off, and waiting after a finish bell is left in."
+    :punch if days.any(day => day.waiting.minutes() > 0) => " Waiting is left in."
+    :punch => ""
+  }
 }
