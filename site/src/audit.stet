@@ -98,6 +98,8 @@ pub fn close_badge() { @open_badge = none }
 
 pub fn set_limits(chosen: Limits) { @saved_limits.set(chosen) }
 
+pub fn set_timetable(chosen: Timetable) { @chosen_timetable = chosen }
+
 pub fn set_role(column: Int, role: Role) {
   if role != @file_layout.roles[column] { set_mark(column, false) }
   direction_column = @file_layout.roles.find(:direction)

@@ -28,6 +28,22 @@ pub fn open_sample() -> BrowserTab {
   tab
 }
 
+// Fills in the timetable's form, which has to be empty.
+pub fn set_timetable(
+  tab: BrowserTab,
+  starts: Str = "08:00",
+  finishes: Str = "17:00, 19:00",
+  rest_day: Str? = none,
+  holidays: Str = "",
+) {
+  tab.click("Set timetable")
+  tab.type("Start bells", starts)
+  tab.type("Finish bells", finishes)
+  if rest_day is some(day) { tab.click(day) }
+  tab.type("Holidays", holidays)
+  tab.click("Apply")
+}
+
 // Returns the rows of the table inside `within`, each with bars between its `width` cells.
 pub fn table_rows(tab: BrowserTab, within: Str, width: Int) -> List<Text> {
   tab.texts(css("{within} tbody td")).chunks(width).list().map(row => row.join("|"))

@@ -3,13 +3,16 @@ import csv
 import ../reading/source { Source }
 import ../shifts/clock { date_of, day_of, time_text }
 import ../shifts/limits { Limits }
+import ../shifts/timetable { Timetable }
 import ./finding { Finding, caution }
 
 pub const no_questions = "There are no questions on this sheet."
 
 // These lines head the questions, on paper and in the download.
-pub fn preamble(file_name: Str, limits: Limits, caveats: [Text]) -> List<Text> {
-  ["About {file_name}, checked against {limits.summary()}.", "{caution}"] + caveats
+pub fn preamble(file_name: Str, limits: Limits, timetable: Timetable, caveats: [Text]) -> List<Text> {
+  var lines: List<Text> = ["About {file_name}, checked against {limits.summary()}."]
+  if timetable.is_set() { lines.push("The factory's timetable: {timetable.summary()}.") }
+  lines + ["{caution}"] + caveats
 }
 
 pub fn questions_text(preamble: [Text], findings: [Finding]) -> Text {

@@ -1,5 +1,5 @@
 // The factory's own word on when work begins and ends.
-import ./clock { Day, Weekday, minutes_a_day }
+import ./clock { Day, Weekday, format_day, minutes_a_day, time_text }
 import ./pairing { Shift }
 
 // A bell rings every day, this many minutes after midnight.
@@ -12,6 +12,26 @@ pub data Timetable {
   grace: Grace = 15,
   rest_days: List<Weekday> = [],
   holidays: List<Day> = [],
+}
+
+pub fn Timetable.is_set(self) -> Bool { self != Timetable {} }
+
+pub fn Timetable.summary(self) -> Text {
+  [
+    listed("start bell", "at", @start_bells.map(bell => time_text(bell))),
+    listed("finish bell", "at", @finish_bells.map(bell => time_text(bell))),
+    "{Int(@grace).with_noun("minute's", "minutes'")} grace",
+    listed("rest day", "on", @rest_days.map(day => "{day.label}")),
+    listed("holiday", "on", @holidays.map(day => format_day(day, "%-d %b %Y"))),
+  ].join(" · ")
+}
+
+fn listed(noun: Str, preposition: Str, items: [Text]) -> Text {
+  match items {
+    [] => "no {noun}s"
+    [item] => "{noun} {preposition} {item}"
+    else => "{noun}s {preposition} {items.join(", ")}"
+  }
 }
 
 // The minutes on the clock before a start bell, and after a finish bell.

@@ -3,6 +3,7 @@ import widgets/dialog
 import ../audit
 import ../shifts/clock { Weekday }
 import ../shifts/limits { Limits }
+import ./timetable_form { TimetableButton }
 
 type Hours = Decimal(2)
 type DayHours = Hours where 1 <= it <= 24, "Enter from 1 to 24 hours."
@@ -27,11 +28,15 @@ pub view LimitsBar() {
     <button class.primary={not audit.has_own_limits} on.click={@is_editing = true}>
       <Icon name={icons.sliders_horizontal}/>"Set limits"
     </button>
+    <TimetableButton/>
     <span class="muted">
       <b>
         if audit.has_own_limits { "Your limits: " } else { "Example limits: " }
       </b>
       {audit.chosen_limits.summary()}
+      if audit.chosen_timetable.is_set() {
+        <span class="timetable"><b>"Timetable: "</b>{audit.chosen_timetable.summary()}</span>
+      }
     </span>
   </div>
   if @is_editing {
