@@ -28,6 +28,17 @@ pub fn open_sample() -> BrowserTab {
   tab
 }
 
+pub fn set_meal(tab: BrowserTab) {
+  tab.click("Set limits")
+  tab.type("Unpaid meal, in minutes", "60")
+  tab.click("Apply")
+}
+
+// What the page gives as the whole file's hours.
+pub fn file_hours(tab: BrowserTab) -> Text {
+  tab.texts(css(".summary hgroup p"))[0].split_text(" · ").list()[2..].join(" · ")
+}
+
 // Fills in the timetable's form, which has to be empty.
 pub fn set_timetable(
   tab: BrowserTab,

@@ -6,6 +6,8 @@ import ../shifts/timesheet { Timesheet }
 import ./finding { Finding }
 
 pub data Tile {
+  // A shift that's all waiting has no minutes.
+  has_shift: Bool = false,
   minutes: Int = 0,
   is_over: Bool = false,
   is_in_pattern: Bool = false,
@@ -38,6 +40,7 @@ pub fn months_by_badge(
     month.longest_week = max(month.longest_week, week.minutes())
     for day in week.days {
       edit tile = month.tiles.get_or_insert(day.day(), Tile {})
+      tile.has_shift = true
       tile.minutes += day.minutes
       if day.minutes > limits.day() { tile.is_over = true }
       if day.punches().any(punch => in_pattern.has(punch)) { tile.is_in_pattern = true }

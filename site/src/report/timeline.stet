@@ -10,6 +10,7 @@ import ./month { calendar }
 pub data Lane {
   key day: Day,
   minutes: Int,
+  waiting: Int,
   is_over: Bool,
   shifts: List<Shift>,
   unpaired: List<Unpaired>,
@@ -56,6 +57,7 @@ fn lane_of(day: Day, sheet: Timesheet, limits: Limits) -> Lane {
   Lane {
     day,
     minutes: worked.sum(it => it.minutes),
+    waiting: worked.sum(it => it.waiting.minutes()),
     is_over: worked.any(it => it.minutes > limits.day()),
     shifts: worked.flat_map(it => it.shifts),
     unpaired: sheet.pairing.unpaired.filter(lone => day_of(lone.punch.at) == day),

@@ -6,6 +6,14 @@ h2 { font: 600 1.5rem var(--font-heading) }
 .total { text-align: end }
 .total.danger { font-weight: 700 }
 
+/* A day's waiting goes under its total, or beside it where there's room. */
+.waiting { grid-column: 1 / -1; text-align: end }
+
+@media (min-width: 40rem) {
+  .timed .lane { grid-template-columns: 4.75rem 1fr 3.75rem 5.75rem }
+  .waiting { grid-column: auto }
+}
+
 .track { position: relative; height: 1.3rem; border-radius: 3px; background: var(--desk); line-height: 1.3rem }
 .track > * { position: absolute; inset-block: 0; text-align: center }
 .hours { background: none }

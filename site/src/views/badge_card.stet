@@ -44,7 +44,7 @@ view Card(badge: Str) {
     </p>
   }
   for week in @drawn.weeks {
-    <section class="week">
+    <section class="week" class.timed={audit.chosen_timetable.is_set()}>
       <div class="lane">
         <b>"Week"</b>
         <Hours drawn={@drawn}/>
@@ -94,7 +94,10 @@ view DayLane(lane: Lane, drawn: Timeline) {
       }
     </div>
     <span class="total" class.danger={lane.is_over}>
-      if lane.minutes > 0 { {length_text(lane.minutes)} } else { "–" }
+      if lane.shifts.is_empty() { "–" } else { {length_text(lane.minutes)} }
     </span>
+    if lane.waiting > 0 {
+      <span class="waiting muted">"{length_text(lane.waiting)} waiting"</span>
+    }
   </div>
 }

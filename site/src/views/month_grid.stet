@@ -95,7 +95,7 @@ view Tiles(days: List<Day>, tiles: Map<Day, Tile>) {
       <span
         class="tile"
         class.week-start={week_of(day, limits.week_start) == day}
-        class.regular={tile.minutes > 0}
+        class.regular={tile.has_shift}
         class.pattern={tile.is_in_pattern}
         class.over={tile.is_over}
         class.unpaired={tile.has_unpaired}
@@ -110,7 +110,7 @@ view Tiles(days: List<Day>, tiles: Map<Day, Tile>) {
 
 fn describe(day: Day, tile: Tile) -> Text {
   var text =
-    "{day_text(day)}: {if tile.minutes > 0 { length_text(tile.minutes) } else { "no shift" }}"
+    "{day_text(day)}: {if tile.has_shift { length_text(tile.minutes) } else { "no shift" }}"
   if tile.is_over { text.add(", over the limit") }
   if tile.is_in_pattern { text.add(", part of a pattern") }
   if tile.has_unpaired { text.add(", unpaired punch") }

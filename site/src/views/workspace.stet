@@ -66,13 +66,17 @@ view Summary(name: Str) {
   live days = audit.punches.map(punch => day_of(punch.at))
   live badges = Set.of(audit.punches.map(punch => punch.badge)).size
   live minutes = audit.sheet.days.sum(day => day.minutes)
+  live waiting = audit.sheet.days.sum(day => day.waiting.minutes())
 
   <header class="summary">
     <hgroup>
       <h1>{name}</h1>
       if @days.min() is some(first) and @days.max() is some(last) {
         period = "{format_day(first, "%-d %b %Y")} to {format_day(last, "%-d %b %Y")}"
-        <p>"{period} · {@badges.with_noun("badge", "badges")} · {length_text(@minutes)} worked"</p>
+        <p>
+          "{period} · {@badges.with_noun("badge", "badges")} · {length_text(@minutes)} worked"
+          if audit.chosen_timetable.is_set() { " · {length_text(@waiting)} waiting" }
+        </p>
       }
     </hgroup>
     <p class="ledger">
