@@ -54,7 +54,7 @@ pub live ignored_times: List<Int> = if @file is some(open) {
 
 pub live warnings = caveats_of(@reading, @punches, @ignored_times, @marked_columns)
 pub live sheet = rebuild(@punches, @chosen_limits, @chosen_timetable)
-pub live findings = all_findings(@punches, @sheet, @chosen_limits)
+pub live findings = all_findings(@punches, @sheet, @chosen_limits, @chosen_timetable)
 
 // Each step above is proved by itself. These check that each is given the one before it.
 tested claim @reading.punches.size == 2 * @sheet.pairing.shifts.size + @sheet.pairing.unpaired.size

@@ -1,7 +1,7 @@
 // What the findings and questions may say, tried on every kind of finding.
 import random
 import test_tabs { css, role }
-import ./helpers { punched, sheet, worked, worked_days }
+import ./helpers { november, punched, sheet, worked, worked_days }
 import ./page_helpers { open_export, open_finding, titles }
 import ./report/downloads { questions_text }
 import ./report/examine { all_findings }
@@ -52,15 +52,15 @@ pub fn troubled_month() -> List<Punch> {
   punches.map(punch => Punch { ..punch, badge: "{mark}{punch.badge}" })
 }
 
-const stated = Timetable { start_bells: [10 * 60] }
+const stated = Timetable { start_bells: [10 * 60], rest_days: [:sunday], holidays: [november(24)] }
 
 // A limit has one pile-up at most, so overtime has to begin earlier for one to count from the bell.
 const own_limits = Limits { regular_day: 7 * 60, daily_overtime: 3 * 60 }
 
 // Has the findings with no timetable, and then those that a timetable adds.
 fn findings_of(punches: [Punch]) -> List<Finding> {
-  plain = all_findings(punches, sheet(punches), Limits {})
-  timed = all_findings(punches, rebuild(punches, own_limits, stated), own_limits)
+  plain = all_findings(punches, sheet(punches), Limits {}, Timetable {})
+  timed = all_findings(punches, rebuild(punches, own_limits, stated), own_limits, stated)
   plain + timed.filter(found => not plain.any(it => it.id == found.id))
 }
 
@@ -77,6 +77,7 @@ test "the troubled month has every kind of finding" {
     "round-minutes", "pile-daily_limit", "pile-overtime_start", "pile-weekly_limit", "long-days",
     "long-weeks", "short-rests", "long-streaks", "missing-punches", "distant-punches",
     "pile-overtime_start-from-bell", "long-days-with-waiting", "long-weeks-with-waiting",
+    "closed-days", "closed-punches",
   ]
 }
 

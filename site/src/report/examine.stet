@@ -1,6 +1,7 @@
 import ../shifts/limits { Limits }
 import ../shifts/punch { Punch }
 import ../shifts/timesheet { Timesheet }
+import ../shifts/timetable { Timetable }
 import ./copy_findings { copy_findings }
 import ./finding { Finding }
 import ./hours_findings { hours_findings }
@@ -8,9 +9,14 @@ import ./minute_findings { minute_findings }
 import ./pileup_findings { pileup_findings }
 
 // Runs every check. The findings come in the order of their kinds.
-pub fn all_findings(punches: [Punch], sheet: Timesheet, limits: Limits) -> List<Finding> {
+pub fn all_findings(
+  punches: [Punch],
+  sheet: Timesheet,
+  limits: Limits,
+  timetable: Timetable,
+) -> List<Finding> {
   copy_findings(sheet.weeks)
     + minute_findings(punches, sheet.days)
     + pileup_findings(sheet, limits)
-    + hours_findings(sheet, limits)
+    + hours_findings(sheet, limits, timetable)
 }

@@ -4,7 +4,8 @@ import ../shifts/timesheet { rebuild }
 import ../shifts/timetable { Grace, Timetable }
 
 fn examined(punches: [Punch], limits: Limits = Limits {}) -> List<(Text, Int)> {
-  all_findings(punches, sheet(punches), limits).map(found => (found.title, Int(found.punches.size)))
+  all_findings(punches, sheet(punches), limits, Timetable {})
+    .map(found => (found.title, Int(found.punches.size)))
 }
 
 test "badges that repeat their own weeks make one finding, which has each punch once" {
@@ -48,7 +49,7 @@ fn two_altered_copies(places: [(Str, Int)], original: Int) -> List<Punch> {
 
 test "both altered copies of a week are reported, whichever badge has the original" {
   punches = two_altered_copies([("A", 2), ("B", 2), ("C", 2)], each(0..3))
-  found = all_findings(punches, sheet(punches), Limits {})
+  found = all_findings(punches, sheet(punches), Limits {}, Timetable {})
   expect finding.badges_of(found.flat_map(it => it.punches)) == ["A", "B", "C"]
   expect Set.of(found.map(it => it.id)).size == found.size
 }
@@ -63,7 +64,7 @@ test "in any mix of lone punches, the summary counts just the sorts that there a
   punches = List.filled_by(same_times, i => punched("S{i}", :in_and_out, 2, 1203))
     + List.filled_by(arrivals, i => punched("A{i}", :arrival, 2, 801))
     + List.filled_by(departures, i => punched("D{i}", :departure, 2, 1702))
-  found = all_findings(punches, sheet(punches), Limits {})
+  found = all_findings(punches, sheet(punches), Limits {}, Timetable {})
   expect found.size == min(punches.size, 1)
 
   sorts: List<Text> = [
@@ -83,7 +84,7 @@ test "in any mix of lone punches, the summary counts just the sorts that there a
 
 // Returns each finding's title, and the amounts of any cases that it has.
 fn checked(punches: [Punch], timetable: Timetable) -> List<Text> {
-  all_findings(punches, rebuild(punches, with_meal, timetable), with_meal).map(found => {
+  all_findings(punches, rebuild(punches, with_meal, timetable), with_meal, timetable).map(found => {
     :cases(_, cases) = found.evidence else return found.title
     "{found.title}: {cases.map(case => case.amount_text).join(", ")}"
   })
@@ -161,8 +162,8 @@ test "a timetable hides no long day, long week or pile-up, and changes no other 
 
   limits = Limits { ..with_meal, week: u16([16 * 60, 20 * 60][rng.below(2)]) }
   timetable = Timetable { ..bells, grace }
-  without = all_findings(punches, rebuild(punches, limits, Timetable {}), limits)
-  timed = all_findings(punches, rebuild(punches, limits, timetable), limits)
+  without = all_findings(punches, rebuild(punches, limits, Timetable {}), limits, Timetable {})
+  timed = all_findings(punches, rebuild(punches, limits, timetable), limits, timetable)
   for found in without {
     same = timed.filter(it => it.id == found.id or it.id == "{found.id}-with-waiting")
     kept = same.flat_map(it => it.punches)

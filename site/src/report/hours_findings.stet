@@ -1,19 +1,23 @@
 // Puts broken limits and missing punches into words.
 import ../shifts/breaches { Breach }
-import ../shifts/clock { day_of, day_text, length_text }
+import ../shifts/clock { Day, day_of, day_text, length_text }
 import ../shifts/limits { Limits }
 import ../shifts/pairing { Reason, Unpaired }
+import ../shifts/punch { Punch }
 import ../shifts/timesheet { Timesheet }
+import ../shifts/timetable { Timetable }
 import ../shifts/workdays { punches_of }
 import ./finding { Case, Finding, count_badges }
 
-pub fn hours_findings(sheet: Timesheet, limits: Limits) -> List<Finding> {
+pub fn hours_findings(sheet: Timesheet, limits: Limits, timetable: Timetable) -> List<Finding> {
   long_days(sheet, limits)
     + days_long_by_waiting(sheet, limits)
     + long_weeks(sheet, limits)
     + weeks_long_by_waiting(sheet, limits)
     + short_rests(sheet, limits)
     + long_streaks(sheet, limits)
+    + days_when_closed(sheet, timetable)
+    + lone_punches_when_closed(sheet, timetable)
     + missing_punches(sheet)
     + distant_punches(sheet, limits)
 }
@@ -145,11 +149,52 @@ fn long_streaks(sheet: Timesheet, limits: Limits) -> List<Finding> {
   ]
 }
 
+fn days_when_closed(sheet: Timesheet, timetable: Timetable) -> List<Finding> {
+  cases = cases_of(breaches.days_when_closed(sheet.days, timetable), length_text)
+  worst = cases.first() else return []
+  dates = Set.of(cases.map(case => case.first)).size.with_noun("such date", "such dates")
+  [
+    Finding {
+      id: "closed-days",
+      kind: :over_limit,
+      title: "{cases.size.with_noun("working day", "working days")} on a rest day or holiday",
+      summary: "Work began on {dates}. The longest day was {worst.amount_text}, on {day_text(worst.first)}.",
+      question: "The records show work on a rest day or holiday, as on {day_text(worst.first)}. Could workers decline it, was another day given instead, and may we see how it was paid?",
+      other_explanation: "A rest day may have been swapped by agreement, and guards or mechanics may have other rest days.",
+      method: "A working day counts if its first arrival is on one of the timetable's rest days or holidays. A night that only ends on one doesn't.",
+      evidence: :cases("Worked", cases),
+      punches: cases.flat_map(case => case.punches),
+    },
+  ]
+}
+
+fn lone_punches_when_closed(sheet: Timesheet, timetable: Timetable) -> List<Finding> {
+  punches = breaches.lone_punches_when_closed(sheet.pairing.unpaired, timetable)
+  (most, worst_day) = busiest_date(punches) else return []
+  [
+    Finding {
+      id: "closed-punches",
+      kind: :missing,
+      title: "{punches.size.with_noun("unpaired punch", "unpaired punches")} on a rest day or holiday",
+      summary: "{day_text(worst_day)} has {most} of them. They add no hours and no working days, but each may be all that's left of a day's work.",
+      question: "Who came in on {day_text(worst_day)}, and why? Can a punch be deleted, and may we see the gate log and the production records for that day?",
+      other_explanation: "Someone may have called in without working, or be leaving a night shift whose arrival wasn't punched.",
+      method: "An unpaired punch counts if its own date is one of the timetable's rest days or holidays. Double taps and overlapping times aren't counted here.",
+      evidence: :rows_alone,
+      punches,
+    },
+  ]
+}
+
+// Returns the most punches that one date has, and that date.
+fn busiest_date(punches: [Punch]) -> (Size, Day)? {
+  punches.group_by(punch => day_of(punch.at)).map((day, group) => (group.size, day)).max()
+}
+
 fn missing_punches(sheet: Timesheet) -> List<Finding> {
   lone = sheet.pairing.unpaired.filter(it => it.reason is :no_departure | :no_arrival | :same_time)
   punches = lone.map(it => it.punch)
-  by_day = punches.group_by(punch => day_of(punch.at)).map((day, group) => (group.size, day))
-  (most, worst_day) = by_day.max() else return []
+  (most, worst_day) = busiest_date(punches) else return []
   sorts = count_sort(lone, :same_time, "punch", "punches", "the same time in and out")
     + count_sort(lone, :no_departure, "arrival", "arrivals", "no departure")
     + count_sort(lone, :no_arrival, "departure", "departures", "no arrival")

@@ -1,5 +1,6 @@
 import random
 import ../helpers
+import ../shifts/timetable { Timetable }
 import ../wording { troubled_month }
 import ./examine { all_findings }
 
@@ -7,7 +8,7 @@ test "a tile is marked just if one of its punches is in a pattern" {
   var rng = random.new(each(0..10))
   punches = troubled_month().filter(_ => not rng.chance(0.03))
   sheet = helpers.sheet(punches)
-  findings = all_findings(punches, sheet, Limits {})
+  findings = all_findings(punches, sheet, Limits {}, Timetable {})
   patterns = findings.filter(found => found.kind is not :over_limit | :missing)
 
   var marked = Set<(Text, Day)>()

@@ -1,7 +1,11 @@
-// Checks working days against the auditor's limits. Reaching a limit exactly doesn't break it.
-import ./clock { minutes_a_day }
+// Checks working days against the auditor's limits, and the factory's rest days and holidays.
+// Reaching a limit exactly doesn't break it.
+import ./clock { day_of, minutes_a_day }
 import ./limits { Limits }
+import ./pairing { Unpaired }
+import ./punch { Punch }
 import ./runs { runs }
+import ./timetable { Timetable }
 import ./workdays { Week, Workday }
 
 // The working days that break a limit together. `amount` is what they came to, in the limit's unit.
@@ -75,6 +79,36 @@ pub fn weeks_long_by_waiting(weeks: [Week], limits: Limits) -> List<Breach> {
 
 pub spec fn total_and_waiting(day: Workday) -> Int {
   day.minutes + day.waiting.before + day.waiting.after
+}
+
+pub fn days_when_closed(days: [Workday], timetable: Timetable) -> List<Breach> {
+  claim every day in days {
+    result.any(breach => breach.days == [day]) == timetable.is_closed_on(day.start / 1440)
+  }
+
+  claim every breach in result {
+    breach.days is [day] and days.has(day) and breach.amount == day.minutes
+  }
+
+  days
+    .filter(day => timetable.is_closed_on(day.day()))
+    .map(day => Breach { days: [day], amount: day.minutes })
+}
+
+// One of these may be all that's left of a day's work, if its partner was deleted.
+pub fn lone_punches_when_closed(unpaired: [Unpaired], timetable: Timetable) -> List<Punch> {
+  claim every punch: Punch {
+    result.has(punch)
+      == (timetable.is_closed_on(punch.at / 1440) and any lone in unpaired {
+        lone.punch == punch and lone.reason != :double_tap and lone.reason != :overlapping
+      })
+  }
+
+  unpaired
+    .filter(lone => {
+      timetable.is_closed_on(day_of(lone.punch.at)) and lone.reason is not :double_tap | :overlapping
+    })
+    .map(lone => lone.punch)
 }
 
 pub fn short_rests(days: [Workday], limits: Limits) -> List<Breach> {

@@ -1,5 +1,5 @@
 // The factory's own word on when work begins and ends.
-import ./clock { Day, Weekday, format_day, minutes_a_day, time_text }
+import ./clock { Day, Weekday, format_day, minutes_a_day, time_text, week_of }
 import ./pairing { Shift }
 
 // A bell rings every day, this many minutes after midnight.
@@ -32,6 +32,15 @@ fn listed(noun: Str, preposition: Str, items: [Text]) -> Text {
     [item] => "{noun} {preposition} {item}"
     else => "{noun}s {preposition} {items.join(", ")}"
   }
+}
+
+// True of a rest day, and of a holiday.
+pub fn Timetable.is_closed_on(self, date: Day) -> Bool {
+  // Day 4 was a Monday.
+  claim result
+    == (@holidays.has(date) or any day in @rest_days { (date - 4).floor_mod(7) == Int(day) })
+
+  @holidays.has(date) or @rest_days.any(day => week_of(date, day) == date)
 }
 
 // The minutes on the clock before a start bell, and after a finish bell.

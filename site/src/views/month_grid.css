@@ -16,3 +16,10 @@
 .month .over { background: radial-gradient(#fff 18%, #0000 22%) var(--over) }
 .unpaired { outline: 2px dashed var(--foreground); outline-offset: -2px }
 .key i.unpaired { background: none }
+
+/* A rest day or a holiday has a line down each side, which runs on from row to row. */
+.closed { --edge: light-dark(#1f7a5a, #5fc9a0); position: relative }
+.closed::after { content: ""; position: absolute; inset: -3px -2px; border-inline: 2px solid var(--edge) }
+.dates .closed { color: var(--edge); font-weight: 700 }
+.key i.closed { background: none }
+.key i.closed::after { inset: 0 }

@@ -43,6 +43,9 @@ pub view MonthGrid() {
       <span class="key"><i class="pattern"></i>"Part of a pattern"</span>
       <span class="key"><i class="over"></i>"Over the daily limit"</span>
       <span class="key"><i class="unpaired"></i>"Unpaired punch"</span>
+      if @days.any(is_closed) {
+        <span class="key"><i class="closed"></i>"Rest day or holiday"</span>
+      }
     </div>
     <data_table.Table table={@table} label="Badges" cards={false} class="pin-first">
       view header(index, heading) {
@@ -70,11 +73,13 @@ pub view MonthGrid() {
   </section>
 }
 
+fn is_closed(day: Day) -> Bool { audit.chosen_timetable.is_closed_on(day) }
+
 view Dates(days: List<Day>) {
   <div class="strip dates">
     for day in days {
       begins_week = week_of(day, audit.chosen_limits.week_start) == day
-      <span class.week-start={begins_week}>
+      <span class.week-start={begins_week} class.closed={is_closed(day)}>
         <b>
           if begins_week { {format_day(day, "%b")} }
         </b>
@@ -95,6 +100,7 @@ view Tiles(days: List<Day>, tiles: Map<Day, Tile>) {
       <span
         class="tile"
         class.week-start={week_of(day, limits.week_start) == day}
+        class.closed={is_closed(day)}
         class.regular={tile.has_shift}
         class.pattern={tile.is_in_pattern}
         class.over={tile.is_over}
@@ -111,6 +117,7 @@ view Tiles(days: List<Day>, tiles: Map<Day, Tile>) {
 fn describe(day: Day, tile: Tile) -> Text {
   var text =
     "{day_text(day)}: {if tile.has_shift { length_text(tile.minutes) } else { "no shift" }}"
+  if is_closed(day) { text.add(", rest day or holiday") }
   if tile.is_over { text.add(", over the limit") }
   if tile.is_in_pattern { text.add(", part of a pattern") }
   if tile.has_unpaired { text.add(", unpaired punch") }
