@@ -34,6 +34,12 @@ pub fn set_meal(tab: BrowserTab) {
   tab.click("Apply")
 }
 
+pub fn set_monthly_limit(tab: BrowserTab, hours: Str) {
+  tab.click("Set limits")
+  tab.type("Most overtime hours a month", hours)
+  tab.click("Apply")
+}
+
 // What the page gives as the whole file's hours.
 pub fn file_hours(tab: BrowserTab) -> Text {
   tab.texts(css(".summary hgroup p"))[0].split_text(" · ").list()[2..].join(" · ")

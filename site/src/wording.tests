@@ -55,7 +55,7 @@ pub fn troubled_month() -> List<Punch> {
 const stated = Timetable { start_bells: [10 * 60], rest_days: [:sunday], holidays: [november(24)] }
 
 // A limit has one pile-up at most, so overtime has to begin earlier for one to count from the bell.
-const own_limits = Limits { regular_day: 7 * 60, daily_overtime: 3 * 60 }
+const own_limits = Limits { regular_day: 7 * 60, daily_overtime: 3 * 60, monthly_overtime: 19 * 60 }
 
 // Has the findings with no timetable, and then those that a timetable adds.
 fn findings_of(punches: [Punch]) -> List<Finding> {
@@ -77,7 +77,7 @@ test "the troubled month has every kind of finding" {
     "round-minutes", "pile-daily_limit", "pile-overtime_start", "pile-weekly_limit", "long-days",
     "long-weeks", "short-rests", "long-streaks", "missing-punches", "distant-punches",
     "pile-overtime_start-from-bell", "long-days-with-waiting", "long-weeks-with-waiting",
-    "closed-days", "closed-punches",
+    "long-month-20758", "long-month-20758-with-waiting", "closed-days", "closed-punches",
   ]
 }
 

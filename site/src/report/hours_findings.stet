@@ -1,7 +1,8 @@
 // Puts broken limits and missing punches into words.
 import ../shifts/breaches { Breach }
-import ../shifts/clock { Day, day_of, day_text, length_text }
+import ../shifts/clock { Day, day_of, day_text, format_day, length_text }
 import ../shifts/limits { Limits }
+import ../shifts/overtime
 import ../shifts/pairing { Reason, Unpaired }
 import ../shifts/punch { Punch }
 import ../shifts/timesheet { Timesheet }
@@ -14,6 +15,7 @@ pub fn hours_findings(sheet: Timesheet, limits: Limits, timetable: Timetable) ->
     + days_long_by_waiting(sheet, limits)
     + long_weeks(sheet, limits)
     + weeks_long_by_waiting(sheet, limits)
+    + long_months(sheet, limits, timetable)
     + short_rests(sheet, limits)
     + long_streaks(sheet, limits)
     + days_when_closed(sheet, timetable)
@@ -92,6 +94,39 @@ fn weeks_long_by_waiting(sheet: Timesheet, limits: Limits) -> List<Finding> {
     "The longest was {worst.amount_text} with its waiting, from {day_text(worst.first)} to {day_text(worst.last)}.",
     cases,
   )
+}
+
+// Each month has findings of its own, and the earliest comes first.
+fn long_months(sheet: Timesheet, limits: Limits, timetable: Timetable) -> List<Finding> {
+  limit = limits.monthly_overtime else return []
+  found = overtime.long_months(sheet.days, limits, timetable)
+  groups = found.sorted_by(it => (it.month, it.is_by_waiting)).chunks_by(it => (it.month, it.is_by_waiting))
+  groups.flat_map(group => long_month(group, limit, limits))
+}
+
+// All of `group` are in one month, and are over the limit in the same way.
+fn long_month(group: [overtime.LongMonth], limit: Int, limits: Limits) -> List<Finding> {
+  cases = cases_of(group.map(it => it.breach), length_text)
+  (month, most) = (format_day(group[0].month, "%b %Y"), cases[0].amount_text)
+  id = "long-month-{group[0].month}"
+  title = "{cases.size.with_noun("badge", "badges")} over {length_text(limit)} of overtime in {month}"
+  if group[0].is_by_waiting {
+    return only_with_waiting(id, title, "The most overtime was {most}, with waiting left in.", cases)
+  }
+
+  [
+    Finding {
+      id,
+      kind: :over_limit,
+      title,
+      summary: "The most overtime was {most}.",
+      question: "Who keeps count of each worker's overtime, and what was done in {month} when it was about to pass {length_text(limit)}? May we see how it was paid?",
+      other_explanation: "The factory may have a permit to average its hours over several months, or may have given time off instead.",
+      method: "A day's overtime is its total beyond {length_text(limits.regular_day)}, or all of it on a rest day or holiday. It counts toward the calendar month of its first arrival. A month at either end of the file may be incomplete.",
+      evidence: :cases("Overtime", cases),
+      punches: cases.flat_map(case => case.punches),
+    },
+  ]
 }
 
 // The second finding of a limit. `id` and `title` are written as the first's are.

@@ -38,6 +38,9 @@ pub fn day_text(day: Day) -> Text { format_day(day, "%a %-d %b") }
 
 pub fn date_of(day: Day) -> time.Date { time.date(Moment.epoch() + 24h * day) }
 
+// Returns the first day of the calendar month that `day` is in.
+pub fn month_of(day: Day) -> Day { day + 1 - date_of(day).day }
+
 // Returns the time of day, such as 07:05, however many days the minutes add up to.
 pub fn time_text(minutes: Int) -> Text {
   since_midnight = minutes.floor_mod(minutes_a_day)
@@ -54,5 +57,6 @@ pub fn length_text(minutes: Int) -> Text {
 expect day_text(week_of(20_761, :monday)) == "Mon 2 Nov"
 expect day_text(week_of(20_761, :saturday)) == "Sat 31 Oct"
 expect week_of(20_761, :wednesday) == 20_761
+expect [20_758, 20_787, 20_788].map(month_of) == [20_758, 20_758, 20_788]
 expect time_text(1440 + 425) == "07:05"
 expect [545, 600, 45].map(length_text) == ["9h 05m", "10h", "45m"]

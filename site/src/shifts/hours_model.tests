@@ -4,6 +4,7 @@ import ../helpers { at, november }
 import ./breaches { Breach }
 import ./clock { Weekday }
 import ./limits { Limits }
+import ./overtime
 import ./punch { Punch }
 import ./timesheet { rebuild }
 import ./timetable { Bell, Grace, Timetable }
@@ -118,6 +119,28 @@ fn newly_within(before: [Span], after: [Span], limit: Int) -> List<Span> {
   found
 }
 
+// Returns the month's first date. Shifts are drawn from November 2026, and may last into February.
+fn plain_month(day: Span) -> Int {
+  [1, 31, 62, 93].map(november).last_where(first => first <= day.start / 1440)
+    else panic("too early")
+}
+
+fn plain_overtime(days: [Span], month: Int, timetable: Timetable) -> Int {
+  days.filter(day => plain_month(day) == month).sum(day => {
+    date = day.start / 1440
+    weekday = Weekday.all[(date - november(2)) % 7]
+    is_closed = timetable.rest_days.has(weekday) or timetable.holidays.has(date)
+    if is_closed { day.amount } else { max(0, day.amount - 480) }
+  })
+}
+
+fn punches_at_ends(shifts: [Span]) -> List<Punch> {
+  shifts.flat_map(shift => [
+    Punch { badge: shift.badge, at: shift.start, direction: :arrival, line: 1 },
+    Punch { badge: shift.badge, at: shift.end, direction: :departure, line: 1 },
+  ])
+}
+
 fn spans(found: [Breach]) -> List<Span> {
   found.map(breach => {
     (first, last) = (breach.days[0], breach.days[breach.days.size - 1])
@@ -141,10 +164,7 @@ test "days, weeks, rests and days in a row agree with a plain model" (
   }
 
   rosters = ["10", "7", "9"].map(badge => draw_shifts(badge, edit rng))
-  var punches = rosters.flatten().flat_map(shift => [
-    Punch { badge: shift.badge, at: shift.start, direction: :arrival, line: 1 },
-    Punch { badge: shift.badge, at: shift.end, direction: :departure, line: 1 },
-  ])
+  var punches = punches_at_ends(rosters.flatten())
   rng.shuffle(edit punches)
   timetable = each(
     Timetable {},
@@ -175,4 +195,44 @@ test "days, weeks, rests and days in a row agree with a plain model" (
     == by_badge
       .flat_map(own => plain_streaks(own))
       .filter(streak => streak.amount > limits.days_in_a_row)
+}
+
+test "monthly overtime agrees with a plain model" (seed: u32, grace: Grace) {
+  var rng = random.new(seed)
+  timetable = Timetable {
+    start_bells: draw_bells(edit rng),
+    finish_bells: draw_bells(edit rng),
+    grace,
+    rest_days: Weekday.all.filter(_ => rng.chance(0.2)),
+    holidays: List.filled_by(3, _ => november(rng.between(25, 35))),
+  }
+
+  // The shifts are put off by three weeks, so that they run past the end of November.
+  later = 21 * 1440
+  rosters = ["10", "7", "9"].map(badge => {
+    draw_shifts(badge, edit rng)
+      .map(it => Span { ..it, start: it.start + later, end: it.end + later })
+  })
+
+  var totals = List<(Text, Int, Int, Int)>()
+  for shifts in rosters {
+    untimed = plain_days(shifts, 60)
+    days = untimed.map(day => less_waiting(day, shifts, timetable))
+    for month in Set.of(days.map(plain_month)) {
+      worked = plain_overtime(days, month, timetable)
+      totals.push((days[0].badge, month, worked, plain_overtime(untimed, month, timetable)))
+    }
+  }
+
+  // The limit is at one of the totals, or a minute under it.
+  near = rng.sample(totals, min(1, totals.size)).sum(total => each(total.2, total.3))
+  limit = max(0, near - rng.below(2))
+  limits = Limits { meal_break: 60, monthly_overtime: u16(limit) }
+  sheet = rebuild(punches_at_ends(rosters.flatten()), limits, timetable)
+  found = overtime.long_months(sheet.days, limits, timetable)
+  expect found.map(it => (it.badge, it.month, it.is_by_waiting, it.breach.amount))
+    == totals.filter_map(((badge, month, worked, with_waiting)) => {
+      if worked > limit { return some((badge, month, false, worked)) }
+      if with_waiting > limit { (badge, month, true, with_waiting) } else { none }
+    })
 }

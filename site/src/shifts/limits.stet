@@ -14,6 +14,8 @@ pub data Limits {
   // An arrival and a departure that are further apart than this aren't paired.
   longest_shift: u16 = 20 * 60,
   week_start: Weekday = :monday,
+  // The most overtime in a calendar month. If it's none, months aren't checked.
+  monthly_overtime: u16? = none,
 }
 
 pub Limits is Json
@@ -27,6 +29,7 @@ pub fn Limits.summary(self) -> Text {
     "{length_text(@rest)} rest",
     "{Int(@days_in_a_row).with_noun("day", "days")} in a row",
   ]
+  if @monthly_overtime is some(most) { parts.push("{length_text(most)} overtime a month") }
   if @meal_break > 0 { parts.push("{length_text(@meal_break)} unpaid meal") }
   parts.join(" · ")
 }

@@ -10,6 +10,7 @@ type DayHours = Hours where 1 <= it <= 24, "Enter from 1 to 24 hours."
 type SpareHours = Hours where 0 <= it <= 24, "Enter from 0 to 24 hours."
 type ShiftHours = Hours where 1 <= it <= 48, "Enter from 1 to 48 hours."
 type WeekHours = Hours where 1 <= it <= 168, "Enter from 1 to 168 hours."
+type MonthHours = Hours where 0 <= it <= 300, "Enter from 0 to 300 hours, or leave it blank."
 type Days = u16 where 1 <= it <= 31, "Enter from 1 to 31 days."
 type BreakMinutes = u16 where it <= 180, "Enter from 0 to 180 minutes."
 
@@ -59,6 +60,12 @@ view LimitsForm(current: Limits, on.close) {
   var meal_break = BreakMinutes.of(current.meal_break)
   var longest_shift = ShiftHours.of(to_hours(current.longest_shift))
   var week_start = current.week_start
+  var monthly_overtime: MonthHours? = if current.monthly_overtime is some(most) {
+    MonthHours.of(to_hours(most))
+  } else {
+    none
+  }
+
   var problem = ""
 
   fn entered() -> Limits? {
@@ -71,6 +78,7 @@ view LimitsForm(current: Limits, on.close) {
       meal_break: try @meal_break,
       longest_shift: to_minutes(try @longest_shift),
       week_start: @week_start,
+      monthly_overtime: @monthly_overtime.map(hours => to_minutes(hours)),
     }
   }
 
@@ -127,6 +135,16 @@ view LimitsForm(current: Limits, on.close) {
           value={edit @longest_shift}
         />
         <small id="shift-hint">"Punches that are further apart are left unpaired."</small>
+      </label>
+      <label>
+        "Most overtime hours a month"
+        <input
+          inputmode="decimal"
+          aria-label="Most overtime hours a month"
+          aria-describedby="month-hint"
+          value={edit @monthly_overtime}
+        />
+        <small id="month-hint">"Leave it blank if there's no such limit."</small>
       </label>
     </div>
     if not @problem.is_empty() { <p class="alert danger" role="alert">{@problem}</p> }
