@@ -2,16 +2,16 @@
 h2 { font: 600 1.5rem var(--font-heading) }
 
 .week { display: grid; gap: 3px; font-size: 0.8rem; font-variant-numeric: tabular-nums }
-.lane { display: grid; grid-template-columns: 4.75rem 1fr 3.75rem; gap: 0.5rem; align-items: center }
+.lane { display: grid; grid-template-columns: 4.75rem 1fr 3.75rem; gap: 0 0.5rem; align-items: center }
 .total { text-align: end }
 .total.danger { font-weight: 700 }
 
 /* A day's waiting goes under its total, or beside it where there's room. */
-.waiting { grid-column: 1 / -1; text-align: end }
+.waiting { grid-column: 1 / -1; margin-bottom: 0.4rem; text-align: end }
 
 @media (min-width: 40rem) {
   .timed .lane { grid-template-columns: 4.75rem 1fr 3.75rem 5.75rem }
-  .waiting { grid-column: auto }
+  .waiting { grid-column: auto; margin: 0 }
 }
 
 .track { position: relative; height: 1.3rem; border-radius: 3px; background: var(--desk); line-height: 1.3rem }
