@@ -16,6 +16,13 @@ fn monthly_titles(tab: BrowserTab) -> List<Text> {
   titles(tab).filter(title => title.contains("of overtime"))
 }
 
+fn overtime_column(tab: BrowserTab) -> List<Text> {
+  tab.click(role(:tab, "Month"))
+  cells = tab.texts(css(".month td:nth-child(4)"))
+  tab.click(role(:tab, "Findings"))
+  cells
+}
+
 test "a month is over its limit, over it only if waiting counts, or not checked" {
   set_time_limit(120s)
   tab = open_export(month_end)
@@ -30,10 +37,12 @@ test "a month is over its limit, over it only if waiting counts, or not checked"
     open_finding(tab, title)
     expect table_rows(tab, ".cases", 4) == ["7|Sun 29 Nov to Mon 30 Nov|{amount}|Show rows"]
     expect tab.count(css(".source-rows samp")) == 4
+    expect overtime_column(tab) == ["6h"]
   }
 
   set_monthly_limit(tab, "")
   expect monthly_titles(tab) == [] and not tab.has_text(css(".limits"), "a month")
+  expect overtime_column(tab) == ["6h"]
 }
 
 test "each month lists its own badges, largest first, and a limit of 0 isn't blank" {

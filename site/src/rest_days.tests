@@ -29,6 +29,8 @@ test "days that begin on a rest day or holiday are reported, and so are lone pun
   expect table_rows(tab, ".source-rows", 5) == ["8|Sun 8 Nov|07:52 In|3|8,2026-11-08,07:52,"]
 
   tab.click(role(:tab, "Month"))
+  expect table_rows(tab, ".month", 6) == ["7||8h|0h|8h|0", "8||0h|0h|0h|2", "9||12h|12h|8h|1"]
+  expect tab.count(css(`.tile[style*="100%"]`)) == 2
   expect tab.texts(css(".dates .closed")) == ["8", "10"] and tab.count(css(".tile.closed")) == 3 * 2
   expect tab.attribute(css(".tile.unpaired"), "aria-label")
     == "Sun 8 Nov: no shift, rest day or holiday, unpaired punch"

@@ -50,7 +50,7 @@ test "each long day is in one of the two findings, which open onto their rows" {
 test "Month and the timeline go by the totals, and the timeline gives each day's waiting" {
   tab = open_with_bells(three_days)
   tab.click(role(:tab, "Month"))
-  expect table_rows(tab, ".month", 5) == ["7||30h 20m|30h 20m|2"]
+  expect table_rows(tab, ".month", 6) == ["7||30h 20m|6h 20m|30h 20m|2"]
   expect tab.attribute(css(".tile.over"), "aria-label") == "Tue 3 Nov: 10h 20m, over the limit"
 
   tab.click("Badge 7")

@@ -1,8 +1,10 @@
 // The whole file at a glance: a tile for each badge and date.
 import ../shifts/clock { Day, day_of }
 import ../shifts/limits { Limits }
+import ../shifts/overtime { overtime_in }
 import ../shifts/punch { Punch }
 import ../shifts/timesheet { Timesheet }
+import ../shifts/timetable { Timetable }
 import ./finding { Finding }
 
 pub data Tile {
@@ -16,6 +18,7 @@ pub data Tile {
 
 pub data BadgeMonth {
   minutes: Int = 0,
+  overtime: Int = 0,
   longest_week: Int = 0,
   findings: Int = 0,
   tiles: Map<Day, Tile> = Map(),
@@ -25,6 +28,7 @@ pub fn months_by_badge(
   sheet: Timesheet,
   findings: [Finding],
   limits: Limits,
+  timetable: Timetable,
 ) -> Map<Text, BadgeMonth> {
   var months = Map<Text, BadgeMonth>(), in_pattern = Set<Punch>()
   for found in findings {
@@ -39,6 +43,7 @@ pub fn months_by_badge(
     month.minutes += week.minutes()
     month.longest_week = max(month.longest_week, week.minutes())
     for day in week.days {
+      month.overtime += overtime_in(day.minutes, day.day(), limits, timetable)
       edit tile = month.tiles.get_or_insert(day.day(), Tile {})
       tile.has_shift = true
       tile.minutes += day.minutes

@@ -12,7 +12,7 @@ test "a tile is marked just if one of its punches is in a pattern" {
   patterns = findings.filter(found => found.kind is not :over_limit | :missing)
 
   var marked = Set<(Text, Day)>()
-  for badge, month in months_by_badge(sheet, findings, Limits {}) {
+  for badge, month in months_by_badge(sheet, findings, Limits {}, Timetable {}) {
     for day, tile in month.tiles {
       if tile.is_in_pattern { marked.add((badge, day)) }
     }

@@ -3,18 +3,21 @@ import extra/data_table { Query, column }
 import ../audit
 import ../report/month { Tile, calendar, months_by_badge }
 import ../shifts/clock { Day, day_text, format_day, length_text, week_of }
+import ../shifts/overtime { overtime_in }
 import ./badge_card { BadgeLink }
 
-data BadgeRow { badge: Text, minutes: Int, longest_week: Int, findings: Int }
+data BadgeRow { badge: Text, minutes: Int, overtime: Int, longest_week: Int, findings: Int }
 BadgeRow is fields.Fields
 
 pub view MonthGrid() {
   var query = Query { page_size: 50 }
   live days = calendar(audit.punches)
-  live months = months_by_badge(audit.sheet, audit.findings, audit.chosen_limits)
+  live months =
+    months_by_badge(audit.sheet, audit.findings, audit.chosen_limits, audit.chosen_timetable)
   live rows = @months.map((badge, it) => BadgeRow {
     badge,
     minutes: it.minutes,
+    overtime: it.overtime,
     longest_week: it.longest_week,
     findings: it.findings,
   })
@@ -23,6 +26,7 @@ pub view MonthGrid() {
     column("badge", "Badge"),
     column("days", "Days", has_data: false),
     column("minutes", "Worked", searchable: false),
+    column("overtime", "Overtime", searchable: false),
     column("longest_week", "Longest week", searchable: false),
     column("findings", "Findings", searchable: false),
   ]
@@ -62,6 +66,7 @@ pub view MonthGrid() {
             <Tiles days={@days} tiles={found.tiles}/>
           }
           "minutes" => "{length_text(row.minutes)}"
+          "overtime" => "{length_text(row.overtime)}"
           "longest_week" => <span class.danger={row.longest_week > audit.chosen_limits.week}>
             {length_text(row.longest_week)}
           </span>
@@ -95,8 +100,8 @@ view Tiles(days: List<Day>, tiles: Map<Day, Tile>) {
   <div class="strip">
     for day in days {
       tile = tiles.get(day) else Tile {}
-      overtime_percent =
-        100 * (tile.minutes - limits.regular_day) / max(1, Int(limits.daily_overtime))
+      overtime = overtime_in(tile.minutes, day, limits, audit.chosen_timetable)
+      overtime_percent = 100 * overtime / max(1, Int(limits.daily_overtime))
       <span
         class="tile"
         class.week-start={week_of(day, limits.week_start) == day}
