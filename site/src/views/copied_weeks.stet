@@ -1,6 +1,6 @@
 // Shows two matching weeks side by side, first as cards and then punch by punch.
 import fields
-import extra/data_table { column }
+import extra/data_table { Query, column }
 import ../audit
 import ../patterns/side_by_side { SideBySide }
 import ../report/card { punches_under }
@@ -69,16 +69,13 @@ view MatchingRows(pair: SideBySide) {
     column("left_line", name_of(pair.left), sortable: false),
     column("right_line", name_of(pair.right), sortable: false),
   ]
-  live table = data_table.table(@rows, row => "{row.id}", @columns, is_paged: false)
+
+  // The rows are all on one page. A list that scrolls would cut its lines, to keep them one height.
+  live table = data_table.table(@rows, row => "{row.id}", @columns, Query { page_size: @rows.size })
 
   <section class="stack source-rows">
     <h3>"Source rows, side by side"</h3>
-    <data_table.Table
-      table={@table}
-      label="Matching source rows"
-      cards={false}
-      style.max-height="70rem"
-    >
+    <data_table.Table table={@table} label="Matching source rows" cards={false}>
       view cell(row, field) {
         match field {
           "left_line" => <Quoted line={row.left_line}/>

@@ -123,3 +123,17 @@ test "a night's overlapping times are under the next morning's date" {
   expect card[4] == "Fri 6 Nov 05:00 unpaired 05:02 unpaired"
   expect tab.count(css(".paper mark")) == 2 * 4 * 2
 }
+
+test "on a phone, the rows that are side by side can be read whole" {
+  tail = each("", ",Finishing_and_packing_second_floor_gate_reader_0042")
+  rows = (week_rows("7", 2) + week_rows("8", 2)).lines().map(row => "{row}{tail}")
+  tab = open_export("Badge,Date,In,Out,Gate\n{rows.join("\n")}")
+  tab.resize(390, 800)
+  cells = tab.bounding_boxes(css(".source-rows td:has(samp)"))
+  lines = tab.bounding_boxes(css(".source-rows samp"))
+  expect lines.size == 2 * 10
+  for i, line in lines {
+    expect line.x + line.width <= min(cells[i].x + cells[i].width, 390.0)
+    expect line.y + line.height <= cells[i].y + cells[i].height
+  }
+}
