@@ -98,3 +98,14 @@ test "limits that were saved before there was a monthly one open with it blank" 
   tab.click("Set limits")
   expect tab.value("Most overtime hours a month") == ""
 }
+
+test "a badge's card fits a phone, though the month's title is long" {
+  tab = open_export(month_end)
+  set_timetable(tab)
+  set_monthly_limit(tab, "3.1")
+  tab.resize(390, 800)
+  tab.click(role(:tab, "Month"))
+  tab.click("Badge 7")
+  expect tab.has_text(css(".tags"), "of overtime in Nov 2026 only if waiting counts")
+  expect not tab.overflows_horizontally(css("dialog"))
+}

@@ -1,5 +1,6 @@
 .badge-card { width: 60rem; max-width: calc(100vw - 1rem) }
 h2 { font: 600 1.5rem var(--font-heading) }
+.tags .badge { max-width: 100%; height: auto; white-space: normal }
 
 .week { display: grid; gap: 3px; font-size: 0.8rem; font-variant-numeric: tabular-nums }
 .lane { display: grid; grid-template-columns: 4.75rem 1fr 3.75rem; gap: 0 0.5rem; align-items: center }
