@@ -1,8 +1,8 @@
 // What the findings and questions may say, tried on every kind of finding.
 import random
-import test_tabs { css, role }
+import test_tabs { BrowserTab, css, role }
 import ./helpers { november, punched, sheet, worked, worked_days }
-import ./page_helpers { open_export, open_finding, titles }
+import ./page_helpers { open_export, open_finding, set_timetable, titles }
 import ./report/downloads { questions_text }
 import ./report/examine { all_findings }
 import ./report/finding { Finding }
@@ -115,10 +115,23 @@ pub fn export_of(punches: [Punch]) -> Text {
   "Badge,Date,In,Out\n{rows.join("\n")}"
 }
 
+// Returns the tab, and how many findings it should have.
+fn open_troubled_month(has_timetable: Bool) -> (BrowserTab, Int) {
+  tab = open_export(export_of(troubled_month()))
+  if not has_timetable { return (tab, 19) }
+  tab.click("Set limits")
+  tab.type("Regular hours a day", "7")
+  tab.type("Most overtime hours a day", "3")
+  tab.type("Most overtime hours a month", "19")
+  tab.click("Apply")
+  set_timetable(tab, starts: "10:00", finishes: "", rest_day: "Sunday", holidays: "2026-11-24")
+  (tab, 25)
+}
+
 test "every kind of finding shows its rows, a question and the caution" with test_tabs {
   set_time_limit(120s)
-  tab = open_export(export_of(troubled_month()))
-  expect titles(tab).size == 19
+  (tab, findings) = open_troubled_month(each(false, true))
+  expect titles(tab).size == findings
   for title in titles(tab) {
     open_finding(tab, title)
     expect tab.texts(css("#finding-title")) == [title]
@@ -130,9 +143,9 @@ test "every kind of finding shows its rows, a question and the caution" with tes
 
 test "the questions name no badge and accuse nobody, on the page or as saved" with test_tabs {
   set_time_limit(120s)
-  tab = open_export(export_of(troubled_month()))
+  (tab, findings) = open_troubled_month(each(false, true))
   tab.click(role(:tab, "Questions"))
-  expect tab.count(css("article li")) == 19
+  expect tab.count(css("article li")) == findings
   tab.click("Save them as text")
   for text in [tab.texts(css("article")).join(" "), tab.downloads()[0].body.utf8_lossy()] {
     expect text.contains("12 lines couldn't be read in full.") and not text.contains(mark)
