@@ -37,23 +37,52 @@ for (const tab of document.querySelectorAll("[role=tab]")) {
   await pause();
   milliseconds[tab.textContent] = Date.now() - began;
 }
+
+if (location.search == "?timetable") {
+  const named = name => [...document.querySelectorAll("button, label")].find(it => it.textContent.trim() == name);
+  async function enter(field, text) {
+    field.value = text;
+    field.dispatchEvent(new InputEvent("input", { bubbles: true }));
+    await pause();
+  }
+  async function press(name) {
+    began = Date.now();
+    named(name).click();
+    await pause();
+    return Date.now() - began;
+  }
+
+  await press("Findings");
+  await press("Set limits");
+  await enter(document.querySelector("[aria-label='Most overtime hours a month']"), "20");
+  milliseconds.limits = await press("Apply");
+  await press("Set timetable");
+  await enter(document.querySelector("#start-bells"), "08:00,");
+  await enter(document.querySelector("#finish-bells"), "17:00,");
+  await press("Saturday");
+  milliseconds.timetable = await press("Apply");
+  shown.timed = { period: texts("hgroup p"), titles: texts("nav b") };
+  milliseconds.timedMonth = await press("Month");
+}
 await fetch("/", { method: "POST", body: JSON.stringify({ ...shown, milliseconds }) });
 """
 
 
 def make_month():
-    """Returns the rows and the minutes worked. The last badge's first week is the first badge's."""
-    rows, worked = [], 0
+    """Returns the rows, the minutes worked, and how many of those are before 08:00 or after 17:00.
+    The last badge's first week is the first badge's."""
+    rows, worked, waiting = [], 0, 0
     for badge in range(BADGES):
         for day in WORKING_DAYS:
             is_copy = badge == BADGES - 1 and day < 8
             rng = random.Random(f"{0 if is_copy else badge} {day}")
             times = [bell + rng.randrange(15) for bell in (465, 720, 765, 1020)]
             worked += times[1] - times[0] + times[3] - times[2]
+            waiting += 480 - times[0] + times[3] - 1020
             for time, word in zip(times, ["IN", "OUT"] * 2):
                 rows.append(f"{badge},{day:02}/11/2026,{clock(time)},{word}")
     random.Random(0).shuffle(rows)
-    return rows, worked
+    return rows, worked, waiting
 
 
 def make_forgetful_month():
@@ -105,7 +134,11 @@ def clock(time):
     return f"{time // 60:02}:{time % 60:02}"
 
 
-def show_in_browser(chromium, headings, rows):
+def length(minutes):
+    return f"{minutes // 60:,}h {minutes % 60:02}m"
+
+
+def show_in_browser(chromium, headings, rows, query=""):
     site = os.environ["SITE"]
     with open(f"{site}/index.html") as index:
         page = index.read() + '<script type="module" src="/driver.js"></script>'
@@ -121,9 +154,10 @@ def show_in_browser(chromium, headings, rows):
             super().__init__(*args, directory=site)
 
         def do_GET(self):
-            if self.path not in served:
+            path = self.path.partition("?")[0]
+            if path not in served:
                 return super().do_GET()
-            kind, body = served[self.path]
+            kind, body = served[path]
             self.send_response(200)
             self.send_header("Content-Type", kind)
             self.end_headers()
@@ -136,7 +170,7 @@ def show_in_browser(chromium, headings, rows):
     threading.Thread(target=server.serve_forever, daemon=True).start()
     with tempfile.TemporaryDirectory(ignore_cleanup_errors=True) as profile:
         flags = ["--headless", "--no-sandbox", f"--user-data-dir={profile}"]
-        address = f"http://127.0.0.1:{server.server_port}/"
+        address = f"http://127.0.0.1:{server.server_port}/{query}"
         browser = subprocess.Popen([chromium, *flags, address], stderr=subprocess.DEVNULL)
         try:
             return reports.get(timeout=180)
@@ -152,18 +186,26 @@ def main():
             skip.write("Chromium isn't installed.")
         sys.exit(0)
 
-    rows, worked = make_month()
-    shown = show_in_browser(chromium, "Badge,Date,Time,Direction", rows)
+    rows, worked, waiting = make_month()
+    shown = show_in_browser(chromium, "Badge,Date,Time,Direction", rows, "?timetable")
     print(shown)
     assert shown["ledger"] == [f"{len(rows):,}", f"2 × {len(rows) // 2:,}", "0"]
-    assert shown["period"][0].endswith(f"2,000 badges · {worked // 60:,}h {worked % 60:02}m worked")
+    assert shown["period"][0].endswith(f"2,000 badges · {length(worked)} worked")
     assert shown["titles"] == ["2 badges share the week of 2 Nov"]
+
+    # With Saturday as a rest day, everyone has four whole days of overtime.
+    assert shown["timed"]["period"][0].endswith(f" {length(worked - waiting)} worked · {length(waiting)} waiting")
+    assert shown["timed"]["titles"] == [
+        "2 badges share the week of 2 Nov",
+        f"{BADGES:,} badges over 20h of overtime in Nov 2026",
+        f"{4 * BADGES:,} working days on a rest day or holiday",
+    ]
 
     rows, shifts, lone = make_forgetful_month()
     shown = show_in_browser(chromium, "Badge,Date,In,Out", rows)
     print(shown)
     assert shown["ledger"] == [f"{2 * len(shifts) + lone:,}", f"2 × {len(shifts):,}", f"{lone:,}"]
-    assert shown["period"][0].endswith(f" {sum(shifts) // 60:,}h {sum(shifts) % 60:02}m worked")
+    assert shown["period"][0].endswith(f" {length(sum(shifts))} worked")
     assert shown["titles"] == [f"{lone:,} punches with no partner"]
 
     rows, overtime = make_overtime_month()
@@ -176,7 +218,7 @@ def main():
     shown = show_in_browser(chromium, "Badge,Date,In,Out,OT In,OT Out", rows)
     print(shown)
     assert shown["ledger"] == [f"{4 * len(rows):,}", f"2 × {len(rows):,}", f"{2 * len(rows):,}"]
-    assert shown["period"][0].endswith(f" {worked // 60:,}h {worked % 60:02}m worked")
+    assert shown["period"][0].endswith(f" {length(worked)} worked")
     assert f"{len(rows):,} working days over 10h" in shown["titles"]
     assert not any("no partner" in title for title in shown["titles"])
 
