@@ -9,9 +9,17 @@ import ./finding { Finding, caution }
 pub const no_questions = "There are no questions on this sheet."
 
 // These lines head the questions, on paper and in the download.
-pub fn preamble(file_name: Str, limits: Limits, timetable: Timetable, caveats: [Text]) -> List<Text> {
+pub fn preamble(
+  file_name: Str,
+  limits: Limits,
+  timetable: Timetable,
+  caveats: [Text],
+) -> List<Text> {
   var lines: List<Text> = ["About {file_name}, checked against {limits.summary()}."]
-  if timetable.is_set() { lines.push("The factory's timetable: {timetable.summary()}.") }
+  if timetable.is_set() {
+    lines.push("The factory's timetable: {timetable.summary()}.")
+  }
+
   lines + ["{caution}"] + caveats
 }
 

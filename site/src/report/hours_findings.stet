@@ -100,7 +100,9 @@ fn weeks_long_by_waiting(sheet: Timesheet, limits: Limits) -> List<Finding> {
 fn long_months(sheet: Timesheet, limits: Limits, timetable: Timetable) -> List<Finding> {
   limit = limits.monthly_overtime else return []
   found = overtime.long_months(sheet.days, limits, timetable)
-  groups = found.sorted_by(it => (it.month, it.is_by_waiting)).chunks_by(it => (it.month, it.is_by_waiting))
+  groups = found
+    .sorted_by(it => (it.month, it.is_by_waiting))
+    .chunks_by(it => (it.month, it.is_by_waiting))
   groups.flat_map(group => long_month(group, limit, limits))
 }
 
@@ -109,9 +111,15 @@ fn long_month(group: [overtime.LongMonth], limit: Int, limits: Limits) -> List<F
   cases = cases_of(group.map(it => it.breach), length_text)
   (month, most) = (format_day(group[0].month, "%b %Y"), cases[0].amount_text)
   id = "long-month-{group[0].month}"
-  title = "{cases.size.with_noun("badge", "badges")} over {length_text(limit)} of overtime in {month}"
+  title =
+    "{cases.size.with_noun("badge", "badges")} over {length_text(limit)} of overtime in {month}"
   if group[0].is_by_waiting {
-    return only_with_waiting(id, title, "The most overtime was {most}, with waiting left in.", cases)
+    return only_with_waiting(
+      id,
+      title,
+      "The most overtime was {most}, with waiting left in.",
+      cases,
+    )
   }
 
   [

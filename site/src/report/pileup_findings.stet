@@ -81,7 +81,8 @@ fn pile_from(start: Start, line: Line, limit: Int, sheet: Timesheet) -> List<Fin
 // These lengths aren't the totals that the rest of the page shows, so the finding has to say so.
 fn waiting_note(start: Start, days: [Workday]) -> Str {
   match start {
-    :bell => " Waiting before a start bell is taken off, and waiting after a finish bell is left in."
+    :bell =>
+      " Waiting before a start bell is taken off, and waiting after a finish bell is left in."
     :punch if days.any(day => day.waiting.minutes() > 0) => " Waiting is left in."
     :punch => ""
   }

@@ -106,7 +106,8 @@ pub fn lone_punches_when_closed(unpaired: [Unpaired], timetable: Timetable) -> L
 
   unpaired
     .filter(lone => {
-      timetable.is_closed_on(day_of(lone.punch.at)) and lone.reason is not :double_tap | :overlapping
+      timetable.is_closed_on(day_of(lone.punch.at))
+        and lone.reason is not :double_tap | :overlapping
     })
     .map(lone => lone.punch)
 }

@@ -8,7 +8,8 @@ import ../report/downloads { evidence_csv, no_questions, questions_text }
 // `left_out` has the ids of the findings that the auditor doesn't want to ask about.
 pub view Questions(file: Source, edit left_out: Set<Text>) {
   live chosen = audit.findings.filter(found => not @left_out.has(found.id))
-  live preamble = downloads.preamble(file.name, audit.chosen_limits, audit.chosen_timetable, audit.warnings)
+  live preamble =
+    downloads.preamble(file.name, audit.chosen_limits, audit.chosen_timetable, audit.warnings)
 
   fn choose(id: Str, is_chosen: Bool) {
     if is_chosen { _ = @left_out.swap_remove(id) } else { @left_out.add(id) }
