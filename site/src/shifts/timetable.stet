@@ -51,6 +51,20 @@ pub fn Waiting.minutes(self) -> Int { Int(@before) + @after }
 // `shifts` are one working day's, in order.
 pub fn Timetable.waiting_in(self, shifts: [Shift]) -> Waiting {
   require shifts.size > 0
+  spec to_start = @wait_to_start(shifts[0])
+  spec after_finish = @wait_after_finish(shifts[shifts.size - 1])
+  claim result.before == to_start
+
+  // If the two waits meet in one shift, then all of that shift is waiting, and no more.
+  claim result.before + result.after
+    == if shifts.size == 1 {
+      min(to_start + after_finish, shifts[0].minutes())
+    } else {
+      to_start + after_finish
+    }
+
+  // Nobody waits for longer than they're on the clock.
+  claim result.before + result.after <= shifts.sum(shift => shift.minutes())
 
   (first, last) = (shifts[0], shifts[shifts.size - 1])
   before = @wait_to_start(first)
@@ -64,11 +78,20 @@ pub fn Timetable.waiting_in(self, shifts: [Shift]) -> Waiting {
 }
 
 fn Timetable.wait_to_start(self, shift: Shift) -> Grace {
+  claim is_wait_for_bell(result, @grace, shift, gap => rings(@start_bells, shift.arrival.at + gap))
+
   gaps = @start_bells.map(bell => (bell - shift.arrival.at).floor_mod(minutes_a_day))
   @nearest_within(shift, gaps)
 }
 
 fn Timetable.wait_after_finish(self, shift: Shift) -> Grace {
+  claim is_wait_for_bell(
+    result,
+    @grace,
+    shift,
+    gap => rings(@finish_bells, shift.departure.at - gap),
+  )
+
   gaps = @finish_bells.map(bell => (shift.departure.at - bell).floor_mod(minutes_a_day))
   @nearest_within(shift, gaps)
 }
@@ -77,4 +100,16 @@ fn Timetable.wait_after_finish(self, shift: Shift) -> Grace {
 fn Timetable.nearest_within(self, shift: Shift, gaps: [Int]) -> Grace {
   nearest = gaps.min() else return 0
   if nearest <= min(@grace, shift.minutes()) { nearest } else { 0 }
+}
+
+spec fn rings(bells: [Bell], at: Int) -> Bool {
+  any bell in bells { at % 1440 == bell }
+}
+
+// The wait reaches the nearest bell that's within both the grace and the shift. It's 0 if none is.
+spec fn is_wait_for_bell(wait: Int, grace: Int, shift: Shift, has_bell: fn(Int) -> Bool) -> Bool {
+  furthest = min(grace, shift.departure.at - shift.arrival.at)
+  (wait == 0 or wait <= furthest and has_bell(wait)) and every gap in 0..=furthest {
+    if has_bell(gap) { wait <= gap and has_bell(wait) }
+  }
 }

@@ -50,6 +50,7 @@ pub fn workdays(shifts: [Shift], meal_break: u16, timetable: Timetable) -> List<
 
   // Every shift is in exactly one working day.
   claim identical(result.flat_map(day => day.shifts), shifts)
+  claim identical(result.map(day => day.shifts), shifts_by_day(shifts))
 
   // Nobody is said to have worked longer than they were on the clock.
   claim every day in result { day.minutes <= day.shifts.sum(shift => shift.minutes()) }
@@ -57,18 +58,51 @@ pub fn workdays(shifts: [Shift], meal_break: u16, timetable: Timetable) -> List<
   // No time is taken from them but the meal break and their waiting.
   claim every day in result {
     on_the_clock = day.shifts.sum(shift => shift.minutes())
-    on_the_clock - meal_break <= day.minutes + day.waiting.before + day.waiting.after <= on_the_clock
+    on_the_clock - meal_break
+      <= day.minutes + day.waiting.before + day.waiting.after
+      <= on_the_clock
   }
 
-  groups = runs(shifts, is_same_workday)
+  // The meal is worked out first, from the shifts alone, and then the waiting comes off.
+  claim every day in result {
+    day.minutes + day.waiting.before + day.waiting.after == less_meal(day.shifts, meal_break)
+  }
+
+  claim every day in result { day.waiting == timetable.waiting_in(day.shifts) }
+
+  // With any meal that the auditor can set, no timetable takes off more than there is.
+  claim every day in result { meal_break > 180 or day.minutes >= 0 }
+
+  groups = shifts_by_day(shifts)
   proof runs_keep_order(groups, ends_before)
-  prove every group in groups {
-    every i in 0..group.size { group[i].arrival.badge == group[0].arrival.badge }
-  }
-
   days = groups.map(group => workday(group, meal_break, timetable))
   proof flat_map_same(days, day => day.shifts, groups, group => group)
   days
+}
+
+// A timetable has no say in which shifts make a day, or in how much of the meal comes off.
+pub proof fn same_days(shifts: [Shift], meal_break: u16, given: Timetable) {
+  require is_ordered(shifts, ends_before)
+
+  spec plain = workdays(shifts, meal_break, Timetable {})
+  spec timed = workdays(shifts, meal_break, given)
+  claim timed.size == plain.size
+  claim every i in 0..plain.size {
+    timed[i].shifts == plain[i].shifts
+      and timed[i].minutes + timed[i].waiting.before + timed[i].waiting.after == plain[i].minutes
+  }
+
+  prove identical(timed.map(day => day.shifts), plain.map(day => day.shifts))
+  prove every i in 0..plain.size { identical(timed[i].shifts, plain[i].shifts) }
+}
+
+fn shifts_by_day(shifts: [Shift]) -> List<List<Shift>> {
+  claim identical(result.flat_map(group => group), shifts)
+  claim every group in result {
+    group.size > 0 and every i in 0..group.size { group[i].arrival.badge == group[0].arrival.badge }
+  }
+
+  runs(shifts, is_same_workday)
 }
 
 fn is_same_workday(earlier: [Shift], shift: Shift) -> Bool {
@@ -83,6 +117,19 @@ fn workday(shifts: [Shift], meal_break: u16, timetable: Timetable) -> Workday {
   proved require is_ordered(shifts, ends_before)
   proved require every shift in shifts { shift.arrival.badge == shifts[0].arrival.badge }
 
+  waiting = timetable.waiting_in(shifts)
+  Workday {
+    badge: shifts[0].arrival.badge,
+    start: shifts[0].arrival.at,
+    end: shifts[shifts.size - 1].departure.at,
+    minutes: less_meal(shifts, meal_break) - waiting.minutes(),
+    waiting,
+    shifts,
+  }
+}
+
+// Returns one working day's time on the clock, less any part of the meal that wasn't punched.
+fn less_meal(shifts: [Shift], meal_break: u16) -> Int {
   (start, end) = (shifts[0].arrival.at, shifts[shifts.size - 1].departure.at)
   on_the_clock = shifts.sum(shift => shift.minutes())
   punched_breaks = max(0, end - start - on_the_clock)
@@ -92,15 +139,7 @@ fn workday(shifts: [Shift], meal_break: u16, timetable: Timetable) -> Workday {
     0
   }
 
-  waiting = timetable.waiting_in(shifts)
-  Workday {
-    badge: shifts[0].arrival.badge,
-    start,
-    end,
-    minutes: on_the_clock - unpunched_break - waiting.minutes(),
-    waiting,
-    shifts,
-  }
+  on_the_clock - unpunched_break
 }
 
 // One badge's working days in the week that begins on `start`.

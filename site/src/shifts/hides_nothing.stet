@@ -1,0 +1,47 @@
+// The timetable is only the factory's word. These compare any file's hours with it and without it.
+import ./breaches {
+  days_long_by_waiting, long_days, long_weeks, total_and_waiting, weeks_long_by_waiting,
+}
+import ./limits { Limits }
+import ./punch { Punch }
+import ./timesheet { rebuild }
+import ./timetable { Timetable }
+import ./workdays { Week }
+
+pub proof fn only_moves_time_to_waiting(punches: [Punch], limits: Limits, given: Timetable) {
+  spec plain = rebuild(punches, limits, Timetable {})
+  spec timed = rebuild(punches, limits, given)
+  claim timed.pairing == plain.pairing
+  claim every day in plain.days { day.waiting.before == 0 and day.waiting.after == 0 }
+  claim timed.days.size == plain.days.size
+  claim every i in 0..plain.days.size {
+    timed.days[i].shifts == plain.days[i].shifts
+      and total_and_waiting(timed.days[i]) == plain.days[i].minutes
+  }
+
+  workdays.same_days(plain.pairing.shifts, limits.meal_break, given)
+}
+
+pub proof fn hides_no_long_day(punches: [Punch], limits: Limits, given: Timetable) {
+  spec plain = rebuild(punches, limits, Timetable {}).days
+  spec timed = rebuild(punches, limits, given).days
+  claim timed.size == plain.size and every i in 0..plain.size {
+    if plain[i].minutes > limits.regular_day + limits.daily_overtime {
+      long_days(timed, limits).any(breach => breach.days == [timed[i]])
+        != days_long_by_waiting(timed, limits).any(breach => breach.days == [timed[i]])
+    }
+  }
+
+  only_moves_time_to_waiting(punches, limits, given)
+}
+
+// A day's total and waiting are its total without a timetable, so `untimed` is the week's.
+pub proof fn hides_no_long_week(weeks: [Week], limits: Limits) {
+  claim every week in weeks {
+    untimed = week.days.sum(total_and_waiting)
+    if untimed > limits.week {
+      long_weeks(weeks, limits).any(breach => breach.days == week.days)
+        != weeks_long_by_waiting(weeks, limits).any(breach => breach.days == week.days)
+    }
+  }
+}
