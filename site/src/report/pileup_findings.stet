@@ -1,6 +1,7 @@
 // Puts pile-ups into words. "The overtime limit" may be where overtime begins or where it has to
 // end, so both are checked, and so is the weekly limit.
-import ../patterns/pileups { pile_ratio, pileup, smallest_pile }
+import ../patterns/pileups { Pileup, pile_ratio, pileup, smallest_pile }
+import ../shifts/breaches { total_and_waiting }
 import ../shifts/clock { length_text }
 import ../shifts/limits { Limits }
 import ../shifts/timesheet { Timesheet }
@@ -28,7 +29,11 @@ fn Start.length_of(self, day: Workday) -> Int {
   }
 }
 
-fn Start.total_of(self, days: [Workday]) -> Int { days.sum(day => @length_of(day)) }
+fn Start.total_of(self, days: [Workday]) -> Int {
+  claim if self == :punch { result == days.sum(total_and_waiting) }
+
+  days.sum(day => @length_of(day))
+}
 
 pub fn pileup_findings(sheet: Timesheet, limits: Limits) -> List<Finding> {
   var found = pile_below(:daily_limit, limits.day(), sheet)
@@ -39,21 +44,46 @@ pub fn pileup_findings(sheet: Timesheet, limits: Limits) -> List<Finding> {
   found + pile_below(:weekly_limit, limits.week, sheet)
 }
 
-// The first look leaves waiting in, so that no timetable can hide a pile.
-fn pile_below(line: Line, limit: Int, sheet: Timesheet) -> List<Finding> {
-  found = pile_from(:punch, line, limit, sheet)
-  if found.is_empty() { pile_from(:bell, line, limit, sheet) } else { found }
-}
+fn lengths_from(start: Start, line: Line, sheet: Timesheet) -> List<Int> {
+  claim if start == :punch { result == untimed_lengths(line, sheet) }
 
-fn pile_from(start: Start, line: Line, limit: Int, sheet: Timesheet) -> List<Finding> {
-  is_weekly = line == :weekly_limit
-  lengths = if is_weekly {
+  if line == :weekly_limit {
     sheet.weeks.map(week => start.total_of(week.days))
   } else {
     sheet.days.map(day => start.length_of(day))
   }
+}
 
-  pile = pileup(lengths, limit, line.window) else return []
+fn find_pile(line: Line, limit: Int, sheet: Timesheet) -> (Start, Pileup)? {
+  // The first look leaves waiting in, so that no timetable can hide a pile.
+  claim is_piled(untimed_lengths(line, sheet), limit, line.window) == (result is some((:punch, _)))
+
+  if pileup(lengths_from(:punch, line, sheet), limit, line.window) is some(pile) {
+    return (:punch, pile)
+  }
+
+  (:bell, try pileup(lengths_from(:bell, line, sheet), limit, line.window))
+}
+
+spec fn untimed_lengths(line: Line, sheet: Timesheet) -> [Int] {
+  if line == :weekly_limit {
+    sheet.weeks.map(week => week.days.sum(total_and_waiting))
+  } else {
+    sheet.days.map(total_and_waiting)
+  }
+}
+
+spec fn is_piled(lengths: [Int], limit: Int, window: Int) -> Bool {
+  piled = lengths.count(length => limit - window < length <= limit)
+  piled >= 10
+    and piled >= 3 * lengths.count(length => limit - 2 * window < length <= limit - window)
+    and piled >= 3 * lengths.count(length => limit < length <= limit + window)
+}
+
+fn pile_below(line: Line, limit: Int, sheet: Timesheet) -> List<Finding> {
+  (start, pile) = find_pile(line, limit, sheet) else return []
+  is_weekly = line == :weekly_limit
+  lengths = lengths_from(start, line, sheet)
   days = if is_weekly {
     sheet.weeks.filter(week => pile.holds(start.total_of(week.days))).flat_map(week => week.days)
   } else {
