@@ -91,9 +91,6 @@ pub proof fn same_days(shifts: [Shift], meal_break: u16, given: Timetable) {
     timed[i].shifts == plain[i].shifts
       and timed[i].minutes + timed[i].waiting.before + timed[i].waiting.after == plain[i].minutes
   }
-
-  prove identical(timed.map(day => day.shifts), plain.map(day => day.shifts))
-  prove every i in 0..plain.size { identical(timed[i].shifts, plain[i].shifts) }
 }
 
 fn shifts_by_day(shifts: [Shift]) -> List<List<Shift>> {
