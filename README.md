@@ -1,9 +1,9 @@
 # Time Clock Export Examiner
 
 A page for an auditor who has been handed a month of a factory's clock punches. It rebuilds the
-shifts, checks the hours against her limits, and shows patterns that suggest the hours were typed
-in, copied or trimmed. Each finding opens onto the file's own lines, and suggests a question for
-management. The file stays in the browser's tab, and only the limits are saved.
+shifts, checks the hours against her limits and the factory's timetable, and shows patterns that
+suggest the hours were typed in, copied or trimmed. Each finding opens onto the file's own lines, and
+suggests a question for management. The file stays in the browser's tab, and only the limits are saved.
 
 It's written in Stet, whose pages are experimental. This one has been tried only in Chromium.
 
@@ -11,11 +11,19 @@ It's written in Stet, whose pages are experimental. This one has been tried only
 
 Each of these can mislead an auditor.
 
+- **A false timetable turns work into waiting.** If work really begins at 07:45 and the factory says
+  08:00, that quarter of an hour comes off every day, and a finish bell that's too early does the same.
+  The hours worked and the overtime are then too low, Month marks fewer days, and real breaches are
+  found "only if waiting counts". A false start bell can also make up a pile-up that's counted from the
+  bell, or keep one from being found. Work on a rest day or holiday that's left out is taken for an
+  ordinary day's, with less overtime, and no finding says so. So check the timetable with workers.
 - **A lone punch isn't a day at work.** Thirteen days in a row with no departure on the Sunday give
-  "1 punch with no partner", and no stretch without a day off. So a factory can hide rest-day work by
-  deleting one punch.
+  "1 punch with no partner", and no stretch without a day off. If Sunday is a rest day in the timetable,
+  that punch has a finding of its own, but it still adds no hours or overtime. Deleting both punches
+  leaves no trace.
 - **Pile-ups go by a day's length,** and not by the time of day. If people arrive from 07:30 to 07:59,
-  and every departure is cut to just before 18:00, no pile-up is found.
+  and every departure is cut to just before 18:00, no pile-up is found. It takes a start bell at 08:00
+  to find that one, with a grace that covers the arrivals.
 - **The warning about ignored times doesn't cover them all.** It leaves out 1730 and 17:30-22:00, so
   such overtime is lost in silence. It also leaves out a "Shift Out" column that's guessed to be In or
   out, which happens if no arrival or departure is found.
@@ -43,11 +51,12 @@ Each of these can mislead an auditor.
 1. Drop a CSV or tab-separated export on the page, or try the sample month. It may have a row for
    each punch or for each day. Save an Excel workbook as CSV first.
 2. Check the guessed columns under **File**, which shows the first three filled cells of each, and
-   choose **Set limits**. The limits that the page starts with are only examples.
+   choose **Set limits**. The limits that the page starts with are only examples. If the factory gives
+   its bells, rest days and holidays, enter them under **Set timetable**.
 3. Go through **Findings**. **Month** has a tile for each badge and date, and a badge's number
    opens its timeline. **Shifts** and **Unpaired** hold every punch between them.
 4. Print or save the **Questions**. They name no badge, since the factory knows whose each one is. With
-   no question chosen, the sheet still gives the limits and any warnings.
+   no question chosen, the sheet still gives the limits, the timetable and any warnings.
 
 ## Its rules, and what's proved
 
@@ -136,7 +145,7 @@ or a time in a question may still let the factory work out who is meant.
 **Hours.** It's proved that:
 
 - Each shift counts toward exactly one working day of its badge, and a badge's days never overlap. A
-  day's total is its time on the clock, less at most the meal break.
+  day's total is its time on the clock, less its waiting and at most the meal break.
 - Each working day counts toward exactly one week. A week begins on the auditor's weekday, and has all
   of its badge's days that began in it, and no others.
 - A day or a week is picked out exactly when its total is over the limit, and a rest between two of a
@@ -147,8 +156,9 @@ or a time in a question may still let the factory work out who is meant.
 Which shifts make a day, and how much of the meal comes off, are only tested, against a plain model
 of all these rules. The other patterns, the figures in a finding's words and all that's drawn are only
 tested, by examples. test/large_export.py puts 192,000 punches through the built page, which opens them
-in two or three seconds. It also tries a month of first and last punches, of which 2% were forgotten,
-one with overtime in ignored columns, and one whose overtime overlaps every day.
+in two or three seconds. A timetable then takes about a second to apply. The script also tries a month of
+first and last punches, of which 2% were forgotten, one with overtime in ignored columns, and one whose
+overtime overlaps every day.
 
 ## The timetable and monthly overtime
 
@@ -171,12 +181,21 @@ timetable outlasts opening another file, but not a reload, and is stated whereve
   counts toward the calendar month of its first arrival. The monthly limit, of 0 to 300 hours, may be left
   blank, and is saved with the others. Month's Overtime column is for the whole file.
 
-These must always hold:
+**No timetable changes a punch, a shift or what's unpaired, and a day's total and its waiting add up to
+its total without one.** That's proved, for any punches, limits and timetable. So is the rule on waiting
+above, and that no total goes below zero with a meal that the auditor can set.
 
-- The timetable hides nothing. Each day or week that's over its limit without it is in exactly one of that
-  limit's two findings with it, and no pile-up disappears.
-- No timetable changes a punch, a shift or what's unpaired. A day's total and its waiting add up to its
-  total without one.
+**The timetable hides no long day, long week or pile-up.** It's proved that each day that's over its limit
+without a timetable is picked out for exactly one of that limit's two findings with it. The same is proved
+of each week whose days, with their waiting, add up to more than the limit. It's also proved that wherever
+the lengths with waiting left in make a pile-up, that's the one that is found. The second look, from the
+bell, is only tested.
+
+It's proved which working days and unpaired punches are picked out on rest days and holidays. It's proved
+that a badge's month is picked out exactly when its overtime is over the limit, with or without its
+waiting, and that it has the right amount and says which. What calendar month a date is in is only tested,
+as are reading the timetable's form, Month's Overtime column, turning what's picked out into findings, and
+all that's drawn.
 
 ## Where the brief was silent
 
@@ -220,6 +239,11 @@ The rest were decided like this.
 - Shifts make one working day if they're under 3 hours apart, or under 8 and begin on the same date.
   It counts toward the date and the week in which it began. A day off is 24 hours off the clock.
 - An unpaired punch adds no hours and no working day, so the real totals may be higher.
+- A holiday is written as 2026-11-10, since 10/11/2026 could be in either month. A bell at 24:00 is 00:00.
+- With no timetable, neither the page nor the questions mention one, and nor is a blank monthly limit
+  stated. Clearing the timetable puts the grace back to 15.
+- A month's source rows are those of the days that had overtime. In a finding that ends "only if waiting
+  counts", the amounts have their waiting left in.
 - Each week that matches another is shown beside at least one of its matches, though not every pair
   is shown. Two copies that match only their original can put it in two findings.
 
@@ -240,8 +264,9 @@ limit can hide a few trimmed ones.
 In site/src, reading/ turns a file into punches, shifts/ rebuilds the hours, patterns/ searches them
 and report/ puts the results into words and charts. None of those has a var or a view. audit.stet
 holds the state, and views/ draws it. reading/meaning.stet says what a row means, for the claims on
-reading. To check it all, run `stet prove --thorough` and `stet test --thorough --scripts`.
+reading, and shifts/hides_nothing.stet compares the hours with a timetable and without. To check it all,
+run `stet prove --thorough` and `stet test --thorough --scripts`.
 
-The page uses Stet's look, data_table, uploads, icons, tabs, dialog, toasts and tooltips. It leaves
-diff_view, which marks what differs where a copied week needs what matches; code_view, which shows a
-run of lines where a finding's are scattered; and panes, since the list of findings needs no resizing.
+The page uses Stet's look, data_table, uploads, icons, tabs, dialog, toasts, tooltips and combobox.
+It leaves diff_view, which marks what differs where a copied week needs what matches; code_view, which
+shows a run of lines where a finding's are scattered; and panes, since the list of findings needs no resizing.
