@@ -22,8 +22,8 @@ Each of these can mislead an auditor.
   that punch has a finding of its own, but it still adds no hours or overtime. Deleting both punches
   leaves no trace.
 - **Pile-ups go by a day's length,** and not by the time of day. If people arrive from 07:30 to 07:59,
-  and every departure is cut to just before 18:00, no pile-up is found. It takes a start bell at 08:00
-  to find that one, with a grace that covers the arrivals.
+  and every departure is cut to just before 18:00, no pile-up is found. A start bell at 08:00 lets it be
+  found, but only among those who arrive within the grace.
 - **The warning about ignored times doesn't cover them all.** It leaves out 1730 and 17:30-22:00, so
   such overtime is lost in silence. It also leaves out a "Shift Out" column that's guessed to be In or
   out, which happens if no arrival or departure is found.
