@@ -54,7 +54,8 @@ Each of these can mislead an auditor.
    choose **Set limits**. The limits that the page starts with are only examples. If the factory gives
    its bells, rest days and holidays, enter them under **Set timetable**.
 3. Go through **Findings**. **Month** has a tile for each badge and date, and a badge's number
-   opens its timeline. **Shifts** and **Unpaired** hold every punch between them.
+   opens its timeline. **Save the days** there saves a spreadsheet to set beside the payslips. It
+   names badges, so keep it to yourself. **Shifts** and **Unpaired** hold every punch between them.
 4. Print or save the **Questions**. They name no badge, since the factory knows whose each one is. With
    no question chosen, the sheet still gives the limits, the timetable and any warnings.
 
@@ -196,6 +197,28 @@ that a badge's month is picked out exactly when its overtime is over the limit, 
 waiting, and that it has the right amount and says which. What calendar month a date is in is only tested,
 as are reading the timetable's form, Month's Overtime column, turning what's picked out into findings, and
 all that's drawn.
+
+## The saved days
+
+**Save the days** saves days.csv, whose headings are `Badge,Date,In,Out,On site,Worked,Waiting,Overtime`.
+It has a row for each badge and date with an arrival, paired or not, and the button is disabled if there's
+none. Badges come in the order that Month opens with, whatever its search, sorting or page, and each one's
+dates are in order. No cell is blank.
+
+- **A date's punches** are those of the working days that began on it, and its unpaired ones, as in the
+  timeline. A night also keeps an unpaired punch that's inside it, or that repeats its last departure
+  within 2 minutes. Overlapping times are passed over, as they are in pairing.
+- **In** is the date's first arrival, **Out** is its last punch, and **On site** is the time between them.
+- **If the last punch isn't a departure, Out is "No departure" and On site is "Unknown".** The ticket asks
+  for the last punch in every row, but a missing departure is never invented, and that rule comes first.
+  An earlier departure isn't used either, since the badge was there after it. Within the last minute, an
+  arrival comes after a departure, and a punch that's neither comes before it.
+- **Worked, Waiting and Overtime** are counted for each working day, and added up if two begin on one
+  date. An unpaired punch adds nothing to them.
+
+**Each badge's Worked and Overtime in the file add up to its figures in Month, to the minute.**
+
+**Saving changes no figure or finding, and sends nothing anywhere.**
 
 ## Where the brief was silent
 
