@@ -1,9 +1,10 @@
 // What the auditor takes away: questions to hand over, and evidence to keep.
 import csv
 import ../reading/source { Source }
-import ../shifts/clock { date_of, day_of, time_text }
+import ../shifts/clock { date_of, day_of, hours_and_minutes, time_text }
 import ../shifts/limits { Limits }
 import ../shifts/timetable { Timetable }
+import ./attendance { Attendance }
 import ./finding { Finding, caution }
 
 pub const no_questions = "There are no questions on this sheet."
@@ -45,6 +46,26 @@ pub fn evidence_csv(file: Source, findings: [Finding]) -> Text {
         punch.direction.label, "{punch.line}", file.line(punch.line),
       ])
     }
+  }
+
+  sheet.take_text()
+}
+
+// A blank would be read as something lost, so what the punches don't say is put in words.
+pub fn days_csv(rows: [Attendance]) -> Text {
+  var sheet = csv.Writer.for_people(',')
+  sheet.write_row(["Badge", "Date", "In", "Out", "On site", "Worked", "Waiting", "Overtime"])
+  for row in rows {
+    sheet.write_row([
+      row.badge,
+      "{date_of(row.date)}",
+      time_text(row.arrived),
+      row.left.map(left => time_text(left)) else "No departure",
+      row.left.map(left => hours_and_minutes(left - row.arrived)) else "Unknown",
+      hours_and_minutes(row.worked),
+      hours_and_minutes(row.waiting),
+      hours_and_minutes(row.overtime),
+    ])
   }
 
   sheet.take_text()

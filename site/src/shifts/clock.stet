@@ -54,9 +54,13 @@ pub fn length_text(minutes: Int) -> Text {
   "{(minutes / 60).with_commas()}h {(minutes % 60).zero_pad(2)}m"
 }
 
+// Returns a length of time as a spreadsheet reads it, such as 9:05.
+pub fn hours_and_minutes(minutes: Int) -> Text { "{minutes / 60}:{(minutes % 60).zero_pad(2)}" }
+
 expect day_text(week_of(20_761, :monday)) == "Mon 2 Nov"
 expect day_text(week_of(20_761, :saturday)) == "Sat 31 Oct"
 expect week_of(20_761, :wednesday) == 20_761
 expect [20_758, 20_787, 20_788].map(month_of) == [20_758, 20_758, 20_788]
 expect time_text(1440 + 425) == "07:05"
 expect [545, 600, 45].map(length_text) == ["9h 05m", "10h", "45m"]
+expect [485, 0, 1590].map(hours_and_minutes) == ["8:05", "0:00", "26:30"]

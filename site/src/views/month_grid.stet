@@ -1,6 +1,10 @@
+import browser
 import fields
+import icons { Icon }
 import extra/data_table { Query, column }
 import ../audit
+import ../report/attendance { attendance, has_attendance }
+import ../report/downloads { days_csv }
 import ../report/month { Tile, calendar, months_by_badge }
 import ../shifts/clock { Day, day_text, format_day, length_text, week_of }
 import ../shifts/overtime { overtime_in }
@@ -8,6 +12,8 @@ import ./badge_card { BadgeLink }
 
 data BadgeRow { badge: Text, minutes: Int, overtime: Int, longest_week: Int, findings: Int }
 BadgeRow is fields.Fields
+
+const opening_sort = "badge"
 
 pub view MonthGrid() {
   var query = Query { page_size: 50 }
@@ -35,11 +41,23 @@ pub view MonthGrid() {
     row => row.badge,
     @columns,
     @query,
-    default_sort: "badge",
+    default_sort: opening_sort,
     on.query: @query = value,
   )
 
+  // This one is never drawn, searched or sorted, so it keeps the order that Month opens with.
+  live as_opened = data_table.table(@rows, row => row.badge, @columns, default_sort: opening_sort)
+
   <section class="panel stack month">
+    <div class="row screen-only">
+      <button
+        disabled={not has_attendance(audit.sheet)}
+        on.click={save_days(@as_opened.matching_rows().map(row => row.badge))}
+      >
+        <Icon name={icons.sheet}/>"Save the days"
+      </button>
+      <p class="muted">"The file names badges, so keep it to yourself."</p>
+    </div>
     <div class="row">
       <data_table.Search table={@table}/>
       <span class="key end"><i class="regular"></i>"Regular hours"</span>
@@ -76,6 +94,11 @@ pub view MonthGrid() {
     </data_table.Table>
     <data_table.Footer table={@table}/>
   </section>
+}
+
+fn save_days(badges: [Text]) {
+  rows = attendance(badges, audit.sheet, audit.chosen_limits, audit.chosen_timetable)
+  Files.download(File([days_csv(rows)], "days.csv"))
 }
 
 fn is_closed(day: Day) -> Bool { audit.chosen_timetable.is_closed_on(day) }

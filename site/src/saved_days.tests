@@ -1,0 +1,139 @@
+// What "Save the days" saves, read back from the page.
+import csv
+import test_tabs { BrowserTab, css, role }
+import ./page_helpers { open_export, set_meal, set_timetable, small_export, titles }
+
+with test_tabs
+
+const two_pairs = "Badge,Date,In,Out,In,Out"
+
+fn open_month(rows: [Text], headings: Str = "Badge,Date,In,Out") -> BrowserTab {
+  tab = open_export("{headings}\n{rows.join("\n")}")
+  set_meal(tab)
+  tab.click(role(:tab, "Month"))
+  tab
+}
+
+// Returns the rows below the headings.
+fn save(tab: BrowserTab) -> List<Text> {
+  tab.click("Save the days")
+  file = tab.downloads().last() else panic("nothing was saved")
+  lines = file.body.utf8_lossy().lines()
+  expect file.name == "days.csv"
+  expect lines[0] == "Badge,Date,In,Out,On site,Worked,Waiting,Overtime"
+  lines[1..].map(line => "{line}")
+}
+
+test "a day is saved with the current limits and timetable" {
+  tab = open_month(["7,2026-11-02,07:50,19:05"])
+  expect tab.is_visible("The file names badges, so keep it to yourself.")
+  expect save(tab) == ["7,2026-11-02,07:50,19:05,11:15,10:15,0:00,2:15"]
+  set_timetable(tab, finishes: "19:00")
+  expect save(tab) == ["7,2026-11-02,07:50,19:05,11:15,10:00,0:15,2:00"]
+}
+
+test "a break counts as time on site, but not as worked" {
+  expect save(open_month(["7,2026-11-02,08:00,12:00,13:30,18:00"], headings: two_pairs))
+    == ["7,2026-11-02,08:00,18:00,10:00,8:30,0:00,0:30"]
+}
+
+test "a day with overlapping times runs from the earliest to the latest" {
+  expect save(open_month(["7,2026-11-02,08:00,17:02,17:00,21:00"], headings: two_pairs))
+    == ["7,2026-11-02,08:00,21:00,13:00,12:00,0:00,4:00"]
+}
+
+test "a night is under the date on which it began, and a rest day is all overtime" {
+  tab = open_month(["7,2026-11-07,21:00,06:00", "9,2026-11-08,08:00,12:00"])
+  set_timetable(tab, starts: "", finishes: "", rest_day: "Sunday")
+  expect save(tab) == [
+    "7,2026-11-07,21:00,06:00,9:00,8:00,0:00,0:00",
+    "9,2026-11-08,08:00,12:00,4:00,4:00,0:00,4:00",
+  ]
+}
+
+test "times that overlap after midnight make no row for the morning" {
+  expect save(open_month(["7,2026-11-02,21:00,05:02,05:00,08:00"], headings: two_pairs))
+    == ["7,2026-11-02,21:00,08:00,11:00,10:00,0:00,2:00"]
+}
+
+test "two working days that begin on one date share a row" {
+  expect save(open_month(["7,2026-11-02,01:00,06:00", "7,2026-11-02,18:00,23:30"]))
+    == ["7,2026-11-02,01:00,23:30,22:30,10:30,0:00,0:00"]
+}
+
+test "double taps give the first In and the last Out" {
+  taps = ["07:58,IN", "07:59,IN", "17:00,OUT", "17:01,OUT"].map(tap => "7,2026-11-02,{tap}")
+  expect save(open_month(taps, headings: "Badge,Date,Time,Direction"))
+    == ["7,2026-11-02,07:58,17:01,9:03,8:01,0:00,0:01"]
+}
+
+test "a missing departure is said in words, and never given a time" {
+  tab = open_month(
+    [
+      "7,2026-11-02,08:00,,,",
+      "7,2026-11-03,08:00,12:00,13:00,",
+      "7,2026-11-04,08:00,12:00,13:00,13:00",
+      "7,2026-11-05,08:00,12:00,,17:00",
+    ],
+    headings: two_pairs,
+  )
+  expect save(tab) == [
+    "7,2026-11-02,08:00,No departure,Unknown,0:00,0:00,0:00",
+    "7,2026-11-03,08:00,No departure,Unknown,4:00,0:00,0:00",
+    "7,2026-11-04,08:00,No departure,Unknown,4:00,0:00,0:00",
+    "7,2026-11-05,08:00,17:00,9:00,4:00,0:00,0:00",
+  ]
+}
+
+test "searching or sorting Month doesn't change the file" {
+  tab = open_month([
+    "10,2026-11-03,08:00,17:00", "9,2026-11-02,08:00,17:00", "10,2026-11-02,08:00,17:00",
+  ])
+  expected = ["9,2026-11-02", "10,2026-11-02", "10,2026-11-03"].map(
+    day => "{day},08:00,17:00,9:00,8:00,0:00,0:00"
+  )
+  expect save(tab) == expected
+
+  for _ in 0..2 {
+    tab.click(css("th button", text: "Worked"))
+    expect save(tab) == expected
+  }
+
+  expect tab.texts(css(".month td:first-child")) == ["10", "9"]
+  tab.type(css(".month input[type=search]"), "9")
+  expect test_tabs.becomes_true(2s, () => tab.texts(css(".month td:first-child")) == ["9"])
+  expect save(tab) == expected
+}
+
+test "badges are in Month's own order, however they're written" {
+  badges = ["b2", "10", "7", "007", "07", "B2", "a10", "A9", "é1", "e1", "1.25", "-3", "_z"]
+  tab = open_month(badges.map(badge => "{badge},2026-11-02,08:00,17:00"))
+  expect csv.rows(save(tab).join("\n"), ',').map(cells => cells[0])
+    == tab.texts(css(".month td:first-child"))
+}
+
+test "a spreadsheet can't run a badge as a formula" {
+  expect save(open_month(["=1+1,2026-11-02,08:00,17:00"]))[0].contains("'=1+1")
+}
+
+test "the button is disabled just if there's no arrival" {
+  (row, is_disabled) = each(
+    ("7,2026-02-30,08:00,17:00", true),
+    ("7,2026-11-02,,17:00", true),
+    ("7,2026-11-02,08:00,08:00", true),
+    ("7,2026-11-02,08:00,", false),
+  )
+  expect open_month([row]).is_disabled("Save the days") == is_disabled
+}
+
+test "saving changes no figure or finding, and needs no network" {
+  tab = open_export(small_export)
+  findings = titles(tab)
+  tab.click(role(:tab, "Month"))
+  before = tab.screen()
+  tab.set_network(:offline)
+  expect save(tab).size == 4
+  expect tab.screen() == before
+  tab.click(role(:tab, "Findings"))
+  expect titles(tab) == findings and findings.size == 2
+}
