@@ -62,7 +62,7 @@ fn rows_of(
 fn date_for(lone: Punch, days: [Workday]) -> Day {
   for day in days {
     departure = day.shifts[day.shifts.size - 1].departure
-    if day.start <= lone.at < day.end or lone.repeats(departure) { return day.day() }
+    if day.start <= lone.at and (lone.at < day.end or lone.repeats(departure)) { return day.day() }
   }
 
   day_of(lone.at)

@@ -44,6 +44,12 @@ test "a night keeps its double taps after midnight" {
     == [(2, at(2, 2100), at(3, 601)), (3, at(3, 2100), at(4, 600))]
 }
 
+test "a departure isn't a second tap of one that comes after it" {
+  evening = [punched("7", :arrival, 2, 100), punched("7", :departure, 2, 2359)]
+  expect times(evening + worked("7", 3, 0, 1))
+    == [(2, at(2, 100), at(2, 2359)), (3, at(3, 0), at(3, 1))]
+}
+
 test "an arrival after a night's last departure is under its own date" {
   expect times(worked("7", 2, 2100, 600) + [punched("7", :arrival, 3, 800)])
     == [(2, at(2, 2100), at(3, 600)), (3, at(3, 800), none)]
