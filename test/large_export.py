@@ -38,18 +38,19 @@ for (const tab of document.querySelectorAll("[role=tab]")) {
   milliseconds[tab.textContent] = Date.now() - began;
 }
 
+const named = name => [...document.querySelectorAll("button, label")].find(it => it.textContent.trim() == name);
+async function press(name) {
+  began = Date.now();
+  named(name).click();
+  await pause();
+  return Date.now() - began;
+}
+
 if (location.search == "?timetable") {
-  const named = name => [...document.querySelectorAll("button, label")].find(it => it.textContent.trim() == name);
   async function enter(field, text) {
     field.value = text;
     field.dispatchEvent(new InputEvent("input", { bubbles: true }));
     await pause();
-  }
-  async function press(name) {
-    began = Date.now();
-    named(name).click();
-    await pause();
-    return Date.now() - began;
   }
 
   await press("Findings");
@@ -64,7 +65,17 @@ if (location.search == "?timetable") {
   shown.timed = { period: texts("hgroup p"), titles: texts("nav b") };
   milliseconds.timedMonth = await press("Month");
 }
-await fetch("/", { method: "POST", body: JSON.stringify({ ...shown, milliseconds }) });
+
+// The days are saved from Month's second page, and the file is caught before it reaches the disk.
+await press("Month");
+document.querySelector(".month [aria-label='Next page']").click();
+await pause();
+shown.firstBadge = texts(".month td")[0];
+let file;
+URL.createObjectURL = blob => { file = blob; return "#"; };
+HTMLAnchorElement.prototype.click = () => {};
+milliseconds.save = await press("Save the days");
+await fetch("/", { method: "POST", body: JSON.stringify({ ...shown, milliseconds, days: await file.text() }) });
 """
 
 
@@ -138,7 +149,13 @@ def length(minutes):
     return f"{minutes // 60:,}h {minutes % 60:02}m"
 
 
+def total(days, column):
+    lengths = (row[column].split(":") for row in days)
+    return sum(60 * int(hours) + int(minutes) for hours, minutes in lengths)
+
+
 def show_in_browser(chromium, headings, rows, query=""):
+    """Returns what the page showed, and the rows that "Save the days" saved."""
     site = os.environ["SITE"]
     with open(f"{site}/index.html") as index:
         page = index.read() + '<script type="module" src="/driver.js"></script>'
@@ -173,7 +190,8 @@ def show_in_browser(chromium, headings, rows, query=""):
         address = f"http://127.0.0.1:{server.server_port}/{query}"
         browser = subprocess.Popen([chromium, *flags, address], stderr=subprocess.DEVNULL)
         try:
-            return reports.get(timeout=180)
+            shown = reports.get(timeout=180)
+            return shown, [line.split(",") for line in shown.pop("days").splitlines()[1:]]
         finally:
             browser.terminate()
             browser.wait()
@@ -187,7 +205,7 @@ def main():
         sys.exit(0)
 
     rows, worked, waiting = make_month()
-    shown = show_in_browser(chromium, "Badge,Date,Time,Direction", rows, "?timetable")
+    shown, days = show_in_browser(chromium, "Badge,Date,Time,Direction", rows, "?timetable")
     print(shown)
     assert shown["ledger"] == [f"{len(rows):,}", f"2 × {len(rows) // 2:,}", "0"]
     assert shown["period"][0].endswith(f"2,000 badges · {length(worked)} worked")
@@ -201,26 +219,34 @@ def main():
         f"{4 * BADGES:,} working days on a rest day or holiday",
     ]
 
+    assert shown["firstBadge"] == "50"
+    assert [row[:2] for row in days] == [
+        [f"{badge}", f"2026-11-{day:02}"] for badge in range(BADGES) for day in WORKING_DAYS
+    ]
+    assert (total(days, 5), total(days, 6)) == (worked - waiting, waiting)
+
     rows, shifts, lone = make_forgetful_month()
-    shown = show_in_browser(chromium, "Badge,Date,In,Out", rows)
+    shown, days = show_in_browser(chromium, "Badge,Date,In,Out", rows)
     print(shown)
     assert shown["ledger"] == [f"{2 * len(shifts) + lone:,}", f"2 × {len(shifts):,}", f"{lone:,}"]
     assert shown["period"][0].endswith(f" {length(sum(shifts))} worked")
     assert shown["titles"] == [f"{lone:,} punches with no partner"]
+    assert (len(days), total(days, 4), total(days, 5)) == (len(shifts), sum(shifts), sum(shifts))
 
     rows, overtime = make_overtime_month()
-    shown = show_in_browser(chromium, "Badge,Date,In,Out,OT Start,OT End", rows)
+    shown, days = show_in_browser(chromium, "Badge,Date,In,Out,OT Start,OT End", rows)
     print(shown)
     assert shown["ledger"] == [f"{2 * len(rows):,}", f"2 × {len(rows):,}", "0"]
     assert shown["warnings"] == [f"2 ignored columns hold {overtime:,} times that weren't read."]
 
     rows, worked = make_overlapping_month()
-    shown = show_in_browser(chromium, "Badge,Date,In,Out,OT In,OT Out", rows)
+    shown, days = show_in_browser(chromium, "Badge,Date,In,Out,OT In,OT Out", rows)
     print(shown)
     assert shown["ledger"] == [f"{4 * len(rows):,}", f"2 × {len(rows):,}", f"{2 * len(rows):,}"]
     assert shown["period"][0].endswith(f" {length(worked)} worked")
     assert f"{len(rows):,} working days over 10h" in shown["titles"]
     assert not any("no partner" in title for title in shown["titles"])
+    assert [total(days, column) for column in (4, 5, 7)] == [worked, worked, worked - 480 * len(rows)]
 
 
 main()
