@@ -1,11 +1,12 @@
 import ../helpers { at, november, punched, worked }
+import ../shifts/clock { Minute }
 
 // Returns each of badge 7's rows as its day of November, its In and its Out.
 fn times(punches: [Punch]) -> List<(Int, Minute, Minute?)> {
   sheet = helpers.sheet(punches)
   rows = attendance(["7"], sheet, Limits {}, Timetable {})
   expect has_attendance(sheet) == not rows.is_empty()
-  rows.map(row => (row.date - november(0), row.arrived, row.left))
+  rows.map(row => (row.date - november(0), row.arrival.at, row.departure?.at))
 }
 
 test "an arrival with no departure has a row, and no time for leaving" {

@@ -59,9 +59,9 @@ pub fn days_csv(rows: [Attendance]) -> Text {
     sheet.write_row([
       row.badge,
       "{date_of(row.date)}",
-      time_text(row.arrived),
-      row.left.map(left => time_text(left)) else "No departure",
-      row.left.map(left => hours_and_minutes(left - row.arrived)) else "Unknown",
+      time_text(row.arrival.at),
+      row.departure.map(last => time_text(last.at)) else "No departure",
+      row.departure.map(last => hours_and_minutes(last.at - row.arrival.at)) else "Unknown",
       hours_and_minutes(row.worked),
       hours_and_minutes(row.waiting),
       hours_and_minutes(row.overtime),

@@ -87,7 +87,7 @@ spec fn is_over(days: [Workday], most: Int, limits: Limits, timetable: Timetable
     or days.sum(day => overtime_of(day, total_and_waiting(day), limits, timetable)) > most
 }
 
-spec fn overtime_of(day: Workday, total: Int, limits: Limits, timetable: Timetable) -> Int {
+pub spec fn overtime_of(day: Workday, total: Int, limits: Limits, timetable: Timetable) -> Int {
   regular = if timetable.is_closed_on(day.start / 1440) { 0 } else { limits.regular_day }
   if total > regular { total - regular } else { 0 }
 }

@@ -96,7 +96,8 @@ pub view MonthGrid() {
   </section>
 }
 
-fn save_days(badges: [Text]) {
+// The compiler refuses any other effect here, such as sending something.
+fn save_days(badges: [Text]) uses Files.download {
   rows = attendance(badges, audit.sheet, audit.chosen_limits, audit.chosen_timetable)
   Files.download(File([days_csv(rows)], "days.csv"))
 }
