@@ -43,6 +43,12 @@ Each of these can mislead an auditor.
 - **AM or PM has to be in the time's own cell.** With those in columns of their own, 8:00 AM to 10:00 PM
   is 2h, and without them `7:30,3:15` is 19h 45m. There's a warning only if every punch is read as a time
   from 01:00 to 12:59, so one that isn't takes it away, and a file of real mornings has it too.
+- **In the saved days, an unpaired punch after a night's last departure is under its own date,** as in
+  the timeline. So the night `21:00,01:00,01:30,` is saved with Out at 01:00, and 01:30 is the next date's
+  In. If another night follows, that row's On site runs from 01:30 to that night's end.
+- **The saved days don't give the limits, the timetable or the warnings,** or say that alternation was
+  assumed. Badges are saved as they're written, so a spreadsheet may turn 007 into 7, or garble letters
+  outside ASCII, unless the file is imported as UTF-8 text.
 
 ## Using it
 
@@ -216,9 +222,20 @@ dates are in order. No cell is blank.
 - **Worked, Waiting and Overtime** are counted for each working day, and added up if two begin on one
   date. An unpaired punch adds nothing to them.
 
-**Each badge's Worked and Overtime in the file add up to its figures in Month, to the minute.**
+**Each badge's Worked and Overtime in the file add up to its figures in Month, to the minute.** That's
+proved of the rows' minutes, for any punches, limits and timetable, and each badge that's asked for once.
 
-**Saving changes no figure or finding, and sends nothing anywhere.**
+**No row invents a departure.** It's proved that In is one of the badge's own arrivals, and that any Out is
+one of its own departures, later than In. Given a date's punches, it's proved that a time is chosen for Out
+exactly when the last is a departure, and that it's that one's.
+
+Which unpaired punches belong to a date, that In is the first arrival, Waiting, On site and how the cells
+are written are only tested, against a plain model that copies out the timelines. That the page asks for
+every badge in Month's order, and when the button is disabled, are only tested too. test/large_export.py
+saves 48,000 rows in well under a second.
+
+**Saving changes no figure or finding, and sends nothing anywhere.** The compiler checks that the function
+that saves reaches nothing outside the page but the download. That no figure or finding changes is only tested.
 
 ## Where the brief was silent
 
@@ -287,7 +304,8 @@ limit can hide a few trimmed ones.
 In site/src, reading/ turns a file into punches, shifts/ rebuilds the hours, patterns/ searches them
 and report/ puts the results into words and charts. None of those has a var or a view. audit.stet
 holds the state, and views/ draws it. reading/meaning.stet says what a row means, for the claims on
-reading, and shifts/hides_nothing.stet compares the hours with a timetable and without. To check it all,
+reading, shifts/hides_nothing.stet compares the hours with a timetable and without, and
+report/adds_up.stet compares the saved days with Month. To check it all,
 run `stet prove --thorough` and `stet test --thorough --scripts`.
 
 The page uses Stet's look, data_table, uploads, icons, tabs, dialog, toasts, tooltips and combobox.
