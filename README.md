@@ -67,24 +67,32 @@ Each of these can mislead an auditor.
 
 ## Its rules, and what's proved
 
+The proofs cover the page's steps one at a time, such as reading a row or picking out the days that are
+over a limit. For every rule here and in the next two sections, these parts are only tested:
+
+- guessing the columns and the order of dates, splitting lines into cells, and reading a date or a time;
+- handing each step the last one's answer, and the auditor's own limits and timetable;
+- turning what's picked out into findings and warnings, with their words and figures;
+- all that's drawn, printed or written to a file.
+
+REVIEWS.md has the bugs that are known.
+
 **Every punch is used in exactly one shift, or listed as unpaired.** Each step of that is proved:
 
 - *Reading.* Each line below the headings is blank, gives a punch, or is listed as unread. In a row
-  with a badge, each time that can be read gives one punch, apart from the joining described below.
-  The punch has its row's badge and line, and its cell's date, time and direction, and there are no
-  other punches. A line with a filled time that gives no punch, or a filled cell beyond the last
-  column, is listed as unread. A cell counts as empty if it has only dashes, colons and spaces. A line
-  above the headings is listed as unread if it has a time in a column of punches, even if it's a title,
-  unless it has a stray quote.
+  with a badge, each time that can be read gives one punch, with the row's badge and line and the cell's
+  date, time and direction. There are no other punches. The same time in and out gives just one (see below).
+- *Unread lines.* A line is listed if it has a filled time that gives no punch, or a filled cell beyond
+  the last column. So is a line above the headings with a time in a column of punches, unless it has a
+  stray quote. A cell of only dashes, colons and spaces counts as empty. That isn't yet true of a badge:
+  rows whose badge is "-" are taken for one worker's.
 - *Alternation* drops and repeats no punch, and changes nothing but a direction that wasn't stated.
 - *Pairing* puts each punch at one end of one shift, or on the unpaired list.
 
-Guessing the columns and the order of dates, splitting the file into lines and cells, and what date or
-time a cell's text means are only tested. It's proved that a time goes to the next morning by the rule
-below. That the rule gives the true date is only tested, on days of under 24 hours in eight layouts. It
-can be a day out if a row begins with a departure that was past midnight, or over 12 hours after another
-of its times. That the page passes the punches from each step to the next, and how it lists them, are
-only tested too.
+**It isn't proved that a punch has its true date,** only that it goes to the next morning by the rule under
+"Where the brief was silent". That rule is tested on days of under 24 hours, in eight layouts. It can be a
+day out for a shift of 24 hours or more, for overtime or a second break that's written out of order, and
+in a row that begins with a departure.
 
 **Times in an ignored column are counted in a warning, and add no hours until the auditor sets their
 columns.** A file can't always say whether they're punches, totals or a timetable. A cell below the
@@ -93,22 +101,21 @@ warning is on the page, and on the printed and saved questions. Under **File**, 
 its count, and stands out until she marks it "These times aren't punches", which takes it out of the
 warning. She can undo that, and changing the column's role or opening a file clears it.
 
-It's proved that each ignored column's count is exactly the number of such cells, and that if any
-unmarked column has a count, there's a warning for just those columns and their total. What time a
-cell means, the warning's words, that the page passes the counts on and shows them, and when a mark is
-cleared are only tested. So is the rule that the warning and the marks change no punch, shift or
-finding, none of which is worked out from them.
+It's proved that each ignored column's count is right, and that the warning counts just the unmarked
+columns that have times, and their total. When a mark is cleared is only tested. So is the rule that the
+warning and the marks change no punch, shift or finding.
 
-**A file that may have 12-hour times has a warning,** wherever the others are. It's proved that this
-is among the warnings exactly when there are punches, and all are from 01:00 to 12:59. That it's shown,
-and changes no figure, is only tested.
+**A file that may have 12-hour times has a warning.** It's proved that this warning is given exactly when
+there are punches, and all are from 01:00 to 12:59. That it changes no figure is only tested.
 
 **A missing departure is never invented.** It's proved that a row gives no more punches than it has
-filled time cells, and that both ends of a shift are among the punches given: an arrival and a later
-departure of one badge, with none of that badge's punches in the minutes between, except for
-overlapping times. No two of a badge's shifts share a minute. That no real shift is missed is proved
-for punches that are next to each other once sorted, leaving out overlapping times, and tested as a
-whole against a plain model.
+filled times, and that every shift runs from a real arrival to a later real departure of the same badge.
+None of that badge's punches lies between them, except for overlapping times, and no two of its shifts overlap.
+
+**That no real shift is missed is only tested,** against a plain model. A claim does say so, but it uses the
+code's own rule for which two punches can be paired, and would share a mistake in it. The reason that's
+given for an unpaired punch is only tested too, apart from "Overlapping times". That matters because a
+double tap is left out of the findings about unpaired punches.
 
 **Where a row's pairs overlap, only their earliest arrival and latest departure go on to be paired.**
 A pair is an arrival with a later departure in the row's next column of punches. On a tie the leftmost
@@ -116,10 +123,10 @@ is used, and pairs that just touch don't overlap. So `08:00,17:02,17:00,21:00` i
 other punches are listed as "Overlapping times", each with its direction. Like double taps, they don't
 count among the punches with no partner.
 
-It's proved that reading marks a punch as overlapping exactly when it's in a pair, and lies inside
-another pair of its row or repeats the same end of one on its left. It's also proved that pairing lists
-just the marked punches as "Overlapping times". That what's left is the earliest arrival and the latest
-departure, and that a row of nothing but pairs loses none of their time, are only tested, on drawn rows.
+It's proved that a punch is listed as "Overlapping times" exactly when it's one end of a pair, and either
+lies inside another pair in its row or repeats the same end of a pair on its left. That what's left is the
+earliest arrival and the latest departure, and that a row of nothing but pairs loses none of their time,
+are only tested.
 
 **A time that a row gives as both an arrival and its departure never begins or ends a shift.** In a
 row for a day, an arrival and the departure that follows it, on the same date and minute, are one
@@ -132,12 +139,13 @@ to punches that have none, and that a joined punch can't be an end of a shift.
 evidence holds four or more different working days from each of two different weeks, whose shifts
 match one for one, on the same weekday and minute, and that it leaves out no day that matches. That a
 finding about copying has such evidence is checked whenever one is made. The search for copies is
-only tested, against a plain search of every pair of weeks. The drawing of them is only tested.
+only tested, against a plain search of every pair of weeks. Nothing proves that a match is more than
+chance. In a large or punctual factory where one weekday has its own hours, such as a half day on
+Saturday, chance matches are often reported.
 
 **A copied week's cards leave out no unpaired punch on the dates that they show.** Such a punch doesn't
-stop two days from matching. It's proved that the list for a card's date has each of that badge's
-unpaired punches on that date, marked as unpaired, and that it highlights only the paired punches of
-matching days. That the page asks for all seven dates, and draws those lists, is only tested.
+stop two days from matching. It's proved that the list for a card's date has all of that badge's unpaired
+punches on that date, marked as unpaired, and that only the paired punches of matching days are highlighted.
 
 **No pattern is called proof of fraud.** None of this is proved. Whenever a finding is made, it's
 checked that it asks a question, gives another explanation, and says neither "fraud" nor "proof". On
@@ -161,11 +169,12 @@ or a time in a question may still let the factory work out who is meant.
   limit and has no day off.
 
 Which shifts make a day, and how much of the meal comes off, are only tested, against a plain model
-of all these rules. The other patterns, the figures in a finding's words and all that's drawn are only
-tested, by examples. test/large_export.py puts 192,000 punches through the built page, which opens them
-in two or three seconds. A timetable then takes about a second to apply. The script also tries a month of
-first and last punches, of which 2% were forgotten, one with overtime in ignored columns, and one whose
-overtime overlaps every day.
+of all these rules. Fixed minutes, crowds and round minutes are only tested, by examples.
+
+test/large_export.py puts 192,000 punches through the built page, which opens them in two or three
+seconds. A timetable then takes about a second to apply. The script also tries a month of first and last
+punches, of which 2% were forgotten, one with overtime in ignored columns, and one whose overtime overlaps
+every day.
 
 ## The timetable and monthly overtime
 
@@ -192,17 +201,16 @@ timetable outlasts opening another file, but not a reload, and is stated whereve
 its total without one.** That's proved, for any punches, limits and timetable. So is the rule on waiting
 above, and that no total goes below zero with a meal that the auditor can set.
 
-**The timetable hides no long day, long week or pile-up.** It's proved that each day that's over its limit
-without a timetable is picked out for exactly one of that limit's two findings with it. The same is proved
-of each week whose days, with their waiting, add up to more than the limit. It's also proved that wherever
-the lengths with waiting left in make a pile-up, that's the one that is found. The second look, from the
-bell, is only tested.
+**The timetable hides no long day, long week or pile-up that's found without it.** It's proved that a day or
+a week that's over its limit with its waiting left in is picked out in just one way: as over the limit, or
+as over "only if waiting counts". It's also proved that a pile-up with waiting left in is always found. The
+second look, from the bell, is only tested.
 
-It's proved which working days and unpaired punches are picked out on rest days and holidays. It's proved
-that a badge's month is picked out exactly when its overtime is over the limit, with or without its
-waiting, and that it has the right amount and says which. What calendar month a date is in is only tested,
-as are reading the timetable's form, Month's Overtime column, turning what's picked out into findings, and
-all that's drawn.
+**Rest days, holidays and monthly overtime.** It's proved that the working days and unpaired punches that
+are picked out on rest days and holidays are just those in the rule above. It's proved that a badge's month
+is picked out exactly when its overtime is over the limit, with the right amount, and that it's marked "only
+if waiting counts" just when that's so. What calendar month a date is in is only tested, and so is reading
+the timetable's form.
 
 ## The saved days
 
@@ -223,16 +231,16 @@ dates are in order. No cell is blank.
   date. An unpaired punch adds nothing to them.
 
 **Each badge's Worked and Overtime in the file add up to its figures in Month, to the minute.** That's
-proved of the rows' minutes, for any punches, limits and timetable, and each badge that's asked for once.
+proved for any punches, limits and timetable. That every badge is saved once, in Month's order, is only tested.
 
 **No row invents a departure.** It's proved that In is one of the badge's own arrivals, and that any Out is
-one of its own departures, later than In. Given a date's punches, it's proved that a time is chosen for Out
-exactly when the last is a departure, and that it's that one's.
+one of its own departures, later than In.
 
-Which unpaired punches belong to a date, that In is the first arrival, Waiting, On site and how the cells
-are written are only tested, against a plain model that copies out the timelines. That the page asks for
-every badge in Month's order, and when the button is disabled, are only tested too. test/large_export.py
-saves 48,000 rows in well under a second.
+**It isn't proved that In is the first arrival, or that Out is when the badge left.** The rule that picks Out
+from a list of punches is proved, but not that a row uses it on the right punches. Around midnight, Out can be
+an earlier departure, or "No departure" for a day that has one (see REVIEWS.md). Those two cells, On site,
+Waiting and which dates get a row are tested against a plain model that copies out the timelines. When the
+button is disabled is only tested too. test/large_export.py saves 48,000 rows in well under a second.
 
 **Saving changes no figure or finding, and sends nothing anywhere.** The compiler checks that the function
 that saves reaches nothing outside the page but the download. That no figure or finding changes is only tested.
