@@ -98,3 +98,84 @@ I saw each of these. They follow README.md, but could mislead an auditor.
 The limits that you've already let stand are as README.md gives them. Three lose hours or hide a long day
 with no warning or finding at all: two breaks after the departure (11h 45m shown as 7h 45m), overtime
 before the day, and overtime written as `17:30-22:00`.
+
+## 8 January 2027, second review, of commit 81ed170
+
+The code is as it was for the review above, so its bugs and questions stand, and aren't repeated. I drove
+the built page in Chromium with real clicks and keys, with the example limits unless a case says otherwise.
+I tried the tables' searches and pages, both forms, correcting the columns, two tabs, blocked storage,
+nights with a punch missing, work through midnight, and other kinds of honest factory.
+
+On 40 drawn files, the fixed minutes, crowds, round minutes and daily pile-ups agreed with a model of my
+own, and all 14,852 saved source rows matched the file's lines. Wholly copied or typed months of 2,000
+badges, with up to 4,000 findings, opened in under 5 seconds. No proved rule failed, and nothing panicked.
+
+### Bugs, worst first
+
+**1. An honest factory whose workers each have a usual time to arrive is told that it has copied weeks.**
+Nothing is copied in this month. Unlike bug 1 above, every weekday has the same hours.
+
+    import random
+    rng = random.Random(0)
+    print("Badge,Date,In,Out")
+    for badge in range(300):
+        habit = rng.randrange(30, 56)
+        for day in (d for d in range(2, 29) if d % 7 != 1):
+            print(f"{badge},2026-11-{day:02},07:{habit + rng.randrange(5)},17:0{rng.randrange(5)}")
+
+- *Right:* no finding about copying. README.md says that chance gives one in fewer than 1 file in 100, by
+  a rough estimate, and warns only of a weekday that has its own hours.
+- *Seen:* "2 badges share the week of 9 Nov", for badges 187 and 285, and another for 23 Nov. The times are
+  called "too rare in this file for chance to be a likely cause". All of seeds 0 to 9 gave from one to four
+  such findings, and three did with 100 badges. With `habit` drawn afresh each day, none of the ten did.
+
+**2. A night with no arrival cuts short the night before it, and hides a breach.** Under
+`Badge,Date,In,Out`, the rows are `7,2026-11-02,20:00,09:00` and `7,2026-11-03,,06:00`.
+
+- *Right:* the first row has both its punches, so it's a night of 13h, with "1 working day over 10h", as it
+  is by itself. The 06:00 is the punch with no arrival.
+- *Seen:* one shift of 10h, from line 2's arrival to line 3's departure, and no day over the limit. The real
+  09:00 is listed as "No arrival", and the only finding is "1 punch with no partner". days.csv has
+  `7,2026-11-02,20:00,06:00,10:00,10:00,0:00,2:00`. README.md says that a row that begins with a departure
+  can be a day out, but not that it can change another row's hours.
+
+**3. Searching for a date as the page writes it finds nothing, or the wrong rows.** Open the sample month.
+
+- *Right:* a search finds the rows that show its words. Findings and tables all write dates as "Wed 18 Nov".
+- *Seen:* "24 working days over 10h" names Wed 18 Nov, and its source rows show that date, but searching them
+  for `Wed 18 Nov` finds none. Nor does `Tue 3 Nov` in Unpaired. In Shifts, `Sun` gives "No results", as if
+  nobody worked on a Sunday, though Sun 22 Nov alone has 10 shifts. `22 Nov` gives 677 shifts, and `2 Nov`
+  all 2,259. `2026-11-22` works, but Shifts never shows a date that way.
+
+**4. Correcting a column with the arrow keys unsets the badge column.** Under
+`Badge,Date,In,Out,OT Start,OT End`, the rows are `7,2026-11-02,08:00,17:00,17:30,21:00` and the same on
+3 November. Under File, put the focus on OT Start's list without opening it, and press Down five times, from
+"Ignore" to "Arrival time".
+
+- *Right:* OT Start is an arrival, and the other columns are as they were, since she changed only that one.
+- *Seen:* the Badge column has become "Ignore", and the page says "No punches could be read from this file".
+  It doesn't say that a column was changed. Setting Badge again is left to her.
+
+### For the owner to decide
+
+I saw each of these. They follow README.md, or it's silent, but they could mislead an auditor.
+
+1. **Should working through the night take findings away?** Sunday is a rest day. A badge works from about
+   08:00 to 17:00 on all of 2 to 8 November, and on Saturday from 18:00 to 04:30 too. That gives a short rest,
+   a stretch with no day off, and work on a rest day. If Saturday ends at 05:30 instead, all three go, since
+   Sunday joins Saturday in one day of 29h 50m. Only the long day and week are reported. Sunday's tile says
+   "no shift", and days.csv has no row for it, though the badge arrived at 07:58 and worked 9h 10m.
+2. **Should a timetable's columns be guessed to be punches?** Under `Badge,Date,Sch In,Sch Out,In,Out`, with
+   no warning: `08:00,17:00,,` is 9h for an absent worker, `08:00,17:00,08:05,` gets a departure at 17:00 that
+   nobody punched, and `08:00,17:00,07:52,17:04` is two days, of 18h 12m in all. Roster In and Rounded In are
+   taken for punches too. File can put it right, but until then a missing departure is in effect invented.
+3. **Should waiting decide which date a shift is on?** With a start bell at 00:00 and Sunday as a rest day,
+   `7,2026-11-08,23:55,08:00` is work on a rest day, with 8h of overtime, though its only five minutes on
+   Sunday are waiting. `7,2026-11-07,23:55,08:00`, whose 8h of work are all on Sunday, has no finding and no
+   overtime.
+4. **Should a night in two rows under one date be kept together?** `7,2026-11-02,20:00,00:30` and then
+   `7,2026-11-02,01:00,07:30` are one night of 11h, if the export gives each row its shift's date. They're read
+   as days of 6h 30m and 4h 30m, with no warning or finding.
+5. **Should limits that are set in one tab change the others?** They do, at once. With the sample open in two
+   tabs, allowing 5h of overtime in one takes the pile-up and "24 working days over 10h" out of the other. Only
+   its line of limits shows why. This matters if she has two factories open, under different laws.
