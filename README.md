@@ -17,6 +17,16 @@ Each of these can mislead an auditor.
   found "only if waiting counts". A false start bell can also make up a pile-up that's counted from the
   bell, or keep one from being found. Work on a rest day or holiday that's left out is taken for an
   ordinary day's, with less overtime, and no finding says so. So check the timetable with workers.
+- **Chance can still pass for a copied week.** On made-up honest months with usual arrival times, a half
+  day or each date's own overtime, under 1 file in 100 has such a finding. It's about 2 in 100 if each
+  worker also has her own five minutes to leave in, 5 if both are three minutes, and 10 if workers with
+  usual times change shift every week. It's likely if a weekday has its own hours and everyone's times that
+  day are just the same. People who travel and punch together aren't allowed for at all.
+- **Some copies go unseen.** A copy is missed if fewer than 4 of its days still match to the minute, or if
+  chance could have made it. The larger and more punctual the factory, the more days have to match: with
+  2,000 badges whose two punches each vary over 10 minutes, it takes all six. With 300 whose punches vary
+  over 3 minutes, even a whole week is often missed. Nor is a week reported if its badges keep those times
+  every day, though that gives a finding about a fixed minute.
 - **A lone punch isn't a day at work.** Thirteen days in a row with no departure on the Sunday give
   "1 punch with no partner", and no stretch without a day off. If Sunday is a rest day in the timetable,
   that punch has a finding of its own, but it still adds no hours or overtime. Deleting both punches
@@ -140,8 +150,7 @@ evidence holds four or more different working days from each of two different we
 match one for one, on the same weekday and minute, and that it leaves out no day that matches. That a
 finding about copying has such evidence is checked whenever one is made. The search for copies is
 only tested, against a plain search of every pair of weeks. Nothing proves that a match is more than
-chance. In a large or punctual factory where one weekday has its own hours, such as a half day on
-Saturday, chance matches are often reported.
+chance. How often chance is reported, and that pasted weeks are found, are tested on some 400 drawn months.
 
 **A copied week's cards leave out no unpaired punch on the dates that they show.** Such a punch doesn't
 stop two days from matching. It's proved that the list for a card's date has all of that badge's unpaired
@@ -297,11 +306,16 @@ The rest were decided like this.
 
 | Pattern | It's reported when |
 |-|-|
-| Copied week | 4 or more days match shift for shift, and chance would give such a match in fewer than 1 file in 100, by a rough estimate from how common those times are |
+| Copied week | 4 or more days match shift for shift, and chance would give such a match in fewer than 1 file in 100, by the rough estimate below |
 | Fixed minute | A badge begins, or ends, at least 5 days and 70% of its days on one minute |
 | Crowd | 12 or more badges punch in one minute, 3 times as many as in any minute within 5 of it |
 | Round minutes | At least 10 of a badge's punches, and 80% of them, end in 0 or 5 |
 | Pile-up | 10 or more days end in the last 10 minutes up to a limit, 3 times as many as in the 10 on either side. For weeks it's 60 minutes |
+
+A matching day's chance is how often its times turn up on the file's other weekdays, or if it's more, how
+usual each of its minutes is on that date or on the two badges' other weekdays. The badges' habits don't
+count for the first matching day, and days with wholly the same times don't count toward their date. The
+estimate allows for which days might have matched, and for a third week that's just the same.
 
 These thresholds are judgments, and have been tried only on made-up data. Times that were invented
 with some scatter pass all of them. Pile-ups are counted over the whole file, so honest days near a

@@ -1,8 +1,8 @@
 // Searches for weeks that match too closely for chance. The search only proposes, and `line_up`
 // decides.
-import ../shifts/clock { minutes_a_day }
-import ../shifts/workdays { Week, Workday }
+import ../shifts/workdays { Week }
 import ./side_by_side { SideBySide, fewest_matching_days, line_up }
+import ./usual_minutes { Usualness, times_of, usualness_of }
 
 // A match counts if chance would give fewer than this many like it, among all of the file's weeks.
 const most_coincidences = 0.01
@@ -13,8 +13,14 @@ data Pattern { weekday: Int, times: List<Int> }
 // The positions of the weeks that have a pattern, and how likely any day is to have it by chance.
 data Sightings { weeks: List<Int> = [], chance: F64 = 1.0 }
 
-// `by_week` has the positions in `sightings` of each week's days.
-data Index { sightings: List<Sightings>, by_week: List<List<Int>> }
+data Index {
+  sightings: List<Sightings>,
+  // The positions in `sightings` of each week's days.
+  by_week: List<List<Int>>,
+  // How many weeks have each of those lists.
+  whole_weeks: Map<List<Int>, Int>,
+  usualness: List<List<List<Usualness>>>,
+}
 
 // Each group's weeks all match the one that's on their left. Every week that has a match is in a
 // group, and none is on the right twice.
@@ -25,12 +31,13 @@ pub fn copied_weeks(weeks: [Week]) -> List<List<SideBySide>> {
 
   var groups = Map<Int, List<SideBySide>>(), is_grouped = List.filled(weeks.size, false)
   for first, week in weeks {
-    if is_grouped[first] or index.chance_of_match(first, first) > highest_chance { continue }
+    if is_grouped[first] or index.chance_in_file(first, first) > highest_chance { continue }
 
     // An earlier week that's in no group has been searched for, and matches nothing.
     others = index
       .candidates(first, other => other > first or is_grouped[other])
-      .filter(other => index.chance_of_match(first, other) <= highest_chance)
+      .filter(other => index.chance_in_file(first, other) <= highest_chance)
+      .filter(other => index.chance_between(first, other) <= highest_chance)
     for other in others {
       if is_grouped[other] { continue }
       pair = line_up(week, weeks[other]) else continue
@@ -52,13 +59,54 @@ pub fn copied_weeks(weeks: [Week]) -> List<List<SideBySide>> {
   groups.values()
 }
 
-fn Index.chance_of_match(self, first: Int, second: Int) -> F64 {
+// The chance of the days that two weeks share, if all badges and dates were alike. It's quick to
+// work out, and rules out most matches.
+fn Index.chance_in_file(self, first: Int, second: Int) -> F64 {
   var chance = 1.0
   for pattern in @by_week[first] {
     if @by_week[second].has(pattern) { chance *= @sightings[pattern].chance }
   }
 
   chance
+}
+
+// The chance that as many days would match, for these two badges on these dates.
+fn Index.chance_between(self, first: Int, second: Int) -> F64 {
+  (left, right) = (@by_week[first], @by_week[second])
+  var chance = 1.0, matching = 0
+  for i, pattern in left {
+    twin = right.find(pattern) else continue
+
+    // Few pairs of badges have the same habits, and one matching day is what finds such a pair. So
+    // habits only explain the days after it.
+    usual = chance_of_day(@usualness[first][i], @usualness[second][twin], matching > 0)
+    chance *= max(@sightings[pattern].chance, usual)
+    matching += 1
+  }
+
+  // Any other days could have been the ones to match.
+  chance *= ways_to_choose(matching, min(left.size, right.size))
+
+  // A third week that's just the same would be a further coincidence.
+  has_third = left == right and @whole_weeks.get(left) is some(3..)
+  if has_third { chance * min(1.0, F64(@by_week.size) * chance) } else { chance }
+}
+
+fn chance_of_day(left: [Usualness], right: [Usualness], allows_habits: Bool) -> F64 {
+  var chance = 1.0
+  for i, own in left {
+    on_date = (own.on_date + right[i].on_date) / 2.0
+    for_badge = (own.for_badge + right[i].for_badge) / 2.0
+    chance *= if allows_habits { max(on_date, for_badge) } else { on_date }
+  }
+
+  chance
+}
+
+fn ways_to_choose(some_of: Int, all: Int) -> F64 {
+  var ways = 1.0
+  for i in 0..some_of { ways = ways * F64(all - i) / F64(i + 1) }
+  ways
 }
 
 // Any four of a week's days include one that isn't among its three commonest. Leaving those three
@@ -80,7 +128,8 @@ fn index_of(weeks: [Week]) -> Index {
   for number, week in weeks {
     by_week.push([])
     for day in week.days {
-      position = positions.get_or_insert(pattern_of(day), sightings.size)
+      pattern = Pattern { weekday: day.day() % 7, times: times_of(day) }
+      position = positions.get_or_insert(pattern, sightings.size)
       if position == sightings.size { sightings.push(Sightings {}) }
       sightings[position].weeks.push(number)
       by_week[number].push(position)
@@ -88,7 +137,9 @@ fn index_of(weeks: [Week]) -> Index {
   }
 
   estimate_chances(positions, edit sightings)
-  Index { sightings, by_week }
+  var whole_weeks = Map<List<Int>, Int>()
+  for days in by_week { whole_weeks.get_or_insert(days, 0) += 1 }
+  Index { sightings, by_week, whole_weeks, usualness: usualness_of(weeks) }
 }
 
 // A day's chance is how often its times turn up on the other days of the week. Its own weekday is
@@ -104,16 +155,5 @@ fn estimate_chances(positions: Map<Pattern, Int>, edit sightings: List<Sightings
     elsewhere = (with_times.get(pattern.times) else 0) - sightings[position].weeks.size
     other_days = on_weekday.sum() - on_weekday[pattern.weekday]
     sightings[position].chance = F64(elsewhere + 1) / F64(other_days + 1)
-  }
-}
-
-fn pattern_of(day: Workday) -> Pattern {
-  midnight = day.day() * minutes_a_day
-  Pattern {
-    weekday: day.day() % 7,
-    times: day.shifts.flat_map(shift => [
-      shift.arrival.at - midnight,
-      shift.departure.at - midnight,
-    ]),
   }
 }

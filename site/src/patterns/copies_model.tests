@@ -75,12 +75,53 @@ fn chance_of(day: Workday, all: [Workday]) -> F64 {
   F64(others.count(other => times(other) == times(day)) + 1) / F64(others.size + 1)
 }
 
+// How often a day's punch turns up on its date, in days that aren't wholly the same.
+fn on_date(day: Workday, time: Int, all: [Workday]) -> F64 {
+  date = all.filter(other => other.start / 1440 == day.start / 1440)
+  others = date.filter(other => times(other) != times(day))
+  F64(others.flat_map(times).count(other => other == time)) / F64(date.size)
+}
+
+// How often it turns up on its badge's other weekdays.
+fn for_badge(day: Workday, time: Int, all: [Workday]) -> F64 {
+  others = all.filter(other => other.badge == day.badge and weekday(other) != weekday(day))
+  F64(others.flat_map(times).count(other => other == time)) / F64(max(1, others.size))
+}
+
+fn pattern(day: Workday) -> (Int, List<Int>) { (weekday(day), times(day)) }
+
+fn factorial(n: Int) -> Int {
+  if n == 0 { 1 } else { n * factorial(n - 1) }
+}
+
+// The chance of a match by README.md's estimate. `shared` are the left week's matching days.
+fn chance_of_match(left: Week, right: Week, shared: [Workday], weeks: [Week]) -> F64 {
+  all = weeks.flat_map(week => week.days)
+  size = min(left.days.size, right.days.size)
+  var in_file = 1.0
+  var chance = F64(factorial(size) / factorial(shared.size) / factorial(size - shared.size))
+  for i, day in shared {
+    twin = right.days.first_where(other => pattern(other) == pattern(day)) else panic("no twin")
+    var usual = 1.0
+    for time in times(day) {
+      habit = if i == 0 { 0.0 } else { for_badge(day, time, all) + for_badge(twin, time, all) }
+      usual *= max(habit, on_date(day, time, all) + on_date(twin, time, all)) / 2.0
+    }
+
+    in_file *= chance_of(day, all)
+    chance *= max(chance_of(day, all), usual)
+  }
+
+  same = weeks.filter(week => week.days.map(pattern) == left.days.map(pattern))
+  if same.size > 2 and same.has(right) { chance *= min(1.0, F64(weeks.size) * chance) }
+  max(in_file, chance)
+}
+
 fn name(week: Week) -> Text { "{week.badge}/{week.start}" }
 
 data Match { left: Text, right: Text, days: Int }
 
 fn all_matches(weeks: [Week]) -> List<Match> {
-  all = weeks.flat_map(week => week.days)
   var found = List<Match>()
   for left in weeks {
     for right in weeks.filter(week => week != left) {
@@ -90,8 +131,7 @@ fn all_matches(weeks: [Week]) -> List<Match> {
 
       if shared.size < 4 { continue }
 
-      var chance = 1.0
-      for day in shared { chance *= chance_of(day, all) }
+      chance = chance_of_match(left, right, shared, weeks)
       if chance <= 0.01 / F64(weeks.size * (weeks.size - 1) / 2) {
         found.push(Match { left: name(left), right: name(right), days: shared.size })
       }
