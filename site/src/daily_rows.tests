@@ -276,18 +276,38 @@ test "a lunch that's written after the departure isn't a pair" {
   expect ledger(tab) == ["4", "2 × 2", "0"] and tab.has_text(css(".summary"), "· 8h worked")
 }
 
-// README.md gives these two as limits.
-test "the time between two breaks that are written after the departure is a pair" {
+test "the time between two breaks that are written after the departure is worked" {
   tab = open_rows(
     ["7,2026-11-02,08:00,17:00,12:00,13:00,15:00,15:15"],
     headings: "Badge,Date,In,Out,Lunch Out,Lunch In,Tea Out,Tea In",
   )
-  expect tab.has_text(css(".summary"), "· 5h 45m worked")
-  expect reasons(tab) == ["13:00 In|Overlapping times", "15:00 Out|Overlapping times"]
+  expect tab.has_text(css(".summary"), "· 7h 45m worked")
+  expect ledger(tab) == ["6", "2 × 3", "0"]
 }
 
+// README.md gives this as a limit.
 test "overtime that's earlier than the row's first time is the next morning's" {
   tab = open_rows(["7,2026-11-02,08:00,17:00,06:00,08:02"], headings: with_overtime)
   expect shifts(tab)
     == ["7|Mon 2 Nov|08:00|17:00|Same day|9h|2", "7|Tue 3 Nov|06:00|08:02|Same day|2h 02m|2"]
+}
+
+const tea_after_lunch = "Badge,Date,In,Lunch Out,Lunch In,Tea Out,Tea In,Out"
+
+test "a morning break that's written after lunch is on the same day" {
+  rows = ["02", "03"].map(day => "7,2026-11-{day},08:00,12:00,13:00,10:00,10:15,21:00")
+  tab = open_rows([rows[0], rows[1]], headings: tea_after_lunch)
+  expect ledger(tab) == ["12", "2 × 6", "0"]
+  expect tab.has_text(css(".summary"), "· 23h 30m worked")
+  expect titles(tab) == ["2 working days over 10h"]
+}
+
+test "a night's breaks may be written out of order, on both sides of midnight" {
+  tab = open_rows(["7,2026-11-02,20:00,01:00,01:30,22:30,22:45,06:00"], headings: tea_after_lunch)
+  expect tab.has_text(css(".summary"), "· 9h 15m worked")
+  expect shifts(tab) == [
+    "7|Mon 2 Nov|20:00|22:30|Same day|2h 30m|2",
+    "7|Mon 2 Nov|22:45|01:00|Overnight|2h 15m|2",
+    "7|Tue 3 Nov|01:30|06:00|Same day|4h 30m|2",
+  ]
 }
