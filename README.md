@@ -44,9 +44,10 @@ Each of these can mislead an auditor.
   `08:00,,17:00,21:00`, it's 4h, and in `08:00,17:02,17:00,` it's 2m.
 - **Overtime before the day is read as the next morning's,** if it's written after the day with no date
   of its own. So `08:00,17:00,06:00,08:02` has no overlap, and its 11h show as 9h and 2h 02m.
-- **Two breaks that are written after the departure shorten the day.** Under
-  `In,Out,Lunch Out,Lunch In,Tea Out,Tea In`, Lunch In and Tea Out are a pair that overlaps the day's.
-  They're listed as "Overlapping times", and the work between them is lost, with no warning or finding.
+- **Two breaks can still lose hours if the row has anything else wrong with it,** such as a missing punch,
+  breaks that overlap or one of no length, or if overtime follows breaks that are written after the
+  departure. The row then goes by the rules on overlaps and the next morning. So a Tea Out at 10:00
+  that's written after lunch is the next day's, and the work between two breaks can be lost with no warning.
 - **The leftmost time may be the wrong one.** If the guessed In or out column has any word that's guessed
   to mean in or out, even a single "W/O", only the leftmost column of punch times is guessed. The others
   are ignored, with the usual warning. So if an upload time comes first, change them under **File**.
@@ -101,8 +102,15 @@ REVIEWS.md has the bugs that are known.
 
 **It isn't proved that a punch has its true date,** only that it goes to the next morning by the rule under
 "Where the brief was silent". That rule is tested on days of under 24 hours, in eight layouts. It can be a
-day out for a shift of 24 hours or more, for overtime or a second break that's written out of order, and
-in a row that begins with a departure.
+day out for a shift of 24 hours or more, for overtime that's written out of order, and in a row with a
+punch missing.
+
+**A row that's an arrival, a departure and separate breaks between them is read that way.** A break is a
+departure with a later arrival in the next column of punches. The breaks' columns may stand anywhere, so long
+as the arrival's is before the departure's, and breaks that just touch are separate. A time that's earlier
+than the arrival is on the next morning, unless the row gives it a date of its own. It's proved that such a
+row has just those times, and that none is listed as overlapping. That its shifts are just the time between
+its breaks is only tested, on drawn days and nights.
 
 **Times in an ignored column are counted in a warning, and add no hours until the auditor sets their
 columns.** A file can't always say whether they're punches, totals or a timetable. A cell below the
@@ -127,14 +135,14 @@ code's own rule for which two punches can be paired, and would share a mistake i
 given for an unpaired punch is only tested too, apart from "Overlapping times". That matters because a
 double tap is left out of the findings about unpaired punches.
 
-**Where a row's pairs overlap, only their earliest arrival and latest departure go on to be paired.**
+**Where any other row's pairs overlap, only their earliest arrival and latest departure go on to be paired.**
 A pair is an arrival with a later departure in the row's next column of punches. On a tie the leftmost
 is used, and pairs that just touch don't overlap. So `08:00,17:02,17:00,21:00` is one shift of 13h. The
 other punches are listed as "Overlapping times", each with its direction. Like double taps, they don't
 count among the punches with no partner.
 
-It's proved that a punch is listed as "Overlapping times" exactly when it's one end of a pair, and either
-lies inside another pair in its row or repeats the same end of a pair on its left. That what's left is the
+It's proved that a punch in such a row is listed as "Overlapping times" exactly when it's one end of a pair, and
+either lies inside another pair in its row or repeats the same end of a pair on its left. That what's left is the
 earliest arrival and the latest departure, and that a row of nothing but pairs loses none of their time,
 are only tested.
 
@@ -274,10 +282,10 @@ The owner has decided these.
 The rest were decided like this.
 
 - Times are those of the factory's wall clock. Seconds, time zones and daylight saving are ignored.
-- In a row for a day, a time that's earlier than the row's first is on the next morning, so a lunch
-  may be written after the departure. A plain punch time, or a departure after coming back in, is on
-  the next morning if it's earlier than the time before it. If a row begins with a departure, a time
-  that's up to 12 hours before that stays on the row's date.
+- In a row for a day that isn't just a day and its breaks, a time that's earlier than the row's first is
+  on the next morning, so a lunch may be written after the departure. A plain punch time, or a departure
+  after coming back in, is on the next morning if it's earlier than the time before it. If a row begins
+  with a departure, a time that's up to 12 hours before that stays on the row's date.
 - A time takes the nearest date on its left, or else the row's first. So an Out Date that stands
   before the arrival is guessed to be ignored.
 - In a row for a day, 00:00 is listed as unread until the auditor says that it's a real punch. So

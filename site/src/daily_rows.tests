@@ -299,7 +299,7 @@ test "a morning break that's written after lunch is on the same day" {
   tab = open_rows([rows[0], rows[1]], headings: tea_after_lunch)
   expect ledger(tab) == ["12", "2 × 6", "0"]
   expect tab.has_text(css(".summary"), "· 23h 30m worked")
-  expect titles(tab) == ["2 working days over 10h"]
+  expect titles(tab) == ["Times that keep ending in 0 or 5", "2 working days over 10h"]
 }
 
 test "a night's breaks may be written out of order, on both sides of midnight" {
@@ -310,4 +310,15 @@ test "a night's breaks may be written out of order, on both sides of midnight" {
     "7|Mon 2 Nov|22:45|01:00|Overnight|2h 15m|2",
     "7|Tue 3 Nov|01:30|06:00|Same day|4h 30m|2",
   ]
+}
+
+test "breaks that just touch are separate" {
+  tab = open_rows(["7,2026-11-02,08:00,12:00,13:00,11:45,12:00,17:00"], headings: tea_after_lunch)
+  expect tab.has_text(css(".summary"), "· 7h 45m worked")
+}
+
+// README.md gives this as a limit.
+test "with a punch missing, a break that's written out of order still loses hours" {
+  tab = open_rows(["7,2026-11-02,08:00,12:00,13:00,10:00,10:15,"], headings: tea_after_lunch)
+  expect shifts(tab) == ["7|Mon 2 Nov|10:15|12:00|Same day|1h 45m|2"]
 }

@@ -4,6 +4,7 @@ import ../shifts/clock { Minute }
 import ../shifts/punch { Direction, Punch }
 import ./layout { Layout, Role }
 import ./stamps { DateOrder }
+import ./written { Written }
 
 // True if these are the punches that a row should give. `is_listed` says that it's listed as
 // unread.
@@ -16,20 +17,97 @@ pub spec fn is_reading_of(
   opaque
   punches.all(punch => punch.badge == first_cell(:badge, cells, layout) and punch.badge != "")
     and (not is_listed or punches.size == 0 or has_a_fault(cells, layout))
-    and any columns: Columns {
-      are_read_from(columns.used, cells, layout, punches.flat_map(as_written))
-        and leaves_nothing_out(columns.used, cells.size, cells, layout, is_listed)
-        and are_overlaps(
-          punches.flat_map(marks_of),
-          punches.flat_map(as_written),
-          columns.used,
-          layout.roles,
-        )
+    and any used: Used {
+      columns = used.row.map(time => Int(time.column))
+      times = punches.flat_map(as_written)
+      marks = punches.flat_map(marks_of)
+      used.row.all(time => is_written(time, cells, layout))
+        and (every i in 1..columns.size { columns[i - 1] < columns[i] })
+        and leaves_nothing_out(columns, cells.size, cells, layout, is_listed)
+        and if has_breaks(used.row, layout.roles) {
+          is_read_with_breaks(used.row, layout.roles, times) and not marks.has(true)
+        } else {
+          are_read_from(columns, cells, layout, times)
+            and are_overlaps(marks, times, columns, layout.roles)
+        }
     }
 }
 
-// The column that each of a row's times came from.
-spec data Columns { used: [Int] }
+// The cell that each of a row's times came from.
+spec data Used { row: [Written] }
+
+pub spec fn is_written(time: Written, cells: [Text], layout: Layout) -> Bool {
+  gives(time.column, cells, layout, 0, (time.at, time.direction))
+    and time.is_dated
+      == (has_own_date(cells[time.column]) or is_redated(time.column, cells, layout))
+}
+
+// True if the column is under a further date, which stands after a column of punches.
+pub spec fn is_redated(column: Int, cells: [Text], layout: Layout) -> Bool {
+  any left in 0..date_change(column, cells, layout) { layout.roles[left].has_time }
+}
+
+pub spec fn has_breaks(row: [Written], roles: [Role]) -> Bool {
+  any arrival in 0..row.size {
+    any departure in 0..row.size { is_day_with_breaks(arrival, departure, row, roles) }
+  }
+}
+
+pub spec fn is_read_with_breaks(
+  row: [Written],
+  roles: [Role],
+  times: [(Minute, Direction)],
+) -> Bool {
+  times.size == row.size and any arrival in 0..row.size {
+    any departure in 0..row.size {
+      is_day_with_breaks(arrival, departure, row, roles) and every i in 0..row.size {
+        times[i].0 == time_from(arrival, i, row) and times[i].1 == row[i].direction
+      }
+    }
+  }
+}
+
+// True if the row is this arrival, this departure, and one or more separate breaks between them.
+pub spec fn is_day_with_breaks(
+  arrival: Int,
+  departure: Int,
+  row: [Written],
+  roles: [Role],
+) -> Bool {
+  0 <= arrival < departure < row.size
+    and row.size > 2
+    and row[arrival].direction == :arrival
+    and row[departure].direction == :departure
+    and time_from(arrival, departure, row) <= 4_223_371_679
+    and every i in 0..row.size {
+      (i == arrival or i == departure)
+          != (goes_out_and_in(i, row, roles) or goes_out_and_in(i - 1, row, roles))
+        and if goes_out_and_in(i, row, roles) {
+          (from, to) = (time_from(arrival, i, row), time_from(arrival, i + 1, row))
+          row[arrival].at <= from < to <= time_from(arrival, departure, row)
+            and every other in 0..i {
+              if goes_out_and_in(other, row, roles) {
+                time_from(arrival, other + 1, row) <= from or to <= time_from(arrival, other, row)
+              }
+            }
+        }
+    }
+}
+
+// True of a departure that has an arrival in the next column of punches.
+pub spec fn goes_out_and_in(i: Int, row: [Written], roles: [Role]) -> Bool {
+  0 <= i < row.size - 1
+    and row[i].direction == :departure
+    and row[i + 1].direction == :arrival
+    and every column in 0..roles.size {
+      if row[i].column < column < row[i + 1].column { not roles[column].has_time }
+    }
+}
+
+// A time that's earlier than the arrival is on the next morning, unless the row gives its date.
+pub spec fn time_from(arrival: Int, i: Int, row: [Written]) -> Int {
+  row[i].at + if row[i].at < row[arrival].at and not row[i].is_dated { 1440 } else { 0 }
+}
 
 // Up to `end`, each time that can be read is among `columns`. If any other is filled in, or any
 // cell beyond the layout's last column, the row is listed.

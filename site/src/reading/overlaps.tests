@@ -42,6 +42,25 @@ test "the time in a row's pairs is counted once, and no other time is" (seed: u3
 // A pair of the model's. `column` is its arrival's place among the columns of punches.
 data Spell { column: Int, from: Int, to: Int }
 
+// True if the row is an arrival, a departure, and separate breaks between them.
+fn is_day_with_breaks(cells: [Cell]) -> Bool {
+  var rest = cells.list(), breaks = List<(Int, Int)>()
+  for column in 0..cells.size - 1 {
+    (some(from), some(to)) = (cells[column].at, cells[column + 1].at) else continue
+    if cells[column].role == :departure and cells[column + 1].role == :arrival and from < to {
+      breaks.push((from, to))
+      rest[column].at = none
+      rest[column + 1].at = none
+    }
+  }
+
+  ends = rest.filter(cell => cell.at is not none)
+  if ends.map(cell => cell.role) != [:arrival, :departure] { return false }
+  times = ends.filter_map(cell => cell.at)
+  in_turn = [times[0]] + breaks.sorted().flat_map(((from, to)) => [from, to]) + [times[1]]
+  in_turn == in_turn.sorted()
+}
+
 // The model gathers each pair's whole group, and keeps the group's two ends.
 fn overlapping_columns(cells: [Cell]) -> List<Int> {
   var spells = List<Spell>(), found = List<Int>()
@@ -88,7 +107,7 @@ test "rows with gaps, ties and same times agree with a plain model" (seed: u32) 
   for _ in 0..10 {
     row = draw_row(edit rng)
     cells = row.filter(cell => cell.role != :ignored)
-    set_aside = overlapping_columns(cells)
+    set_aside = if is_day_with_breaks(cells) { [] } else { overlapping_columns(cells) }
 
     var kept = List<Punch>(), listed = List<Text>()
     for column, cell in cells {

@@ -1,11 +1,13 @@
 // Turns an export's rows into punches.
 import ../shifts/clock { Minute, minutes_a_day }
 import ../shifts/punch { Direction, Punch }
+import ./breaks { day_with_breaks }
 import ./layout { Layout, Role }
 import ./meaning { as_written, marks_of }
 import ./overlaps { mark_overlaps }
 import ./source { Source }
 import ./stamps
+import ./written { Written }
 
 pub table Fault  | label: Str {
   stray_quote    | "A quotation mark is out of place"
@@ -113,9 +115,11 @@ spec fn has_read(reading: Reading, source: Source, layout: Layout, line: Int) ->
   meaning.is_reading_of(cells, layout, punches, reading.unread.any(unread => unread.line == line))
 }
 
-// A row that has one unreadable time still gives its other punches. `columns` says which cells they
-// came from.
-data Row { punches: List<Punch> = [], fault: Fault? = none, columns: List<Int> = [] }
+// A row that has one unreadable time still gives its other punches. `written` has the cell that
+// each came from.
+data Row { punches: List<Punch> = [], fault: Fault? = none, written: List<Written> = [] }
+
+fn Row.columns(self) -> List<Int> { @written.map(time => Int(time.column)) }
 
 fn Row.is_unread(self) -> Bool { @fault is not none or @punches.is_empty() }
 
@@ -134,7 +138,12 @@ fn read_row(cells: [Text], line: Size, layout: Layout) -> Row {
   claim meaning.is_reading_of(cells, layout, result.punches, result.is_unread())
 
   var row = read_cells(cells, line, layout)
-  mark_overlaps(edit row.punches, row.columns, layout.roles)
+  if day_with_breaks(row.written, layout.roles) is some(times) {
+    for i, at in times { row.punches[i].at = at }
+  } else {
+    mark_overlaps(edit row.punches, row.columns(), layout.roles)
+  }
+
   row.punches = join_same_times(row.punches)
   row
 }
@@ -152,9 +161,10 @@ fn read_cells(cells: [Text], line: Size, layout: Layout) -> Row {
     layout.roles[column].has_time and not cells[column].is_empty()
   })
 
-  claim meaning.are_read_from(result.columns, cells, layout, result.punches.flat_map(as_written))
+  claim every time in result.written { meaning.is_written(time, cells, layout) }
+  claim meaning.are_read_from(result.columns(), cells, layout, result.punches.flat_map(as_written))
   claim meaning.leaves_nothing_out(
-    result.columns,
+    result.columns(),
     cells.size,
     cells,
     layout,
@@ -174,18 +184,27 @@ fn read_cells(cells: [Text], line: Size, layout: Layout) -> Row {
 
   // A time takes the nearest date on its left, or else the row's first. The punches from
   // `first` on were read under that date.
-  var date = layout.cell(cells, :date) else "", first = 0
+  var date = layout.cell(cells, :date) else "", first = 0, is_redated = false
   for column in 0..min(cells.size, layout.roles.size) {
     // Each cell so far has given its punch, or has put the row on the unread list.
-    invariant meaning.leaves_nothing_out(row.columns, column, cells, layout, row.fault is not none)
+    invariant meaning.leaves_nothing_out(
+      row.columns(),
+      column,
+      cells,
+      layout,
+      row.fault is not none,
+    )
     invariant date == meaning.date_for(column, cells, layout)
-    invariant meaning.are_read_from(row.columns, cells, layout, row.punches.flat_map(as_written))
+    invariant meaning.are_read_from(row.columns(), cells, layout, row.punches.flat_map(as_written))
+    invariant every time in row.written { meaning.is_written(time, cells, layout) }
+    invariant is_redated == meaning.is_redated(column, cells, layout)
     invariant row.fault is none or meaning.has_a_fault(cells, layout)
-    invariant every done in row.columns { done < column }
-    invariant first == row.columns.count(done => done < meaning.date_change(column, cells, layout))
+    invariant every done in row.columns() { done < column }
+    invariant first
+      == row.columns().count(done => done < meaning.date_change(column, cells, layout))
     invariant row.punches.flat_map(as_written) == row.punches.map(it => (it.at, it.direction))
 
-    prove row.columns.count(done => done < column) == row.punches.size
+    prove row.columns().count(done => done < column) == row.punches.size
     prove meaning.date_change(column + 1, cells, layout)
       == if layout.roles[column] == :date
           and not stamps.is_placeholder(cells[column])
@@ -200,7 +219,10 @@ fn read_cells(cells: [Text], line: Size, layout: Layout) -> Row {
     if stamps.is_placeholder(cell) { continue }
     if role == :date {
       date = cell[..]
-      if layout.roles.find(:date) != column { first = row.punches.size }
+      if layout.roles.find(:date) != column {
+        first = row.punches.size
+        is_redated = layout.roles[..column].any(other => other.has_time)
+      }
     }
 
     if not role.has_time { continue }
@@ -212,13 +234,14 @@ fn read_cells(cells: [Text], line: Size, layout: Layout) -> Row {
     direction = direction_of(role, cells, layout)
     earliest = earliest_after(row.punches[first..], direction)
     spec before = row
-    at = read_minute(cell, date, earliest, layout.date_order) catch fault {
+    time = read_minute(cell, date, earliest, layout.date_order) catch fault {
       row.fault = fault
       continue
     }
 
-    row.punches.push(Punch { badge, at, direction, line })
-    row.columns.push(column)
+    row.punches.push(Punch { badge, at: time.at, direction, line })
+    is_dated = time.has_own_date or is_redated
+    row.written.push(Written { column, direction, at: time.written, is_dated })
     prove earliest
       == meaning.time_to_follow(row.punches.flat_map(as_written), first, before.punches.size)
   }
@@ -290,12 +313,16 @@ spec fn has_no_same_times(punches: [Punch]) -> Bool {
   }
 }
 
-fn read_minute(cell: Str, row_date: Str, earliest: Int, order: stamps.DateOrder) -> Minute {
+// `at` is a day later than `written` if the time is on the next morning.
+data Time { at: Minute, written: Minute, has_own_date: Bool }
+
+fn read_minute(cell: Str, row_date: Str, earliest: Int, order: stamps.DateOrder) -> Time {
   spec written = meaning.minute_in(cell, row_date, order)
   claim if succeeds {
     written is some(minute)
-      and minute >= 0
-      and result
+      and result.written == minute
+      and result.has_own_date == meaning.has_own_date(cell)
+      and result.at
         == if minute < earliest and not meaning.has_own_date(cell) { minute + 1440 } else { minute }
   }
 
@@ -308,9 +335,10 @@ fn read_minute(cell: Str, row_date: Str, earliest: Int, order: stamps.DateOrder)
   day = stamps.read_day(date, order) else fail Fault.bad_date
 
   // In a row such as "2 Nov, 22:00, 06:00", the second time is on the next morning.
-  at = day * minutes_a_day + minutes
-  is_overnight = not has_own_date and 0 <= at < earliest
-  Minute.of(if is_overnight { at + minutes_a_day } else { at }) else fail Fault.bad_date
+  given = Minute.of(day * minutes_a_day + minutes) else fail Fault.bad_date
+  is_overnight = not has_own_date and given < earliest
+  at = Minute.of(if is_overnight { given + minutes_a_day } else { given }) else fail Fault.bad_date
+  Time { at, written: given, has_own_date }
 }
 
 fn direction_of(role: Role, cells: [Text], layout: Layout) -> Direction {
