@@ -1,6 +1,6 @@
 // What the page shows for exports that have a row for each day.
 import test_tabs { BrowserTab, css, role }
-import ./page_helpers { open_export, table_rows, titles }
+import ./page_helpers { drop, open_export, table_rows, titles }
 
 with test_tabs
 
@@ -321,4 +321,32 @@ test "breaks that just touch are separate" {
 test "with a punch missing, a break that's written out of order still loses hours" {
   tab = open_rows(["7,2026-11-02,08:00,12:00,13:00,10:00,10:15,"], headings: tea_after_lunch)
   expect shifts(tab) == ["7|Mon 2 Nov|10:15|12:00|Same day|1h 45m|2"]
+}
+
+test "a night with no arrival doesn't cut short the night before it" {
+  tab = open_rows(["7,2026-11-02,20:00,09:00", "7,2026-11-03,,06:00"])
+  expect titles(tab) == ["1 working day over 10h", "1 punch with no partner"]
+  expect shifts(tab) == ["7|Mon 2 Nov|20:00|09:00|Overnight|13h|2"]
+  expect unpaired(tab) == ["7|Wed 4 Nov|06:00|No arrival|3|7,2026-11-03,,06:00"]
+}
+
+test "the whole of such a night is on the next morning" {
+  tab = open_rows(
+    ["7,2026-11-02,21:00,01:05,01:30,06:04", "7,2026-11-03,,01:00,01:35,06:01"],
+    headings: two_pairs,
+  )
+  expect unpaired(tab) == ["7|Wed 4 Nov|01:00|No arrival|3|7,2026-11-03,,01:00,01:35,06:01"]
+  expect shifts(tab) == [
+    "7|Mon 2 Nov|21:00|01:05|Overnight|4h 05m|2",
+    "7|Tue 3 Nov|01:30|06:04|Same day|4h 34m|2",
+    "7|Wed 4 Nov|01:35|06:01|Same day|4h 26m|3",
+  ]
+}
+
+test "a row with no arrival keeps its date if it isn't inside the row before" {
+  tab = open_rows(["7,2026-11-02,20:00,", "7,2026-11-03,,06:00"])
+  expect shifts(tab) == ["7|Mon 2 Nov|20:00|06:00|Overnight|10h|2, 3"]
+  time = each("06:00", "09:00")
+  drop(tab, "Badge,Date,In,Out\n7,2026-11-02,20:00,06:00\n7,2026-11-03,,{time}")
+  expect unpaired(tab)[0].starts_with("7|Tue 3 Nov|{time}|")
 }
