@@ -1,0 +1,89 @@
+// Runs of nights, each in a row under its evening's date, with punches missing.
+import random
+import ../helpers { at, november }
+import ../shifts/clock { date_of, time_text }
+import ../shifts/pairing { pair }
+import ../shifts/punch { Punch }
+import ./layout { Layout, Role }
+import ./rows { read_rows }
+import ./source
+
+// Each column's role comes with the punch that it holds, of a night's four.
+const layouts: List<List<(Role, Int)>> = [
+  [(:arrival, 0), (:departure, 3)],
+  [(:arrival, 0), (:departure, 1), (:arrival, 2), (:departure, 3)],
+  [(:arrival, 0), (:departure, 3), (:departure, 1), (:arrival, 2)],
+]
+
+// `cells` are in the order of the columns.
+data Night { badge: Text, day: Int, cells: List<Int?> }
+
+// The times are on few minutes, so that ties are common.
+fn draw_night(
+  badge: Str,
+  day: Int,
+  columns: [(Role, Int)],
+  missing: F64,
+  edit rng: random.Rng,
+) -> Night {
+  var times: List<Int> = [at(day, 1900) + 60 * rng.below(4)]
+  for i in 0..3 { times.push(times[i] + 60 * rng.between(1, 6)) }
+  Night {
+    badge,
+    day,
+    cells: columns.map(((_, i)) => if rng.chance(missing) { none } else { times[i] }),
+  }
+}
+
+fn read_nights(nights: [Night], columns: [(Role, Int)]) -> List<Punch> {
+  rows = nights.map(night => {
+    cells = night.cells.map(cell => cell.map(time_text) else "")
+    "{night.badge},{date_of(november(night.day))},{cells.join(",")}"
+  })
+
+  roles = [Role.badge, :date] + columns.map(column => column.0)
+  read_rows(source.from_text("a", rows.join("\n")), Layout {
+    roles,
+    zero_is_midnight: true,
+  }).punches
+}
+
+test "a row with no first arrival never shortens the whole night before it" (seed: u32) {
+  var rng = random.new(seed)
+  columns = layouts[rng.below(layouts.size)]
+  whole = draw_night("7", 2, columns, 0.0, edit rng)
+  var rows: List<Night> = [whole, draw_night("7", 3, columns, 0.3, edit rng)]
+  rows[1].cells[0] = none
+  rng.shuffle(edit rows)
+
+  shifts = pair(read_nights(rows, columns), 1200).shifts
+  for ends in whole.cells.filter_map(cell => cell).sorted().chunks(2) {
+    expect shifts.any(shift => shift.arrival.at == ends[0] and shift.departure.at == ends[1])
+  }
+}
+
+test "a row goes to the next morning just if it begins inside the row before" (seed: u32) {
+  var rng = random.new(seed), nights = List<Night>(), expected = Map<Night, List<Int>>()
+  columns = layouts[rng.below(layouts.size)]
+  for badge in ["7", "9"] {
+    var before = List<Int>()
+    for day in 2..8 {
+      night = draw_night(badge, day, columns, [0.0, 0.4, 1.0][rng.below(3)], edit rng)
+      alone = read_nights([night], columns).map(punch => Int(punch.at)).sorted()
+      is_inside = alone.first() is some(first)
+        and before.any(time => time < first)
+        and before.any(time => time > first)
+      before =
+        alone.map(time => if night.cells[0] is none and is_inside { time + 1440 } else { time })
+      nights.push(night)
+      expected[night] = before
+    }
+  }
+
+  rng.shuffle(edit nights)
+  punches = read_nights(nights, columns)
+  for i, night in nights {
+    times = punches.filter(punch => punch.line == i + 1).map(punch => Int(punch.at)).sorted()
+    expect (night, expected.get(night) == times) == (night, true)
+  }
+}
