@@ -48,6 +48,11 @@ Each of these can mislead an auditor.
   breaks that overlap or one of no length, or if overtime follows breaks that are written after the
   departure. The row then goes by the rules on overlaps and the next morning. So a Tea Out at 10:00
   that's written after lunch is the next day's, and the work between two breaks can be lost with no warning.
+- **A row with no first arrival can be a day out,** since the file can't settle its date. It goes to the next
+  morning only if it would begin inside its badge's row for the date before. After a day off, or a night that
+  ended earlier, it stays a day early, and may end that night's open shift. If it moves when it shouldn't, it
+  can cut short the next date's day. A row whose times have their own dates never moves, even if it cuts a
+  night short.
 - **The leftmost time may be the wrong one.** If the guessed In or out column has any word that's guessed
   to mean in or out, even a single "W/O", only the leftmost column of punch times is guessed. The others
   are ignored, with the usual warning. So if an upload time comes first, change them under **File**.
@@ -111,6 +116,13 @@ as the arrival's is before the departure's, and breaks that just touch are separ
 than the arrival is on the next morning, unless the row gives it a date of its own. It's proved that such a
 row has just those times, and that none is listed as overlapping. That its shifts are just the time between
 its breaks is only tested, on drawn days and nights.
+
+**A row whose first arrival is blank doesn't shorten a whole night in the row before.** If its earliest time
+would fall strictly between the first and last times of one of its badge's rows for the date before, the whole
+row is on the next morning. That other row may have moved itself, and may be anywhere in the file. An arrival
+that gives no punch, such as an unread 00:00, counts as blank. It's proved that this step changes nothing but
+to put whole rows a day later, and that, given each row's date and its first and last times, it picks just the
+rows in the rule. Finding those, and that the night before keeps its shifts, are only tested.
 
 **Times in an ignored column are counted in a warning, and add no hours until the auditor sets their
 columns.** A file can't always say whether they're punches, totals or a timetable. A cell below the

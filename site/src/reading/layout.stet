@@ -35,6 +35,11 @@ pub fn Layout.set_role(edit self, column: Int, role: Role) {
   @roles[column] = role
 }
 
+// If not, it has a row for each punch.
+pub fn Layout.has_daily_rows(self) -> Bool {
+  @roles.has(:arrival) or @roles.has(:departure) or @roles.count(role => role.has_time) > 1
+}
+
 // Returns the cell of the first column that has this role.
 pub fn Layout.cell(self, cells: [Text], role: Role) -> Str? {
   (try cells.get(try @roles.find(role)))[..]

@@ -87,3 +87,28 @@ test "a row goes to the next morning just if it begins inside the row before" (s
     expect (night, expected.get(night) == times) == (night, true)
   }
 }
+
+fn last_time(text: Str, roles: List<Role> = [:badge, :date, :arrival, :departure]) -> Int? {
+  read_rows(source.from_text("a", text), Layout { roles }).punches.last().map(punch => punch.at)
+}
+
+test "an arrival that can't be read is as good as blank" {
+  arrival = each("--:--", "00:00", "?")
+  expect last_time("7,2/11/2026,20:00,09:00\n7,3/11/2026,{arrival},06:00") == at(4, 600)
+}
+
+test "a night that begins at 24:00 is its own row's date's" {
+  expect last_time("7,2/11/2026,24:00,09:00\n7,3/11/2026,,06:00") == at(4, 600)
+}
+
+// README.md gives this as a limit.
+test "a time whose date is stated isn't moved" {
+  expect last_time("7,2/11/2026,20:00,09:00\n7,3/11/2026,,3/11/2026 06:00") == at(3, 600)
+  expect last_time("7,2/11/2026,20:00,3/11/2026,09:00\n7,3/11/2026,,3/11/2026,06:00", roles: [
+    :badge, :date, :arrival, :date, :departure,
+  ]) == at(3, 600)
+}
+
+test "no row goes past the end of the calendar" {
+  expect last_time("7,30/12/9999,20:00,09:00\n7,31/12/9999,,06:00") == 4_223_371_679 - 1079
+}

@@ -120,6 +120,7 @@ test "rows with gaps, ties and same times agree with a plain model" (seed: u32) 
           else => :unknown
         },
         line: 1,
+        row_date: cells.filter_map(other => other.at).min().map(first => first / 1440),
       }
 
       previous = cells[..column].last_where(other => other.at is not none)

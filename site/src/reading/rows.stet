@@ -1,9 +1,10 @@
 // Turns an export's rows into punches.
-import ../shifts/clock { Minute, minutes_a_day }
+import ../shifts/clock { Day, Minute, minutes_a_day }
 import ../shifts/punch { Direction, Punch }
 import ./breaks { day_with_breaks }
 import ./layout { Layout, Role }
 import ./meaning { as_written, marks_of }
+import ./nights { is_moved_from, move_nights }
 import ./overlaps { mark_overlaps }
 import ./source { Source }
 import ./stamps
@@ -30,6 +31,26 @@ pub fn read_rows(source: Source, layout: Layout) -> Reading {
   }
 
   // Nor is one above them that has a time where the punches do, since the headings are a guess.
+  claim every i in 0..min(layout.heading_lines, source.lines.size) {
+    if meaning.has_a_time(source.cells(source.lines[i]) else [], layout) {
+      accounts_for(result, i + 1)
+    }
+  }
+
+  // It's what each line gives by itself, but for nights that have gone to the next morning.
+  spec alone = read_lines(source, layout)
+  claim result.unread == alone.unread and is_moved_from(result.punches, alone.punches)
+
+  var reading = read_lines(source, layout)
+  move_nights(edit reading.punches)
+  reading
+}
+
+fn read_lines(source: Source, layout: Layout) -> Reading {
+  claim every i in layout.heading_lines..source.lines.size {
+    source.lines[i].is_blank() or accounts_for(result, i + 1)
+  }
+
   claim every i in 0..min(layout.heading_lines, source.lines.size) {
     if meaning.has_a_time(source.cells(source.lines[i]) else [], layout) {
       accounts_for(result, i + 1)
@@ -144,8 +165,20 @@ fn read_row(cells: [Text], line: Size, layout: Layout) -> Row {
     mark_overlaps(edit row.punches, row.columns(), layout.roles)
   }
 
+  if layout.has_daily_rows() { note_date(edit row.punches, row.written, layout) }
   row.punches = join_same_times(row.punches)
   row
+}
+
+// `written` has the cell that each of a row's punches came from.
+fn note_date(edit punches: List<Punch>, written: [Written], layout: Layout) {
+  first = punches.find_min_by(punch => punch.at) else return
+  is_doubtful = layout.roles.find(:arrival) is some(arrival)
+    and written.all(time => time.column != arrival and not time.is_dated)
+  for edit punch in punches {
+    punch.row_date = written[first].date
+    punch.has_doubtful_date = is_doubtful
+  }
 }
 
 fn read_cells(cells: [Text], line: Size, layout: Layout) -> Row {
@@ -226,7 +259,7 @@ fn read_cells(cells: [Text], line: Size, layout: Layout) -> Row {
     }
 
     if not role.has_time { continue }
-    if may_be_filler(cell, role, layout) {
+    if may_be_filler(cell, layout) {
       row.fault = :zero_time
       continue
     }
@@ -241,7 +274,7 @@ fn read_cells(cells: [Text], line: Size, layout: Layout) -> Row {
 
     row.punches.push(Punch { badge, at: time.at, direction, line })
     is_dated = time.has_own_date or is_redated
-    row.written.push(Written { column, direction, at: time.written, is_dated })
+    row.written.push(Written { column, direction, at: time.written, date: time.date, is_dated })
     prove earliest
       == meaning.time_to_follow(row.punches.flat_map(as_written), first, before.punches.size)
   }
@@ -262,9 +295,8 @@ fn earliest_after(day: [Punch], direction: Direction) -> Int {
 }
 
 // A row for a day may fill an empty cell with 00:00, in any of the ways that it writes a time.
-fn may_be_filler(cell: Str, role: Role, layout: Layout) -> Bool {
-  is_daily = role != :time or layout.roles.count(other => other.has_time) > 1
-  is_daily and not layout.zero_is_midnight and stamps.is_midnight(cell)
+fn may_be_filler(cell: Str, layout: Layout) -> Bool {
+  layout.has_daily_rows() and not layout.zero_is_midnight and stamps.is_midnight(cell)
 }
 
 // Many exports give a day's first and last punch, so a worker's only punch stands in both cells.
@@ -314,7 +346,7 @@ spec fn has_no_same_times(punches: [Punch]) -> Bool {
 }
 
 // `at` is a day later than `written` if the time is on the next morning.
-data Time { at: Minute, written: Minute, has_own_date: Bool }
+data Time { at: Minute, written: Minute, date: Day, has_own_date: Bool }
 
 fn read_minute(cell: Str, row_date: Str, earliest: Int, order: stamps.DateOrder) -> Time {
   spec written = meaning.minute_in(cell, row_date, order)
@@ -338,7 +370,7 @@ fn read_minute(cell: Str, row_date: Str, earliest: Int, order: stamps.DateOrder)
   given = Minute.of(day * minutes_a_day + minutes) else fail Fault.bad_date
   is_overnight = not has_own_date and given < earliest
   at = Minute.of(if is_overnight { given + minutes_a_day } else { given }) else fail Fault.bad_date
-  Time { at, written: given, has_own_date }
+  Time { at, written: given, date: day, has_own_date }
 }
 
 fn direction_of(role: Role, cells: [Text], layout: Layout) -> Direction {

@@ -1,4 +1,4 @@
-import ../shifts/clock { Minute }
+import ../shifts/clock { Day, Minute }
 import ../shifts/punch { Direction }
 
 // A time as its row gives it, before any is taken for the next morning's.
@@ -6,6 +6,8 @@ pub data Written {
   column: Size,
   direction: Direction,
   at: Minute,
+  // For 24:00, this is the date that it ends.
+  date: Day,
   // Its cell has a date, or it's under a further one, such as an Out Date.
   is_dated: Bool,
 }

@@ -1,4 +1,4 @@
-import ./clock { Minute }
+import ./clock { Day, Minute }
 import ./runs { is_ordered }
 
 // Punches in the same minute are taken in this order. So someone who clocks out and straight back
@@ -19,6 +19,10 @@ pub data Punch {
   line: Size,
   // Another arrival and departure in its row cover its minute, so it begins or ends no shift.
   is_overlapping: Bool = false,
+  // In a row for a day, the date that the row gives for its first punch.
+  row_date: Day? = none,
+  // Its row has no first arrival, and no time in it is dated, so it may be the next morning's.
+  has_doubtful_date: Bool = false,
 }
 
 // A second press of the same key within this many minutes is taken for a double tap.

@@ -1,0 +1,84 @@
+// With no arrival, nothing in a night's row says that its times are on the next morning. Left on
+// the row's own date, they would fall inside the night before, and cut it short.
+import ../shifts/clock { Day, Minute, minutes_a_day }
+import ../shifts/punch { Punch }
+
+// The first and last times of a row for a day.
+data Span { line: Size, badge: Text, date: Day, first: Int, last: Int, may_move: Bool }
+
+// `punches` go line by line.
+pub fn move_nights(edit punches: List<Punch>) {
+  claim is_moved_from(punches, old punches)
+
+  if not punches.any(punch => punch.has_doubtful_date) { return }
+  spans = punches.chunks_by(punch => punch.line).filter_map(span_of).sorted_by(span => span.date)
+  var lines = Set<Size>()
+  for i, is_moved in which_move(spans) {
+    if is_moved { lines.add(spans[i].line) }
+  }
+
+  for edit punch in punches {
+    if punch.has_doubtful_date and lines.has(punch.line) { punch.at += minutes_a_day }
+  }
+}
+
+// Nothing changes but that some rows whose date is doubtful are a day later, each as a whole.
+pub spec fn is_moved_from(moved: [Punch], given: [Punch]) -> Bool {
+  moved.size == given.size and every i in 0..given.size {
+    later = moved[i].at - given[i].at
+    Punch { ..moved[i], at: given[i].at } == given[i]
+      and (later == 0 or later == 1440 and given[i].has_doubtful_date)
+      and every j in 0..given.size {
+        if given[j].line == given[i].line
+            and given[j].has_doubtful_date == given[i].has_doubtful_date {
+          moved[j].at - given[j].at == later
+        }
+      }
+  }
+}
+
+fn span_of(row: [Punch]) -> Span? {
+  times = row.map(punch => Int(punch.at))
+  last = try times.max()
+  Span {
+    line: row[0].line,
+    badge: row[0].badge,
+    date: try row[0].row_date,
+    first: try times.min(),
+    last,
+    // The calendar ends with the year 9999.
+    may_move: row[0].has_doubtful_date and Minute.of(last + minutes_a_day) is not none,
+  }
+}
+
+// A row moves if it would begin strictly inside its badge's row for the date before, which may have
+// moved itself.
+fn which_move(spans: [Span]) -> List<Bool> {
+  proved require every later in 0..spans.size {
+    every earlier in 0..later { spans[earlier].date <= spans[later].date }
+  }
+
+  claim result.size == spans.size
+  claim every i, span in spans {
+    result[i]
+      == (span.may_move and any j, before in spans {
+        shift = if result[j] { 1440 } else { 0 }
+        before.badge == span.badge
+          and before.date == span.date - 1
+          and before.first + shift < span.first < before.last + shift
+      })
+  }
+
+  var moves = List<Bool>(), positions = Map<(Text, Day), List<Size>>()
+  for i, span in spans {
+    moves.push(
+      span.may_move and (positions.get((span.badge, span.date - 1)) else []).any(j => {
+        shift = if moves[j] { minutes_a_day } else { 0 }
+        spans[j].first + shift < span.first < spans[j].last + shift
+      })
+    )
+    positions.get_or_insert((span.badge, span.date), []).push(i)
+  }
+
+  moves
+}
