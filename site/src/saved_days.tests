@@ -137,3 +137,45 @@ test "saving changes no figure or finding, and needs no network" {
   tab.click(role(:tab, "Findings"))
   expect titles(tab) == findings and findings.size == 2
 }
+
+// With the example limits, which have no meal.
+fn saved_from(headings: Str, rows: [Text]) -> List<Text> {
+  tab = open_export("{headings}\n{rows.map(row => "7,2026-11-{row}").join("\n")}")
+  tab.click(role(:tab, "Month"))
+  save(tab).map(row => "{row.strip_prefix("7,2026-11-") else panic("not badge 7 in November")}")
+}
+
+test "a night with a punch missing is saved whole, and leaves the next night alone" {
+  (times, saved) = each(
+    ("21:00,01:00,01:30,", "21:00,No departure,Unknown,4:00,0:00,0:00"),
+    ("21:00,01:00,,06:00", "21:00,06:00,9:00,4:00,0:00,0:00"),
+    ("21:00,,01:30,06:00", "21:00,06:00,9:00,4:30,0:00,0:00"),
+    ("08:00,17:00,,01:00", "08:00,01:00,17:00,9:00,0:00,1:00"),
+  )
+  expect saved_from(two_pairs, ["02,{times}", "03,21:00,01:00,01:30,06:00"])
+    == ["02,{saved}", "03,21:00,06:00,9:00,8:30,0:00,0:30"]
+}
+
+test "a night that went to the next morning is saved under its row's date" {
+  expect saved_from(two_pairs, ["02,21:00,01:05,01:30,06:04", "03,,01:00,01:35,06:01"])
+    == ["02,21:00,06:04,9:04,8:39,0:00,0:39", "03,01:35,06:01,4:26,4:26,0:00,0:00"]
+}
+
+test "the next row's lone departure is a night's Out only if it's paired with it" {
+  (times, departure, saved) = each(
+    ("20:00,09:00", "06:00", "20:00,09:00,13:00,13:00,0:00,5:00"),
+    ("20:00,", "06:00", "20:00,06:00,10:00,10:00,0:00,2:00"),
+    ("20:00,06:00", "09:00", "20:00,06:00,10:00,10:00,0:00,2:00"),
+  )
+  expect saved_from("Badge,Date,In,Out", ["02,{times}", "03,,{departure}"]) == ["02,{saved}"]
+}
+
+test "with a row for each punch, a night keeps an unpaired punch that's close to it" {
+  headings = "Badge,Date,Time,Direction"
+  night: List<Text> = ["02,21:00,IN", "03,01:00,OUT"]
+  expect saved_from(headings, night + ["03,01:30,IN"])
+    == ["02,21:00,No departure,Unknown,4:00,0:00,0:00"]
+  expect saved_from(headings, night + ["03,06:00,OUT"]) == ["02,21:00,06:00,9:00,4:00,0:00,0:00"]
+  expect saved_from(headings, night + ["03,04:00,IN"])
+    == ["02,21:00,01:00,4:00,4:00,0:00,0:00", "03,04:00,No departure,Unknown,0:00,0:00,0:00"]
+}
