@@ -59,9 +59,12 @@ Each of these can mislead an auditor.
 - **AM or PM has to be in the time's own cell.** With those in columns of their own, 8:00 AM to 10:00 PM
   is 2h, and without them `7:30,3:15` is 19h 45m. There's a warning only if every punch is read as a time
   from 01:00 to 12:59, so one that isn't takes it away, and a file of real mornings has it too.
-- **In the saved days, an unpaired punch after a night's last departure is under its own date,** as in
-  the timeline. So the night `21:00,01:00,01:30,` is saved with Out at 01:00, and 01:30 is the next date's
-  In. If another night follows, that row's On site runs from 01:30 to that night's end.
+- **With a row for each punch, the saved days can still split a night, or join two.** If a night lacks its
+  first arrival or its first departure, the rest of it is under the next date, where On site runs on to the
+  end of the next night. So it does from a lone arrival that's 3 hours or more after a night's end. One that's
+  sooner gives a finished night "No departure", and the next day's lone departure may be taken for its Out.
+- **A saved date isn't always Month's.** A night in one row is saved under that row's date, but if only its
+  part after midnight is paired, Month and the timeline have those hours on the next date.
 - **The saved days don't give the limits, the timetable or the warnings,** or say that alternation was
   assumed. Badges are saved as they're written, so a spreadsheet may turn 007 into 7, or garble letters
   outside ASCII, unless the file is imported as UTF-8 text.
@@ -248,16 +251,19 @@ It has a row for each badge and date with an arrival, paired or not, and the but
 none. Badges come in the order that Month opens with, whatever its search, sorting or page, and each one's
 dates are in order. No cell is blank.
 
-- **A date's punches** are those of the working days that began on it, and its unpaired ones, as in the
-  timeline. A night also keeps an unpaired punch that's inside it, or that repeats its last departure
-  within 2 minutes. Overlapping times are passed over, as they are in pairing.
+- **A row for a day is saved whole,** under the date that it gives for its first punch, even if it has gone
+  to the next morning. But a working day that runs on into another row goes with its first arrival, and keeps
+  any unpaired punch that's inside it. Overlapping times are passed over, as they are in pairing.
+- **With a row for each punch,** a working day is under its first arrival's date. An unpaired punch goes with
+  the working day before it if it's under 3 hours after that day's end, or is a departure within the longest
+  shift of that day's start. Any other is under its own date.
 - **In** is the date's first arrival, **Out** is its last punch, and **On site** is the time between them.
 - **If the last punch isn't a departure, Out is "No departure" and On site is "Unknown".** The ticket asks
   for the last punch in every row, but a missing departure is never invented, and that rule comes first.
   An earlier departure isn't used either, since the badge was there after it. Within the last minute, an
   arrival comes after a departure, and a punch that's neither comes before it.
-- **Worked, Waiting and Overtime** are counted for each working day, and added up if two begin on one
-  date. An unpaired punch adds nothing to them.
+- **Worked, Waiting and Overtime** are counted for each working day, as in Month, and added up if two are
+  under one date. An unpaired punch adds nothing to them.
 
 **Each badge's Worked and Overtime in the file add up to its figures in Month, to the minute.** That's
 proved for any punches, limits and timetable. That every badge is saved once, in Month's order, is only tested.
@@ -266,10 +272,9 @@ proved for any punches, limits and timetable. That every badge is saved once, in
 one of its own departures, later than In.
 
 **It isn't proved that In is the first arrival, or that Out is when the badge left.** The rule that picks Out
-from a list of punches is proved, but not that a row uses it on the right punches. Around midnight, Out can be
-an earlier departure, or "No departure" for a day that has one (see REVIEWS.md). Those two cells, On site,
-Waiting and which dates get a row are tested against a plain model that copies out the timelines. When the
-button is disabled is only tested too. test/large_export.py saves 48,000 rows in well under a second.
+from a list of punches is proved, but not that a row uses it on the right punches. Those two cells, On site,
+Waiting and which dates get a row are tested against a plain model, and on drawn rows with punches missing. When
+the button is disabled is only tested too. test/large_export.py saves 48,000 rows in well under a second.
 
 **Saving changes no figure or finding, and sends nothing anywhere.** The compiler checks that the function
 that saves reaches nothing outside the page but the download. That no figure or finding changes is only tested.

@@ -179,3 +179,10 @@ test "with a row for each punch, a night keeps an unpaired punch that's close to
   expect saved_from(headings, night + ["03,04:00,IN"])
     == ["02,21:00,01:00,4:00,4:00,0:00,0:00", "03,04:00,No departure,Unknown,0:00,0:00,0:00"]
 }
+
+test "a night's overtime goes by the date on which its work began, as in Month" {
+  tab = open_export("{two_pairs}\n7,2026-11-07,21:00,,01:30,06:00")
+  set_timetable(tab, starts: "", finishes: "", rest_day: "Sunday")
+  tab.click(role(:tab, "Month"))
+  expect save(tab) == ["7,2026-11-07,21:00,06:00,9:00,4:30,0:00,4:30"]
+}

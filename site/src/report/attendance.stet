@@ -5,7 +5,7 @@ import ../shifts/overtime { overtime_in, overtime_of }
 import ../shifts/punch { Punch }
 import ../shifts/timesheet { Timesheet }
 import ../shifts/timetable { Timetable }
-import ../shifts/workdays { Workday, punches_of }
+import ../shifts/workdays { Workday, punches_of, shortest_rest }
 
 // `departure` is none if the punches don't say when the badge left.
 pub data Attendance {
@@ -113,13 +113,13 @@ fn rows_of(
   claim every later in 1..result.size { result[later - 1].date < result[later].date }
   claim every row in result { row.badge == badge and is_as_punched(row, days, lone) }
 
-  days_on = days.group_by(day => day.day())
-  lone_on = lone.group_by(punch => date_for(punch, days))
+  days_on = days.group_by(day => date_of_day(day))
+  lone_on = lone.group_by(punch => date_of_lone(punch, days, limits))
   var rows = List<Attendance>()
   dates = Set.of(days_on.keys() + lone_on.keys()).keys().sorted()
-  prove every day in days { dates.has(day.day()) }
+  prove every day in days { dates.has(date_of_day(day)) }
   for i, date in dates {
-    invariant adds_up(rows, days.filter(day => dates[..i].has(day.day())), limits, timetable)
+    invariant adds_up(rows, days.filter(day => dates[..i].has(date_of_day(day))), limits, timetable)
     invariant every row in rows { row.badge == badge and is_as_punched(row, days, lone) }
     invariant every row in rows { dates[..i].has(row.date) }
 
@@ -128,36 +128,39 @@ fn rows_of(
     prove not earlier.has(date)
     proof sum_of_parts(
       days,
-      day => through.has(day.day()),
-      day => earlier.has(day.day()),
-      day => day.day() == date,
+      day => through.has(date_of_day(day)),
+      day => earlier.has(date_of_day(day)),
+      day => date_of_day(day) == date,
       day => day.minutes,
     )
     proof sum_of_parts(
       days,
-      day => through.has(day.day()),
-      day => earlier.has(day.day()),
-      day => day.day() == date,
+      day => through.has(date_of_day(day)),
+      day => earlier.has(date_of_day(day)),
+      day => date_of_day(day) == date,
       day => overtime_of(day, day.minutes, limits, timetable),
     )
-    prove identical(days_on.get(date) else [], days.filter(day => day.day() == date))
+    prove identical(days_on.get(date) else [], days.filter(day => date_of_day(day) == date))
     found =
       row_of(badge, date, days_on.get(date) else [], lone_on.get(date) else [], limits, timetable)
     if found is some(row) { rows.push(row) }
   }
 
-  proof filter_all(days, day => dates.has(day.day()))
+  proof filter_all(days, day => dates.has(date_of_day(day)))
   rows
 }
 
-// An unpaired punch that's inside a night, or a second tap at its end, stays with that night.
-fn date_for(lone: Punch, days: [Workday]) -> Day {
-  for day in days {
-    departure = day.shifts[day.shifts.size - 1].departure
-    if day.start <= lone.at and (lone.at < day.end or lone.repeats(departure)) { return day.day() }
-  }
+// A working day goes with its first arrival.
+fn date_of_day(day: Workday) -> Day { day.shifts[0].arrival.row_date else day.day() }
 
-  day_of(lone.at)
+// An unpaired punch goes with a working day that it's inside, and otherwise with its row. If that
+// has just the one punch, it's left to how close the working day before it is.
+fn date_of_lone(lone: Punch, days: [Workday], limits: Limits) -> Day {
+  own_date = lone.row_date else day_of(lone.at)
+  day = days.last_where(day => day.start < lone.at) else return own_date
+  is_close = lone.at < day.end + shortest_rest
+    or lone.direction == :departure and lone.at <= day.start + limits.longest_shift
+  if lone.at < day.end or lone.row_date is none and is_close { date_of_day(day) } else { own_date }
 }
 
 // Returns none if the date has no arrival.
@@ -169,7 +172,7 @@ fn row_of(
   limits: Limits,
   timetable: Timetable,
 ) -> Attendance? {
-  proved require every day in days { day.badge == badge and day.day() == date }
+  proved require every day in days { day.badge == badge and date_of_day(day) == date }
   proved require every punch in lone { punch.badge == badge }
   claim (result is none)
     == (days.is_empty() and every punch in lone { punch.direction != :arrival })
@@ -189,7 +192,7 @@ fn row_of(
     departure: final_departure(punches),
     worked: days.sum(day => day.minutes),
     waiting: days.sum(day => day.waiting.minutes()),
-    overtime: days.sum(day => overtime_in(day.minutes, date, limits, timetable)),
+    overtime: days.sum(day => overtime_in(day.minutes, day.day(), limits, timetable)),
   }
 }
 

@@ -51,9 +51,17 @@ test "a departure isn't a second tap of one that comes after it" {
     == [(2, at(2, 100), at(2, 2359)), (3, at(3, 0), at(3, 1))]
 }
 
-test "an arrival after a night's last departure is under its own date" {
-  expect times(worked("7", 2, 2100, 600) + [punched("7", :arrival, 3, 800)])
-    == [(2, at(2, 2100), at(3, 600)), (3, at(3, 800), none)]
+test "an arrival 3 hours after a night's last departure is under its own date" {
+  night = worked("7", 2, 2100, 600)
+  expect times(night + [punched("7", :arrival, 3, 859)]) == [(2, at(2, 2100), none)]
+  expect times(night + [punched("7", :arrival, 3, 900)])
+    == [(2, at(2, 2100), at(3, 600)), (3, at(3, 900), none)]
+}
+
+test "a later departure is a night's Out if it's within the longest shift of its start" {
+  night = worked("7", 2, 2100, 100)
+  expect times(night + [punched("7", :departure, 3, 1700)]) == [(2, at(2, 2100), at(3, 1700))]
+  expect times(night + [punched("7", :departure, 3, 1701)]) == [(2, at(2, 2100), at(3, 100))]
 }
 
 test "overlapping times are never In or Out, even in a day that's too long to pair" {

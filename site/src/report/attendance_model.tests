@@ -94,14 +94,13 @@ test "the saved file agrees with a plain copy, and adds up to Month's figures" (
   var rng = random.new(seed)
   badges: List<Text> = ["9", "7", "10"]
   has_daily_rows = rng.chance(0.5)
-  rosters = badges.map(badge => draw_punches(badge, has_daily_rows, edit rng))
-  var punches = rosters.flatten()
+  var punches = badges.flat_map(badge => draw_punches(badge, has_daily_rows, edit rng))
   rng.shuffle(edit punches)
   sheet = rebuild(punches, with_meal, many_bells)
   saved = csv.rows(days_csv(attendance(badges, sheet, with_meal, many_bells)), ',')[1..].list()
 
   expect saved.map(cells => cells[..7].list())
-    == List.filled_by(3, i => plain_rows(badges[i], rosters[i])).flatten()
+    == badges.flat_map(badge => plain_rows(badge, punches.filter(punch => punch.badge == badge)))
   expect has_attendance(sheet) == not saved.is_empty()
   for badge, month in months_by_badge(sheet, [], with_meal, many_bells) {
     own = saved.filter(cells => cells[0] == badge)

@@ -6,7 +6,7 @@ import ./runs { is_ordered, runs, runs_keep_order }
 import ./timetable { Timetable, Waiting }
 
 // A gap this long between two shifts is a rest, and not a break in one day's work.
-const shortest_rest = 3 * 60
+pub const shortest_rest = 3 * 60
 
 // A split shift may have a longer gap, if both of its parts begin on the same date.
 const shortest_rest_within_a_date = 8 * 60
