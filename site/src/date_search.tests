@@ -1,0 +1,54 @@
+// Searching the tables for a date, as the page writes it.
+import test_tabs { BrowserTab, css, role, wait }
+import ./page_helpers { open_finding, open_sample }
+
+with test_tabs
+
+fn search(tab: BrowserTab, words: Str, within: Str = "main") {
+  tab.type(css("{within} input[type=search]"), words)
+  wait(1s)
+}
+
+// The table's footer says how many rows there are on all of its pages.
+fn has_rows(tab: BrowserTab, count: Int, within: Str = "main") -> Bool {
+  tab.texts(css(within))[0].contains(" of {count.with_commas()} ")
+}
+
+fn open_shifts() -> BrowserTab {
+  tab = open_sample()
+  tab.click(role(:tab, "Shifts"))
+  tab
+}
+
+test "the sample's shifts are found by their date, and other words narrow that" {
+  tab = open_shifts()
+  for (words, count) in [
+    ("Sun 22 Nov", 10), ("22 nov", 10), ("2026-11-22", 10), ("2 Nov", 92), ("3101 22 Nov", 2),
+  ] {
+    search(tab, words)
+    expect (words, has_rows(tab, count)) == (words, true)
+  }
+}
+
+test "Sun finds the shifts that began on a Sunday" {
+  tab = open_shifts()
+  search(tab, "Sun")
+  dates = tab.texts(css("main td:nth-child(2)"))
+  expect Set.of(dates).keys().sorted() == ["Sun 15 Nov", "Sun 22 Nov", "Sun 29 Nov", "Sun 8 Nov"]
+  expect has_rows(tab, 22)
+}
+
+test "an unpaired punch is found by its date" {
+  tab = open_sample()
+  tab.click(role(:tab, "Unpaired"))
+  search(tab, "Tue 3 Nov")
+  expect tab.texts(css("main td:nth-child(2)")) == ["Tue 3 Nov"]
+}
+
+test "a finding's source rows are found by the date that they show" {
+  tab = open_sample()
+  open_finding(tab, "24 working days over 10h")
+  search(tab, "Wed 18 Nov", within: ".source-rows")
+  expect tab.texts(css(".source-rows td:nth-child(2)")) == List.filled(10, "Wed 18 Nov")
+  expect has_rows(tab, 24, within: ".source-rows")
+}
