@@ -1,6 +1,7 @@
 // Searching the tables for a date, as the page writes it.
+import random
 import test_tabs { BrowserTab, css, role, wait }
-import ./page_helpers { open_finding, open_sample }
+import ./page_helpers { open_export, open_finding, open_sample }
 
 with test_tabs
 
@@ -51,4 +52,44 @@ test "a finding's source rows are found by the date that they show" {
   search(tab, "Wed 18 Nov", within: ".source-rows")
   expect tab.texts(css(".source-rows td:nth-child(2)")) == List.filled(10, "Wed 18 Nov")
   expect has_rows(tab, 24, within: ".source-rows")
+}
+
+// The digits of these dates are in each other, in the year, in the badges and in the times.
+const alike_dates: List<Text> = [
+  "2026-10-02", "2026-11-01", "2026-11-02", "2026-11-12", "2026-11-20", "2026-11-22", "2026-12-02",
+]
+
+test "in every table, a date that's shown finds just the rows that show it" {
+  set_time_limit(120s)
+  (place, within) = each(
+    ("Shifts", "main"),
+    ("Unpaired", "main"),
+    ("Findings", ".source-rows"),
+    ("Badge 12", ".badge-card .source-rows"),
+  )
+  var rng = random.new(each(0, 1))
+  rows = rng.sample(alike_dates, 5).flat_map(date => ["2,{date},22:12,02:20", "12,{date},,12:22"])
+  tab = open_export("Badge,Date,In,Out\n{rows.join("\n")}")
+  if place == "Badge 12" {
+    tab.click(role(:tab, "Month"))
+    tab.click(place)
+  } else {
+    tab.click(role(:tab, place))
+  }
+
+  if place == "Findings" { open_finding(tab, "5 punches with no partner") }
+  column = css("{within} td:nth-child(2)")
+  shown = tab.texts(column)
+  expect shown.size == 5
+  for date in shown {
+    for words in [date[..], date[4..], date[..3]] {
+      search(
+        tab,
+        [words.upper_ascii(), words.lower_ascii(), "{words}"][rng.below(3)],
+        within: within,
+      )
+      expect (words, tab.texts(column))
+        == (words, shown.filter(it => " {it} ".contains(" {words} ")))
+    }
+  }
 }
