@@ -81,6 +81,8 @@ Each of these can mislead an auditor.
 3. Go through **Findings**. **Month** has a tile for each badge and date, and a badge's number
    opens its timeline. **Save the days** there saves a spreadsheet to set beside the payslips. It
    names badges, so keep it to yourself. **Shifts** and **Unpaired** hold every punch between them.
+   In those and in any source rows, search for `Wed 18 Nov` or `18 Nov` to get just that date's rows, or
+   `Sun` for that weekday's. Capitals and full names work too, and other words narrow the search.
 4. Print or save the **Questions**. They name no badge, since the factory knows whose each one is. With
    no question chosen, the sheet still gives the limits, the timetable and any warnings.
 

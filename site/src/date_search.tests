@@ -93,3 +93,11 @@ test "in every table, a date that's shown finds just the rows that show it" {
     }
   }
 }
+
+test "a date that no row has gives no results, and clearing the search brings them all back" {
+  tab = open_shifts()
+  search(tab, "Mon 22 Nov")
+  expect tab.is_visible("Try other words, or fewer filters.")
+  tab.click("Clear filters")
+  expect has_rows(tab, 2259) and tab.value(css("main input[type=search]")) == ""
+}

@@ -3,19 +3,21 @@ import fields
 import time
 import extra/data_table { Query, column }
 import ../audit
+import ../report/date_search { dates_in }
 import ../report/finding { Case }
 import ../shifts/clock { date_of, day_of, day_text, time_text }
 import ../shifts/punch { Punch }
 import ./badge_card { BadgeLink }
 
-data SourceRow { id: Int, badge: Text, date: time.Date, punch: Text, line: Int, text: Text }
+data SourceRow { id: Int, badge: Text, date: time.Date, date_words: Text, punch: Text, line: Int, text: Text }
 SourceRow is fields.Fields
 
-fn source_row(id: Int, punch: Punch) -> SourceRow {
+fn source_row(id: Int, punch: Punch, date_words: Str) -> SourceRow {
   SourceRow {
     id,
     badge: punch.badge,
     date: date_of(day_of(punch.at)),
+    date_words,
     punch: "{time_text(punch.at)} {punch.direction.label}",
     line: punch.line,
     text: audit.quote(punch.line),
@@ -24,10 +26,12 @@ fn source_row(id: Int, punch: Punch) -> SourceRow {
 
 pub view SourceRows(punches: List<Punch>, title: Str = "Source rows") {
   var query = Query { page_size: 10 }
-  live rows = List.filled_by(punches.size, i => source_row(i, punches[i]))
+  live asked = dates_in(@query.search)
+  live allowed = punches.filter(punch => @asked.allows(day_of(punch.at)))
+  live rows = List.filled_by(@allowed.size, i => source_row(i, @allowed[i], @asked.words))
   live columns = [
     column("badge", "Badge"),
-    column("date", "Date"),
+    column("date", "Date", also_shows: ["date_words"]),
     column("punch", "Punch"),
     column("line", "Line", searchable: false),
     column("text", "As written in the file", sortable: false),

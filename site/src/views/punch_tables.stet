@@ -1,8 +1,9 @@
 // Between them, these two tables hold every punch.
 import fields
 import time
-import extra/data_table { DataTable, column }
+import extra/data_table { DataTable, Query, column }
 import ../audit
+import ../report/date_search { dates_in }
 import ../shifts/clock { date_of, day_of, day_text, length_text, time_text }
 import ../shifts/pairing { Shift, Unpaired }
 import ./badge_card { BadgeLink }
@@ -11,6 +12,7 @@ data ShiftRow {
   id: Int,
   badge: Text,
   date: time.Date,
+  date_words: Text,
   arrival: Text,
   departure: Text,
   minutes: Int,
@@ -20,12 +22,13 @@ data ShiftRow {
 
 ShiftRow is fields.Fields
 
-fn shift_row(id: Int, shift: Shift) -> ShiftRow {
+fn shift_row(id: Int, shift: Shift, date_words: Str) -> ShiftRow {
   (arrival, departure) = (shift.arrival, shift.departure)
   ShiftRow {
     id,
     badge: arrival.badge,
     date: date_of(day_of(arrival.at)),
+    date_words,
     arrival: time_text(arrival.at),
     departure: time_text(departure.at),
     minutes: shift.minutes(),
@@ -39,20 +42,20 @@ fn shift_row(id: Int, shift: Shift) -> ShiftRow {
 }
 
 pub view ShiftTable() {
-  live rows = List.filled_by(
-    audit.sheet.pairing.shifts.size,
-    i => shift_row(i, audit.sheet.pairing.shifts[i]),
-  )
+  var query = Query {}
+  live asked = dates_in(@query.search)
+  live shifts = audit.sheet.pairing.shifts.filter(shift => @asked.allows(day_of(shift.arrival.at)))
+  live rows = List.filled_by(@shifts.size, i => shift_row(i, @shifts[i], @asked.words))
   live columns = [
     column("badge", "Badge"),
-    column("date", "Date"),
+    column("date", "Date", also_shows: ["date_words"]),
     column("arrival", "In"),
     column("departure", "Out"),
     column("kind", "Kind", filter: true),
     column("minutes", "Length", searchable: false),
     column("lines", "Lines in the file", sortable: false, numeric: true, searchable: false),
   ]
-  live table = data_table.table(@rows, row => "{row.id}", @columns)
+  live table = data_table.table(@rows, row => "{row.id}", @columns, @query, on.query: @query = value)
 
   <section class="panel stack">
     <p class="muted">
@@ -75,6 +78,7 @@ data UnpairedRow {
   id: Int,
   badge: Text,
   date: time.Date,
+  date_words: Text,
   punch: Text,
   reason: Text,
   line: Int,
@@ -83,7 +87,7 @@ data UnpairedRow {
 
 UnpairedRow is fields.Fields
 
-fn unpaired_row(id: Int, lone: Unpaired) -> UnpairedRow {
+fn unpaired_row(id: Int, lone: Unpaired, date_words: Str) -> UnpairedRow {
   punch = lone.punch
 
   // An overlap lists both an arrival and a departure, and its reason doesn't say which is which.
@@ -92,6 +96,7 @@ fn unpaired_row(id: Int, lone: Unpaired) -> UnpairedRow {
     id,
     badge: punch.badge,
     date: date_of(day_of(punch.at)),
+    date_words,
     punch: "{time_text(punch.at)}{direction}",
     reason: lone.reason.label,
     line: punch.line,
@@ -100,19 +105,19 @@ fn unpaired_row(id: Int, lone: Unpaired) -> UnpairedRow {
 }
 
 pub view UnpairedTable() {
-  live rows = List.filled_by(
-    audit.sheet.pairing.unpaired.size,
-    i => unpaired_row(i, audit.sheet.pairing.unpaired[i]),
-  )
+  var query = Query {}
+  live asked = dates_in(@query.search)
+  live lone = audit.sheet.pairing.unpaired.filter(it => @asked.allows(day_of(it.punch.at)))
+  live rows = List.filled_by(@lone.size, i => unpaired_row(i, @lone[i], @asked.words))
   live columns = [
     column("badge", "Badge"),
-    column("date", "Date"),
+    column("date", "Date", also_shows: ["date_words"]),
     column("punch", "Time"),
     column("reason", "Reason", filter: true),
     column("line", "Line"),
     column("text", "As written in the file", sortable: false),
   ]
-  live table = data_table.table(@rows, row => "{row.id}", @columns)
+  live table = data_table.table(@rows, row => "{row.id}", @columns, @query, on.query: @query = value)
 
   <section class="panel stack">
     <p class="muted">
