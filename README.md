@@ -110,8 +110,8 @@ REVIEWS.md has the bugs that are known.
 - *Alternation* drops and repeats no punch, and changes nothing but a direction that wasn't stated.
 - *Pairing* puts each punch at one end of one shift, or on the unpaired list.
 
-**It isn't proved that a punch has its true date,** only that it goes to the next morning by the rule under
-"Where the brief was silent". That rule is tested on days of under 24 hours, in eight layouts. It can be a
+**It isn't proved that a punch has its true date,** only that it goes to the next morning by the next two
+rules, or else by the one under "Where the brief was silent". That one is tested on days of under 24 hours, in eight layouts. It can be a
 day out for a shift of 24 hours or more, for overtime that's written out of order, and in a row with a
 punch missing.
 
@@ -125,9 +125,10 @@ its breaks is only tested, on drawn days and nights.
 **A row whose first arrival is blank doesn't shorten a whole night in the row before.** If its earliest time
 would fall strictly between the first and last times of one of its badge's rows for the date before, the whole
 row is on the next morning. That other row may have moved itself, and may be anywhere in the file. An arrival
-that gives no punch, such as an unread 00:00, counts as blank. It's proved that this step changes nothing but
-to put whole rows a day later, and that, given each row's date and its first and last times, it picks just the
-rows in the rule. Finding those, and that the night before keeps its shifts, are only tested.
+that gives no punch, such as an unread 00:00, counts as blank. It's proved that only a row with no first arrival and
+no dated time can move, by one day and as a whole. It's also proved that, given each row's date and its first
+and last times, just the rows in the rule are picked. Finding those three, and that the night before keeps its
+shifts, are only tested.
 
 **Times in an ignored column are counted in a warning, and add no hours until the auditor sets their
 columns.** A file can't always say whether they're punches, totals or a timetable. A cell below the

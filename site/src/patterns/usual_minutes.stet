@@ -53,7 +53,7 @@ pub fn usualness_of(weeks: [Week]) -> List<List<List<Usualness>>> {
     own.map(week => week.days.map(day => {
       times = times_of(day)
       date = dates.get(day.day()) else panic("every date was tallied")
-      alike = identical.get((day.day(), times)) else panic("every day was tallied")
+      alike = identical.get((day.day(), copy times)) else panic("every day was tallied")
       weekday = weekdays[day.day() % 7]
       times.map(time => Usualness {
         on_date: share(date.at(time) - alike, date.days),

@@ -1,33 +1,78 @@
 // A day's breaks may be written in any order, and before or after its arrival and departure.
 import ../shifts/clock { Minute, minutes_a_day }
 import ./layout { Role }
-import ./meaning
+import ./meaning { goes_out_and_in, is_day_with_breaks, time_from }
 import ./written { Written }
 
 // If a row is an arrival, a departure and separate breaks between them, returns each of its times.
 pub fn day_with_breaks(row: [Written], roles: [Role]) -> List<Minute>? {
   claim (result is not none) == meaning.has_breaks(row, roles)
-  claim if result is some(times) {
-    times.size == row.size
-      and meaning.is_read_with_breaks(
-        row,
-        roles,
-        range_list(0, row.size).map(i => (times[i], row[i].direction)),
-      )
-  }
+  claim if result is some(times) { meaning.is_read_with_breaks(row, roles, times) }
 
   if row.size <= 2 { return none }
-  var breaks = List<Size>(), ends = List<Size>()
-  for i in 0..row.size {
-    if has_break_columns(i, row, roles) {
-      breaks.push(i)
-    } else if not has_break_columns(i - 1, row, roles) {
-      ends.push(i)
+  begins_break = List.filled_by(row.size, i => has_break_columns(i, row, roles))
+  is_end = List.filled_by(row.size, i => not (begins_break[i] or i > 0 and begins_break[i - 1]))
+  prove every i in 0..row.size {
+    is_end[i] == not (goes_out_and_in(i, row, roles) or goes_out_and_in(i - 1, row, roles))
+  }
+
+  arrival = try is_end.find(true)
+  departure = try is_end.find_last(true)
+  prove every a in 0..row.size {
+    every d in 0..row.size {
+      if is_day_with_breaks(a, d, row, roles) {
+        is_end[a] and is_end[d] and a == arrival and d == departure
+      }
     }
   }
 
-  [arrival, departure] = ends[..] else return none
+  prove meaning.has_breaks(row, roles) == is_day_with_breaks(arrival, departure, row, roles)
   if row[arrival].direction != :arrival or row[departure].direction != :departure { return none }
+  if is_end[arrival + 1..departure].has(true) { return none }
+
+  times = try times_from(arrival, row)
+  for i in 0..row.size {
+    invariant every done in 0..i {
+      meaning.is_separate_break(done, arrival, departure, row, roles)
+    }
+
+    if not begins_break[i] { continue }
+    if not (times[arrival] <= times[i] < times[i + 1] <= times[departure]) { return none }
+    for other in 0..i {
+      invariant every done in 0..other {
+        if begins_break[done] { times[done + 1] <= times[i] or times[i + 1] <= times[done] }
+      }
+
+      if begins_break[other] and times[other] < times[i + 1] and times[i] < times[other + 1] {
+        return none
+      }
+    }
+
+    prove times[arrival] == row[arrival].at
+    prove meaning.is_separate_break(i, arrival, departure, row, roles)
+  }
+
+  prove is_day_with_breaks(arrival, departure, row, roles)
+  times
+}
+
+// True of a departure that has an arrival in the next column of punches.
+fn has_break_columns(i: Size, row: [Written], roles: [Role]) -> Bool {
+  claim result == goes_out_and_in(i, row, roles)
+
+  i + 1 < row.size
+    and row[i].direction == :departure
+    and row[i + 1].direction == :arrival
+    and not roles[row[i].column + 1..row[i + 1].column].any(role => role.has_time)
+}
+
+// Returns none if a time would be past the end of the calendar.
+fn times_from(arrival: Int, row: [Written]) -> List<Minute>? {
+  proved require 0 <= arrival < row.size
+  claim (result is none) == any i in 0..row.size { time_from(arrival, i, row) > 4_223_371_679 }
+  claim if result is some(times) {
+    times.size == row.size and every i in 0..row.size { times[i] == time_from(arrival, i, row) }
+  }
 
   var times = List<Minute>()
   for time in row {
@@ -35,18 +80,5 @@ pub fn day_with_breaks(row: [Written], roles: [Role]) -> List<Minute>? {
     times.push(try Minute.of(if is_overnight { time.at + minutes_a_day } else { time.at }))
   }
 
-  for i in breaks {
-    if not (times[arrival] <= times[i] < times[i + 1] <= times[departure]) { return none }
-    if breaks.any(other => other != i and times[i] <= times[other] < times[i + 1]) { return none }
-  }
-
   times
-}
-
-// True of a departure that has an arrival in the next column of punches.
-fn has_break_columns(i: Int, row: [Written], roles: [Role]) -> Bool {
-  0 <= i < row.size - 1
-    and row[i].direction == :departure
-    and row[i + 1].direction == :arrival
-    and not roles[row[i].column + 1..row[i + 1].column].any(role => role.has_time)
 }

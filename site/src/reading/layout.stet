@@ -37,6 +37,16 @@ pub fn Layout.set_role(edit self, column: Int, role: Role) {
 
 // If not, it has a row for each punch.
 pub fn Layout.has_daily_rows(self) -> Bool {
+  claim every role in @roles {
+    if role.has_time {
+      result == (role != :time or @roles.count(other => other.has_time) > 1)
+    }
+  }
+
+  prove @roles.count(role => role.has_time)
+    == @roles.count(role => role == :time)
+      + @roles.count(role => role == :arrival)
+      + @roles.count(role => role == :departure)
   @roles.has(:arrival) or @roles.has(:departure) or @roles.count(role => role.has_time) > 1
 }
 

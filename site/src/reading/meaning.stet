@@ -18,28 +18,63 @@ pub spec fn is_reading_of(
   punches.all(punch => punch.badge == first_cell(:badge, cells, layout) and punch.badge != "")
     and (not is_listed or punches.size == 0 or has_a_fault(cells, layout))
     and any used: Used {
-      columns = used.row.map(time => Int(time.column))
-      times = punches.flat_map(as_written)
-      marks = punches.flat_map(marks_of)
-      used.row.all(time => is_written(time, cells, layout))
-        and (every i in 1..columns.size { columns[i - 1] < columns[i] })
-        and leaves_nothing_out(columns, cells.size, cells, layout, is_listed)
-        and if has_breaks(used.row, layout.roles) {
-          is_read_with_breaks(used.row, layout.roles, times) and not marks.has(true)
-        } else {
-          are_read_from(columns, cells, layout, times)
-            and are_overlaps(marks, times, columns, layout.roles)
-        }
+      leaves_nothing_out(columns_of(used.row), cells.size, cells, layout, is_listed)
+        and punches.all(punch => punch.has_doubtful_date == has_doubtful_date(used.row, layout))
+        and are_times_of(
+          used.row,
+          cells,
+          layout,
+          punches.flat_map(as_written),
+          punches.flat_map(marks_of),
+        )
+    }
+}
+
+// True if these are the times of the cells in `row`, and their marks. A day with its breaks
+// outranks the other rules on the next morning and on overlaps.
+pub spec fn are_times_of(
+  row: [Written],
+  cells: [Text],
+  layout: Layout,
+  times: [(Minute, Direction)],
+  marks: [Bool],
+) -> Bool {
+  opaque
+  are_written(row, cells, layout)
+    and if has_breaks(row, layout.roles) {
+      is_read_with_breaks(row, layout.roles, times.map(time => time.0))
+        and (every i in 0..row.size { times[i].1 == row[i].direction })
+        and not marks.has(true)
+    } else {
+      are_read_from(columns_of(row), cells, layout, times)
+        and are_overlaps(marks, times, columns_of(row), layout.roles)
     }
 }
 
 // The cell that each of a row's times came from.
 spec data Used { row: [Written] }
 
+// True if each is what its cell says, and no column is used twice.
+pub spec fn are_written(row: [Written], cells: [Text], layout: Layout) -> Bool {
+  every i in 0..row.size {
+    (i == 0 or row[i - 1].column < row[i].column) and is_written(row[i], cells, layout)
+  }
+}
+
 pub spec fn is_written(time: Written, cells: [Text], layout: Layout) -> Bool {
+  opaque
   gives(time.column, cells, layout, 0, (time.at, time.direction))
     and time.is_dated
       == (has_own_date(cells[time.column]) or is_redated(time.column, cells, layout))
+}
+
+pub spec fn columns_of(row: [Written]) -> [Int] { row.map(time => Int(time.column)) }
+
+// True of a row whose first arrival gave no punch, and that has no dated time.
+pub spec fn has_doubtful_date(row: [Written], layout: Layout) -> Bool {
+  layout.roles.find(:arrival) is some(first)
+    and not columns_of(row).has(first)
+    and every time in row { not time.is_dated }
 }
 
 // True if the column is under a further date, which stands after a column of punches.
@@ -53,16 +88,11 @@ pub spec fn has_breaks(row: [Written], roles: [Role]) -> Bool {
   }
 }
 
-pub spec fn is_read_with_breaks(
-  row: [Written],
-  roles: [Role],
-  times: [(Minute, Direction)],
-) -> Bool {
+pub spec fn is_read_with_breaks(row: [Written], roles: [Role], times: [Minute]) -> Bool {
   times.size == row.size and any arrival in 0..row.size {
     any departure in 0..row.size {
-      is_day_with_breaks(arrival, departure, row, roles) and every i in 0..row.size {
-        times[i].0 == time_from(arrival, i, row) and times[i].1 == row[i].direction
-      }
+      is_day_with_breaks(arrival, departure, row, roles)
+        and every i in 0..row.size { times[i] == time_from(arrival, i, row) }
     }
   }
 }
@@ -78,20 +108,30 @@ pub spec fn is_day_with_breaks(
     and row.size > 2
     and row[arrival].direction == :arrival
     and row[departure].direction == :departure
-    and time_from(arrival, departure, row) <= 4_223_371_679
     and every i in 0..row.size {
       (i == arrival or i == departure)
           != (goes_out_and_in(i, row, roles) or goes_out_and_in(i - 1, row, roles))
-        and if goes_out_and_in(i, row, roles) {
-          (from, to) = (time_from(arrival, i, row), time_from(arrival, i + 1, row))
-          row[arrival].at <= from < to <= time_from(arrival, departure, row)
-            and every other in 0..i {
-              if goes_out_and_in(other, row, roles) {
-                time_from(arrival, other + 1, row) <= from or to <= time_from(arrival, other, row)
-              }
-            }
-        }
+        and is_separate_break(i, arrival, departure, row, roles)
+        and time_from(arrival, i, row) <= 4_223_371_679
     }
+}
+
+// True unless a break begins here that's outside the day, or overlaps one on its left.
+pub spec fn is_separate_break(
+  i: Int,
+  arrival: Int,
+  departure: Int,
+  row: [Written],
+  roles: [Role],
+) -> Bool {
+  if goes_out_and_in(i, row, roles) {
+    (from, to) = (time_from(arrival, i, row), time_from(arrival, i + 1, row))
+    row[arrival].at <= from < to <= time_from(arrival, departure, row) and every other in 0..i {
+      if goes_out_and_in(other, row, roles) {
+        time_from(arrival, other + 1, row) <= from or to <= time_from(arrival, other, row)
+      }
+    }
+  }
 }
 
 // True of a departure that has an arrival in the next column of punches.

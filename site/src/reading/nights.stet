@@ -59,18 +59,20 @@ fn which_move(spans: [Span]) -> List<Bool> {
   }
 
   claim result.size == spans.size
-  claim every i, span in spans {
-    result[i]
-      == (span.may_move and any j, before in spans {
-        shift = if result[j] { 1440 } else { 0 }
-        before.badge == span.badge
-          and before.date == span.date - 1
-          and before.first + shift < span.first < before.last + shift
-      })
-  }
+  claim every i in 0..spans.size { result[i] == should_move(spans[i], spans, result) }
 
   var moves = List<Bool>(), positions = Map<(Text, Day), List<Size>>()
   for i, span in spans {
+    invariant moves.size == i
+      and every done in 0..i { moves[done] == should_move(spans[done], spans, moves) }
+    invariant every key, listed in positions {
+      every j in listed { j < i and key == (spans[j].badge, spans[j].date) }
+    }
+
+    invariant every j in 0..i {
+      positions.get((spans[j].badge, spans[j].date)) is some(listed) and listed.has(j)
+    }
+
     moves.push(
       span.may_move and (positions.get((span.badge, span.date - 1)) else []).any(j => {
         shift = if moves[j] { minutes_a_day } else { 0 }
@@ -81,4 +83,13 @@ fn which_move(spans: [Span]) -> List<Bool> {
   }
 
   moves
+}
+
+spec fn should_move(span: Span, spans: [Span], moves: [Bool]) -> Bool {
+  span.may_move and any j in 0..moves.size {
+    shift = if moves[j] { 1440 } else { 0 }
+    spans[j].badge == span.badge
+      and spans[j].date == span.date - 1
+      and spans[j].first + shift < span.first < spans[j].last + shift
+  }
 }

@@ -3,7 +3,7 @@ import ../shifts/clock { Day, Minute, minutes_a_day }
 import ../shifts/punch { Direction, Punch }
 import ./breaks { day_with_breaks }
 import ./layout { Layout, Role }
-import ./meaning { as_written, marks_of }
+import ./meaning { as_written, columns_of, marks_of }
 import ./nights { is_moved_from, move_nights }
 import ./overlaps { mark_overlaps }
 import ./source { Source }
@@ -140,8 +140,6 @@ spec fn has_read(reading: Reading, source: Source, layout: Layout, line: Int) ->
 // each came from.
 data Row { punches: List<Punch> = [], fault: Fault? = none, written: List<Written> = [] }
 
-fn Row.columns(self) -> List<Int> { @written.map(time => Int(time.column)) }
-
 fn Row.is_unread(self) -> Bool { @fault is not none or @punches.is_empty() }
 
 fn read_row(cells: [Text], line: Size, layout: Layout) -> Row {
@@ -160,18 +158,48 @@ fn read_row(cells: [Text], line: Size, layout: Layout) -> Row {
 
   var row = read_cells(cells, line, layout)
   if day_with_breaks(row.written, layout.roles) is some(times) {
-    for i, at in times { row.punches[i].at = at }
+    row.punches = List.filled_by(times.size, i => Punch { ..row.punches[i], at: times[i] })
+    prove row.punches.flat_map(as_written) == row.punches.map(it => (it.at, it.direction))
+    prove row.punches.flat_map(marks_of) == row.punches.map(it => it.is_overlapping)
+    prove row.punches.flat_map(as_written).map(time => time.0) == times
   } else {
-    mark_overlaps(edit row.punches, row.columns(), layout.roles)
+    mark_overlaps(edit row.punches, row.written.map(time => Int(time.column)), layout.roles)
+    prove row.punches.flat_map(as_written) == row.punches.map(it => (it.at, it.direction))
+    prove row.punches.flat_map(marks_of) == row.punches.map(it => it.is_overlapping)
+    prove marks_no_same_times(row.punches)
   }
 
+  prove meaning.are_times_of(
+    row.written,
+    cells,
+    layout,
+    row.punches.flat_map(as_written),
+    row.punches.flat_map(marks_of),
+  )
+  prove marks_no_same_times(row.punches)
   if layout.has_daily_rows() { note_date(edit row.punches, row.written, layout) }
+  prove marks_no_same_times(row.punches)
   row.punches = join_same_times(row.punches)
+  prove meaning.are_times_of(
+    row.written,
+    cells,
+    layout,
+    row.punches.flat_map(as_written),
+    row.punches.flat_map(marks_of),
+  )
   row
 }
 
 // `written` has the cell that each of a row's punches came from.
 fn note_date(edit punches: List<Punch>, written: [Written], layout: Layout) {
+  claim every punch in punches {
+    punch.has_doubtful_date == meaning.has_doubtful_date(written, layout)
+  }
+
+  claim punches.map(without_date) == (old punches).map(without_date)
+  claim punches.flat_map(as_written) == (old punches).flat_map(as_written)
+  claim punches.flat_map(marks_of) == (old punches).flat_map(marks_of)
+
   first = punches.find_min_by(punch => punch.at) else return
   is_doubtful = layout.roles.find(:arrival) is some(arrival)
     and written.all(time => time.column != arrival and not time.is_dated)
@@ -181,6 +209,10 @@ fn note_date(edit punches: List<Punch>, written: [Written], layout: Layout) {
   }
 }
 
+spec fn without_date(punch: Punch) -> Punch {
+  Punch { ..punch, row_date: none, has_doubtful_date: false }
+}
+
 fn read_cells(cells: [Text], line: Size, layout: Layout) -> Row {
   claim every punch in result.punches {
     punch.line == line
@@ -188,16 +220,23 @@ fn read_cells(cells: [Text], line: Size, layout: Layout) -> Row {
       and punch.badge != ""
       and punch.direction != :in_and_out
       and not punch.is_overlapping
+      and not punch.has_doubtful_date
   }
 
   claim result.punches.size <= range_list(0, min(cells.size, layout.roles.size)).count(column => {
     layout.roles[column].has_time and not cells[column].is_empty()
   })
 
-  claim every time in result.written { meaning.is_written(time, cells, layout) }
-  claim meaning.are_read_from(result.columns(), cells, layout, result.punches.flat_map(as_written))
+  claim meaning.are_written(result.written, cells, layout)
+  claim result.punches.map(punch => punch.direction) == result.written.map(time => time.direction)
+  claim meaning.are_read_from(
+    columns_of(result.written),
+    cells,
+    layout,
+    result.punches.flat_map(as_written),
+  )
   claim meaning.leaves_nothing_out(
-    result.columns(),
+    columns_of(result.written),
     cells.size,
     cells,
     layout,
@@ -221,23 +260,29 @@ fn read_cells(cells: [Text], line: Size, layout: Layout) -> Row {
   for column in 0..min(cells.size, layout.roles.size) {
     // Each cell so far has given its punch, or has put the row on the unread list.
     invariant meaning.leaves_nothing_out(
-      row.columns(),
+      columns_of(row.written),
       column,
       cells,
       layout,
       row.fault is not none,
     )
     invariant date == meaning.date_for(column, cells, layout)
-    invariant meaning.are_read_from(row.columns(), cells, layout, row.punches.flat_map(as_written))
-    invariant every time in row.written { meaning.is_written(time, cells, layout) }
+    invariant meaning.are_read_from(
+      columns_of(row.written),
+      cells,
+      layout,
+      row.punches.flat_map(as_written),
+    )
+    invariant meaning.are_written(row.written, cells, layout)
+    invariant row.punches.map(punch => punch.direction) == row.written.map(time => time.direction)
     invariant is_redated == meaning.is_redated(column, cells, layout)
     invariant row.fault is none or meaning.has_a_fault(cells, layout)
-    invariant every done in row.columns() { done < column }
+    invariant every done in columns_of(row.written) { done < column }
     invariant first
-      == row.columns().count(done => done < meaning.date_change(column, cells, layout))
+      == columns_of(row.written).count(done => done < meaning.date_change(column, cells, layout))
     invariant row.punches.flat_map(as_written) == row.punches.map(it => (it.at, it.direction))
 
-    prove row.columns().count(done => done < column) == row.punches.size
+    prove columns_of(row.written).count(done => done < column) == row.punches.size
     prove meaning.date_change(column + 1, cells, layout)
       == if layout.roles[column] == :date
           and not stamps.is_placeholder(cells[column])
@@ -259,6 +304,7 @@ fn read_cells(cells: [Text], line: Size, layout: Layout) -> Row {
     }
 
     if not role.has_time { continue }
+    prove may_be_filler(cell, layout) == meaning.is_doubtful_zero(column, cells, layout)
     if may_be_filler(cell, layout) {
       row.fault = :zero_time
       continue
@@ -275,6 +321,8 @@ fn read_cells(cells: [Text], line: Size, layout: Layout) -> Row {
     row.punches.push(Punch { badge, at: time.at, direction, line })
     is_dated = time.has_own_date or is_redated
     row.written.push(Written { column, direction, at: time.written, date: time.date, is_dated })
+    prove columns_of(row.written) == columns_of(before.written) + [column]
+    prove meaning.is_written(row.written[before.written.size], cells, layout)
     prove earliest
       == meaning.time_to_follow(row.punches.flat_map(as_written), first, before.punches.size)
   }
@@ -302,20 +350,18 @@ fn may_be_filler(cell: Str, layout: Layout) -> Bool {
 // Many exports give a day's first and last punch, so a worker's only punch stands in both cells.
 fn join_same_times(written: [Punch]) -> List<Punch> {
   // The same time in and out isn't a pair, so joining loses no mark.
-  proved require every i in 1..written.size {
-    if written[i - 1].direction == :arrival
-        and written[i].direction == :departure
-        and written[i - 1].at == written[i].at {
-      not written[i - 1].is_overlapping and not written[i].is_overlapping
-    }
-  }
+  proved require marks_no_same_times(written)
 
   // Nothing is lost or changed, and nothing is joined but an arrival and the departure after it.
   claim result.flat_map(as_written) == written.flat_map(as_written)
   claim result.flat_map(marks_of) == written.flat_map(marks_of)
   claim result.size <= written.size and has_no_same_times(result)
   claim every punch in result {
-    written.any(given => given.line == punch.line and given.badge == punch.badge)
+    written.any(
+      given => given.line == punch.line
+        and given.badge == punch.badge
+        and given.has_doubtful_date == punch.has_doubtful_date
+    )
   }
 
   var joined = List<Punch>()
@@ -335,6 +381,16 @@ fn join_same_times(written: [Punch]) -> List<Punch> {
   }
 
   joined
+}
+
+spec fn marks_no_same_times(punches: [Punch]) -> Bool {
+  every i in 1..punches.size {
+    if punches[i - 1].direction == :arrival
+        and punches[i].direction == :departure
+        and punches[i - 1].at == punches[i].at {
+      not punches[i - 1].is_overlapping and not punches[i].is_overlapping
+    }
+  }
 }
 
 spec fn has_no_same_times(punches: [Punch]) -> Bool {

@@ -15,13 +15,15 @@ pub proof fn saved_days_add_up(
   limits: Limits,
   given: Timetable,
 ) {
-  spec sheet = rebuild(punches, limits, given)
-  spec months = months_by_badge(sheet, findings, limits, given)
-  spec rows = attendance(badges, sheet, limits, given)
-  claim every badge, month in months {
-    if badges.count(other => other == badge) == 1 {
-      own = rows.filter(row => row.badge == badge)
-      own.sum(row => row.worked) == month.minutes and own.sum(row => row.overtime) == month.overtime
+  claim if rebuild(punches, limits, given) returns sheet
+      and months_by_badge(sheet, findings, limits, given) returns months
+      and attendance(badges, sheet, limits, given) returns rows {
+    every badge, month in months {
+      if badges.count(other => other == badge) == 1 {
+        own = rows.filter(row => row.badge == badge)
+        own.sum(row => row.worked) == month.minutes
+          and own.sum(row => row.overtime) == month.overtime
+      }
     }
   }
 }

@@ -9,7 +9,16 @@ import ../shifts/clock { date_of, day_of, day_text, time_text }
 import ../shifts/punch { Punch }
 import ./badge_card { BadgeLink }
 
-data SourceRow { id: Int, badge: Text, date: time.Date, date_words: Text, punch: Text, line: Int, text: Text }
+data SourceRow {
+  id: Int,
+  badge: Text,
+  date: time.Date,
+  date_words: Text,
+  punch: Text,
+  line: Int,
+  text: Text,
+}
+
 SourceRow is fields.Fields
 
 fn source_row(id: Int, punch: Punch, date_words: Str) -> SourceRow {

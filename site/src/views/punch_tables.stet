@@ -55,7 +55,8 @@ pub view ShiftTable() {
     column("minutes", "Length", searchable: false),
     column("lines", "Lines in the file", sortable: false, numeric: true, searchable: false),
   ]
-  live table = data_table.table(@rows, row => "{row.id}", @columns, @query, on.query: @query = value)
+  live table =
+    data_table.table(@rows, row => "{row.id}", @columns, @query, on.query: @query = value)
 
   <section class="panel stack">
     <p class="muted">
@@ -117,7 +118,8 @@ pub view UnpairedTable() {
     column("line", "Line"),
     column("text", "As written in the file", sortable: false),
   ]
-  live table = data_table.table(@rows, row => "{row.id}", @columns, @query, on.query: @query = value)
+  live table =
+    data_table.table(@rows, row => "{row.id}", @columns, @query, on.query: @query = value)
 
   <section class="panel stack">
     <p class="muted">
