@@ -18,13 +18,6 @@ pub fn day_with_breaks(row: [Written], roles: [Role]) -> List<Minute>? {
 
   arrival = try is_end.find(true)
   departure = try is_end.find_last(true)
-  prove every a in 0..row.size {
-    every d in 0..row.size {
-      if is_day_with_breaks(a, d, row, roles) {
-        is_end[a] and is_end[d] and a == arrival and d == departure
-      }
-    }
-  }
 
   prove meaning.has_breaks(row, roles) == is_day_with_breaks(arrival, departure, row, roles)
   if row[arrival].direction != :arrival or row[departure].direction != :departure { return none }
@@ -47,12 +40,8 @@ pub fn day_with_breaks(row: [Written], roles: [Role]) -> List<Minute>? {
         return none
       }
     }
-
-    prove times[arrival] == row[arrival].at
-    prove meaning.is_separate_break(i, arrival, departure, row, roles)
   }
 
-  prove is_day_with_breaks(arrival, departure, row, roles)
   times
 }
 

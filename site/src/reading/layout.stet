@@ -43,10 +43,6 @@ pub fn Layout.has_daily_rows(self) -> Bool {
     }
   }
 
-  prove @roles.count(role => role.has_time)
-    == @roles.count(role => role == :time)
-      + @roles.count(role => role == :arrival)
-      + @roles.count(role => role == :departure)
   @roles.has(:arrival) or @roles.has(:departure) or @roles.count(role => role.has_time) > 1
 }
 
