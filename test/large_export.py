@@ -46,13 +46,22 @@ async function press(name) {
   return Date.now() - began;
 }
 
-if (location.search == "?timetable") {
-  async function enter(field, text) {
-    field.value = text;
-    field.dispatchEvent(new InputEvent("input", { bubbles: true }));
-    await pause();
-  }
+async function enter(field, text) {
+  field.value = text;
+  field.dispatchEvent(new InputEvent("input", { bubbles: true }));
+  await pause();
+}
 
+if (location.search == "?search") {
+  await press("Shifts");
+  began = Date.now();
+  await enter(document.querySelector("main input[type=search]"), "2 Nov");
+  while (!named("Reset")) await pause();
+  milliseconds.search = Date.now() - began;
+  shown.found = texts("main")[0].match(/1–25 of ([\\d,]*\\d)/)[1];
+}
+
+if (location.search == "?timetable") {
   await press("Findings");
   await press("Set limits");
   await enter(document.querySelector("[aria-label='Most overtime hours a month']"), "20");
@@ -139,6 +148,26 @@ def make_overlapping_month():
             worked += times[3] - times[0]
             rows.append(f"{badge},2026-11-{day:02},{','.join(map(clock, times))}")
     return rows, worked
+
+
+def make_night_month():
+    """Returns nights whose tea is written after their lunch, though it came first, the minutes worked,
+    and how many nights have no arrival and no tea. Each of those follows a whole night."""
+    rng = random.Random(0)
+    rows, worked, lone = [], 0, 0
+    for badge in range(BADGES):
+        for day in WORKING_DAYS:
+            times = [bell + rng.randrange(15) for bell in (1200, 1500, 1530, 1350, 1365, 1800)]
+            cells = [clock(time % 1440) for time in times]
+            worked += times[5] - times[2]
+            if day % 7 in (3, 5) and rng.random() < 0.2:
+                cells[0] = cells[3] = cells[4] = ""
+                lone += 1
+            else:
+                worked += times[3] - times[0] + times[1] - times[4]
+            rows.append(f"{badge},2026-11-{day:02},{','.join(cells)}")
+    rng.shuffle(rows)
+    return rows, worked, lone
 
 
 def clock(time):
@@ -247,6 +276,15 @@ def main():
     assert f"{len(rows):,} working days over 10h" in shown["titles"]
     assert not any("no partner" in title for title in shown["titles"])
     assert [total(days, column) for column in (4, 5, 7)] == [worked, worked, worked - 480 * len(rows)]
+
+    rows, worked, lone = make_night_month()
+    headings = "Badge,Date,In,Lunch Out,Lunch In,Tea Out,Tea In,Out"
+    shown, days = show_in_browser(chromium, headings, rows, "?search")
+    print(shown)
+    assert shown["ledger"] == [f"{6 * len(rows) - 3 * lone:,}", f"2 × {3 * len(rows) - 2 * lone:,}", f"{lone:,}"]
+    assert shown["period"][0].endswith(f" {length(worked)} worked")
+    assert shown["found"] == f"{2 * BADGES:,}"
+    assert (len(days), total(days, 5)) == (len(rows), worked)
 
 
 main()
