@@ -19,13 +19,14 @@ data Index {
   by_week: List<List<Int>>,
   // How many weeks have each of those lists.
   whole_weeks: Map<List<Int>, Int>,
-  usualness: List<List<List<Usualness>>>,
+  // Most files never need this, so it's empty until a match is rare enough to ask about.
+  usualness: List<List<List<Usualness>>> = [],
 }
 
 // Each group's weeks all match the one that's on their left. Every week that has a match is in a
 // group, and none is on the right twice.
 pub fn copied_weeks(weeks: [Week]) -> List<List<SideBySide>> {
-  index = index_of(weeks)
+  var index = index_of(weeks)
   pairs_of_weeks = F64(weeks.size) * F64(weeks.size - 1) / 2.0
   highest_chance = most_coincidences / pairs_of_weeks
 
@@ -34,10 +35,12 @@ pub fn copied_weeks(weeks: [Week]) -> List<List<SideBySide>> {
     if is_grouped[first] or index.chance_in_file(first, first) > highest_chance { continue }
 
     // An earlier week that's in no group has been searched for, and matches nothing.
-    others = index
+    rare = index
       .candidates(first, other => other > first or is_grouped[other])
       .filter(other => index.chance_in_file(first, other) <= highest_chance)
-      .filter(other => index.chance_between(first, other) <= highest_chance)
+    if rare.is_empty() { continue }
+    if index.usualness.is_empty() { index.usualness = usualness_of(weeks) }
+    others = rare.filter(other => index.chance_between(first, other) <= highest_chance)
     for other in others {
       if is_grouped[other] { continue }
       pair = line_up(week, weeks[other]) else continue
@@ -139,7 +142,7 @@ fn index_of(weeks: [Week]) -> Index {
   estimate_chances(positions, edit sightings)
   var whole_weeks = Map<List<Int>, Int>()
   for days in by_week { whole_weeks.get_or_insert(days, 0) += 1 }
-  Index { sightings, by_week, whole_weeks, usualness: usualness_of(weeks) }
+  Index { sightings, by_week, whole_weeks }
 }
 
 // A day's chance is how often its times turn up on the other days of the week. Its own weekday is
