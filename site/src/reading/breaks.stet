@@ -11,6 +11,8 @@ pub fn day_with_breaks(row: [Written], roles: [Role]) -> List<Minute>? {
 
   if row.size <= 2 { return none }
   begins_break = List.filled_by(row.size, i => has_break_columns(i, row, roles))
+
+  // Whatever is in no break has to be the day's arrival, and then its departure.
   is_end = List.filled_by(row.size, i => not (begins_break[i] or i > 0 and begins_break[i - 1]))
   prove every i in 0..row.size {
     is_end[i] == not (goes_out_and_in(i, row, roles) or goes_out_and_in(i - 1, row, roles))

@@ -46,6 +46,7 @@ pub fn read_rows(source: Source, layout: Layout) -> Reading {
   reading
 }
 
+// Reads each line by itself.
 fn read_lines(source: Source, layout: Layout) -> Reading {
   claim every i in layout.heading_lines..source.lines.size {
     source.lines[i].is_blank() or accounts_for(result, i + 1)
