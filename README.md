@@ -53,6 +53,28 @@ Each of these can mislead an auditor.
   ended earlier, it stays a day early, and may end that night's open shift. If it moves when it shouldn't, it
   can cut short the next date's day. A row whose times have their own dates never moves, even if it cuts a
   night short.
+- **Unused overtime cells can wipe out a day.** `08:00,17:02,17:00,17:00` is 0h worked, with three punches
+  that have no partner.
+- **A night in two rows under one date is two days.** `20:00,00:30` and `01:00,07:30` are then 4h 30m and
+  6h 30m, and not one night of 11h, with no warning or finding.
+- **An Out Date is used only if it stands between the arrival and the departure.** Anywhere else, a shift
+  of 30h is read as 6h with no warning, even where **File** shows that column as a date.
+- **Working through the night can take findings away.** If Saturday ends under 3 hours before Sunday's
+  shift, the two are one working day, which is reported as long. The short rest, the missing day off and
+  the work on a rest day aren't, and Sunday has no hours in Month and no saved row.
+- **A shift is on the date of its first punch, even if that's only waiting.** With a bell at 00:00 and Sunday
+  as a rest day, Sunday's `23:55,08:00` is all overtime, while Saturday's has no overtime and no finding.
+- **Month can color a date as overtime when it has none,** if two working days begin on it. Its Overtime
+  column is right.
+- **A wrong guess at a column has no warning, so check File first.** A Joining Date may be taken for the
+  date, and if 1 means in and 0 means out, days become nights.
+- **A timetable's columns may be guessed to be punches,** such as Sch In, Roster In or Rounded In. Until
+  they're ignored under **File**, an absent worker has hours, and a missing departure is filled in.
+- **The arrow keys can unset the badge column.** Arrowing through a column's closed list under **File**
+  passes Badge, and takes that role from the real column without saying so. Set it again.
+- **Rows whose badge is "-" are taken for one worker's,** so they can make a shift or a breach that nobody worked.
+- **Limits that are set in one tab change every other at once.** With two factories open under different
+  laws, check each one's line of limits.
 - **The leftmost time may be the wrong one.** If the guessed In or out column has any word that's guessed
   to mean in or out, even a single "W/O", only the leftmost column of punch times is guessed. The others
   are ignored, with the usual warning. So if an upload time comes first, change them under **File**.
@@ -63,11 +85,14 @@ Each of these can mislead an auditor.
   first arrival or its first departure, the rest of it is under the next date, where On site runs on to the
   end of the next night. So it does from a lone arrival that's 3 hours or more after a night's end. One that's
   sooner gives a finished night "No departure", and the next day's lone departure may be taken for its Out.
+- **The saved days can say "No departure" for a day that has one.** That happens if it's too long to pair,
+  as `08:00,05:00` is, and it's then saved with 0:00 worked. With a row for each punch, it also happens
+  if the next day's arrival is tapped at both 23:59 and 00:00, which can add a false row too.
 - **A saved date isn't always Month's.** A night in one row is saved under that row's date, but if only its
   part after midnight is paired, Month and the timeline have those hours on the next date.
 - **The saved days don't give the limits, the timetable or the warnings,** or say that alternation was
-  assumed. Badges are saved as they're written, so a spreadsheet may turn 007 into 7, or garble letters
-  outside ASCII, unless the file is imported as UTF-8 text.
+  assumed, so they give hours as fact that may be incomplete or guessed. Badges are saved as they're written,
+  so a spreadsheet may turn 007 into 7, or garble letters outside ASCII, unless the file is imported as UTF-8 text.
 
 ## Using it
 
@@ -94,9 +119,9 @@ over a limit. For every rule here and in the next two sections, these parts are 
 - guessing the columns and the order of dates, splitting lines into cells, and reading a date or a time;
 - handing each step the last one's answer, and the auditor's own limits and timetable;
 - turning what's picked out into findings and warnings, with their words and figures;
-- all that's drawn, printed or written to a file.
+- all that's drawn, searched, printed or written to a file.
 
-REVIEWS.md has the bugs that are known.
+The bugs that are known are among the limits above, and REVIEWS.md says how they were found.
 
 **Every punch is used in exactly one shift, or listed as unpaired.** Each step of that is proved:
 
@@ -111,9 +136,9 @@ REVIEWS.md has the bugs that are known.
 - *Pairing* puts each punch at one end of one shift, or on the unpaired list.
 
 **It isn't proved that a punch has its true date,** only that it goes to the next morning by the next two
-rules, or else by the one under "Where the brief was silent". That one is tested on days of under 24 hours, in eight layouts. It can be a
-day out for a shift of 24 hours or more, for overtime that's written out of order, and in a row with a
-punch missing.
+rules, or else by the one under "Where the brief was silent". That one is tested on days of under 24 hours,
+in eight layouts. It can be a day out for a shift of 24 hours or more, for overtime that's written out of
+order, and in a row with a punch missing.
 
 **A row that's an arrival, a departure and separate breaks between them is read that way.** A break is a
 departure with a later arrival in the next column of punches. The breaks' columns may stand anywhere, so long
@@ -124,11 +149,12 @@ its breaks is only tested, on drawn days and nights.
 
 **A row whose first arrival is blank doesn't shorten a whole night in the row before.** If its earliest time
 would fall strictly between the first and last times of one of its badge's rows for the date before, the whole
-row is on the next morning. That other row may have moved itself, and may be anywhere in the file. An arrival
-that gives no punch, such as an unread 00:00, counts as blank. It's proved that only a row with no first arrival and
-no dated time can move, by one day and as a whole. It's also proved that, given each row's date and its first
-and last times, just the rows in the rule are picked. Finding those three, and that the night before keeps its
-shifts, are only tested.
+row is on the next morning, unless its times have their own dates. That other row may have moved itself, and may
+be anywhere in the file. An arrival that gives no punch, such as an unread 00:00, counts as blank.
+
+It's proved that only a row with no first arrival and no dated time can move, by one day and as a whole. It's
+also proved that, given each row's date and its first and last times, just the rows in the rule are picked.
+Finding those three, moving the rows that are picked, and that the night before keeps its shifts are only tested.
 
 **Times in an ignored column are counted in a warning, and add no hours until the auditor sets their
 columns.** A file can't always say whether they're punches, totals or a timetable. A cell below the
@@ -208,8 +234,8 @@ of all these rules. Fixed minutes, crowds and round minutes are only tested, by 
 
 test/large_export.py puts 192,000 punches through the built page, which opens them in two or three
 seconds. A timetable then takes about a second to apply. The script also tries a month of first and last
-punches, of which 2% were forgotten, one with overtime in ignored columns, and one whose overtime overlaps
-every day.
+punches, of which 2% were forgotten, one with overtime in ignored columns, one whose overtime overlaps
+every day, and one of nights with two breaks and some arrivals missing.
 
 ## The timetable and monthly overtime
 
@@ -250,7 +276,7 @@ the timetable's form.
 ## The saved days
 
 **Save the days** saves days.csv, whose headings are `Badge,Date,In,Out,On site,Worked,Waiting,Overtime`.
-It has a row for each badge and date with an arrival, paired or not, and the button is disabled if there's
+It has a row for each badge and date with an arrival under it, paired or not, and the button is disabled if there's
 none. Badges come in the order that Month opens with, whatever its search, sorting or page, and each one's
 dates are in order. No cell is blank.
 

@@ -1,5 +1,8 @@
 # Reviews
 
+Since these were written, bugs 1 to 3 of each review have been fixed, and the first review's question 2 has
+been answered. The owner has let the rest stand for now, and README.md gives them as limits.
+
 ## 8 January 2027, of commit 287eaa4
 
 I ran the built page in Chromium, with the example limits unless a case says otherwise. I tried the
