@@ -212,7 +212,7 @@ punches on that date, marked as unpaired, and that only the paired punches of ma
 checked that it asks a question, gives another explanation, and says neither "fraud" nor "proof". On
 a month that has every kind of finding, it's tested that each is shown with the sentence that it isn't
 proof, and without any of a list of accusing words. A new kind belongs in that month, which is in
-site/src/wording.tests.
+site/src/troubled_month.tests.
 
 **The questions name no badge.** That's only tested, on the same month: no badge is on the sheet or in
 its download, and renaming the badges changes no word. The sheet does give the file's name, and a date

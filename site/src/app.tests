@@ -1,5 +1,5 @@
 import test_tabs { css, role }
-import ./page_helpers { drop, long_week, open_export, open_sample, small_export, table_rows }
+import ./page_helpers { drop, ledger, long_week, open_export, open_sample, shifts, small_export }
 
 with test_tabs
 
@@ -7,10 +7,9 @@ test "every punch of a dropped file is in a shift or listed as unpaired" {
   tab = open_export(small_export)
   expect tab.texts(css(".summary hgroup p"))
     == ["2 Nov 2026 to 4 Nov 2026 · 2 badges · 27h 35m worked"]
-  expect tab.texts(css(".ledger b")) == ["7", "2 × 3", "1"]
+  expect ledger(tab) == ["7", "2 × 3", "1"]
 
-  tab.click(role(:tab, "Shifts"))
-  expect table_rows(tab, "main", 7) == [
+  expect shifts(tab) == [
     "7|Mon 2 Nov|08:00|18:30|Same day|10h 30m|2, 3",
     "7|Wed 4 Nov|08:01|17:01|Same day|9h|7, 8",
     "9|Mon 2 Nov|22:00|06:05|Overnight|8h 05m|4, 5",
@@ -32,7 +31,7 @@ test "a short file can replace the sample" {
   tab = open_sample()
   tab.click(role(:tab, "Unpaired"))
   drop(tab, small_export)
-  expect tab.texts(css(".ledger b")) == ["7", "2 × 3", "1"]
+  expect ledger(tab) == ["7", "2 × 3", "1"]
 }
 
 test "every section of the sample fits a phone" {

@@ -1,21 +1,10 @@
 // What the page shows for exports that have a row for each day.
 import test_tabs { BrowserTab, css, role }
-import ./page_helpers { drop, open_export, table_rows, titles }
+import ./page_helpers {
+  drop, ledger, open_rows, shifts, table_rows, titles, two_pairs, unpaired, warnings,
+}
 
 with test_tabs
-
-const two_pairs = "Badge,Date,In,Out,In,Out"
-
-fn open_rows(rows: [Str], headings: Str = "Badge,Date,In,Out") -> BrowserTab {
-  open_export("{headings}\n{rows.join("\n")}")
-}
-
-fn ledger(tab: BrowserTab) -> List<Text> { tab.texts(css(".ledger b")) }
-
-fn unpaired(tab: BrowserTab) -> List<Text> {
-  tab.click(role(:tab, "Unpaired"))
-  table_rows(tab, "main", 6)
-}
 
 test "two days with one punch each don't make a night shift" {
   tab = open_rows([
@@ -83,8 +72,7 @@ test "a night shift may be in one row or in two" {
   tab = open_rows(["7,2026-11-02,22:00,06:00", "7,2026-11-03,22:00,", "7,2026-11-04,,06:00"])
   expect ledger(tab) == ["4", "2 × 2", "0"]
   expect tab.has_text(css(".summary"), "· 16h worked")
-  tab.click(role(:tab, "Shifts"))
-  expect table_rows(tab, "main", 7)
+  expect shifts(tab)
     == ["7|Mon 2 Nov|22:00|06:00|Overnight|8h|2", "7|Tue 3 Nov|22:00|06:00|Overnight|8h|3, 4"]
 }
 
@@ -121,7 +109,7 @@ test "the finding doesn't mention a sort of lone punch that the file doesn't hav
 
 test "a crowd of same times is one finding, and isn't called arrivals or departures" {
   rows = List.filled_by(12, badge => "{badge},2026-11-02,17:03,17:03")
-  tab = open_export("Badge,Date,In,Out\n{rows.join("\n")}")
+  tab = open_rows(rows)
   tab.click(role(:tab, "Findings"))
   expect titles(tab) == ["12 lone punches in one minute, at 17:03", "12 punches with no partner"]
 }
@@ -130,9 +118,9 @@ test "a rare row with more times than the sampled rows isn't cut short in silenc
   set_time_limit(120s)
   var rows = List.filled_by(3000, badge => "{badge},2026-11-02,08:01,17:02")
   rows[1500] += ",18:03,22:04"
-  tab = open_export("Badge,Date,In,Out\n{rows.join("\n")}")
+  tab = open_rows(rows)
   expect ledger(tab) == ["6,000", "2 × 3,000", "0"]
-  expect tab.texts(css(".caveats p")) == ["1 line couldn't be read in full."]
+  expect warnings(tab) == ["1 line couldn't be read in full."]
   tab.click(role(:tab, "File"))
   expect table_rows(tab, ".unread", 3)
     == ["More cells than there are columns|1502|1500,2026-11-02,08:01,17:02,18:03,22:04"]
@@ -141,7 +129,7 @@ test "a rare row with more times than the sampled rows isn't cut short in silenc
 test "12:00 AM in an empty cell isn't taken for a departure" {
   tab = open_rows(["7,2026-11-02,8:00 AM,12:00 AM", "7,2026-11-03,8:00 AM,5:00 PM"])
   expect ledger(tab) == ["3", "2 × 1", "1"] and titles(tab) == ["1 punch with no partner"]
-  expect tab.texts(css(".caveats p")) == ["1 line couldn't be read in full."]
+  expect warnings(tab) == ["1 line couldn't be read in full."]
 }
 
 test "a date and 00:00 in an empty cell aren't taken for an arrival" {
@@ -159,11 +147,6 @@ test "00:00 among a day's plain punch times isn't a punch" {
   )
   tab.click("Assume that they alternate in and out")
   expect ledger(tab) == ["3", "2 × 1", "1"] and tab.has_text(css(".summary"), "· 9h worked")
-}
-
-fn shifts(tab: BrowserTab) -> List<Text> {
-  tab.click(role(:tab, "Shifts"))
-  table_rows(tab, "main", 7)
 }
 
 test "a lunch that's written after the departure doesn't end the next day's shift" {
@@ -201,7 +184,7 @@ test "a night doesn't begin on its departure's date" {
 
 test "a row's ID isn't taken for its badge, which would hide every long week" {
   rows = List.filled_by(7, i => "{i + 1},7,2026-11-0{i + 2},08:0{i},17:1{i}")
-  tab = open_export("ID,Employee No,Date,In,Out\n{rows.join("\n")}")
+  tab = open_rows(rows, headings: "ID,Employee No,Date,In,Out")
   expect titles(tab) == ["1 working week over 60h", "1 stretch with no day off"]
 }
 
@@ -296,7 +279,7 @@ const tea_after_lunch = "Badge,Date,In,Lunch Out,Lunch In,Tea Out,Tea In,Out"
 
 test "a morning break that's written after lunch is on the same day" {
   rows = ["02", "03"].map(day => "7,2026-11-{day},08:00,12:00,13:00,10:00,10:15,21:00")
-  tab = open_rows([rows[0], rows[1]], headings: tea_after_lunch)
+  tab = open_rows(rows, headings: tea_after_lunch)
   expect ledger(tab) == ["12", "2 × 6", "0"]
   expect tab.has_text(css(".summary"), "· 23h 30m worked")
   expect titles(tab) == ["Times that keep ending in 0 or 5", "2 working days over 10h"]

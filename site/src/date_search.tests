@@ -1,7 +1,7 @@
 // Searching the tables for a date, as the page writes it.
 import random
 import test_tabs { BrowserTab, css, role, wait }
-import ./page_helpers { open_export, open_finding, open_sample }
+import ./page_helpers { open_finding, open_rows, open_sample }
 
 with test_tabs
 
@@ -69,7 +69,7 @@ test "in every table, a date that's shown finds just the rows that show it" {
   )
   var rng = random.new(each(0, 1))
   rows = rng.sample(alike_dates, 5).flat_map(date => ["2,{date},22:12,02:20", "12,{date},,12:22"])
-  tab = open_export("Badge,Date,In,Out\n{rows.join("\n")}")
+  tab = open_rows(rows)
   if place == "Badge 12" {
     tab.click(role(:tab, "Month"))
     tab.click(place)

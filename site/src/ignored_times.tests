@@ -1,7 +1,7 @@
 // What the page says of times in the columns that it ignores.
 import random
 import test_tabs { BrowserTab, css, role }
-import ./page_helpers { column_examples, drop, open_export, titles }
+import ./page_helpers { column_examples, drop, ledger, open_export, titles, warnings }
 import ./shifts/clock { time_text }
 
 with test_tabs
@@ -14,10 +14,6 @@ const overtime = """
   7,2026-11-02,08:00,17:00,17:30,22:00
   7,2026-11-03,07:55,17:02,,
   """
-
-fn warnings(tab: BrowserTab) -> List<Text> { tab.texts(css(".caveats p")) }
-
-fn ledger(tab: BrowserTab) -> List<Text> { tab.texts(css(".ledger b")) }
 
 fn flagged(tab: BrowserTab) -> List<Text> { tab.texts(css(".file-column.flagged b")) }
 

@@ -1,7 +1,8 @@
 // Work, and traces of work, on the timetable's rest days and holidays.
 import test_tabs { css, role }
 import ./page_helpers {
-  file_hours, open_export, open_finding, open_sample, set_meal, set_timetable, table_rows, titles,
+  file_hours, ledger, open_export, open_finding, open_sample, set_meal, set_timetable, table_rows,
+  titles,
 }
 
 with test_tabs
@@ -61,7 +62,7 @@ test "the sample keeps its punches under a timetable, and clearing that brings a
   tab = open_sample()
   before = titles(tab)
   set_timetable(tab, starts: "08:00, 21:00", finishes: "", rest_day: "Sunday")
-  expect tab.texts(css(".ledger b")) == ["4,528", "2 × 2,259", "10"]
+  expect ledger(tab) == ["4,528", "2 × 2,259", "10"]
 
   // These add up to the 9,930h 34m below.
   expect file_hours(tab) == "9,799h 17m worked · 131h 17m waiting"

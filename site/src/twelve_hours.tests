@@ -1,13 +1,11 @@
 // What the page says of times that may be on a 12-hour clock.
 import test_tabs { BrowserTab, css, role }
-import ./page_helpers { open_export }
+import ./page_helpers { ledger, open_export, warnings }
 
 with test_tabs
 
 const warning =
   "Every punch is from 1:00 to 12:59. If these are 12-hour times, the hours are wrong."
-
-fn warnings(tab: BrowserTab) -> List<Text> { tab.texts(css(".caveats p")) }
 
 test "times from 1:00 to 12:59 are read as they stand, with a warning" {
   (times, worked) = each(("7:30,3:15", "19h 45m"), ("1:00,12:59", "11h 59m"))
@@ -18,7 +16,7 @@ test "times from 1:00 to 12:59 are read as they stand, with a warning" {
 test "one punch outside those hours is enough for no warning" {
   times = each("7:30 AM,3:15 PM", "7:30,13:00", "0:59,9:00")
   tab = open_export("Badge,Date,In,Out\n7,2026-11-02,{times}")
-  expect tab.texts(css(".ledger b")) == ["2", "2 × 1", "0"] and warnings(tab) == []
+  expect ledger(tab) == ["2", "2 × 1", "0"] and warnings(tab) == []
 }
 
 const separate_halves = "Badge,Date,In,AM/PM,Out,AM/PM\n7,2026-11-02,8:00,AM,10:00,PM"

@@ -1,7 +1,8 @@
 // What the page shows once a timetable has bells.
 import test_tabs { BrowserTab, css, role }
 import ./page_helpers {
-  file_hours, open_export, open_finding, set_meal, set_timetable, table_rows, titles,
+  export_of_rows, file_hours, open_export, open_finding, set_meal, set_timetable, shifts,
+  table_rows, titles,
 }
 
 with test_tabs
@@ -28,8 +29,7 @@ test "waiting is shown beside the hours worked, and the shift keeps its punches"
 
   tab = open_with_bells("Badge,Date,In,Out\n7,2026-11-02,{row}")
   expect file_hours(tab) == hours
-  tab.click(role(:tab, "Shifts"))
-  expect table_rows(tab, "main", 7) == ["7|Mon 2 Nov|{shift}|2"]
+  expect shifts(tab) == ["7|Mon 2 Nov|{shift}|2"]
 }
 
 test "each long day is in one of the two findings, which open onto their rows" {
@@ -61,7 +61,7 @@ test "Month and the timeline go by the totals, and the timeline gives each day's
 
 test "a week that's over only with its waiting isn't red" {
   rows = List.filled_by(6, i => "7,2026-11-0{2 + i},07:5{1 + i},19:0{1 + i}")
-  tab = open_with_bells("Badge,Date,In,Out\n{rows.join("\n")}")
+  tab = open_with_bells(export_of_rows(rows))
   expect file_hours(tab) == "60h worked · 1h waiting"
   tab.click(role(:tab, "Month"))
   tab.click("Badge 7")

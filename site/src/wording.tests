@@ -1,16 +1,16 @@
 // What the findings and questions may say, tried on every kind of finding.
 import random
 import test_tabs { BrowserTab, css, role }
-import ./helpers { november, punched, sheet, worked, worked_days }
-import ./page_helpers { open_export, open_finding, set_timetable, titles }
+import ./helpers { november, sheet }
+import ./page_helpers { export_of_punches, open_export, open_finding, set_timetable, titles }
 import ./report/downloads { questions_text }
 import ./report/examine { all_findings }
 import ./report/finding { Finding }
-import ./shifts/clock { date_of, day_of, time_text }
 import ./shifts/limits { Limits }
-import ./shifts/punch { Direction, Punch }
+import ./shifts/punch { Punch }
 import ./shifts/timesheet { rebuild }
 import ./shifts/timetable { Timetable }
+import ./troubled_month { mark, troubled_month }
 
 const caution = "a finding is a reason to ask a question. it is not proof of fraud."
 
@@ -21,35 +21,6 @@ const accusations: List<Text> = [
 
 fn accusations_in(text: Str) -> List<Text> {
   accusations.filter(word => text.lower_ascii().replace(caution, "").contains(word))
-}
-
-// Every badge begins with this, which nothing else in the file or on the page has.
-const mark = "86753"
-
-fn four_days(badge: Str, monday: Int, from: Int) -> List<Punch> {
-  List.filled_by(4, i => worked(badge, monday + i, from + i, 1501 + 2 * i)).flatten()
-}
-
-pub fn troubled_month() -> List<Punch> {
-  var punches = four_days("original", 2, 741) + four_days("copy", 2, 741)
-  punches += four_days("repeater", 2, 751) + four_days("repeater", 9, 751)
-  punches += worked_days("overworked", 2, 8, 600, 2100)
-  punches += worked("distant", 2, 802, 602)
-  punches += worked_days("trimmed", 9, 14, 811, 1808) + worked_days("trimmed", 16, 21, 811, 1808)
-  for i in 0..6 {
-    punches += worked("waiting", 2 + i, 946 + i % 2, 1958 + i % 2)
-  }
-
-  for i in 0..12 {
-    punches += worked_days("week{i}", 16, 19, 701 + i, 2151 + i / 2)
-    punches += worked("day{i}", 23, 821 + i, 1618 + i)
-    punches += worked("queuing{i}", 30, 946 + i, 1653 + i / 2)
-    for direction in Direction.all {
-      punches.push(punched("crowd{i}", direction, 24 + Int(direction), 1203))
-    }
-  }
-
-  punches.map(punch => Punch { ..punch, badge: "{mark}{punch.badge}" })
 }
 
 const stated = Timetable { start_bells: [10 * 60], rest_days: [:sunday], holidays: [november(24)] }
@@ -103,21 +74,9 @@ test "whoever is in the file, no finding accuses, and none depends on a badge's 
   expect findings_of(renamed).map(wording) == said
 }
 
-// In and Out columns can't hold a punch with no direction, so its row is listed as unread.
-pub fn export_of(punches: [Punch]) -> Text {
-  rows = punches.map(punch => {
-    time = time_text(punch.at)
-    time_in = if punch.direction is :arrival | :in_and_out { time } else { "" }
-    time_out = if punch.direction is :departure | :in_and_out { time } else { "" }
-    "{punch.badge},{date_of(day_of(punch.at))},{time_in},{time_out}"
-  })
-
-  "Badge,Date,In,Out\n{rows.join("\n")}"
-}
-
 // Returns the tab, and how many findings it should have.
 fn open_troubled_month(has_timetable: Bool) -> (BrowserTab, Int) {
-  tab = open_export(export_of(troubled_month()))
+  tab = open_export(export_of_punches(troubled_month()))
   if not has_timetable { return (tab, 19) }
   tab.click("Set limits")
   tab.type("Regular hours a day", "7")

@@ -1,7 +1,7 @@
 import random
 import ../helpers
 import ../shifts/timetable { Timetable }
-import ../wording { troubled_month }
+import ../troubled_month { troubled_month }
 import ./examine { all_findings }
 
 test "a tile is marked just if one of its punches is in a pattern" {

@@ -1,6 +1,6 @@
 import test_tabs { css }
-import ../page_helpers { open_export, open_finding, table_rows, titles }
-import ../wording { export_of, troubled_month }
+import ../page_helpers { export_of_punches, open_export, open_finding, table_rows, titles }
+import ../troubled_month { troubled_month }
 
 with test_tabs
 
@@ -64,7 +64,7 @@ test "the queue beside a crowd can be counted without a mouse" {
 
 test "in every kind of finding, the keyboard reaches each count that a tooltip gives" {
   set_time_limit(120s)
-  tab = open_export(export_of(troubled_month()))
+  tab = open_export(export_of_punches(troubled_month()))
   for title in titles(tab) {
     open_finding(tab, title)
     tips = List.filled_by(tab.count(css("figure [data-tip]")), i => {

@@ -1,7 +1,7 @@
 import random
 import test_tabs { css }
 import ../helpers { november }
-import ../page_helpers { open_export, open_sample, table_rows, titles }
+import ../page_helpers { open_export, open_rows, open_sample, table_rows, titles }
 import ../shifts/clock { date_of, day_text }
 
 with test_tabs
@@ -127,7 +127,7 @@ test "a night's overlapping times are under the next morning's date" {
 test "on a phone, the rows that are side by side can be read whole" {
   tail = each("", ",Finishing_and_packing_second_floor_gate_reader_0042")
   rows = (week_rows("7", 2) + week_rows("8", 2)).lines().map(row => "{row}{tail}")
-  tab = open_export("Badge,Date,In,Out,Gate\n{rows.join("\n")}")
+  tab = open_rows(rows, headings: "Badge,Date,In,Out,Gate")
   tab.resize(390, 800)
   cells = tab.bounding_boxes(css(".source-rows td:has(samp)"))
   lines = tab.bounding_boxes(css(".source-rows samp"))

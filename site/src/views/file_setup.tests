@@ -1,6 +1,6 @@
 import random
 import test_tabs { css, role }
-import ../page_helpers { column_examples, drop, open_export, table_rows }
+import ../page_helpers { column_examples, drop, ledger, open_export, shifts, table_rows, warnings }
 
 with test_tabs
 
@@ -12,7 +12,7 @@ test "an export in another language can be explained to the page" {
     Jahit;7;rusak;Keluar
     """)
 
-  expect tab.texts(css(".caveats p")) == [
+  expect warnings(tab) == [
     "1 line couldn't be read in full.",
     "In or out isn't stated for 2 punches, which can't be paired.",
   ]
@@ -22,16 +22,15 @@ test "an export in another language can be explained to the page" {
   tab.type("“Masuk” means", "In")
   tab.type("“Keluar” means", "Out")
   tab.type("Read 02/11/26 as", "Month, day, year")
-  tab.click(role(:tab, "Shifts"))
-  expect table_rows(tab, "main", 7) == ["7|Wed 11 Feb|08:00|17:00|Same day|9h|2, 3"]
+  expect shifts(tab) == ["7|Wed 11 Feb|08:00|17:00|Same day|9h|2, 3"]
 
   tab.click("See how it was read")
   tab.type("Lines before the punches", "99")
   tab.press("enter")
-  expect tab.texts(css(".ledger b")) == ["0", "2 × 0", "0"]
+  expect ledger(tab) == ["0", "2 × 0", "0"]
   tab.type("Lines before the punches", "1")
   tab.press("enter")
-  expect tab.texts(css(".ledger b")) == ["2", "2 × 1", "0"]
+  expect ledger(tab) == ["2", "2 × 1", "0"]
 }
 
 test "a file with no punches says that nothing was checked, in every section" {
@@ -44,48 +43,47 @@ test "a file with no punches says that nothing was checked, in every section" {
 
 test "punches with no direction are paired only while the auditor says so" {
   tab = open_export("Badge,Time\n7,2026-11-02 22:00\n7,2026-11-03 06:00\n7,2026-11-05 22:00")
-  expect tab.texts(css(".ledger b")) == ["3", "2 × 0", "3"]
+  expect ledger(tab) == ["3", "2 × 0", "3"]
   tab.click("Assume that they alternate in and out")
-  expect tab.texts(css(".ledger b")) == ["3", "2 × 1", "1"]
+  expect ledger(tab) == ["3", "2 × 1", "1"]
   expect tab.has_text(css(".caveats"), "In and out were assumed for 2 punches")
   tab.click("Assume that they alternate in and out")
-  expect tab.texts(css(".ledger b")) == ["3", "2 × 0", "3"]
+  expect ledger(tab) == ["3", "2 × 0", "3"]
 }
 
 test "alternation goes by the auditor's longest shift" {
   tab = open_export("Badge,Date,Time\n7,2026-11-02,06:00\n7,2026-11-03,03:00")
   tab.click("Assume that they alternate in and out")
-  expect tab.texts(css(".ledger b")) == ["2", "2 × 0", "2"]
+  expect ledger(tab) == ["2", "2 × 0", "2"]
   tab.click("Set limits")
   tab.type("Longest shift, in hours", "21")
   tab.click("Apply")
-  expect tab.texts(css(".ledger b")) == ["2", "2 × 1", "0"]
+  expect ledger(tab) == ["2", "2 × 1", "0"]
 }
 
 test "00:00 isn't taken for a departure until the auditor says that it is one" {
   tab = open_export("Badge,Date,In,Out\n7,2026-11-02,08:00,00:00")
-  expect tab.texts(css(".ledger b")) == ["1", "2 × 0", "1"]
+  expect ledger(tab) == ["1", "2 × 0", "1"]
   expect table_rows(tab, ".unread", 3) == ["00:00 may mean no punch|2|7,2026-11-02,08:00,00:00"]
   tab.click("00:00 is a real punch at midnight")
-  expect tab.texts(css(".ledger b")) == ["2", "2 × 1", "0"]
+  expect ledger(tab) == ["2", "2 × 1", "0"]
   expect tab.has_text(css(".summary"), "· 16h worked")
 }
 
 test "the same time in and out stays unpaired while alternation is assumed" {
   tab = open_export("Badge,Date,First,Last\n7,2026-11-02,17:03,17:03\n7,2026-11-03,07:51,07:51")
   tab.click("Assume that they alternate in and out")
-  expect tab.texts(css(".ledger b")) == ["4", "2 × 0", "4"]
-  expect tab.texts(css(".caveats p"))
-    == ["In or out isn't stated for 4 punches, which can't be paired."]
+  expect ledger(tab) == ["4", "2 × 0", "4"]
+  expect warnings(tab) == ["In or out isn't stated for 4 punches, which can't be paired."]
   tab.type("Column 3 holds", "Arrival time")
   tab.type("Column 4 holds", "Departure time")
-  expect tab.texts(css(".ledger b")) == ["2", "2 × 0", "2"]
+  expect ledger(tab) == ["2", "2 × 0", "2"]
   expect tab.count(css(".caveats")) == 0
 }
 
 test "with a row for each punch, none is ever both in and out" {
   tab = open_export("Badge,Date,Time,Direction\n7,2026-11-02,17:03,IN\n7,2026-11-02,17:03,OUT")
-  expect tab.texts(css(".ledger b")) == ["2", "2 × 0", "2"]
+  expect ledger(tab) == ["2", "2 × 0", "2"]
   expect tab.texts(css(".settings label:last-child option")) == ["Out", "In", "Not stated"]
 }
 
@@ -126,7 +124,7 @@ test "rows above a late line of headings are listed, and can be brought in" {
     8,2026-11-02,08:00,IN
     8,2026-11-02,17:00,OUT
     """)
-  expect tab.texts(css(".caveats p")) == ["2 lines couldn't be read in full."]
+  expect warnings(tab) == ["2 lines couldn't be read in full."]
   tab.click("See how it was read")
   expect table_rows(tab, ".unread", 3) == [
     "Among the lines before the punches|1|7,2026-11-02,08:00,IN",
@@ -135,5 +133,5 @@ test "rows above a late line of headings are listed, and can be brought in" {
 
   tab.type("Lines before the punches", "0")
   tab.press("enter")
-  expect tab.texts(css(".ledger b")) == ["4", "2 × 2", "0"]
+  expect ledger(tab) == ["4", "2 × 2", "0"]
 }

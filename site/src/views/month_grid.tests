@@ -1,5 +1,5 @@
 import test_tabs { css, role }
-import ../page_helpers { long_week, open_export, table_rows }
+import ../page_helpers { long_week, open_export, open_rows, table_rows }
 
 with test_tabs
 
@@ -39,7 +39,7 @@ test "a longest week is red only if that week is over the limit" {
 
 test "a pattern is marked on its tiles even if its punches are unpaired" {
   rows = List.filled_by(12, badge => "{badge},2026-11-02,,17:03")
-  tab = open_export("Badge,Date,In,Out\n{rows.join("\n")}\n20,2026-11-02,,18:04")
+  tab = open_rows(rows + ["20,2026-11-02,,18:04"])
   tab.click(role(:tab, "Month"))
   expect tab.count(css(".tile.pattern")) == 12 and tab.count(css(".tile.unpaired")) == 13
 }
