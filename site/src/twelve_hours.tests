@@ -13,7 +13,7 @@ test "times from 1:00 to 12:59 are read as they stand, with a warning" {
   expect tab.has_text(css(".summary"), "· {worked} worked") and warnings(tab) == [warning]
 }
 
-test "one punch outside those hours is enough for no warning" {
+test "one punch outside 1:00 to 12:59 is enough for no warning" {
   times = each("7:30 AM,3:15 PM", "7:30,13:00", "0:59,9:00")
   tab = open_export("Badge,Date,In,Out\n7,2026-11-02,{times}")
   expect ledger(tab) == ["2", "2 × 1", "0"] and warnings(tab) == []

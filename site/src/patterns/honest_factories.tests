@@ -61,7 +61,7 @@ test "of twenty months with a half day or usual arrivals, at most one is said to
   expect accused <= 1
 }
 
-test "a week that's pasted over another badge's is found in those months" {
+test "a week that's pasted over another badge's is found, despite a half day or usual arrivals" {
   set_time_limit(120s)
   var rng = random.new(1)
   month = paste(draw_month(each(with_half_day, with_habits), edit rng), "41", ["7"])
@@ -70,7 +70,7 @@ test "a week that's pasted over another badge's is found in those months" {
   expect Set.of(found[0].punches.map(punch => punch.badge)).keys().sorted() == ["41", "7"]
 }
 
-test "so is a week that's pasted to every badge" {
+test "a week that's pasted to every badge is found, despite a half day or usual arrivals" {
   set_time_limit(120s)
   var rng = random.new(2)
   factory = each(with_half_day, with_habits)
@@ -97,7 +97,7 @@ test "about 1 honest month in 100 is said to have copies, whatever the factory i
   expect factories.count(factory => not titles(draw_month(factory, edit rng)).is_empty()) <= 3
 }
 
-test "a pasted week is found in any of them whose punches vary over 7 minutes or more" {
+test "a pasted week is found in any factory whose punches vary over 7 minutes or more" {
   set_time_limit(5m)
   var rng = random.new(4)
   for _ in 0..100 {

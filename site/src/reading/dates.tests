@@ -44,7 +44,7 @@ test "a day of under 24 hours reads back, whatever the order of its columns" (se
   }
 }
 
-test "so does the rest of a day whose arrival is missing, if it spans under 12 hours" (seed: u32) {
+test "a day with no arrival reads back, if the rest of it spans under 12 hours" (seed: u32) {
   var rng = random.new(seed), punched: List<Int> = [at(2, 0) + rng.below(1440)]
   for i in 0..2 { punched.push(punched[i] + 1 + rng.below(359)) }
 

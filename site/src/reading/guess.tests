@@ -7,7 +7,7 @@ import ./rows
 
 fn guessed(text: Str) -> Layout { guess_layout(source.from_text("a", text)) }
 
-test "a row for each punch" {
+test "the columns and their words are guessed in an export with a row for each punch" {
   found = guessed(
     "No.;Name;User ID;DateTime;Status\n1;A;7;2026-11-02 08:00;C/In\n2;A;7;2026-11-02 17:00;C/Out"
   )
@@ -15,7 +15,7 @@ test "a row for each punch" {
   expect found.words.get("C/In") == :arrival and found.words.get("C/Out") == :departure
 }
 
-test "a row for each day, under a title, whose timetable isn't taken for punches" {
+test "rows for days are found under a title, and their timetable isn't taken for punches" {
   found = guessed("""
     Printed,01/12/2026 09:00
     Card,Date,Scheduled Out,TimeIn,TimeOut,OT,Status
@@ -26,7 +26,7 @@ test "a row for each day, under a title, whose timetable isn't taken for punches
   expect found.roles == [:badge, :date, :ignored, :arrival, :departure, :ignored, :ignored]
 }
 
-test "an export with no headings" {
+test "the columns are guessed in an export with no headings" {
   found = guessed("1\t7\t2026-11-02\t08:00\tIN\n2\t7\t2026-11-02\t17:00\tOUT")
   expect found.heading_lines == 0
   expect found.roles == [:ignored, :badge, :date, :time, :direction]

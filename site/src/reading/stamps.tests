@@ -1,6 +1,6 @@
 import ../helpers { november }
 
-test "these are the third of November in either order" {
+test "a date that begins with its year, or names its month, reads the same in either order" {
   text = each("2026-11-03", "2026/11/3", "03-Nov-26", "3 November 2026", "Nov 3, 2026")
   expect read_day(text, each(DateOrder.day_first, DateOrder.month_first)) == november(3)
 }

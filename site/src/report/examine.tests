@@ -136,7 +136,7 @@ test "a pile-up with waiting left in is reported once, whatever the timetable" {
   expect titles_of(on_time, bells) == ["Departures pile up just below 10h"]
 }
 
-test "each limit gets its own second look" {
+test "each limit gets its own second look for a pile-up, counted from the bell" {
   punches = queue(2, 1841) + queue(3, 1651)
   limits = Limits { ..with_meal, week: 17 * 60 + 50 }
   found = pileup_findings(rebuild(punches, limits, bells), limits)
