@@ -27,6 +27,14 @@ test "a file that can't be used is refused, and the open one stays" {
   expect tab.texts(css("h1")) == ["punches.csv"]
 }
 
+test "two files that are dropped at once are refused, and the open one stays" {
+  tab = open_sample()
+  for name in ["a.csv", "b.csv"] { tab.add_file(name, "text/csv", small_export.bytes) }
+  tab.drop_files(css(".wordmark"), ["a.csv", "b.csv"])
+  expect tab.has_text(css(".toast"), "Open one export at a time.")
+  expect tab.texts(css("h1")) == ["sample-factory-november.csv"]
+}
+
 test "a short file can replace the sample" {
   tab = open_sample()
   tab.click(role(:tab, "Unpaired"))

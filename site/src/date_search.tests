@@ -1,14 +1,9 @@
 // Searching the tables for a date, as the page writes it.
 import random
-import test_tabs { BrowserTab, css, role, wait }
-import ./page_helpers { open_finding, open_rows, open_sample }
+import test_tabs { BrowserTab, css, role }
+import ./page_helpers { open_finding, open_rows, open_sample, search }
 
 with test_tabs
-
-fn search(tab: BrowserTab, words: Str, within: Str = "main") {
-  tab.type(css("{within} input[type=search]"), words)
-  wait(1s)
-}
 
 // The table's footer says how many rows there are on all of its pages.
 fn has_rows(tab: BrowserTab, count: Int, within: Str = "main") -> Bool {
@@ -25,6 +20,7 @@ test "the sample's shifts are found by their date, and other words narrow that" 
   tab = open_shifts()
   for (words, count) in [
     ("Sun 22 Nov", 10), ("22 nov", 10), ("2026-11-22", 10), ("2 Nov", 92), ("3101 22 Nov", 2),
+    ("sunday 22 november", 10), ("02 Nov", 92), ("22 Nov 3101", 2), ("Sat Overnight", 16),
   ] {
     search(tab, words)
     expect (words, has_rows(tab, count)) == (words, true)
@@ -96,7 +92,7 @@ test "in every table, a date that's shown finds just the rows that show it" {
 
 test "a date that no row has gives no results, and clearing the search brings them all back" {
   tab = open_shifts()
-  search(tab, "Mon 22 Nov")
+  search(tab, each("Mon 22 Nov", "Sat Sun"))
   expect tab.is_visible("Try other words, or fewer filters.")
   tab.click("Clear filters")
   expect has_rows(tab, 2259) and tab.value(css("main input[type=search]")) == ""

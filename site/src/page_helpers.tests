@@ -1,5 +1,5 @@
 // What the page's tests share: ways to open an export, to work the forms and to read the page back.
-import test_tabs { BrowserTab, css, open_tab, role }
+import test_tabs { BrowserTab, css, open_tab, role, wait }
 import ./shifts/clock { date_of, day_of, time_text }
 import ./shifts/punch { Punch }
 
@@ -94,6 +94,11 @@ pub fn set_timetable(
   if rest_day is some(day) { tab.click(day) }
   tab.type("Holidays", holidays)
   tab.click("Apply")
+}
+
+pub fn search(tab: BrowserTab, words: Str, within: Str = "main") {
+  tab.type(css("{within} input[type=search]"), words)
+  wait(1s)
 }
 
 // Returns the rows of the table inside `within`, each with bars between its `width` cells.

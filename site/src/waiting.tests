@@ -1,8 +1,8 @@
 // What the page shows once a timetable has bells.
 import test_tabs { BrowserTab, css, role }
 import ./page_helpers {
-  export_of_rows, file_hours, open_export, open_finding, set_meal, set_timetable, shifts,
-  table_rows, titles,
+  export_of_rows, file_hours, ledger, open_export, open_finding, open_rows, save_days, set_meal,
+  set_timetable, shifts, table_rows, titles,
 }
 
 with test_tabs
@@ -76,4 +76,17 @@ test "a day that's all waiting is still shown as a shift" {
   expect tab.attribute(css(".tile.regular"), "aria-label") == "Mon 2 Nov: 0h"
   tab.click("Badge 7")
   expect tab.texts(css(":is(.total, .waiting)")) == ["0h", "0h", "15m waiting"]
+}
+
+test "a day whose breaks are out of order waits only at its first arrival and last departure" {
+  tab = open_rows(
+    ["7,2026-11-02,07:50,12:01,12:31,10:02,10:17,19:05"],
+    headings: "Badge,Date,In,Lunch Out,Lunch In,Tea Out,Tea In,Out",
+  )
+  set_meal(tab)
+  set_timetable(tab, finishes: "19:00")
+  expect ledger(tab) == ["6", "2 × 3", "0"] and file_hours(tab) == "10h worked · 15m waiting"
+  expect titles(tab) == ["1 working day over 10h only if waiting counts"]
+  tab.click(role(:tab, "Month"))
+  expect save_days(tab) == ["7,2026-11-02,07:50,19:05,11:15,10:00,0:15,2:00"]
 }

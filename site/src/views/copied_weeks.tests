@@ -45,6 +45,18 @@ test "the sample shows each pattern that was planted, and no other" {
   expect tab.texts(css(".paper b")) == ["№ 2303", "№ 2311"] and tab.count(css("mark")) == 2 * 5 * 4
 }
 
+test "two groups of copies in one week are two findings, and the larger comes first" {
+  var rows = List<Text>()
+  for (badge, later) in [(1, 20), (2, 20), (7, 0), (8, 0), (9, 0)] {
+    for i in 0..5 {
+      rows.push("{badge},2026-11-0{2 + i},07:{41 + 3 * i},17:{(2 + 7 * i + later).zero_pad(2)}")
+    }
+  }
+
+  expect titles(open_rows(rows))
+    == ["3 badges share the week of 2 Nov", "2 badges share the week of 2 Nov"]
+}
+
 const five_days: List<Text> = [
   "07:37,16:21", "07:40,16:28", "07:43,16:35", "07:46,16:42", "07:49,16:49",
 ]

@@ -1,5 +1,5 @@
 import test_tabs { css }
-import ../page_helpers { long_week, open_export, open_finding, table_rows, titles }
+import ../page_helpers { long_week, open_export, open_finding, open_rows, table_rows, titles }
 
 with test_tabs
 
@@ -17,6 +17,20 @@ test "each broken limit lists its cases, worst first" {
   expect table_rows(tab, ".cases", 4) == ["7|Tue 3 Nov to Wed 4 Nov|8h 31m|Show rows"]
   open_finding(tab, "1 stretch with no day off")
   expect table_rows(tab, ".cases", 4) == ["7|Mon 2 Nov to Sun 8 Nov|7 days|Show rows"]
+}
+
+test "the shortest rest comes first, and rests of one length go by badge" {
+  tab = open_rows([
+    "9,2026-11-02,14:00,22:00", "9,2026-11-03,07:01,15:01",
+    "8,2026-11-02,14:00,23:00", "8,2026-11-03,07:01,15:01",
+    "7,2026-11-02,14:00,22:00", "7,2026-11-03,07:01,15:01",
+  ])
+  open_finding(tab, "3 rests shorter than 11h")
+  expect table_rows(tab, ".cases", 4) == [
+    "8|Mon 2 Nov to Tue 3 Nov|8h 01m|Show rows",
+    "7|Mon 2 Nov to Tue 3 Nov|9h 01m|Show rows",
+    "9|Mon 2 Nov to Tue 3 Nov|9h 01m|Show rows",
+  ]
 }
 
 test "a finding opens onto the file's own lines, and a question" {
