@@ -1,5 +1,5 @@
 // A day's breaks may be written in any order, and before or after its arrival and departure.
-import ../shifts/clock { Minute, minutes_a_day }
+import ../shifts/clock { Minute, last_minute, minutes_a_day }
 import ./layout { Role }
 import ./meaning { goes_out_and_in, is_day_with_breaks, time_from }
 import ./written { Written }
@@ -60,7 +60,7 @@ fn has_break_columns(i: Size, row: [Written], roles: [Role]) -> Bool {
 // Returns none if a time would be past the end of the calendar.
 fn times_from(arrival: Int, row: [Written]) -> List<Minute>? {
   proved require 0 <= arrival < row.size
-  claim (result is none) == any i in 0..row.size { time_from(arrival, i, row) > 4_223_371_679 }
+  claim (result is none) == any i in 0..row.size { time_from(arrival, i, row) > last_minute }
   claim if result is some(times) {
     times.size == row.size and every i in 0..row.size { times[i] == time_from(arrival, i, row) }
   }

@@ -6,6 +6,8 @@ import ./layout { Layout, Role }
 import ./stamps { DateOrder }
 import ./written { Written }
 
+const end_of_9999 = 4_223_371_679
+
 // True if these are the punches that a row should give. `is_listed` says that it's listed as
 // unread.
 pub spec fn is_reading_of(
@@ -112,7 +114,7 @@ pub spec fn is_day_with_breaks(
       (i == arrival or i == departure)
           != (goes_out_and_in(i, row, roles) or goes_out_and_in(i - 1, row, roles))
         and is_separate_break(i, arrival, departure, row, roles)
-        and time_from(arrival, i, row) <= 4_223_371_679
+        and time_from(arrival, i, row) <= end_of_9999
     }
 }
 
@@ -328,7 +330,7 @@ pub spec fn is_readable(column: Int, cells: [Text], layout: Layout) -> Bool {
 
   written =
     minute_in(cells[column], date_for(column, cells, layout), layout.date_order) else return false
-  0 <= written <= 4_223_371_679 - 1440
+  0 <= written <= end_of_9999 - 1440
 }
 
 // True if each time is the one in its column, and no column is used twice.

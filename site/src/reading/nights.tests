@@ -1,7 +1,7 @@
 // Runs of nights, each in a row under its evening's date, with punches missing.
 import random
 import ../helpers { at, november }
-import ../shifts/clock { date_of, time_text }
+import ../shifts/clock { date_of, last_minute, time_text }
 import ../shifts/pairing { pair }
 import ../shifts/punch { Punch }
 import ./layout { Layout, Role }
@@ -110,5 +110,5 @@ test "a time whose date is stated isn't moved" {
 }
 
 test "no row goes past the end of the calendar" {
-  expect last_time("7,30/12/9999,20:00,09:00\n7,31/12/9999,,06:00") == 4_223_371_679 - 1079
+  expect last_time("7,30/12/9999,20:00,09:00\n7,31/12/9999,,06:00") == last_minute - 1079
 }

@@ -1,5 +1,5 @@
 // Turns an export's rows into punches.
-import ../shifts/clock { Day, Minute, minutes_a_day }
+import ../shifts/clock { Day, Minute, last_minute, minutes_a_day }
 import ../shifts/punch { Direction, Punch }
 import ./breaks { day_with_breaks }
 import ./layout { Layout, Role }
@@ -415,7 +415,7 @@ fn read_minute(cell: Str, row_date: Str, earliest: Int, order: stamps.DateOrder)
         == if minute < earliest and not meaning.has_own_date(cell) { minute + 1440 } else { minute }
   }
 
-  claim if written is some(minute) and 0 <= minute <= 4_223_371_679 - 1440 { succeeds }
+  claim if written is some(minute) and 0 <= minute <= last_minute - 1440 { succeeds }
 
   stamp = stamps.split(cell)
   has_own_date = not stamp.date.is_empty()

@@ -85,6 +85,14 @@ test "a time on the last day of 1969 isn't moved to the next morning" {
   expect times("7,31/12/1969,19:00", daily) == []
 }
 
+test "a time whose next morning is past the calendar's end is unread, and the others are kept" {
+  (last_cell, fault) = each(("23:30", Fault.bad_date), ("late", Fault.bad_time))
+  file = source.from_text("a", "7,31/12/9999,22:00,06:00,23:00,{last_cell}")
+  reading = read_rows(file, daily)
+  expect reading.unread == [Unread { line: 1, fault }]
+  expect reading.punches.first_items(2).map(punch => last_minute - punch.at) == [119, 59]
+}
+
 test "punches read back from their lines, whatever the columns' order and separator" (seed: u32) {
   var rng = random.new(seed)
   var layout = Layout { roles: [:badge, :date, :time, :direction, :ignored] }

@@ -4,8 +4,11 @@ import zone
 
 pub const minutes_a_day = 1440
 
-// A Minute and a Day are counted from the start of 1970, and reach to the end of the year 9999.
-pub type Minute = Int where 0 <= it <= 4_223_371_679
+// The calendar ends at 23:59 on 31 December 9999.
+pub const last_minute = 4_223_371_679
+
+// A Minute and a Day are counted from the start of 1970.
+pub type Minute = Int where 0 <= it <= last_minute
 pub type Day = Int
 
 pub table Weekday | label: Str {
@@ -57,6 +60,7 @@ pub fn length_text(minutes: Int) -> Text {
 // Returns a length of time as a spreadsheet reads it, such as 9:05.
 pub fn hours_and_minutes(minutes: Int) -> Text { "{minutes / 60}:{(minutes % 60).zero_pad(2)}" }
 
+expect "{date_of(day_of(last_minute))} {time_text(last_minute)}" == "9999-12-31 23:59"
 expect day_text(week_of(20_761, :monday)) == "Mon 2 Nov"
 expect day_text(week_of(20_761, :saturday)) == "Sat 31 Oct"
 expect week_of(20_761, :wednesday) == 20_761
