@@ -2,10 +2,26 @@
 import ../shifts/clock { Minute, last_minute, minutes_a_day }
 import ./layout { Role }
 import ./meaning { goes_out_and_in, is_day_with_breaks, time_from }
-import ./written { Written }
+import ./row_time { RowTime }
 
-// If a row is an arrival, a departure and separate breaks between them, returns each of its times.
-pub fn day_with_breaks(row: [Written], roles: [Role]) -> List<Minute>? {
+// If a row is an arrival, a departure and separate breaks between them, this dates each of its
+// times by the arrival alone, and returns true. Any other row is left as it is.
+pub fn date_by_arrival(edit row: List<RowTime>, roles: [Role]) -> Bool {
+  claim result == meaning.has_breaks(old row, roles)
+  claim if result {
+    meaning.is_read_with_breaks(old row, roles, row.map(time => time.at))
+      and every i in 0..row.size { RowTime { ..row[i], at: (old row)[i].at } == (old row)[i] }
+  } else {
+    identical(row, old row)
+  }
+
+  times = day_with_breaks(row, roles) else return false
+  for i, at in times { row[i].at = at }
+  true
+}
+
+// Returns each of the row's times, if it's a day and its breaks.
+fn day_with_breaks(row: [RowTime], roles: [Role]) -> List<Minute>? {
   claim (result is not none) == meaning.has_breaks(row, roles)
   claim if result is some(times) { meaning.is_read_with_breaks(row, roles, times) }
 
@@ -48,7 +64,7 @@ pub fn day_with_breaks(row: [Written], roles: [Role]) -> List<Minute>? {
 }
 
 // True of a departure that has an arrival in the next column of punches.
-fn has_break_columns(i: Size, row: [Written], roles: [Role]) -> Bool {
+fn has_break_columns(i: Size, row: [RowTime], roles: [Role]) -> Bool {
   claim result == goes_out_and_in(i, row, roles)
 
   i + 1 < row.size
@@ -58,7 +74,7 @@ fn has_break_columns(i: Size, row: [Written], roles: [Role]) -> Bool {
 }
 
 // Returns none if a time would be past the end of the calendar.
-fn times_from(arrival: Int, row: [Written]) -> List<Minute>? {
+fn times_from(arrival: Int, row: [RowTime]) -> List<Minute>? {
   proved require 0 <= arrival < row.size
   claim (result is none) == any i in 0..row.size { time_from(arrival, i, row) > last_minute }
   claim if result is some(times) {
@@ -67,8 +83,10 @@ fn times_from(arrival: Int, row: [Written]) -> List<Minute>? {
 
   var times = List<Minute>()
   for time in row {
-    is_overnight = not time.is_dated and time.at < row[arrival].at
-    times.push(try Minute.of(if is_overnight { time.at + minutes_a_day } else { time.at }))
+    is_overnight = not time.is_dated and time.written < row[arrival].written
+    times.push(
+      try Minute.of(if is_overnight { time.written + minutes_a_day } else { time.written })
+    )
   }
 
   times

@@ -3,8 +3,8 @@
 import ../shifts/clock { Minute }
 import ../shifts/punch { Direction, Punch }
 import ./layout { Layout, Role }
+import ./row_time { RowTime }
 import ./stamps { DateOrder }
-import ./written { Written }
 
 const end_of_9999 = 4_223_371_679
 
@@ -35,7 +35,7 @@ pub spec fn is_reading_of(
 // True if these are the times of the cells in `row`, and their marks. A day with its breaks
 // outranks the other rules on the next morning and on overlaps.
 pub spec fn are_times_of(
-  row: [Written],
+  row: [RowTime],
   cells: [Text],
   layout: Layout,
   times: [(Minute, Direction)],
@@ -54,26 +54,32 @@ pub spec fn are_times_of(
 }
 
 // The cell that each of a row's times came from.
-spec data Used { row: [Written] }
+spec data Used { row: [RowTime] }
 
 // True if each is what its cell says, and no column is used twice.
-pub spec fn are_written(row: [Written], cells: [Text], layout: Layout) -> Bool {
+pub spec fn are_written(row: [RowTime], cells: [Text], layout: Layout) -> Bool {
   every i in 0..row.size {
     (i == 0 or row[i - 1].column < row[i].column) and is_written(row[i], cells, layout)
   }
 }
 
-pub spec fn is_written(time: Written, cells: [Text], layout: Layout) -> Bool {
+pub spec fn is_written(time: RowTime, cells: [Text], layout: Layout) -> Bool {
   opaque
-  gives(time.column, cells, layout, 0, (time.at, time.direction))
+  gives(time.column, cells, layout, 0, (time.written, time.direction))
     and time.is_dated
       == (has_own_date(cells[time.column]) or is_redated(time.column, cells, layout))
 }
 
-pub spec fn columns_of(row: [Written]) -> [Int] { row.map(time => Int(time.column)) }
+pub spec fn columns_of(row: [RowTime]) -> [Int] { row.map(time => Int(time.column)) }
+
+pub spec fn times_of(row: [RowTime]) -> [(Minute, Direction)] {
+  row.map(time => (time.at, time.direction))
+}
+
+pub spec fn marks_in(row: [RowTime]) -> [Bool] { row.map(time => time.is_overlapping) }
 
 // True of a row whose first arrival gave no punch, and that has no dated time.
-pub spec fn has_doubtful_date(row: [Written], layout: Layout) -> Bool {
+pub spec fn has_doubtful_date(row: [RowTime], layout: Layout) -> Bool {
   layout.roles.find(:arrival) is some(first)
     and not columns_of(row).has(first)
     and every time in row { not time.is_dated }
@@ -84,13 +90,13 @@ pub spec fn is_redated(column: Int, cells: [Text], layout: Layout) -> Bool {
   any left in 0..date_change(column, cells, layout) { layout.roles[left].has_time }
 }
 
-pub spec fn has_breaks(row: [Written], roles: [Role]) -> Bool {
+pub spec fn has_breaks(row: [RowTime], roles: [Role]) -> Bool {
   any arrival in 0..row.size {
     any departure in 0..row.size { is_day_with_breaks(arrival, departure, row, roles) }
   }
 }
 
-pub spec fn is_read_with_breaks(row: [Written], roles: [Role], times: [Minute]) -> Bool {
+pub spec fn is_read_with_breaks(row: [RowTime], roles: [Role], times: [Minute]) -> Bool {
   times.size == row.size and any arrival in 0..row.size {
     any departure in 0..row.size {
       is_day_with_breaks(arrival, departure, row, roles)
@@ -103,7 +109,7 @@ pub spec fn is_read_with_breaks(row: [Written], roles: [Role], times: [Minute]) 
 pub spec fn is_day_with_breaks(
   arrival: Int,
   departure: Int,
-  row: [Written],
+  row: [RowTime],
   roles: [Role],
 ) -> Bool {
   0 <= arrival < departure < row.size
@@ -123,21 +129,22 @@ pub spec fn is_separate_break(
   i: Int,
   arrival: Int,
   departure: Int,
-  row: [Written],
+  row: [RowTime],
   roles: [Role],
 ) -> Bool {
   if goes_out_and_in(i, row, roles) {
     (from, to) = (time_from(arrival, i, row), time_from(arrival, i + 1, row))
-    row[arrival].at <= from < to <= time_from(arrival, departure, row) and every other in 0..i {
-      if goes_out_and_in(other, row, roles) {
-        time_from(arrival, other + 1, row) <= from or to <= time_from(arrival, other, row)
+    row[arrival].written <= from < to <= time_from(arrival, departure, row)
+      and every other in 0..i {
+        if goes_out_and_in(other, row, roles) {
+          time_from(arrival, other + 1, row) <= from or to <= time_from(arrival, other, row)
+        }
       }
-    }
   }
 }
 
 // True of a departure that has an arrival in the next column of punches.
-pub spec fn goes_out_and_in(i: Int, row: [Written], roles: [Role]) -> Bool {
+pub spec fn goes_out_and_in(i: Int, row: [RowTime], roles: [Role]) -> Bool {
   0 <= i < row.size - 1
     and row[i].direction == :departure
     and row[i + 1].direction == :arrival
@@ -147,8 +154,9 @@ pub spec fn goes_out_and_in(i: Int, row: [Written], roles: [Role]) -> Bool {
 }
 
 // A time that's earlier than the arrival is on the next morning, unless the row gives its date.
-pub spec fn time_from(arrival: Int, i: Int, row: [Written]) -> Int {
-  row[i].at + if row[i].at < row[arrival].at and not row[i].is_dated { 1440 } else { 0 }
+pub spec fn time_from(arrival: Int, i: Int, row: [RowTime]) -> Int {
+  row[i].written
+    + if row[i].written < row[arrival].written and not row[i].is_dated { 1440 } else { 0 }
 }
 
 // Up to `end`, each time that can be read is among `columns`. If any other is filled in, or any

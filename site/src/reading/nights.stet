@@ -2,9 +2,20 @@
 // the row's own date, they would fall inside the night before, and cut it short.
 import ../shifts/clock { Day, Minute, minutes_a_day }
 import ../shifts/punch { Punch }
+import ./layout { Layout }
+import ./meaning
+import ./row_time { RowTime }
 
 // The first and last times of a row for a day.
 data Span { line: Size, badge: Text, date: Day, first: Int, last: Int, may_move: Bool }
+
+// True of a row that has no first arrival and no dated time, so that it may be the next morning's.
+pub fn has_doubtful_date(row: [RowTime], layout: Layout) -> Bool {
+  claim result == meaning.has_doubtful_date(row, layout)
+
+  arrival = layout.roles.find(:arrival) else return false
+  row.all(time => time.column != arrival and not time.is_dated)
+}
 
 // `punches` go line by line.
 pub fn move_nights(edit punches: List<Punch>) {

@@ -1,44 +1,35 @@
 // Overtime is often written as beginning a little before the day's departure. This marks the
-// punches in such an overlap, so that pairing can pass over them.
+// times in such an overlap, so that pairing can pass over them.
 import ../shifts/clock { Minute }
-import ../shifts/punch { Punch }
 import ./layout { Role }
-import ./meaning { as_written, marks_of }
+import ./meaning { columns_of, marks_in, times_of }
+import ./row_time { RowTime }
 
 // An arrival, and a later departure in the next column of punches. `position` is the arrival's,
-// among its row's punches.
+// among its row's times.
 data Pair { position: Size, from: Minute, to: Minute }
 
-// `punches` are one row's, and `columns` says which cell each came from.
-pub fn mark_overlaps(edit punches: List<Punch>, columns: [Int], roles: [Role]) {
-  proved require columns.size == punches.size
-  proved require every punch in punches {
-    not punch.is_overlapping and punch.direction != :in_and_out
-  }
-
-  claim meaning.are_overlaps(
-    punches.flat_map(marks_of),
-    punches.flat_map(as_written),
-    columns,
-    roles,
-  )
+pub fn mark_overlaps(edit row: List<RowTime>, roles: [Role]) {
+  claim meaning.are_overlaps(marks_in(row), times_of(row), columns_of(row), roles)
 
   // Nothing changes but the marks.
-  claim punches.map(punch => Punch { ..punch, is_overlapping: false }) == old punches
-  claim punches.flat_map(as_written) == (old punches).flat_map(as_written)
-
-  pairs = pairs_in(punches, columns, roles)
-  for i in 0..punches.size {
-    invariant every done in 0..i { punches[done].is_overlapping == is_passed_over(done, pairs) }
-
-    punches[i].is_overlapping = is_passed_over(i, pairs)
+  claim row.size == (old row).size and every i in 0..row.size {
+    RowTime { ..row[i], is_overlapping: (old row)[i].is_overlapping } == (old row)[i]
   }
 
-  spec times = (old punches).map(punch => (punch.at, punch.direction))
-  prove punches.flat_map(as_written) == times
-  prove punches.flat_map(marks_of) == punches.map(punch => punch.is_overlapping)
-  prove every i in 0..times.size {
-    is_passed_over(i, pairs) == meaning.is_overlapping(i, times, columns, roles)
+  claim identical(times_of(row), times_of(old row))
+    and identical(columns_of(row), columns_of(old row))
+
+  pairs = pairs_in(row, roles)
+  for i in 0..row.size {
+    invariant every done in 0..i { row[done].is_overlapping == is_passed_over(done, pairs) }
+
+    row[i].is_overlapping = is_passed_over(i, pairs)
+  }
+
+  prove every i in 0..row.size {
+    is_passed_over(i, pairs)
+      == meaning.is_overlapping(i, times_of(old row), columns_of(old row), roles)
   }
 }
 
@@ -53,9 +44,9 @@ fn is_passed_over(position: Int, pairs: [Pair]) -> Bool {
   })
 }
 
-fn pairs_in(punches: [Punch], columns: [Int], roles: [Role]) -> List<Pair> {
-  proved require columns.size == punches.size
-  spec times = punches.map(punch => (punch.at, punch.direction))
+fn pairs_in(row: [RowTime], roles: [Role]) -> List<Pair> {
+  spec times = times_of(row)
+  spec columns = columns_of(row)
   claim every pair in result {
     meaning.begins_pair(pair.position, times, columns, roles)
       and pair.from == times[pair.position].0
@@ -67,12 +58,12 @@ fn pairs_in(punches: [Punch], columns: [Int], roles: [Role]) -> List<Pair> {
   }
 
   var pairs = List<Pair>()
-  for i in 0..punches.size - 1 {
-    if punches[i].direction == :arrival
-        and punches[i + 1].direction == :departure
-        and punches[i].at < punches[i + 1].at
-        and not roles[columns[i] + 1..columns[i + 1]].any(role => role.has_time) {
-      pairs.push(Pair { position: i, from: punches[i].at, to: punches[i + 1].at })
+  for i in 0..row.size - 1 {
+    if row[i].direction == :arrival
+        and row[i + 1].direction == :departure
+        and row[i].at < row[i + 1].at
+        and not roles[row[i].column + 1..row[i + 1].column].any(role => role.has_time) {
+      pairs.push(Pair { position: i, from: row[i].at, to: row[i + 1].at })
     }
   }
 

@@ -1,7 +1,10 @@
 import random
 import ../helpers { at }
 import ../shifts/alternation { assume_alternation }
+import ../shifts/clock { Minute, last_minute }
 import ../shifts/pairing { pair }
+import ../shifts/punch { Direction }
+import ./layout { Role }
 
 const daily = Layout { roles: [:badge, :date, :arrival, :departure, :arrival, :departure] }
 
