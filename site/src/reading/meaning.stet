@@ -9,19 +9,20 @@ import ./stamps { DateOrder }
 const end_of_9999 = 4_223_371_679
 
 // True if these are the punches that a row should give. `is_listed` says that it's listed as
-// unread.
+// unread, and `is_doubtful` that it may yet go to the next morning.
 pub spec fn is_reading_of(
   cells: [Text],
   layout: Layout,
   punches: [Punch],
   is_listed: Bool,
+  is_doubtful: Bool,
 ) -> Bool {
   opaque
   punches.all(punch => punch.badge == first_cell(:badge, cells, layout) and punch.badge != "")
     and (not is_listed or punches.size == 0 or has_a_fault(cells, layout))
     and any used: Used {
       leaves_nothing_out(columns_of(used.row), cells.size, cells, layout, is_listed)
-        and punches.all(punch => punch.has_doubtful_date == has_doubtful_date(used.row, layout))
+        and is_doubtful == has_doubtful_date(used.row, layout)
         and are_times_of(
           used.row,
           cells,
@@ -78,9 +79,10 @@ pub spec fn times_of(row: [RowTime]) -> [(Minute, Direction)] {
 
 pub spec fn marks_in(row: [RowTime]) -> [Bool] { row.map(time => time.is_overlapping) }
 
-// True of a row whose first arrival gave no punch, and that has no dated time.
+// True of a row that has times, if none is its first arrival and none is dated.
 pub spec fn has_doubtful_date(row: [RowTime], layout: Layout) -> Bool {
-  layout.roles.find(:arrival) is some(first)
+  row.size > 0
+    and layout.roles.find(:arrival) is some(first)
     and not columns_of(row).has(first)
     and every time in row { not time.is_dated }
 }

@@ -9,46 +9,50 @@ import ./row_time { RowTime }
 // The first and last times of a row for a day.
 data Span { line: Size, badge: Text, date: Day, first: Int, last: Int, may_move: Bool }
 
-// True of a row that has no first arrival and no dated time, so that it may be the next morning's.
+// With no first arrival and no dated time, a row's times may be the next morning's.
 pub fn has_doubtful_date(row: [RowTime], layout: Layout) -> Bool {
   claim result == meaning.has_doubtful_date(row, layout)
 
   arrival = layout.roles.find(:arrival) else return false
-  row.all(time => time.column != arrival and not time.is_dated)
+  not row.is_empty() and row.all(time => time.column != arrival and not time.is_dated)
 }
 
-// `punches` go line by line.
-pub fn move_nights(edit punches: List<Punch>) {
-  claim is_moved_from(punches, old punches)
+// `punches` go line by line, and `doubtful` has the lines whose date is doubtful.
+pub fn move_nights(edit punches: List<Punch>, doubtful: Set<Size>) {
+  claim is_moved_from(punches, old punches, doubtful)
 
-  if not punches.any(punch => punch.has_doubtful_date) { return }
-  spans = punches.chunks_by(punch => punch.line).filter_map(span_of).sorted_by(span => span.date)
+  if doubtful.is_empty() { return }
+  spans = punches
+    .chunks_by(punch => punch.line)
+    .filter_map(row => span_of(row, doubtful))
+    .sorted_by(span => span.date)
   var lines = Set<Size>()
   for i, is_moved in which_move(spans) {
+    invariant every line in lines { doubtful.has(line) }
+
     if is_moved { lines.add(spans[i].line) }
   }
 
   for edit punch in punches {
-    if punch.has_doubtful_date and lines.has(punch.line) { punch.at += minutes_a_day }
+    if lines.has(punch.line) { punch.at += minutes_a_day }
   }
 }
 
 // Nothing changes but that some rows whose date is doubtful are a day later, each as a whole.
-pub spec fn is_moved_from(moved: [Punch], given: [Punch]) -> Bool {
+pub spec fn is_moved_from(moved: [Punch], given: [Punch], doubtful: Set<Size>) -> Bool {
   moved.size == given.size and every i in 0..given.size {
     later = moved[i].at - given[i].at
     Punch { ..moved[i], at: given[i].at } == given[i]
-      and (later == 0 or later == 1440 and given[i].has_doubtful_date)
+      and (later == 0 or later == 1440 and doubtful.has(given[i].line))
       and every j in 0..given.size {
-        if given[j].line == given[i].line
-            and given[j].has_doubtful_date == given[i].has_doubtful_date {
-          moved[j].at - given[j].at == later
-        }
+        if given[j].line == given[i].line { moved[j].at - given[j].at == later }
       }
   }
 }
 
-fn span_of(row: [Punch]) -> Span? {
+fn span_of(row: [Punch], doubtful: Set<Size>) -> Span? {
+  claim if result is some(span) and span.may_move { doubtful.has(span.line) }
+
   times = row.map(punch => Int(punch.at))
   last = try times.max()
   Span {
@@ -58,7 +62,7 @@ fn span_of(row: [Punch]) -> Span? {
     first: try times.min(),
     last,
     // The calendar ends with the year 9999.
-    may_move: row[0].has_doubtful_date and Minute.of(last + minutes_a_day) is not none,
+    may_move: doubtful.has(row[0].line) and Minute.of(last + minutes_a_day) is not none,
   }
 }
 

@@ -8,7 +8,7 @@
 import ../shifts/clock { Day }
 import ../shifts/punch { Punch }
 import ./breaks { date_by_arrival }
-import ./cells { Fault, read_cells }
+import ./cells { Fault, Row, read_cells }
 import ./layout { Layout }
 import ./meaning { as_written, marks_in, marks_of, times_of }
 import ./nights { has_doubtful_date, is_moved_from, move_nights }
@@ -35,32 +35,40 @@ pub fn read_rows(source: Source, layout: Layout) -> Reading {
 
   // It's what each line gives by itself, but for nights that have gone to the next morning.
   spec alone = read_lines(source, layout)
-  claim result.unread == alone.unread and is_moved_from(result.punches, alone.punches)
+  claim result.unread == alone.reading.unread
+  claim is_moved_from(result.punches, alone.reading.punches, alone.doubtful)
 
-  var reading = read_lines(source, layout)
-  move_nights(edit reading.punches)
-  reading
+  var draft = read_lines(source, layout)
+  move_nights(edit draft.reading.punches, draft.doubtful)
+  take draft.reading
 }
 
+// What the lines give before any night is moved. `doubtful` has the lines whose date is doubtful.
+data Draft { reading: Reading, doubtful: Set<Size> }
+
 // Reads each line by itself.
-fn read_lines(source: Source, layout: Layout) -> Reading {
+fn read_lines(source: Source, layout: Layout) -> Draft {
   claim every i in layout.heading_lines..source.lines.size {
-    source.lines[i].is_blank() or accounts_for(result, i + 1)
+    source.lines[i].is_blank() or accounts_for(result.reading, i + 1)
   }
 
   claim every i in 0..min(layout.heading_lines, source.lines.size) {
     if meaning.has_a_time(source.cells(source.lines[i]) else [], layout) {
-      accounts_for(result, i + 1)
+      accounts_for(result.reading, i + 1)
     }
   }
 
   // A line's punches are just what its cells say, and none of its times is dropped in silence.
-  claim every punch in result.punches { layout.heading_lines < punch.line <= source.lines.size }
+  claim every punch in result.reading.punches {
+    layout.heading_lines < punch.line <= source.lines.size
+  }
+
   claim every i in layout.heading_lines..source.lines.size {
-    has_read(result, source, layout, i + 1)
+    has_read(result.reading, result.doubtful, source, layout, i + 1)
   }
 
   var reading = Reading { unread: rows_above_headings(source, layout) }
+  var doubtful = Set<Size>()
   spec above = reading.unread
   for i in layout.heading_lines..source.lines.size {
     invariant every done in layout.heading_lines..i {
@@ -69,8 +77,11 @@ fn read_lines(source: Source, layout: Layout) -> Reading {
 
     invariant every punch in reading.punches { layout.heading_lines < punch.line <= i }
     invariant every unread in reading.unread { unread.line <= i }
+    invariant every line in doubtful { line <= i }
     invariant every unread in above { reading.unread.has(unread) }
-    invariant every done in layout.heading_lines..i { has_read(reading, source, layout, done + 1) }
+    invariant every done in layout.heading_lines..i {
+      has_read(reading, doubtful, source, layout, done + 1)
+    }
 
     if source.lines[i].is_blank() { continue }
     row = match source.cells(source.lines[i]) {
@@ -82,6 +93,8 @@ fn read_lines(source: Source, layout: Layout) -> Reading {
       reading.unread.push(Unread { line: i + 1, fault: row.fault else :no_time })
     }
 
+    if row.has_doubtful_date { doubtful.add(i + 1) }
+
     prove identical(row.punches.filter(punch => punch.line == i + 1), row.punches)
     prove reading.punches.filter(punch => punch.line == i + 1).size == 0
     prove every done in layout.heading_lines..i {
@@ -91,7 +104,7 @@ fn read_lines(source: Source, layout: Layout) -> Reading {
     reading.punches.extend(row.punches)
   }
 
-  reading
+  Draft { reading, doubtful }
 }
 
 fn rows_above_headings(source: Source, layout: Layout) -> List<Unread> {
@@ -126,14 +139,21 @@ spec fn accounts_for(reading: Reading, line: Int) -> Bool {
     or reading.unread.any(unread => unread.line == line)
 }
 
-spec fn has_read(reading: Reading, source: Source, layout: Layout, line: Int) -> Bool {
+spec fn has_read(
+  reading: Reading,
+  doubtful: Set<Size>,
+  source: Source,
+  layout: Layout,
+  line: Int,
+) -> Bool {
   punches = reading.punches.filter(punch => punch.line == line)
   if source.lines[line - 1].is_blank() { return punches.size == 0 }
   cells = source.cells(source.lines[line - 1]) else return punches.size == 0
-  meaning.is_reading_of(cells, layout, punches, reading.unread.any(unread => unread.line == line))
+  is_listed = reading.unread.any(unread => unread.line == line)
+  meaning.is_reading_of(cells, layout, punches, is_listed, doubtful.has(line))
 }
 
-data RowReading { punches: List<Punch> = [], fault: Fault? = none }
+data RowReading { punches: List<Punch> = [], fault: Fault? = none, has_doubtful_date: Bool = false }
 
 fn RowReading.is_unread(self) -> Bool { @fault is not none or @punches.is_empty() }
 
@@ -149,19 +169,23 @@ fn read_row(cells: [Text], line: Size, layout: Layout) -> RowReading {
   // make a shift with some other day's punch.
   claim has_no_same_times(result.punches)
 
-  claim meaning.is_reading_of(cells, layout, result.punches, result.is_unread())
+  claim meaning.is_reading_of(
+    cells,
+    layout,
+    result.punches,
+    result.is_unread(),
+    result.has_doubtful_date,
+  )
 
   badge = layout.cell(cells, :badge) else ""
-  if badge.is_empty() { return RowReading { fault: :no_badge } }
-
-  var row = read_cells(cells, layout)
+  var row = if badge.is_empty() { Row { fault: :no_badge } } else { read_cells(cells, layout) }
   spec as_read = row.times
   is_doubtful = has_doubtful_date(row.times, layout)
   if not date_by_arrival(edit row.times, layout.roles) {
     mark_overlaps(edit row.times, layout.roles)
   }
 
-  punches = join_same_times(punches_from(row.times, badge, line, layout, is_doubtful))
+  punches = join_same_times(punches_from(row.times, badge, line, layout))
 
   // `is_reading_of` asks for the cells that the punches came from, and this says which they are.
   prove meaning.are_times_of(
@@ -171,16 +195,10 @@ fn read_row(cells: [Text], line: Size, layout: Layout) -> RowReading {
     punches.flat_map(as_written),
     punches.flat_map(marks_of),
   )
-  RowReading { punches, fault: row.fault }
+  RowReading { punches, fault: row.fault, has_doubtful_date: is_doubtful }
 }
 
-fn punches_from(
-  times: [RowTime],
-  badge: Str,
-  line: Size,
-  layout: Layout,
-  is_doubtful: Bool,
-) -> List<Punch> {
+fn punches_from(times: [RowTime], badge: Str, line: Size, layout: Layout) -> List<Punch> {
   proved require every time in times { time.direction != :in_and_out }
   claim result.flat_map(as_written) == times_of(times)
   claim result.flat_map(marks_of) == marks_in(times)
@@ -193,7 +211,6 @@ fn punches_from(
     line,
     is_overlapping: time.is_overlapping,
     row_date,
-    has_doubtful_date: is_doubtful,
   })
 }
 
@@ -207,11 +224,7 @@ fn join_same_times(written: [Punch]) -> List<Punch> {
   claim result.flat_map(marks_of) == written.flat_map(marks_of)
   claim result.size <= written.size and has_no_same_times(result)
   claim every punch in result {
-    written.any(
-      given => given.line == punch.line
-        and given.badge == punch.badge
-        and given.has_doubtful_date == punch.has_doubtful_date
-    )
+    written.any(given => given.line == punch.line and given.badge == punch.badge)
   }
 
   var joined = List<Punch>()

@@ -21,8 +21,6 @@ pub data Punch {
   is_overlapping: Bool = false,
   // In a row for a day, the date that the row gives for its first punch.
   row_date: Day? = none,
-  // Its row has no first arrival, and no time in it is dated, so it may be the next morning's.
-  has_doubtful_date: Bool = false,
 }
 
 // A second press of the same key within this many minutes is taken for a double tap.
