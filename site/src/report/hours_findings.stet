@@ -11,10 +11,10 @@ import ../shifts/workdays { punches_of }
 import ./finding { Case, Finding, count_badges }
 
 pub fn hours_findings(sheet: Timesheet, limits: Limits, timetable: Timetable) -> List<Finding> {
-  long_days(sheet, limits)
-    + days_long_by_waiting(sheet, limits)
-    + long_weeks(sheet, limits)
-    + weeks_long_by_waiting(sheet, limits)
+  days = split_by_waiting(breaches.long_days(sheet.days, limits))
+  weeks = split_by_waiting(breaches.long_weeks(sheet.weeks, limits))
+  days.map(group => long_days(group, limits))
+    + weeks.map(group => long_weeks(group, limits))
     + long_months(sheet, limits, timetable)
     + short_rests(sheet, limits)
     + long_streaks(sheet, limits)
@@ -36,122 +36,107 @@ fn cases_of(found: [Breach], describe: fn(Int) -> Text) -> List<Case> {
   })
 }
 
-fn long_days(sheet: Timesheet, limits: Limits) -> List<Finding> {
-  cases = cases_of(breaches.long_days(sheet.days, limits), length_text)
-  worst = cases.first() else return []
-  limit = length_text(limits.day())
-  [
-    Finding {
-      id: "long-days",
-      kind: :over_limit,
-      title: "{cases.size.with_noun("working day", "working days")} over {limit}",
-      summary: "The longest was {worst.amount_text}, on {day_text(worst.first)}. The limit is {length_text(limits.regular_day)} plus {length_text(limits.daily_overtime)} of overtime.",
-      question: "Some working days ran past {limit}, as on {day_text(worst.first)}. Who approved that overtime, could workers decline it, and may we see how it was paid?",
-      other_explanation: "Time on the clock can include a meal that wasn't punched, or a wait for transport. You can allow for a meal in your limits.",
-      method: "The shifts of one working day are added up, and work past midnight counts toward the day on which it began.",
-      evidence: :cases("Worked", cases),
-      punches: cases.flat_map(case => case.punches),
-    },
-  ]
+// Days, weeks and months can each be over a limit in two ways, which have a finding each. Returns
+// the breaches of each way that has any, and those that need their waiting come second.
+fn split_by_waiting(found: [Breach]) -> List<List<Breach>> {
+  [false, true]
+    .map(way => found.filter(it => it.is_by_waiting == way))
+    .filter(group => not group.is_empty())
 }
 
-fn long_weeks(sheet: Timesheet, limits: Limits) -> List<Finding> {
-  cases = cases_of(breaches.long_weeks(sheet.weeks, limits), length_text)
-  worst = cases.first() else return []
-  limit = length_text(limits.week)
-  [
-    Finding {
-      id: "long-weeks",
-      kind: :over_limit,
-      title: "{cases.size.with_noun("working week", "working weeks")} over {limit}",
-      summary: "The longest was {worst.amount_text}, from {day_text(worst.first)} to {day_text(worst.last)}.",
-      question: "Which orders were due around {day_text(worst.last)}, and what is done when a worker's week is about to pass {limit}?",
-      other_explanation: "Some codes allow longer weeks in exceptional circumstances, and the factory's week may begin on another day.",
-      method: "Each badge's working days are added up in weeks that begin on {limits.week_start.label}. A week at either end of the file may be incomplete.",
-      evidence: :cases("Worked", cases),
-      punches: cases.flat_map(case => case.punches),
-    },
-  ]
+fn long_days(group: [Breach], limits: Limits) -> Finding {
+  cases = cases_of(group, length_text)
+  (worst, limit) = (cases[0], length_text(limits.day()))
+  id = "long-days"
+  title = "{cases.size.with_noun("working day", "working days")} over {limit}"
+  if group[0].is_by_waiting {
+    summary = "The longest was {worst.amount_text} with its waiting, on {day_text(worst.first)}."
+    return only_with_waiting(id, title, summary, cases)
+  }
+
+  Finding {
+    id,
+    kind: :over_limit,
+    title,
+    summary: "The longest was {worst.amount_text}, on {day_text(worst.first)}. The limit is {length_text(limits.regular_day)} plus {length_text(limits.daily_overtime)} of overtime.",
+    question: "Some working days ran past {limit}, as on {day_text(worst.first)}. Who approved that overtime, could workers decline it, and may we see how it was paid?",
+    other_explanation: "Time on the clock can include a meal that wasn't punched, or a wait for transport. You can allow for a meal in your limits.",
+    method: "The shifts of one working day are added up, and work past midnight counts toward the day on which it began.",
+    evidence: :cases("Worked", cases),
+    punches: cases.flat_map(case => case.punches),
+  }
 }
 
-fn days_long_by_waiting(sheet: Timesheet, limits: Limits) -> List<Finding> {
-  cases = cases_of(breaches.days_long_by_waiting(sheet.days, limits), length_text)
-  worst = cases.first() else return []
-  only_with_waiting(
-    "long-days",
-    "{cases.size.with_noun("working day", "working days")} over {length_text(limits.day())}",
-    "The longest was {worst.amount_text} with its waiting, on {day_text(worst.first)}.",
-    cases,
-  )
-}
+fn long_weeks(group: [Breach], limits: Limits) -> Finding {
+  cases = cases_of(group, length_text)
+  (worst, limit) = (cases[0], length_text(limits.week))
+  id = "long-weeks"
+  title = "{cases.size.with_noun("working week", "working weeks")} over {limit}"
+  if group[0].is_by_waiting {
+    summary = "The longest was {worst.amount_text} with its waiting, from {day_text(worst.first)} to {day_text(worst.last)}."
+    return only_with_waiting(id, title, summary, cases)
+  }
 
-fn weeks_long_by_waiting(sheet: Timesheet, limits: Limits) -> List<Finding> {
-  cases = cases_of(breaches.weeks_long_by_waiting(sheet.weeks, limits), length_text)
-  worst = cases.first() else return []
-  only_with_waiting(
-    "long-weeks",
-    "{cases.size.with_noun("working week", "working weeks")} over {length_text(limits.week)}",
-    "The longest was {worst.amount_text} with its waiting, from {day_text(worst.first)} to {day_text(worst.last)}.",
-    cases,
-  )
+  Finding {
+    id,
+    kind: :over_limit,
+    title,
+    summary: "The longest was {worst.amount_text}, from {day_text(worst.first)} to {day_text(worst.last)}.",
+    question: "Which orders were due around {day_text(worst.last)}, and what is done when a worker's week is about to pass {limit}?",
+    other_explanation: "Some codes allow longer weeks in exceptional circumstances, and the factory's week may begin on another day.",
+    method: "Each badge's working days are added up in weeks that begin on {limits.week_start.label}. A week at either end of the file may be incomplete.",
+    evidence: :cases("Worked", cases),
+    punches: cases.flat_map(case => case.punches),
+  }
 }
 
 // Each month has findings of its own, and the earliest comes first.
 fn long_months(sheet: Timesheet, limits: Limits, timetable: Timetable) -> List<Finding> {
   limit = limits.monthly_overtime else return []
   found = overtime.long_months(sheet.days, limits, timetable)
-  groups = found
-    .sorted_by(it => (it.month, it.is_by_waiting))
-    .chunks_by(it => (it.month, it.is_by_waiting))
-  groups.flat_map(group => long_month(group, limit, limits))
+  found.sorted_by(it => it.month).chunks_by(it => it.month).flat_map(own => {
+    split_by_waiting(own.map(it => it.breach))
+      .map(group => long_month(group, own[0].month, limit, limits))
+  })
 }
 
-// All of `group` are in one month, and are over the limit in the same way.
-fn long_month(group: [overtime.LongMonth], limit: Int, limits: Limits) -> List<Finding> {
-  cases = cases_of(group.map(it => it.breach), length_text)
-  (month, most) = (format_day(group[0].month, "%b %Y"), cases[0].amount_text)
-  id = "long-month-{group[0].month}"
+fn long_month(group: [Breach], first_date: Day, limit: Int, limits: Limits) -> Finding {
+  cases = cases_of(group, length_text)
+  (month, most) = (format_day(first_date, "%b %Y"), cases[0].amount_text)
+  id = "long-month-{first_date}"
   title =
     "{cases.size.with_noun("badge", "badges")} over {length_text(limit)} of overtime in {month}"
   if group[0].is_by_waiting {
-    return only_with_waiting(
-      id,
-      title,
-      "The most overtime was {most}, with waiting left in.",
-      cases,
-    )
+    summary = "The most overtime was {most}, with waiting left in."
+    return only_with_waiting(id, title, summary, cases)
   }
 
-  [
-    Finding {
-      id,
-      kind: :over_limit,
-      title,
-      summary: "The most overtime was {most}.",
-      question: "Who keeps count of each worker's overtime, and what was done in {month} when it was about to pass {length_text(limit)}? May we see how it was paid?",
-      other_explanation: "The factory may have a permit to average its hours over several months, or may have given time off instead.",
-      method: "A day's overtime is its total beyond {length_text(limits.regular_day)}, or all of it on a rest day or holiday. It counts toward the calendar month of its first arrival. A month at either end of the file may be incomplete.",
-      evidence: :cases("Overtime", cases),
-      punches: cases.flat_map(case => case.punches),
-    },
-  ]
+  Finding {
+    id,
+    kind: :over_limit,
+    title,
+    summary: "The most overtime was {most}.",
+    question: "Who keeps count of each worker's overtime, and what was done in {month} when it was about to pass {length_text(limit)}? May we see how it was paid?",
+    other_explanation: "The factory may have a permit to average its hours over several months, or may have given time off instead.",
+    method: "A day's overtime is its total beyond {length_text(limits.regular_day)}, or all of it on a rest day or holiday. It counts toward the calendar month of its first arrival. A month at either end of the file may be incomplete.",
+    evidence: :cases("Overtime", cases),
+    punches: cases.flat_map(case => case.punches),
+  }
 }
 
 // The second finding of a limit. `id` and `title` are written as the first's are.
-fn only_with_waiting(id: Str, title: Str, summary: Str, cases: [Case]) -> List<Finding> {
-  [
-    Finding {
-      id: "{id}-with-waiting",
-      kind: :over_limit,
-      title: "{title} only if waiting counts",
-      summary: "{summary} Without the waiting, it's within the limit.",
-      question: "Do people work, or attend meetings, before the start bell or after the finish bell? Is that time paid, and may we watch a shift begin and end?",
-      other_explanation: "People may only be queuing at the clock, or may choose to come in early and be free until the bell.",
-      method: "Waiting runs from a day's first arrival to a start bell, and from a finish bell to its last departure, if that's within the grace. Only the factory's timetable says that it isn't work.",
-      evidence: :cases("With waiting", cases),
-      punches: cases.flat_map(case => case.punches),
-    },
-  ]
+fn only_with_waiting(id: Str, title: Str, summary: Str, cases: [Case]) -> Finding {
+  Finding {
+    id: "{id}-with-waiting",
+    kind: :over_limit,
+    title: "{title} only if waiting counts",
+    summary: "{summary} Without the waiting, it's within the limit.",
+    question: "Do people work, or attend meetings, before the start bell or after the finish bell? Is that time paid, and may we watch a shift begin and end?",
+    other_explanation: "People may only be queuing at the clock, or may choose to come in early and be free until the bell.",
+    method: "Waiting runs from a day's first arrival to a start bell, and from a finish bell to its last departure, if that's within the grace. Only the factory's timetable says that it isn't work.",
+    evidence: :cases("With waiting", cases),
+    punches: cases.flat_map(case => case.punches),
+  }
 }
 
 fn short_rests(sheet: Timesheet, limits: Limits) -> List<Finding> {

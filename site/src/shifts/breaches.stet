@@ -8,73 +8,69 @@ import ./runs { runs }
 import ./timetable { Timetable }
 import ./workdays { Week, Workday }
 
-// The working days that break a limit together. `amount` is what they came to, in the limit's unit.
-pub data Breach { days: List<Workday>, amount: Int }
+// The working days that break a limit together.
+pub data Breach {
+  days: List<Workday>,
+  // What they came to, in the limit's unit.
+  amount: Int,
+  // They're over the limit only if waiting counts, so the amount has their waiting left in.
+  is_by_waiting: Bool = false,
+}
 
 pub fn long_days(days: [Workday], limits: Limits) -> List<Breach> {
+  spec limit = limits.regular_day + limits.daily_overtime
   claim every day in days {
-    if day.minutes > limits.regular_day + limits.daily_overtime {
-      result.any(breach => breach.days.has(day))
-    }
+    has_breach(result, [day], is_by_waiting: false) == (day.minutes > limit)
+      and has_breach(result, [day], is_by_waiting: true)
+        == (day.minutes <= limit < total_and_waiting(day))
   }
 
-  claim every breach in result { breach.amount > limits.regular_day + limits.daily_overtime }
   claim every breach in result {
-    breach.days.size == 1 and breach.amount == breach.days[0].minutes
+    breach.days is [day]
+      and days.has(day)
+      and is_as_counted(breach, day.minutes, total_and_waiting(day), limit)
   }
 
-  days
-    .filter(day => day.minutes > limits.day())
-    .map(day => Breach { days: [day], amount: day.minutes })
+  days.filter_map(day => breach_of([day], day.minutes, day.with_waiting(), limits.day()))
 }
 
 pub fn long_weeks(weeks: [Week], limits: Limits) -> List<Breach> {
   claim every week in weeks {
-    if week.days.sum(day => day.minutes) > limits.week {
-      result.any(breach => breach.days == week.days)
-    }
+    worked = week.days.sum(day => day.minutes)
+    has_breach(result, week.days, is_by_waiting: false) == (worked > limits.week)
+      and has_breach(result, week.days, is_by_waiting: true)
+        == (worked <= limits.week < week.days.sum(total_and_waiting))
   }
 
   claim every breach in result {
-    breach.amount == breach.days.sum(day => day.minutes) and breach.amount > limits.week
+    is_as_counted(
+      breach,
+      breach.days.sum(day => day.minutes),
+      breach.days.sum(total_and_waiting),
+      limits.week,
+    )
   }
 
-  weeks
-    .filter(week => week.minutes() > limits.week)
-    .map(week => Breach { days: week.days, amount: week.minutes() })
+  weeks.filter_map(week => breach_of(week.days, week.minutes(), week.with_waiting(), limits.week))
 }
 
-// These are over the limit only if waiting counts, so each amount has its waiting left in.
-pub fn days_long_by_waiting(days: [Workday], limits: Limits) -> List<Breach> {
-  spec limit = limits.regular_day + limits.daily_overtime
-  claim every day in days {
-    result.any(breach => breach.days == [day]) == (day.minutes <= limit < total_and_waiting(day))
-  }
-
-  claim every breach in result {
-    breach.days is [day] and days.has(day) and breach.amount == total_and_waiting(day)
-  }
-
-  days
-    .filter(day => day.minutes <= limits.day() < day.with_waiting())
-    .map(day => Breach { days: [day], amount: day.with_waiting() })
+fn breach_of(days: [Workday], worked: Int, with_waiting: Int, limit: Int) -> Breach? {
+  is_by_waiting = worked <= limit
+  amount = if is_by_waiting { with_waiting } else { worked }
+  if amount > limit { Breach { days, amount, is_by_waiting } } else { none }
 }
 
-pub fn weeks_long_by_waiting(weeks: [Week], limits: Limits) -> List<Breach> {
-  claim every week in weeks {
-    if week.days.sum(day => day.minutes) <= limits.week < week.days.sum(total_and_waiting) {
-      result.any(breach => breach.days == week.days)
-    }
-  }
+pub spec fn has_breach(found: [Breach], days: [Workday], is_by_waiting: Bool) -> Bool {
+  found.any(breach => breach.days == days and breach.is_by_waiting == is_by_waiting)
+}
 
-  claim every breach in result {
-    breach.amount == breach.days.sum(total_and_waiting)
-      and breach.days.sum(day => day.minutes) <= limits.week < breach.amount
+// True if a breach is over the limit, has the right amount, and counts waiting only if it has to.
+pub spec fn is_as_counted(breach: Breach, worked: Int, with_waiting: Int, limit: Int) -> Bool {
+  if breach.is_by_waiting {
+    worked <= limit < with_waiting and breach.amount == with_waiting
+  } else {
+    limit < worked and breach.amount == worked
   }
-
-  weeks
-    .filter(week => week.minutes() <= limits.week < week.with_waiting())
-    .map(week => Breach { days: week.days, amount: week.with_waiting() })
 }
 
 pub spec fn total_and_waiting(day: Workday) -> Int {

@@ -1,7 +1,5 @@
 // The timetable is only the factory's word. These compare any file's hours with it and without it.
-import ./breaches {
-  days_long_by_waiting, long_days, long_weeks, total_and_waiting, weeks_long_by_waiting,
-}
+import ./breaches { has_breach, long_days, long_weeks, total_and_waiting }
 import ./limits { Limits }
 import ./punch { Punch }
 import ./timesheet { rebuild }
@@ -27,8 +25,8 @@ pub proof fn hides_no_long_day(punches: [Punch], limits: Limits, given: Timetabl
   spec timed = rebuild(punches, limits, given).days
   claim timed.size == plain.size and every i in 0..plain.size {
     if plain[i].minutes > limits.regular_day + limits.daily_overtime {
-      long_days(timed, limits).any(breach => breach.days == [timed[i]])
-        != days_long_by_waiting(timed, limits).any(breach => breach.days == [timed[i]])
+      has_breach(long_days(timed, limits), [timed[i]], is_by_waiting: false)
+        != has_breach(long_days(timed, limits), [timed[i]], is_by_waiting: true)
     }
   }
 
@@ -40,8 +38,8 @@ pub proof fn hides_no_long_week(weeks: [Week], limits: Limits) {
   claim every week in weeks {
     untimed = week.days.sum(total_and_waiting)
     if untimed > limits.week {
-      long_weeks(weeks, limits).any(breach => breach.days == week.days)
-        != weeks_long_by_waiting(weeks, limits).any(breach => breach.days == week.days)
+      has_breach(long_weeks(weeks, limits), week.days, is_by_waiting: false)
+        != has_breach(long_weeks(weeks, limits), week.days, is_by_waiting: true)
     }
   }
 }

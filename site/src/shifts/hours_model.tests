@@ -181,13 +181,15 @@ test "days, weeks, rests and days in a row agree with a plain model" (
   weeks = by_badge.flat_map(own => plain_weeks(own, week_start))
   expect spans(sheet.days.map(day => Breach { days: [day], amount: day.minutes })) == days
   expect spans(sheet.weeks.map(week => Breach { days: week.days, amount: week.minutes() })) == weeks
-  expect spans(breaches.long_days(sheet.days, limits))
+  long_days = breaches.long_days(sheet.days, limits)
+  long_weeks = breaches.long_weeks(sheet.weeks, limits)
+  expect spans(long_days.filter(it => not it.is_by_waiting))
     == days.filter(day => day.amount > 480 + limits.daily_overtime)
-  expect spans(breaches.long_weeks(sheet.weeks, limits))
+  expect spans(long_weeks.filter(it => not it.is_by_waiting))
     == weeks.filter(week => week.amount > limits.week)
-  expect spans(breaches.days_long_by_waiting(sheet.days, limits))
+  expect spans(long_days.filter(it => it.is_by_waiting))
     == newly_within(untimed.flatten(), days, 480 + limits.daily_overtime)
-  expect spans(breaches.weeks_long_by_waiting(sheet.weeks, limits))
+  expect spans(long_weeks.filter(it => it.is_by_waiting))
     == newly_within(untimed.flat_map(own => plain_weeks(own, week_start)), weeks, limits.week)
   expect spans(breaches.short_rests(sheet.days, limits))
     == by_badge.flat_map(own => plain_rests(own)).filter(rest => rest.amount < limits.rest)
@@ -230,7 +232,7 @@ test "monthly overtime agrees with a plain model" (seed: u32, grace: Grace) {
   limits = Limits { meal_break: 60, monthly_overtime: u16(limit) }
   sheet = rebuild(punches_at_ends(rosters.flatten()), limits, timetable)
   found = overtime.long_months(sheet.days, limits, timetable)
-  expect found.map(it => (it.badge, it.month, it.is_by_waiting, it.breach.amount))
+  expect found.map(it => (it.badge, it.month, it.breach.is_by_waiting, it.breach.amount))
     == totals.filter_map(((badge, month, worked, with_waiting)) => {
       if worked > limit { return some((badge, month, false, worked)) }
       if with_waiting > limit { (badge, month, true, with_waiting) } else { none }

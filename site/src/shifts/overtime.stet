@@ -1,5 +1,5 @@
 // Adds up each badge's overtime by calendar month, and checks it against the monthly limit.
-import ./breaches { Breach, total_and_waiting }
+import ./breaches { Breach, is_as_counted, total_and_waiting }
 import ./clock { Day, month_of }
 import ./limits { Limits }
 import ./timetable { Timetable }
@@ -11,7 +11,7 @@ pub fn overtime_in(minutes: Int, date: Day, limits: Limits, timetable: Timetable
 }
 
 // `month` is the month's first date. The breach has just the days that had overtime.
-pub data LongMonth { badge: Text, month: Day, is_by_waiting: Bool, breach: Breach }
+pub data LongMonth { badge: Text, month: Day, breach: Breach }
 
 pub fn long_months(days: [Workday], limits: Limits, timetable: Timetable) -> List<LongMonth> {
   // Each month that's over the limit is picked out, even if that's only with its waiting.
@@ -28,10 +28,7 @@ pub fn long_months(days: [Workday], limits: Limits, timetable: Timetable) -> Lis
     own = days_of(long.badge, long.month, days)
     worked = own.sum(it => overtime_of(it, it.minutes, limits, timetable))
     with_waiting = own.sum(it => overtime_of(it, total_and_waiting(it), limits, timetable))
-    limits.monthly_overtime is some(most)
-      and long.is_by_waiting == (worked <= most)
-      and long.breach.amount == (if long.is_by_waiting { with_waiting } else { worked })
-      and long.breach.amount > most
+    limits.monthly_overtime is some(most) and is_as_counted(long.breach, worked, with_waiting, most)
   }
 
   limit = limits.monthly_overtime else return []
@@ -44,30 +41,29 @@ pub fn long_months(days: [Workday], limits: Limits, timetable: Timetable) -> Lis
       }
     }
 
+    prove identical(own, days_of(badge, month, days))
     worked = add_up(own, limits, timetable, counts_waiting: false)
-    is_by_waiting = worked.amount <= limit
-    breach = if is_by_waiting {
+    breach = if worked.amount <= limit {
       add_up(own, limits, timetable, counts_waiting: true)
     } else {
       worked
     }
 
-    if breach.amount > limit {
-      found.push(LongMonth { badge, month, is_by_waiting, breach })
-    }
+    if breach.amount > limit { found.push(LongMonth { badge, month, breach }) }
   }
 
   found
 }
 
 fn add_up(days: [Workday], limits: Limits, timetable: Timetable, counts_waiting: Bool) -> Breach {
+  claim result.is_by_waiting == counts_waiting
   claim if counts_waiting {
     result.amount == days.sum(it => overtime_of(it, total_and_waiting(it), limits, timetable))
   } else {
     result.amount == days.sum(it => overtime_of(it, it.minutes, limits, timetable))
   }
 
-  var breach = Breach { days: [], amount: 0 }
+  var breach = Breach { days: [], amount: 0, is_by_waiting: counts_waiting }
   for day in days {
     minutes = if counts_waiting { day.with_waiting() } else { day.minutes }
     extra = overtime_in(minutes, day.day(), limits, timetable)
