@@ -4,7 +4,8 @@ import ../shifts/timesheet { Timesheet }
 import ../shifts/timetable { Timetable }
 import ./copy_findings { copy_findings }
 import ./finding { Finding }
-import ./hours_findings { hours_findings }
+import ./gap_findings { gap_findings }
+import ./limit_findings { limit_findings }
 import ./minute_findings { minute_findings }
 import ./pileup_findings { pileup_findings }
 
@@ -18,5 +19,6 @@ pub fn all_findings(
   copy_findings(sheet.weeks)
     + minute_findings(punches, sheet.days)
     + pileup_findings(sheet, limits)
-    + hours_findings(sheet, limits, timetable)
+    + limit_findings(sheet, limits, timetable)
+    + gap_findings(sheet, limits, timetable)
 }

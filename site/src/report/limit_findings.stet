@@ -1,32 +1,28 @@
-// Puts broken limits and missing punches into words.
+// Puts broken limits into words, along with work on rest days and holidays. shifts/ picks them out.
 import ../shifts/breaches { Breach }
-import ../shifts/clock { Day, day_of, day_text, format_day, length_text }
+import ../shifts/clock { Day, day_text, format_day, length_text }
 import ../shifts/limits { Limits }
 import ../shifts/overtime
-import ../shifts/pairing { Reason, Unpaired }
-import ../shifts/punch { Punch }
 import ../shifts/timesheet { Timesheet }
 import ../shifts/timetable { Timetable }
 import ../shifts/workdays { punches_of }
-import ./finding { Case, Finding, count_badges }
+import ./finding { Case, Finding }
 
-pub fn hours_findings(sheet: Timesheet, limits: Limits, timetable: Timetable) -> List<Finding> {
+pub fn limit_findings(sheet: Timesheet, limits: Limits, timetable: Timetable) -> List<Finding> {
   days = split_by_waiting(breaches.long_days(sheet.days, limits))
   weeks = split_by_waiting(breaches.long_weeks(sheet.weeks, limits))
-  days.map(group => long_days(group, limits))
-    + weeks.map(group => long_weeks(group, limits))
-    + long_months(sheet, limits, timetable)
-    + short_rests(sheet, limits)
-    + long_streaks(sheet, limits)
-    + days_when_closed(sheet, timetable)
-    + lone_punches_when_closed(sheet, timetable)
-    + missing_punches(sheet)
-    + distant_punches(sheet, limits)
+  days.map(group => word_long_days(group, limits))
+    + weeks.map(group => word_long_weeks(group, limits))
+    + word_long_months(sheet, limits, timetable)
+    + word_short_rests(sheet, limits)
+    + word_long_streaks(sheet, limits)
+    + word_days_when_closed(sheet, timetable)
 }
 
-// The largest amount comes first.
+fn largest_first(found: [Breach]) -> List<Breach> { found.sorted_by(breach => -breach.amount) }
+
 fn cases_of(found: [Breach], describe: fn(Int) -> Text) -> List<Case> {
-  found.sorted_by(breach => -breach.amount).map(breach => Case {
+  found.map(breach => Case {
     badge: breach.days[0].badge,
     first: breach.days[0].day(),
     last: breach.days[breach.days.size - 1].day(),
@@ -44,14 +40,14 @@ fn split_by_waiting(found: [Breach]) -> List<List<Breach>> {
     .filter(group => not group.is_empty())
 }
 
-fn long_days(group: [Breach], limits: Limits) -> Finding {
-  cases = cases_of(group, length_text)
+fn word_long_days(group: [Breach], limits: Limits) -> Finding {
+  cases = cases_of(largest_first(group), length_text)
   (worst, limit) = (cases[0], length_text(limits.day()))
   id = "long-days"
   title = "{cases.size.with_noun("working day", "working days")} over {limit}"
   if group[0].is_by_waiting {
     summary = "The longest was {worst.amount_text} with its waiting, on {day_text(worst.first)}."
-    return only_with_waiting(id, title, summary, cases)
+    return word_by_waiting(id, title, summary, cases)
   }
 
   Finding {
@@ -67,14 +63,14 @@ fn long_days(group: [Breach], limits: Limits) -> Finding {
   }
 }
 
-fn long_weeks(group: [Breach], limits: Limits) -> Finding {
-  cases = cases_of(group, length_text)
+fn word_long_weeks(group: [Breach], limits: Limits) -> Finding {
+  cases = cases_of(largest_first(group), length_text)
   (worst, limit) = (cases[0], length_text(limits.week))
   id = "long-weeks"
   title = "{cases.size.with_noun("working week", "working weeks")} over {limit}"
   if group[0].is_by_waiting {
     summary = "The longest was {worst.amount_text} with its waiting, from {day_text(worst.first)} to {day_text(worst.last)}."
-    return only_with_waiting(id, title, summary, cases)
+    return word_by_waiting(id, title, summary, cases)
   }
 
   Finding {
@@ -91,24 +87,24 @@ fn long_weeks(group: [Breach], limits: Limits) -> Finding {
 }
 
 // Each month has findings of its own, and the earliest comes first.
-fn long_months(sheet: Timesheet, limits: Limits, timetable: Timetable) -> List<Finding> {
+fn word_long_months(sheet: Timesheet, limits: Limits, timetable: Timetable) -> List<Finding> {
   limit = limits.monthly_overtime else return []
   found = overtime.long_months(sheet.days, limits, timetable)
   found.sorted_by(it => it.month).chunks_by(it => it.month).flat_map(own => {
     split_by_waiting(own.map(it => it.breach))
-      .map(group => long_month(group, own[0].month, limit, limits))
+      .map(group => word_long_month(group, own[0].month, limit, limits))
   })
 }
 
-fn long_month(group: [Breach], first_date: Day, limit: Int, limits: Limits) -> Finding {
-  cases = cases_of(group, length_text)
+fn word_long_month(group: [Breach], first_date: Day, limit: Int, limits: Limits) -> Finding {
+  cases = cases_of(largest_first(group), length_text)
   (month, most) = (format_day(first_date, "%b %Y"), cases[0].amount_text)
   id = "long-month-{first_date}"
   title =
     "{cases.size.with_noun("badge", "badges")} over {length_text(limit)} of overtime in {month}"
   if group[0].is_by_waiting {
     summary = "The most overtime was {most}, with waiting left in."
-    return only_with_waiting(id, title, summary, cases)
+    return word_by_waiting(id, title, summary, cases)
   }
 
   Finding {
@@ -125,7 +121,7 @@ fn long_month(group: [Breach], first_date: Day, limit: Int, limits: Limits) -> F
 }
 
 // The second finding of a limit. `id` and `title` are written as the first's are.
-fn only_with_waiting(id: Str, title: Str, summary: Str, cases: [Case]) -> Finding {
+fn word_by_waiting(id: Str, title: Str, summary: Str, cases: [Case]) -> Finding {
   Finding {
     id: "{id}-with-waiting",
     kind: :over_limit,
@@ -139,9 +135,9 @@ fn only_with_waiting(id: Str, title: Str, summary: Str, cases: [Case]) -> Findin
   }
 }
 
-fn short_rests(sheet: Timesheet, limits: Limits) -> List<Finding> {
-  var cases = cases_of(breaches.short_rests(sheet.days, limits), length_text)
-  cases.sort_by(case => case.amount)
+fn word_short_rests(sheet: Timesheet, limits: Limits) -> List<Finding> {
+  shortest_first = breaches.short_rests(sheet.days, limits).sorted_by(breach => breach.amount)
+  cases = cases_of(shortest_first, length_text)
   worst = cases.first() else return []
   [
     Finding {
@@ -159,8 +155,9 @@ fn short_rests(sheet: Timesheet, limits: Limits) -> List<Finding> {
   ]
 }
 
-fn long_streaks(sheet: Timesheet, limits: Limits) -> List<Finding> {
-  cases = cases_of(breaches.long_streaks(sheet.days, limits), days => days.with_noun("day", "days"))
+fn word_long_streaks(sheet: Timesheet, limits: Limits) -> List<Finding> {
+  streaks = largest_first(breaches.long_streaks(sheet.days, limits))
+  cases = cases_of(streaks, days => days.with_noun("day", "days"))
   worst = cases.first() else return []
   [
     Finding {
@@ -177,8 +174,8 @@ fn long_streaks(sheet: Timesheet, limits: Limits) -> List<Finding> {
   ]
 }
 
-fn days_when_closed(sheet: Timesheet, timetable: Timetable) -> List<Finding> {
-  cases = cases_of(breaches.days_when_closed(sheet.days, timetable), length_text)
+fn word_days_when_closed(sheet: Timesheet, timetable: Timetable) -> List<Finding> {
+  cases = cases_of(largest_first(breaches.days_when_closed(sheet.days, timetable)), length_text)
   worst = cases.first() else return []
   dates = Set.of(cases.map(case => case.first)).size.with_noun("such date", "such dates")
   [
@@ -192,83 +189,6 @@ fn days_when_closed(sheet: Timesheet, timetable: Timetable) -> List<Finding> {
       method: "A working day counts if its first arrival is on one of the timetable's rest days or holidays. A night that only ends on one doesn't.",
       evidence: :cases("Worked", cases),
       punches: cases.flat_map(case => case.punches),
-    },
-  ]
-}
-
-fn lone_punches_when_closed(sheet: Timesheet, timetable: Timetable) -> List<Finding> {
-  punches = breaches.lone_punches_when_closed(sheet.pairing.unpaired, timetable)
-  (most, worst_day) = busiest_date(punches) else return []
-  [
-    Finding {
-      id: "closed-punches",
-      kind: :missing,
-      title: "{punches.size.with_noun("unpaired punch", "unpaired punches")} on a rest day or holiday",
-      summary: "{day_text(worst_day)} has {most} of them. They add no hours and no working days, but each may be all that's left of a day's work.",
-      question: "Who came in on {day_text(worst_day)}, and why? Can a punch be deleted, and may we see the gate log and the production records for that day?",
-      other_explanation: "Someone may have called in without working, or be leaving a night shift whose arrival wasn't punched.",
-      method: "An unpaired punch counts if its own date is one of the timetable's rest days or holidays. Double taps and overlapping times aren't counted here.",
-      evidence: :rows_alone,
-      punches,
-    },
-  ]
-}
-
-// Returns the most punches that one date has, and that date.
-fn busiest_date(punches: [Punch]) -> (Size, Day)? {
-  punches.group_by(punch => day_of(punch.at)).map((day, group) => (group.size, day)).max()
-}
-
-fn missing_punches(sheet: Timesheet) -> List<Finding> {
-  lone = sheet.pairing.unpaired.filter(it => it.reason is :no_departure | :no_arrival | :same_time)
-  punches = lone.map(it => it.punch)
-  (most, worst_day) = busiest_date(punches) else return []
-  sorts = count_sort(lone, :same_time, "punch", "punches", "the same time in and out")
-    + count_sort(lone, :no_departure, "arrival", "arrivals", "no departure")
-    + count_sort(lone, :no_arrival, "departure", "departures", "no arrival")
-
-  [
-    Finding {
-      id: "missing-punches",
-      kind: :missing,
-      title: "{lone.size.with_noun("punch", "punches")} with no partner",
-      summary: "The file has {joined_with_and(sorts)}. {day_text(worst_day)} has {most} of them. They add no hours, so the real totals may be higher.",
-      question: "When a punch is missing, as on {day_text(worst_day)}, how are the hours worked out for pay? May we see the gate log and the payslips for that day?",
-      other_explanation: "People forget to punch, clocks lose power, and an export can begin or end in the middle of a night shift.",
-      method: "An arrival is paired only if the badge's very next punch, apart from overlapping times, is a departure. A time that a row gives as both in and out is one punch, which is never paired. Double taps and overlapping times aren't counted here.",
-      evidence: :rows_alone,
-      punches,
-    },
-  ]
-}
-
-// A sort of which there are none is left out.
-fn count_sort(lone: [Unpaired], reason: Reason, one: Str, many: Str, detail: Str) -> List<Text> {
-  count = lone.count(it => it.reason == reason)
-  if count == 0 { [] } else { ["{count.with_noun(one, many)} with {detail}"] }
-}
-
-fn joined_with_and(parts: [Text]) -> Text {
-  last = parts.size - 1
-  if last == 0 { parts[0] } else { "{parts[..last].join(", ")}, and {parts[last]}" }
-}
-
-// These could be the longest shifts of all, so they get a finding of their own.
-fn distant_punches(sheet: Timesheet, limits: Limits) -> List<Finding> {
-  punches = sheet.pairing.unpaired.filter(it => it.reason == :too_far_apart).map(it => it.punch)
-  first = punches.first() else return []
-  longest = length_text(limits.longest_shift)
-  [
-    Finding {
-      id: "distant-punches",
-      kind: :missing,
-      title: "{(punches.size / 2).with_noun("departure", "departures")} over {longest} after arriving",
-      summary: "For {count_badges(punches)}, an arrival and the next departure are too far apart to pair. They add no hours.",
-      question: "Did anyone who arrived on {day_text(day_of(first.at))} work on for more than {longest}? May we see the gate log?",
-      other_explanation: "A missed departure and then a missed arrival look like one very long shift. If these were real, raise the longest shift in your limits.",
-      method: "An arrival and a departure are paired only if they're at most {longest} apart.",
-      evidence: :rows_alone,
-      punches,
     },
   ]
 }
