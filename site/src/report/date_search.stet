@@ -1,5 +1,4 @@
-// The dates in a table's search. A table looks for each word anywhere in a row, so by itself it
-// would find "2 Nov" in 22 Nov, or in any row with a 2.
+// The dates in a table's search, which views/dated_table.stet applies to its rows.
 import time
 import ../shifts/clock { Day, Weekday, date_of, week_of }
 
@@ -7,8 +6,7 @@ pub type DateSearch {
   weekdays: List<Weekday> = [],
   // Each is a day of the month and a month.
   dates: List<(Int, Int)> = [],
-  // The words that named those. The table still looks for them, so each row that's allowed is given
-  // them as hidden text.
+  // The words that named those.
   pub readonly words: Text = "",
 }
 

@@ -4,7 +4,7 @@ import ../audit
 import ../report/timeline { Lane, Timeline, timeline_of }
 import ../shifts/clock { day_text, length_text, time_text }
 import ../shifts/timesheet { rebuild }
-import ./evidence_tables { SourceRows }
+import ./punch_tables { SourceRows }
 
 pub view BadgeLink(badge: Str) {
   <button class="link" aria-label="Badge {badge}" on.click={audit.show_badge(badge)}>

@@ -2,9 +2,10 @@
 import icons { Icon }
 import ../audit
 import ../report/finding { Finding, Kind, caution, count_badges }
+import ./cases { Cases }
 import ./chart { BarChart, DotChart }
 import ./copied_weeks { CopiedWeeks }
-import ./evidence_tables { Cases, SourceRows }
+import ./punch_tables { SourceRows }
 
 pub view Findings(edit open_id: Text) {
   live open = audit.findings.get(audit.findings.find_where(it => it.id == @open_id) else 0)

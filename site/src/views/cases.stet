@@ -1,72 +1,11 @@
-// The tables under a finding, which lead back to the file's own lines.
+// The cases of a broken limit, which lead back to the file's own lines.
 import fields
-import time
 import extra/data_table { Query, column }
-import ../audit
-import ../report/date_search { dates_in }
 import ../report/finding { Case }
-import ../shifts/clock { date_of, day_of, day_text, time_text }
+import ../shifts/clock { day_text }
 import ../shifts/punch { Punch }
 import ./badge_card { BadgeLink }
-
-data SourceRow {
-  id: Int,
-  badge: Text,
-  date: time.Date,
-  date_words: Text,
-  punch: Text,
-  line: Int,
-  text: Text,
-}
-
-SourceRow is fields.Fields
-
-fn source_row(id: Int, punch: Punch, date_words: Str) -> SourceRow {
-  SourceRow {
-    id,
-    badge: punch.badge,
-    date: date_of(day_of(punch.at)),
-    date_words,
-    punch: "{time_text(punch.at)} {punch.direction.label}",
-    line: punch.line,
-    text: audit.quote(punch.line),
-  }
-}
-
-pub view SourceRows(punches: List<Punch>, title: Str = "Source rows") {
-  var query = Query { page_size: 10 }
-  live asked = dates_in(@query.search)
-  live allowed = punches.filter(punch => @asked.allows(day_of(punch.at)))
-  live rows = List.filled_by(@allowed.size, i => source_row(i, @allowed[i], @asked.words))
-  live columns = [
-    column("badge", "Badge"),
-    column("date", "Date", also_shows: ["date_words"]),
-    column("punch", "Punch"),
-    column("line", "Line", searchable: false),
-    column("text", "As written in the file", sortable: false),
-  ]
-  live table =
-    data_table.table(@rows, row => "{row.id}", @columns, @query, on.query: @query = value)
-
-  <section class="stack source-rows">
-    <header class="row">
-      <h3 id="source-rows" tabindex="-1">{title}</h3>
-      <div class="end"><data_table.Search table={@table}/></div>
-    </header>
-    <data_table.Table table={@table} label="Source rows">
-      view cell(row, field) {
-        match field {
-          "badge" => <BadgeLink badge={row.badge}/>
-          "date" => "{day_text(row.date.day_number())}"
-          "line" => "{row.line}"
-          "text" => <samp>{row.text}</samp>
-          else => "{@table.cell_text(row, field)}"
-        }
-      }
-    </data_table.Table>
-    <data_table.Footer table={@table} label="Pages of source rows"/>
-  </section>
-}
+import ./punch_tables { SourceRows }
 
 data CaseRow {
   position: Int,
