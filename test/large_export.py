@@ -29,7 +29,7 @@ document.querySelector(".page").dispatchEvent(new DragEvent("drop", { dataTransf
 await appears(".ledger");
 milliseconds.open = Date.now() - began;
 const shown = { ledger: texts(".ledger b"), period: texts("hgroup p"), titles: texts("nav b") };
-shown.warnings = texts(".caveats p");
+shown.warnings = texts(".warnings p");
 
 for (const tab of document.querySelectorAll("[role=tab]")) {
   began = Date.now();

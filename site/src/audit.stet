@@ -7,8 +7,8 @@ import ./reading/layout { Layout, Role }
 import ./reading/rows { Reading, read_rows }
 import ./reading/source { Source }
 import ./reading/stamps { DateOrder }
-import ./report/caveats { caveats_of }
 import ./report/examine { all_findings }
+import ./report/warnings { warnings_of }
 import ./sample
 import ./shifts/alternation { assume_alternation }
 import ./shifts/limits { Limits }
@@ -52,7 +52,7 @@ pub live ignored_times: List<Int> = if @file is some(open) {
   []
 }
 
-pub live warnings = caveats_of(@reading, @punches, @ignored_times, @marked_columns)
+pub live warnings = warnings_of(@reading, @punches, @ignored_times, @marked_columns)
 pub live sheet = rebuild(@punches, @chosen_limits, @chosen_timetable)
 pub live findings = all_findings(@punches, @sheet, @chosen_limits, @chosen_timetable)
 

@@ -61,7 +61,7 @@ test "in every table, a date that's shown finds just the rows that show it" {
     ("Shifts", "main"),
     ("Unpaired", "main"),
     ("Findings", ".source-rows"),
-    ("Badge 12", ".badge-card .source-rows"),
+    ("Badge 12", ".badge-timeline .source-rows"),
   )
   var rng = random.new(each(0, 1))
   rows = rng.sample(alike_dates, 5).flat_map(date => ["2,{date},22:12,02:20", "12,{date},,12:22"])

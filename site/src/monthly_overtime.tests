@@ -99,7 +99,7 @@ test "limits that were saved before there was a monthly one open with it blank" 
   expect tab.value("Most overtime hours a month") == ""
 }
 
-test "a badge's card fits a phone, though the month's title is long" {
+test "a badge's timeline fits a phone, though the month's title is long" {
   tab = open_export(month_end)
   set_timetable(tab)
   set_monthly_limit(tab, "3.1")

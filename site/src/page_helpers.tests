@@ -114,7 +114,7 @@ pub fn file_hours(tab: BrowserTab) -> Text {
 // The counts of punches, of shifts and of unpaired punches.
 pub fn ledger(tab: BrowserTab) -> List<Text> { tab.texts(css(".ledger b")) }
 
-pub fn warnings(tab: BrowserTab) -> List<Text> { tab.texts(css(".caveats p")) }
+pub fn warnings(tab: BrowserTab) -> List<Text> { tab.texts(css(".warnings p")) }
 
 // Goes to Shifts, and returns its rows.
 pub fn shifts(tab: BrowserTab) -> List<Text> {

@@ -18,22 +18,22 @@ table Section | first_badge: Int | workers: Int {
 
 // One badge's punches for one day, as minutes since its midnight: in, out to eat, in, and out.
 // `day` counts from the first Monday.
-data Card { section: Section, badge: Int, day: Int, times: List<Int> }
+data PunchedDay { section: Section, badge: Int, day: Int, times: List<Int> }
 
 data Entry { badge: Int, at: Int, direction: Direction }
 
 // Without the tampering, it's the month as it was really worked.
 pub fn text(is_tampered: Bool = true, seed: Int = 11) -> Text {
   var rng = random.new(seed)
-  var cards = true_cards(edit rng)
+  var month = true_days(edit rng)
   if is_tampered {
-    for edit card in cards { tamper(edit card, edit rng) }
-    paste(edit cards, 2303, 2307, 6)
-    paste(edit cards, 2303, 2311, 5)
+    for edit punched in month { tamper(edit punched, edit rng) }
+    paste(edit month, 2303, 2307, 6)
+    paste(edit month, 2303, 2311, 5)
   }
 
   var lines = "Badge,Date,Time,Direction\n"
-  for entry in cards.flat_map(entries).sorted_by(entry => entry.at) {
+  for entry in month.flat_map(entries).sorted_by(entry => entry.at) {
     word = entry.direction.label.upper_ascii()
     lines.add("{entry.badge},{date_of(day_of(entry.at))},{time_text(entry.at)},{word}\n")
   }
@@ -41,20 +41,20 @@ pub fn text(is_tampered: Bool = true, seed: Int = 11) -> Text {
   lines
 }
 
-fn true_cards(edit rng: Rng) -> List<Card> {
-  var cards = List<Card>()
+fn true_days(edit rng: Rng) -> List<PunchedDay> {
+  var month = List<PunchedDay>()
   for section in Section.all {
     for badge in section.first_badge..section.first_badge + section.workers {
       for day in 0..days_covered {
         is_rush_sunday = section == :finishing and day == 20 and badge % 2 == 1
         is_absent = (badge * 7 + day * 5) % 61 == 0
         if day % 7 == 6 and not is_rush_sunday or is_absent { continue }
-        cards.push(Card { section, badge, day, times: true_times(section, day, edit rng) })
+        month.push(PunchedDay { section, badge, day, times: true_times(section, day, edit rng) })
       }
     }
   }
 
-  cards
+  month
 }
 
 fn true_times(section: Section, day: Int, edit rng: Rng) -> List<Int> {
@@ -76,38 +76,41 @@ fn true_times(section: Section, day: Int, edit rng: Rng) -> List<Int> {
   ]
 }
 
-fn tamper(edit card: Card, edit rng: Rng) {
-  edit times = card.times
-  match card.section {
-    :cutting if card.badge >= 1108 => times[0] = 8 * 60
-    :sewing_a if card.day >= 14 and card.day % 7 < 4 => {
+fn tamper(edit punched: PunchedDay, edit rng: Rng) {
+  edit times = punched.times
+  match punched.section {
+    :cutting if punched.badge >= 1108 => times[0] = 8 * 60
+    :sewing_a if punched.day >= 14 and punched.day % 7 < 4 => {
       lunch = times[2] - times[1]
       times[3] = times[0] + lunch + 10 * 60 - rng.between(1, 8)
     }
-    :sewing_b if card.day is 19 | 26 => times[3] = 17 * 60
-    :night_wash if card.badge == 4104 => times = times.map(time => time - time % 5)
+    :sewing_b if punched.day is 19 | 26 => times[3] = 17 * 60
+    :night_wash if punched.badge == 4104 => times = times.map(time => time - time % 5)
     else => {}
   }
 }
 
 // Copies the first days of the second week from one badge to another.
-fn paste(edit cards: List<Card>, from: Int, to: Int, days: Int) {
-  copied = cards.filter(card => card.badge == from and 7 <= card.day < 7 + days)
-  cards.retain(card => not (card.badge == to and 7 <= card.day < 7 + days))
-  cards.extend(copied.map(card => Card { ..card, badge: to }))
+fn paste(edit month: List<PunchedDay>, from: Int, to: Int, days: Int) {
+  copied = month.filter(punched => punched.badge == from and 7 <= punched.day < 7 + days)
+  month.retain(punched => not (punched.badge == to and 7 <= punched.day < 7 + days))
+  month.extend(copied.map(punched => PunchedDay { ..punched, badge: to }))
 }
 
 // A few punches go missing, and a few are made twice.
-fn entries(card: Card) -> List<Entry> {
-  midnight = (first_monday + card.day) * minutes_a_day
+fn entries(punched: PunchedDay) -> List<Entry> {
+  midnight = (first_monday + punched.day) * minutes_a_day
   var made = List.filled_by(4, i => Entry {
-    badge: card.badge,
-    at: midnight + card.times[i],
+    badge: punched.badge,
+    at: midnight + punched.times[i],
     direction: if i % 2 == 0 { :arrival } else { :departure },
   })
 
-  if card.section == :finishing and card.day == 24 { made.truncate(3) }
-  if card.badge == 2205 and card.day == 3 { _ = made.remove(0) }
-  if card.badge == 1102 and card.day % 9 == 1 { made.push(Entry { ..made[0], at: made[0].at - 1 }) }
+  if punched.section == :finishing and punched.day == 24 { made.truncate(3) }
+  if punched.badge == 2205 and punched.day == 3 { _ = made.remove(0) }
+  if punched.badge == 1102 and punched.day % 9 == 1 {
+    made.push(Entry { ..made[0], at: made[0].at - 1 })
+  }
+
   made
 }

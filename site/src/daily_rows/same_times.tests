@@ -10,7 +10,7 @@ test "two days with one punch each don't make a night shift" {
   ])
   expect ledger(tab) == ["4", "2 × 1", "2"]
   expect tab.has_text(css(".summary"), "· 9h 06m worked")
-  expect tab.count(css(".caveats")) == 0
+  expect tab.count(css(".warnings")) == 0
   expect titles(tab) == ["2 punches with no partner"]
   expect table_rows(tab, ".source-rows", 5) == [
     "7|Mon 2 Nov|17:03 In and out|2|7,2026-11-02,17:03,17:03",

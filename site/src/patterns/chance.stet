@@ -137,8 +137,8 @@ fn usual_weeks(weeks: [Week]) -> List<UsualWeek> {
   for week in weeks {
     for day in week.days {
       times = times_of(day)
-      dates.get_or_insert(day.day(), Tally {}).add(times)
-      identical.get_or_insert((day.day(), times), 0) += 1
+      dates.get_or_insert(day.start_date(), Tally {}).add(times)
+      identical.get_or_insert((day.start_date(), times), 0) += 1
     }
   }
 
@@ -148,16 +148,16 @@ fn usual_weeks(weeks: [Week]) -> List<UsualWeek> {
       for day in week.days {
         times = times_of(day)
         badge.add(times)
-        weekdays[day.day() % 7].add(times)
+        weekdays[day.start_date() % 7].add(times)
       }
     }
 
     own.map(week => {
       days = week.days.map(day => {
         times = times_of(day)
-        date = dates.get(day.day()) else panic("every date was tallied")
-        alike = identical.get((day.day(), copy times)) else panic("every day was tallied")
-        weekday = weekdays[day.day() % 7]
+        date = dates.get(day.start_date()) else panic("every date was tallied")
+        alike = identical.get((day.start_date(), copy times)) else panic("every day was tallied")
+        weekday = weekdays[day.start_date() % 7]
         minutes = times.map(time => UsualMinute {
           on_date: share(date.at(time) - alike, date.days),
           for_badge: share(badge.at(time) - weekday.at(time), badge.days - weekday.days),

@@ -19,7 +19,7 @@ pub fn index_of(weeks: [Week]) -> WeekIndex {
   for position, week in weeks {
     index.patterns_of.push([])
     for day in week.days {
-      pattern = Pattern { weekday: day.day() % 7, times: times_of(day) }
+      pattern = Pattern { weekday: day.start_date() % 7, times: times_of(day) }
       number = index.numbers.get_or_insert(pattern, index.weeks_with.size)
       if number == index.weeks_with.size { index.weeks_with.push([]) }
       index.weeks_with[number].push(position)
@@ -32,6 +32,6 @@ pub fn index_of(weeks: [Week]) -> WeekIndex {
 
 // A day's punches, as minutes since its midnight.
 pub fn times_of(day: Workday) -> List<Int> {
-  midnight = day.day() * minutes_a_day
+  midnight = day.start_date() * minutes_a_day
   day.shifts.flat_map(shift => [shift.arrival.at - midnight, shift.departure.at - midnight])
 }

@@ -113,13 +113,18 @@ fn rows_of(
   claim every later in 1..result.size { result[later - 1].date < result[later].date }
   claim every row in result { row.badge == badge and is_as_punched(row, days, lone) }
 
-  days_on = days.group_by(day => date_of_day(day))
+  days_on = days.group_by(day => date_of_first_row(day))
   lone_on = lone.group_by(punch => date_of_lone(punch, days, limits))
   var rows = List<Attendance>()
   dates = Set.of(days_on.keys() + lone_on.keys()).keys().sorted()
-  prove every day in days { dates.has(date_of_day(day)) }
+  prove every day in days { dates.has(date_of_first_row(day)) }
   for i, date in dates {
-    invariant adds_up(rows, days.filter(day => dates[..i].has(date_of_day(day))), limits, timetable)
+    invariant adds_up(
+      rows,
+      days.filter(day => dates[..i].has(date_of_first_row(day))),
+      limits,
+      timetable,
+    )
     invariant every row in rows { row.badge == badge and is_as_punched(row, days, lone) }
     invariant every row in rows { dates[..i].has(row.date) }
 
@@ -128,30 +133,31 @@ fn rows_of(
     prove not earlier.has(date)
     proof sum_of_parts(
       days,
-      day => through.has(date_of_day(day)),
-      day => earlier.has(date_of_day(day)),
-      day => date_of_day(day) == date,
+      day => through.has(date_of_first_row(day)),
+      day => earlier.has(date_of_first_row(day)),
+      day => date_of_first_row(day) == date,
       day => day.minutes,
     )
     proof sum_of_parts(
       days,
-      day => through.has(date_of_day(day)),
-      day => earlier.has(date_of_day(day)),
-      day => date_of_day(day) == date,
+      day => through.has(date_of_first_row(day)),
+      day => earlier.has(date_of_first_row(day)),
+      day => date_of_first_row(day) == date,
       day => overtime_of(day, day.minutes, limits, timetable),
     )
-    prove identical(days_on.get(date) else [], days.filter(day => date_of_day(day) == date))
+    prove identical(days_on.get(date) else [], days.filter(day => date_of_first_row(day) == date))
     found =
       row_of(badge, date, days_on.get(date) else [], lone_on.get(date) else [], limits, timetable)
     if found is some(row) { rows.push(row) }
   }
 
-  proof filter_all(days, day => dates.has(date_of_day(day)))
+  proof filter_all(days, day => dates.has(date_of_first_row(day)))
   rows
 }
 
-// A working day goes with its first arrival.
-fn date_of_day(day: Workday) -> Day { day.shifts[0].arrival.row_date else day.day() }
+// A working day is saved under the date that its first arrival's row gives. That's the day before
+// its `start_date`, by which Month goes, if the arrival is on that row's next morning.
+fn date_of_first_row(day: Workday) -> Day { day.shifts[0].arrival.row_date else day.start_date() }
 
 // An unpaired punch goes with a working day that it's inside, and otherwise with its row. If that
 // has just the one punch, it's left to how close the working day before it is.
@@ -160,7 +166,11 @@ fn date_of_lone(lone: Punch, days: [Workday], limits: Limits) -> Day {
   day = days.last_where(day => day.start < lone.at) else return own_date
   is_close = lone.at < day.end + shortest_rest
     or lone.direction == :departure and lone.at <= day.start + limits.longest_shift
-  if lone.at < day.end or lone.row_date is none and is_close { date_of_day(day) } else { own_date }
+  if lone.at < day.end or lone.row_date is none and is_close {
+    date_of_first_row(day)
+  } else {
+    own_date
+  }
 }
 
 // Returns none if the date has no arrival.
@@ -172,7 +182,7 @@ fn row_of(
   limits: Limits,
   timetable: Timetable,
 ) -> Attendance? {
-  proved require every day in days { day.badge == badge and date_of_day(day) == date }
+  proved require every day in days { day.badge == badge and date_of_first_row(day) == date }
   proved require every punch in lone { punch.badge == badge }
   claim (result is none)
     == (days.is_empty() and every punch in lone { punch.direction != :arrival })
@@ -192,7 +202,7 @@ fn row_of(
     departure: final_departure(punches),
     worked: days.sum(day => day.minutes),
     waiting: days.sum(day => day.waiting.minutes()),
-    overtime: days.sum(day => overtime_in(day.minutes, day.day(), limits, timetable)),
+    overtime: days.sum(day => overtime_in(day.minutes, day.start_date(), limits, timetable)),
   }
 }
 

@@ -14,14 +14,14 @@ pub fn preamble(
   file_name: Str,
   limits: Limits,
   timetable: Timetable,
-  caveats: [Text],
+  warnings: [Text],
 ) -> List<Text> {
   var lines: List<Text> = ["About {file_name}, checked against {limits.summary()}."]
   if timetable.is_set() {
     lines.push("The factory's timetable: {timetable.summary()}.")
   }
 
-  lines + ["{caution}"] + caveats
+  lines + ["{caution}"] + warnings
 }
 
 pub fn questions_text(preamble: [Text], findings: [Finding]) -> Text {

@@ -24,8 +24,8 @@ fn largest_first(found: [Breach]) -> List<Breach> { found.sorted_by(breach => -b
 fn cases_of(found: [Breach], describe: fn(Int) -> Text) -> List<Case> {
   found.map(breach => Case {
     badge: breach.days[0].badge,
-    first: breach.days[0].day(),
-    last: breach.days[breach.days.size - 1].day(),
+    first: breach.days[0].start_date(),
+    last: breach.days[breach.days.size - 1].start_date(),
     amount: breach.amount,
     amount_text: describe(breach.amount),
     punches: punches_of(breach.days),

@@ -91,8 +91,8 @@ fn BadgeMonth.add(
   @minutes += week.minutes()
   @longest_week = max(@longest_week, week.minutes())
   for day in week.days {
-    @overtime += overtime_in(day.minutes, day.day(), limits, timetable)
-    edit tile = @tiles.get_or_insert(day.day(), Tile {})
+    @overtime += overtime_in(day.minutes, day.start_date(), limits, timetable)
+    edit tile = @tiles.get_or_insert(day.start_date(), Tile {})
     tile.has_shift = true
     tile.minutes += day.minutes
     if day.minutes > limits.day() { tile.is_over = true }

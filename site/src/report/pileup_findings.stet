@@ -10,7 +10,7 @@ import ./charts
 import ./finding { Finding }
 
 // `window` is how many minutes count as "just below".
-table Line       | label: Str                 | unit: Str | window: Int {
+table LimitKind  | label: Str                 | unit: Str | window: Int {
   overtime_start | "the start of overtime"    | "days"    | 10
   daily_limit    | "the daily overtime limit" | "days"    | 10
   weekly_limit   | "the weekly limit"         | "weeks"   | 60
@@ -44,29 +44,30 @@ pub fn pileup_findings(sheet: Timesheet, limits: Limits) -> List<Finding> {
   found + pile_below(:weekly_limit, limits.week, sheet)
 }
 
-fn lengths_from(start: Start, line: Line, sheet: Timesheet) -> List<Int> {
-  claim if start == :punch { result == untimed_lengths(line, sheet) }
+fn lengths_from(start: Start, which: LimitKind, sheet: Timesheet) -> List<Int> {
+  claim if start == :punch { result == untimed_lengths(which, sheet) }
 
-  if line == :weekly_limit {
+  if which == :weekly_limit {
     sheet.weeks.map(week => start.total_of(week.days))
   } else {
     sheet.days.map(day => start.length_of(day))
   }
 }
 
-fn find_pile(line: Line, limit: Int, sheet: Timesheet) -> (Start, Pileup)? {
+fn find_pile(which: LimitKind, limit: Int, sheet: Timesheet) -> (Start, Pileup)? {
   // The first look leaves waiting in, so that no timetable can hide a pile.
-  claim is_piled(untimed_lengths(line, sheet), limit, line.window) == (result is some((:punch, _)))
+  claim is_piled(untimed_lengths(which, sheet), limit, which.window)
+    == (result is some((:punch, _)))
 
-  if pileup(lengths_from(:punch, line, sheet), limit, line.window) is some(pile) {
+  if pileup(lengths_from(:punch, which, sheet), limit, which.window) is some(pile) {
     return (:punch, pile)
   }
 
-  (:bell, try pileup(lengths_from(:bell, line, sheet), limit, line.window))
+  (:bell, try pileup(lengths_from(:bell, which, sheet), limit, which.window))
 }
 
-spec fn untimed_lengths(line: Line, sheet: Timesheet) -> [Int] {
-  if line == :weekly_limit {
+spec fn untimed_lengths(which: LimitKind, sheet: Timesheet) -> [Int] {
+  if which == :weekly_limit {
     sheet.weeks.map(week => week.days.sum(total_and_waiting))
   } else {
     sheet.days.map(total_and_waiting)
@@ -80,28 +81,32 @@ spec fn is_piled(lengths: [Int], limit: Int, window: Int) -> Bool {
     and piled >= 3 * lengths.count(length => limit < length <= limit + window)
 }
 
-fn pile_below(line: Line, limit: Int, sheet: Timesheet) -> List<Finding> {
-  (start, pile) = find_pile(line, limit, sheet) else return []
-  is_weekly = line == :weekly_limit
-  lengths = lengths_from(start, line, sheet)
+fn pile_below(which: LimitKind, limit: Int, sheet: Timesheet) -> List<Finding> {
+  (start, pile) = find_pile(which, limit, sheet) else return []
+  is_weekly = which == :weekly_limit
+  lengths = lengths_from(start, which, sheet)
   days = if is_weekly {
     sheet.weeks.filter(week => pile.holds(start.total_of(week.days))).flat_map(week => week.days)
   } else {
     sheet.days.filter(day => pile.holds(start.length_of(day)))
   }
 
-  (limit_text, window) = (length_text(limit), "{line.window} minutes")
+  (limit_text, window) = (length_text(limit), "{which.window} minutes")
   [
     Finding {
-      id: "pile-{line.name}{start.id_ending}",
+      id: "pile-{which.name}{start.id_ending}",
       kind: :trimmed,
       title: "{if is_weekly { "Weeks" } else { "Departures" }} pile up just below {limit_text}{start.title_ending}",
-      summary: "{pile.piled.with_commas()} working {line.unit} end in the last {window} up to {line.label}. That compares with {pile.earlier.with_commas()} in the {window} before, and {pile.over.with_commas()} in the {window} after.",
-      question: "Many working {line.unit} end just short of {limit_text}. Does anyone go on working after punching out, and who can change a departure? May we see the edit log and the production records?",
+      summary: "{pile.piled.with_commas()} working {which.unit} end in the last {window} up to {which.label}. That compares with {pile.earlier.with_commas()} in the {window} before, and {pile.over.with_commas()} in the {window} after.",
+      question: "Many working {which.unit} end just short of {limit_text}. Does anyone go on working after punching out, and who can change a departure? May we see the edit log and the production records?",
       other_explanation: "A factory that watches the limit may really send people home just before it, or its timetable may end there.",
-      method: "A pile counts if it has at least {smallest_pile} {line.unit}, and {pile_ratio} times as many as the {window} on either side.{waiting_note(start, sheet.days)}",
+      method: "A pile counts if it has at least {smallest_pile} {which.unit}, and {pile_ratio} times as many as the {window} on either side.{waiting_note(start, sheet.days)}",
       evidence: :chart(
-        charts.around_limit("Working {line.unit} near {line.label}, by their length", pile, lengths)
+        charts.around_limit(
+          "Working {which.unit} near {which.label}, by their length",
+          pile,
+          lengths,
+        )
       ),
       punches: punches_of(days),
     },

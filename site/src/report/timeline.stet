@@ -53,7 +53,7 @@ pub fn timeline_of(punches: [Punch], sheet: Timesheet, limits: Limits) -> Timeli
 }
 
 fn lane_of(day: Day, sheet: Timesheet, limits: Limits) -> Lane {
-  worked = sheet.days.filter(it => it.day() == day)
+  worked = sheet.days.filter(it => it.start_date() == day)
   Lane {
     day,
     minutes: worked.sum(it => it.minutes),

@@ -87,7 +87,7 @@ pub fn days_when_closed(days: [Workday], timetable: Timetable) -> List<Breach> {
   }
 
   days
-    .filter(day => timetable.is_closed_on(day.day()))
+    .filter(day => timetable.is_closed_on(day.start_date()))
     .map(day => Breach { days: [day], amount: day.minutes })
 }
 

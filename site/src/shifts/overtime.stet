@@ -33,7 +33,7 @@ pub fn long_months(days: [Workday], limits: Limits, timetable: Timetable) -> Lis
 
   limit = limits.monthly_overtime else return []
   var found = List<LongMonth>()
-  months = days.group_by(day => (day.badge, month_of(day.day())))
+  months = days.group_by(day => (day.badge, month_of(day.start_date())))
   for (badge, month), own in months {
     invariant every done, theirs in months {
       if not _rest.has(done) and is_over(theirs, limit, limits, timetable) {
@@ -66,7 +66,7 @@ fn add_up(days: [Workday], limits: Limits, timetable: Timetable, counts_waiting:
   var breach = Breach { days: [], amount: 0, is_by_waiting: counts_waiting }
   for day in days {
     minutes = if counts_waiting { day.with_waiting() } else { day.minutes }
-    extra = overtime_in(minutes, day.day(), limits, timetable)
+    extra = overtime_in(minutes, day.start_date(), limits, timetable)
     breach.amount += extra
     if extra > 0 { breach.days.push(day) }
   }

@@ -8,7 +8,7 @@ test "shifts round a break make one working day, even across midnight" {
   expect hours(worked("A", 2, 800, 1200) + worked("A", 2, 1300, 1700)) == [480]
   expect hours(worked("A", 2, 600, 1100) + worked("A", 2, 1600, 2200)) == [660]
   night = worked("A", 2, 2200, 200) + worked("A", 3, 230, 630)
-  expect rebuild(night, Limits {}, Timetable {}).days.map(day => (day.day(), day.minutes))
+  expect rebuild(night, Limits {}, Timetable {}).days.map(day => (day.start_date(), day.minutes))
     == [(november(2), 480)]
 }
 

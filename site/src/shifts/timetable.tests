@@ -38,7 +38,7 @@ test "only a day's first arrival and last departure wait, each within its own sh
 test "a bell after midnight doesn't move the day" {
   night = Timetable { start_bells: [0], finish_bells: [8 * 60] }
   expect split(worked("7", 2, 2350, 810), night) == (420, 20)
-  expect rebuild(worked("7", 2, 2350, 810), with_meal, night).days[0].day() == november(2)
+  expect rebuild(worked("7", 2, 2350, 810), with_meal, night).days[0].start_date() == november(2)
 }
 
 test "no minute is waiting twice" {

@@ -28,7 +28,7 @@ pub type Workday {
   claim every shift in @shifts { shift.arrival.badge == @badge }
 
 // Work that runs past midnight belongs to the day on which it began.
-pub fn Workday.day(self) -> Day { day_of(@start) }
+pub fn Workday.start_date(self) -> Day { day_of(@start) }
 
 pub fn Workday.with_waiting(self) -> Int { @minutes + @waiting.minutes() }
 
@@ -182,12 +182,12 @@ pub fn weeks(days: [Workday], week_start: Weekday) -> List<Week> {
 
   groups = runs(days, (earlier, day) => {
     day.badge == earlier[0].badge
-      and week_of(day.day(), week_start) == week_of(earlier[0].day(), week_start)
+      and week_of(day.start_date(), week_start) == week_of(earlier[0].start_date(), week_start)
   })
 
   proof runs_keep_order(groups, comes_before)
   found = groups.map(group => {
-    Week { badge: group[0].badge, start: week_of(group[0].day(), week_start), days: group }
+    Week { badge: group[0].badge, start: week_of(group[0].start_date(), week_start), days: group }
   })
 
   proof flat_map_same(found, week => week.days, groups, group => group)

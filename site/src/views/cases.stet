@@ -4,7 +4,7 @@ import extra/data_table { Query, column }
 import ../report/finding { Case }
 import ../shifts/clock { day_text }
 import ../shifts/punch { Punch }
-import ./badge_card { BadgeLink }
+import ./badge_timeline { BadgeLink }
 import ./punch_tables { SourceRows }
 
 data CaseRow {

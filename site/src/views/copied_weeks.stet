@@ -3,7 +3,7 @@ import fields
 import extra/data_table { Query, column }
 import ../audit
 import ../patterns/side_by_side { SideBySide }
-import ../report/card { punches_under }
+import ../report/week_card { punches_under }
 import ../shifts/clock { day_of, day_text, format_day, time_text }
 import ../shifts/workdays { Week, Workday, punches_of }
 import ./paper_card { CardRow, CardTime, PaperCard }

@@ -8,7 +8,7 @@ import time
 import extra/data_table { Column, Query, column }
 import ../report/date_search { DateSearch, dates_in }
 import ../shifts/clock { Day, date_of, day_text }
-import ./badge_card { BadgeLink }
+import ./badge_timeline { BadgeLink }
 
 // A row has to have these fields, and a `badge`. It copies them, since nested fields make the
 // table's search about a quarter slower.

@@ -37,7 +37,7 @@ test "a file with no punches says that nothing was checked, in every section" {
   tab = open_export("Dear auditor,\nplease find attached")
   for name in tab.texts(role(:tab)) {
     tab.click(role(:tab, name))
-    expect tab.has_text(css(".caveats"), "nothing was checked")
+    expect tab.has_text(css(".warnings"), "nothing was checked")
   }
 }
 
@@ -46,7 +46,7 @@ test "punches with no direction are paired only while the auditor says so" {
   expect ledger(tab) == ["3", "2 × 0", "3"]
   tab.click("Assume that they alternate in and out")
   expect ledger(tab) == ["3", "2 × 1", "1"]
-  expect tab.has_text(css(".caveats"), "In and out were assumed for 2 punches")
+  expect tab.has_text(css(".warnings"), "In and out were assumed for 2 punches")
   tab.click("Assume that they alternate in and out")
   expect ledger(tab) == ["3", "2 × 0", "3"]
 }
@@ -78,7 +78,7 @@ test "the same time in and out stays unpaired while alternation is assumed" {
   tab.type("Column 3 holds", "Arrival time")
   tab.type("Column 4 holds", "Departure time")
   expect ledger(tab) == ["2", "2 × 0", "2"]
-  expect tab.count(css(".caveats")) == 0
+  expect tab.count(css(".warnings")) == 0
 }
 
 test "with a row for each punch, none is ever both in and out" {

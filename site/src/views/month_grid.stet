@@ -8,7 +8,7 @@ import ../report/downloads { days_csv }
 import ../report/month { Tile, calendar, months_by_badge }
 import ../shifts/clock { Day, day_text, format_day, length_text, week_of }
 import ../shifts/overtime { overtime_in }
-import ./badge_card { BadgeLink }
+import ./badge_timeline { BadgeLink }
 
 data BadgeRow { badge: Text, minutes: Int, overtime: Int, longest_week: Int, findings: Int }
 BadgeRow is fields.Fields

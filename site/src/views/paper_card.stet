@@ -1,5 +1,5 @@
 // A week drawn as an old paper time card.
-import ../report/card { Standing }
+import ../report/week_card { Standing }
 
 pub data CardTime { text: Text, standing: Standing }
 pub data CardRow { day: Text, times: List<CardTime> }

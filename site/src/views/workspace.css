@@ -14,7 +14,7 @@ h1 { font-size: 1.5rem; overflow-wrap: anywhere }
 .ledger b, .ledger i { display: block; font: 600 1.5rem / 1.25 var(--font-heading) }
 .ledger b { color: var(--foreground) }
 
-.caveats {
+.warnings {
   display: flex;
   flex-wrap: wrap;
   gap: 0.25rem 0.5rem;
@@ -29,7 +29,7 @@ h1 { font-size: 1.5rem; overflow-wrap: anywhere }
   .workspace :global([role="tablist"]) { gap: 0.75rem }
 }
 
-/* The sheet of questions has a heading and caveats of its own. */
+/* The sheet of questions has a heading and warnings of its own. */
 @media print {
-  .workspace[data-section="questions"] :is(.summary, .caveats) { display: none }
+  .workspace[data-section="questions"] :is(.summary, .warnings) { display: none }
 }

@@ -2,7 +2,7 @@ import widgets/tabs
 import ../audit
 import ../reading/source { Source }
 import ../shifts/clock { day_of, format_day, length_text }
-import ./badge_card { BadgeDialog }
+import ./badge_timeline { BadgeDialog }
 import ./file_setup { FileSetup }
 import ./findings { Findings }
 import ./limits_form { LimitsBar }
@@ -29,7 +29,7 @@ pub view Workspace(file: Source) {
     <Summary name={file.name}/>
     <LimitsBar/>
     if not audit.warnings.is_empty() {
-      <div class="caveats" role="status">
+      <div class="warnings" role="status">
         for warning in audit.warnings { <p>{warning}</p> }
         if @section != :file {
           <button class="link screen-only" on.click={@section = :file}>

@@ -1,4 +1,4 @@
-.badge-card { width: 60rem; max-width: calc(100vw - 1rem) }
+.badge-timeline { width: 60rem; max-width: calc(100vw - 1rem) }
 h2 { font: 600 1.5rem var(--font-heading) }
 .tags .badge { max-width: 100%; height: auto; white-space: normal }
 

@@ -16,7 +16,7 @@ pub view BadgeLink(badge: Str) {
 pub view BadgeDialog() {
   if audit.open_badge is some(badge) {
     <dialog.Dialog
-      class="badge-card"
+      class="badge-timeline"
       aria-label="Shifts of badge {badge}"
       on.close={audit.close_badge()}
     >
@@ -25,13 +25,13 @@ pub view BadgeDialog() {
           <h2>"Badge {badge}"</h2>
           <button class="end screen-only" on.click={audit.close_badge()}>"Close"</button>
         </header>
-        <Card badge={badge}/>
+        <BadgeTimeline badge={badge}/>
       </div>
     </dialog.Dialog>
   }
 }
 
-view Card(badge: Str) {
+view BadgeTimeline(badge: Str) {
   live punches = audit.punches.filter(punch => punch.badge == badge).sorted_by(punch => punch.at)
   live sheet = rebuild(@punches, audit.chosen_limits, audit.chosen_timetable)
   live drawn = timeline_of(@punches, @sheet, audit.chosen_limits)

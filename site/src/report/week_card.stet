@@ -34,7 +34,7 @@ pub fn punches_under(
 
   var found = List<CardPunch>()
   for day in week.days {
-    if day.day() != date { continue }
+    if day.start_date() != date { continue }
     standing: Standing = if matching.has(day) { :matching } else { :unmatched }
     for punch in day.punches() { found.push(CardPunch { punch, standing }) }
   }

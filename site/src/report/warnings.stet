@@ -8,7 +8,7 @@ const twelve_hour_warning: Text =
 // What a reader has to know about the way that the file was read, before trusting the findings.
 // `examined` is the reading's punches, with any directions that were assumed. `ignored_times` has a
 // count for each column, and `marked` has the columns whose times the auditor says aren't punches.
-pub fn caveats_of(
+pub fn warnings_of(
   reading: Reading,
   examined: [Punch],
   ignored_times: [Int],
@@ -28,10 +28,10 @@ pub fn caveats_of(
     == (reading.punches.size > 0
       and every punch in reading.punches { 1 <= punch.at / 60 % 24 <= 12 })
 
-  punch_caveats(reading, examined) + column_caveats(ignored_times, marked)
+  punch_warnings(reading, examined) + column_warnings(ignored_times, marked)
 }
 
-fn punch_caveats(reading: Reading, examined: [Punch]) -> List<Text> {
+fn punch_warnings(reading: Reading, examined: [Punch]) -> List<Text> {
   if reading.punches.is_empty() {
     return ["No punches could be read from this file, so nothing was checked."]
   }
@@ -62,7 +62,7 @@ fn punch_caveats(reading: Reading, examined: [Punch]) -> List<Text> {
   found
 }
 
-fn column_caveats(ignored_times: [Int], marked: Set<Int>) -> List<Text> {
+fn column_warnings(ignored_times: [Int], marked: Set<Int>) -> List<Text> {
   var columns = 0, times = 0
   for column, count in ignored_times {
     invariant times
