@@ -6,11 +6,10 @@ import ./runs { runs }
 // A stretch ends at a gap that's longer than any shift. If it has an odd number of punches, there's
 // no telling which is missing, so all of them stay without a direction.
 pub fn assume_alternation(punches: [Punch], longest_shift: Int) -> List<Punch> {
-  // Only a punch with no direction is given one, so one that's both in and out stays that way.
-  claim every punch in result { comes_from(punch, punches) }
-
   // No punch is dropped or repeated, and each keeps its badge, its time and its line.
   claim is_permutation(result.map(without_direction), punches.map(without_direction))
+
+  // Only a punch with no direction is given one, so one that's both in and out stays that way.
   claim only_fills_in(result, in_order(punches))
 
   stretches = runs(in_order(punches), (stretch, punch) => {
@@ -39,12 +38,7 @@ spec fn only_fills_in(assumed: [Punch], given: [Punch]) -> Bool {
   }
 }
 
-spec fn comes_from(punch: Punch, given: [Punch]) -> Bool {
-  given.has(punch) or given.has(Punch { ..punch, direction: :unknown })
-}
-
 fn alternate(stretch: [Punch]) -> List<Punch> {
-  claim every punch in result { comes_from(punch, stretch) }
   claim only_fills_in(result, stretch)
 
   // A double tap is one visit to the clock.
