@@ -61,7 +61,7 @@ test "breaks that just touch are separate" {
   expect tab.has_text(css(".summary"), "· 7h 45m worked")
 }
 
-// README.md gives this as a limit.
+// README.md lists this among what can mislead.
 test "with a punch missing, a break that's written out of order still loses hours" {
   tab = open_rows(["7,2026-11-02,08:00,12:00,13:00,10:00,10:15,"], headings: tea_after_lunch)
   expect shifts(tab) == ["7|Mon 2 Nov|10:15|12:00|Same day|1h 45m|2"]

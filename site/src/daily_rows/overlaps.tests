@@ -67,7 +67,7 @@ test "a lunch still comes off a day whose overtime overlaps it" {
     == ["7|Mon 2 Nov|08:00|12:00|Same day|4h|2", "7|Mon 2 Nov|13:00|21:00|Same day|8h|2"]
 }
 
-// README.md gives this as a limit.
+// README.md lists this among what can mislead.
 test "overtime that's earlier than the row's first time is the next morning's" {
   tab = open_rows(["7,2026-11-02,08:00,17:00,06:00,08:02"], headings: with_overtime)
   expect shifts(tab)

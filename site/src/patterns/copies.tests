@@ -58,7 +58,7 @@ test "rows that are repeated, or shifts of one day, don't count as more days" {
   expect line_up(month.weeks[0], month.weeks[1]) is none
 }
 
-// README.md gives this as a limit.
+// README.md lists this among what can mislead.
 test "times that a badge keeps every day aren't a copy, though nobody else has them" {
   others = List.filled_by(50, i => worked_days("{i}", 2, 4, 700 + i, 1600)).flatten()
   steady = worked_days("A", 2, 7, 753, 1704) + worked_days("A", 9, 14, 753, 1704)

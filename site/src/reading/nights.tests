@@ -101,7 +101,7 @@ test "a night that begins at 24:00 is its own row's date's" {
   expect last_time("7,2/11/2026,24:00,09:00\n7,3/11/2026,,06:00") == at(4, 600)
 }
 
-// README.md gives this as a limit.
+// README.md lists this among what can mislead.
 test "a time whose date is stated isn't moved" {
   expect last_time("7,2/11/2026,20:00,09:00\n7,3/11/2026,,3/11/2026 06:00") == at(3, 600)
   expect last_time("7,2/11/2026,20:00,3/11/2026,09:00\n7,3/11/2026,,3/11/2026,06:00", roles: [
