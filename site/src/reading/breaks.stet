@@ -37,6 +37,7 @@ fn day_with_breaks(row: [RowTime], roles: [Role]) -> List<Minute>? {
   arrival = try is_end.find(true)
   departure = try is_end.find_last(true)
 
+  // No other two times could be the day's ends, so only these have to be tried.
   prove meaning.has_breaks(row, roles) == is_day_with_breaks(arrival, departure, row, roles)
   if row[arrival].direction != :arrival or row[departure].direction != :departure { return none }
   if is_end[arrival + 1..departure].has(true) { return none }

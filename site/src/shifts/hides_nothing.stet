@@ -30,6 +30,7 @@ pub proof fn hides_no_long_day(punches: [Punch], limits: Limits, given: Timetabl
     }
   }
 
+  // A day that's long without the timetable is as long with its waiting left in.
   only_moves_time_to_waiting(punches, limits, given)
 }
 
